@@ -1,0 +1,88 @@
+// The state that all connections share: the switchboard, and an outbox for each device. A change
+// and the lines that tell of it are committed together, so every device hears of things in the
+// order in which they happened. Only a device's own task writes to its socket.
+import shared_state { SharedState, Table, Tx, Visitor }
+import tasks
+import ./names { Device, DeviceId, Name }
+import ./protocol { Event, Refusal }
+import ./switchboard { Switchboard }
+
+pub const max_outbox_size = 256 << 10  // A device that falls further behind is disconnected.
+
+const output_added = tasks.Notify.new()
+
+// What a device has yet to be sent. If `is_last` is set, its connection ends after that.
+pub data Outbox { text: Text = "", is_last: Bool = false }
+
+pub shared port Shared = SharedState<Hub>
+pub type Hub { board: Switchboard, outboxes: Table<DeviceId, Outbox> = Table() }
+
+fn Hub.visit_tables(edit self, edit visitor: Visitor) {
+  @board.visit_tables(edit visitor)
+  @outboxes.visit(edit visitor)
+}
+
+pub fn new(take board: Switchboard) -> SharedState<Hub> {
+  shared_state.new(Hub { board }, Hub.visit_tables)
+}
+
+// ## Outboxes
+
+fn Hub.post(edit self, edit tx: Tx, to: DeviceId, line: Str, is_last: Bool = false) {
+  edit outbox = @outboxes.at_to_edit(to)
+  if outbox.is_last { return }
+
+  overflows = outbox.text.size + line.size > max_outbox_size
+  outbox.text.add(if overflows { Event.bye(:too_slow).line() } else { line })
+  outbox.is_last = is_last or overflows
+  tx.wake_all(output_key(to))
+}
+
+fn Hub.post_notices(edit self, edit tx: Tx) {
+  for notice in @board.take_notices() {
+    @post(edit tx, notice.to, notice.event.line(), is_last: notice.event is :bye(_))
+  }
+}
+
+// This is woken when the device's outbox is added to.
+pub fn output_key(device: DeviceId) -> tasks.Notify { output_added.derive(Int(device)) }
+
+pub fn has_output(device: DeviceId) -> Bool {
+  shared_state.read(Shared, hub => not hub.outboxes.at(device).text.is_empty())
+}
+
+pub fn take_output(device: DeviceId) -> Outbox {
+  shared_state.change(Shared, (hub, _) => {
+    edit outbox = hub.outboxes.at_to_edit(device)
+    Outbox { text: replace(edit outbox.text, ""), is_last: outbox.is_last }
+  })
+}
+
+pub fn reply(device: DeviceId, text: Str) {
+  shared_state.change(Shared, (hub, tx) => hub.post(edit tx, device, text))
+}
+
+// ## Sessions
+
+// However a connection ends, even in a panic, its Session is dropped, which signs the device out.
+pub unique type Session { pub readonly device: Device } cleanup sign_out(device)
+
+pub fn sign_in(person: Name, name: Name) -> Session fails Refusal {
+  device = shared_state.change(Shared, (hub, tx) => {
+    added = hub.board.sign_in(person, name)
+    hub.outboxes.put(added.id, Outbox {})
+    hub.post(edit tx, added.id, "OK {person}\n")
+    hub.post_notices(edit tx)
+    added
+  })
+
+  Session { device }
+}
+
+fn sign_out(device: Device) {
+  shared_state.change(Shared, (hub, tx) => {
+    hub.board.sign_out(device)
+    hub.post_notices(edit tx)
+    hub.outboxes.remove(device.id)
+  })
+}

@@ -1,0 +1,43 @@
+// ring --listen HOST:PORT --tokens FILE
+//
+// A call signaling server that rings every device a person owns. README.md has the protocol.
+import cli
+import net
+import system
+import tasks
+import server/config
+import server/listener
+import ./hub { Shared }
+import ./names { Name }
+import ./switchboard { Switchboard }
+import ./talk
+
+data Options is cli.Cli {
+  listen: net.Address,  // where devices connect
+  tokens: cli.File,     // the people who may sign in, as lines of NAME 0 TOKEN
+}
+
+fn people_in(tokens: config.Tokens) -> List<Name> {
+  tokens.names().map(name => {
+    Name.of(name) else fail config.exit_error(2, "{name} isn't 1 to 32 of a-z, 0-9, -, _ and .")
+  })
+}
+
+fn run_listener(address: net.Address, tokens: config.Tokens) {
+  has_listened = listener.serve(
+    address.host,
+    address.port,
+    talk.options,
+    port => Console.line("listening on {address.line_with_port(port)}"),
+    connection => talk.handle_connection(edit connection, tokens),
+    talk.send_goodbye,
+  )
+  if not has_listened { tasks.quit(1) }
+}
+
+fn main() {
+  system.private_file_modes()  // so that this machine's other users can't read what it saves
+  options = cli.read<Options>("ring")
+  tokens = config.tokens_from_file(options.tokens.path())
+  with Shared = hub.new(Switchboard(people_in(tokens))) { run_listener(options.listen, tokens) }
+}

@@ -1,0 +1,21 @@
+// The names and ids that the other modules share.
+
+const max_name_size = 32
+
+// The name of a person or a device. Names are shown to other people in lines of the protocol, so
+// they can't hold a space or a control character, and each has only one spelling.
+pub type Name = Text where is_name(it)
+
+fn is_name(text: Str) -> Bool {
+  1 <= text.size <= max_name_size
+    and text.bytes.all(byte => byte is 'a'..='z' | '0'..='9' | '-' | '_' | '.')
+}
+
+// A device gets a new id each time that it signs in.
+pub type DeviceId = distinct Int
+
+pub data Device { id: DeviceId, person: Name, name: Name }
+
+expect Name.of("ann-2.b_c") is not none
+expect Name.of(each("", "Ann", "a b", "a/b", "a\n", "é")) is none
+expect Name.of("a".repeat(32)) is not none and Name.of("a".repeat(33)) is none
