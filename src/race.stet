@@ -1,0 +1,112 @@
+// The race among the devices of one call. Only this module decides that a device rings, stops or
+// wins, and each method returns the signals that its caller has to send for that.
+must not panic
+
+import ./names { DeviceId }
+
+pub type Signal = ring(DeviceId) | stop(DeviceId) | connect(DeviceId)
+
+// How far a device that has rung has got.
+type Leg = ringing | stopped | won
+
+pub type Race {
+  legs: Map<DeviceId, Leg> = Map(),
+  pub readonly is_over: Bool = false,
+  sent: ProofOnly<List<Signal>> = proof_only([]),  // all that the methods have returned
+}
+  // **One winner.** At most one device is connected, and none while the race is on.
+  claim @sent.count(signal => signal is :connect(_)) <= if @is_over { 1 } else { 0 }
+
+  // **One ring.** No device rings twice.
+  claim every device: DeviceId {
+    rings(@sent, device) == if @legs.has(device) { 1 } else { 0 }
+  }
+
+  // **One stop.** No device is told twice to stop, or told to without having rung.
+  claim every device: DeviceId {
+    stops(@sent, device) == if @legs.get(device) == :stopped { 1 } else { 0 }
+  }
+
+  claim every device, leg in @legs { leg is not :won or @sent.has(:connect(device)) }
+  claim every _, leg in @legs { not (@is_over and leg is :ringing) }
+
+spec fn rings(signals: [Signal], device: DeviceId) -> Int {
+  signals.count(signal => signal == :ring(device))
+}
+
+spec fn stops(signals: [Signal], device: DeviceId) -> Int {
+  signals.count(signal => signal == :stop(device))
+}
+
+// Once a race is over, nobody is left ringing: each device that rang and didn't win has been told
+// to stop exactly once.
+pub proof fn every_loser_is_stopped_once(race: Race, device: DeviceId) {
+  require race.is_over and race.sent.has(:ring(device)) and not race.sent.has(:connect(device))
+
+  claim stops(race.sent, device) == 1
+}
+
+pub fn Race.new() -> Race { Race {} }
+
+pub fn Race.is_ringing(self, device: DeviceId) -> Bool {
+  claim result == (rings(@sent, device) > stops(@sent, device) and not @is_over)
+
+  @legs.get(device) == :ringing
+}
+
+pub fn Race.ring(edit self, device: DeviceId) -> List<Signal> {
+  claim @sent == old @sent + result and @is_over == old @is_over
+  claim result == if @is_over or rings(old @sent, device) > 0 { [] } else { [:ring(device)] }
+
+  if @is_over or @legs.has(device) { return [] }
+  @legs[device] = :ringing
+  @sent = proof_only(@sent + [:ring(device)])
+  [:ring(device)]
+}
+
+pub fn Race.stop(edit self, device: DeviceId) -> List<Signal> {
+  claim @sent == old @sent + result and @is_over == old @is_over
+  claim result == if (old self).is_ringing(device) { [:stop(device)] } else { [] }
+
+  if not @is_ringing(device) { return [] }
+  @legs[device] = :stopped
+  @sent = proof_only(@sent + [:stop(device)])
+  [:stop(device)]
+}
+
+// Ends the race, unless it's already over. The winner needn't be ringing, since a device can also
+// win by calling the caller back.
+pub fn Race.finish(edit self, winner: DeviceId?) -> List<Signal> {
+  claim @sent == old @sent + result and @is_over
+  claim if old @is_over { result == [] }
+
+  // The first to finish the race is the one that's connected, and it isn't told to stop.
+  claim every device: DeviceId {
+    result.has(:connect(device)) == (winner == device and not old @is_over)
+  }
+
+  claim if winner is some(device) { not result.has(:stop(device)) }
+
+  if @is_over { return [] }
+
+  var signals = List<Signal>()
+  devices = @legs.keys()
+  for at, device in devices {
+    invariant not @is_over and @sent == old @sent + signals
+    invariant every signal in signals { signal is :stop(loser) and winner != loser }
+    invariant every other, leg in @legs {
+      leg is not :ringing or winner == other or devices[at..].has(other)
+    }
+
+    if winner != device { signals.extend(@stop(device)) }
+  }
+
+  @is_over = true
+  if winner is some(device) {
+    if @legs.get(device) == :ringing { @legs[device] = :won }
+    @sent = proof_only(@sent + [:connect(device)])
+    signals.push(:connect(device))
+  }
+
+  signals
+}
