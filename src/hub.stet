@@ -4,12 +4,13 @@
 import shared_state { SharedState, Table, Tx, Visitor }
 import tasks
 import ./names { Device, DeviceId, Name }
-import ./protocol { Event, Refusal }
-import ./switchboard { Switchboard }
+import ./protocol { Action, Event, Refusal }
+import ./switchboard { Switchboard, World }
 
 pub const max_outbox_size = 256 << 10  // A device that falls further behind is disconnected.
 
 const output_added = tasks.Notify.new()
+const deadline_added = tasks.Notify.new()
 
 // What a device has yet to be sent. If `is_last` is set, its connection ends after that.
 pub data Outbox { text: Text = "", is_last: Bool = false }
@@ -26,6 +27,24 @@ pub fn new(take board: Switchboard) -> SharedState<Hub> {
   shared_state.new(Hub { board }, Hub.visit_tables)
 }
 
+fn current_world() -> World { World { time: Clock.monotonic() } }
+
+// Every change to the switchboard goes through here, so that none of its notices is left unsent.
+fn change<R: Owned, E>(apply: pure fn(edit Hub, edit Tx, World) -> R fails E uses nothing) -> R
+    fails E {
+  world = current_world()
+  shared_state.change(Shared, (hub, tx) => {
+    had_deadline = hub.board.next_deadline() is not none
+    value = apply(edit hub, edit tx, world)
+    for notice in hub.board.take_notices() {
+      hub.post(edit tx, notice.to, notice.event.line(), is_last: notice.event is :bye(_))
+    }
+
+    if not had_deadline and hub.board.next_deadline() is not none { tx.wake_all(deadline_added) }
+    value
+  })
+}
+
 // ## Outboxes
 
 fn Hub.post(edit self, edit tx: Tx, to: DeviceId, line: Str, is_last: Bool = false) {
@@ -36,12 +55,6 @@ fn Hub.post(edit self, edit tx: Tx, to: DeviceId, line: Str, is_last: Bool = fal
   outbox.text.add(if overflows { Event.bye(:too_slow).line() } else { line })
   outbox.is_last = is_last or overflows
   tx.wake_all(output_key(to))
-}
-
-fn Hub.post_notices(edit self, edit tx: Tx) {
-  for notice in @board.take_notices() {
-    @post(edit tx, notice.to, notice.event.line(), is_last: notice.event is :bye(_))
-  }
 }
 
 // This is woken when the device's outbox is added to.
@@ -68,11 +81,10 @@ pub fn reply(device: DeviceId, text: Str) {
 pub unique type Session { pub readonly device: Device } cleanup sign_out(device)
 
 pub fn sign_in(person: Name, name: Name) -> Session fails Refusal {
-  device = shared_state.change(Shared, (hub, tx) => {
-    added = hub.board.sign_in(person, name)
+  device = change((hub, tx, world) => {
+    added = hub.board.sign_in(world, person, name)
     hub.outboxes.put(added.id, Outbox {})
     hub.post(edit tx, added.id, "OK {person}\n")
-    hub.post_notices(edit tx)
     added
   })
 
@@ -80,9 +92,31 @@ pub fn sign_in(person: Name, name: Name) -> Session fails Refusal {
 }
 
 fn sign_out(device: Device) {
-  shared_state.change(Shared, (hub, tx) => {
-    hub.board.sign_out(device)
-    hub.post_notices(edit tx)
-    hub.outboxes.remove(device.id)
+  change((hub, _, world) => hub.board.sign_out(world, device))
+  shared_state.change(Shared, (hub, _) => hub.outboxes.remove(device.id))
+}
+
+// ## Calls
+
+// The device gets its reply before any notice that the action causes.
+pub fn act(device: Device, action: Action) fails Refusal {
+  change((hub, tx, world) => {
+    // A device that has been told goodbye may have had one more request on its way.
+    if hub.outboxes.at(device.id).is_last { return }
+
+    placed = hub.board.act(world, device, action)
+    hub.post(edit tx, device.id, if placed is some(call) { "OK {Int(call)}\n" } else { "OK\n" })
   })
 }
+
+// Stops the ringing that has gone on for too long, until this task is canceled.
+pub fn run_timer() {
+  while deadline_added.wait_until(forever, () => next_deadline() is not none) {
+    deadline = next_deadline() else panic("only this task removes a deadline")
+    if tasks.sleep(deadline - Clock.monotonic()) is not :woke { return }
+
+    change((hub, _, world) => hub.board.expire_next(world))
+  }
+}
+
+fn next_deadline() -> MonotonicTime? { shared_state.read(Shared, hub => hub.board.next_deadline()) }

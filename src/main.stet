@@ -1,4 +1,4 @@
-// ring --listen HOST:PORT --tokens FILE
+// ring --listen HOST:PORT --tokens FILE [--ring-seconds N]
 //
 // A call signaling server that rings every device a person owns. README.md has the protocol.
 import cli
@@ -12,9 +12,12 @@ import ./names { Name }
 import ./switchboard { Switchboard }
 import ./talk
 
+type RingSeconds = Int where 1 <= it <= 3_600
+
 data Options is cli.Cli {
-  listen: net.Address,  // where devices connect
-  tokens: cli.File,     // the people who may sign in, as lines of NAME 0 TOKEN
+  listen: net.Address,             // where devices connect
+  tokens: cli.File,                // the people who may sign in, as lines of NAME 0 TOKEN
+  ring_seconds: RingSeconds = 30,  // how long a person is rung for
 }
 
 fn people_in(tokens: config.Tokens) -> List<Name> {
@@ -31,6 +34,7 @@ fn run_listener(address: net.Address, tokens: config.Tokens) {
     port => Console.line("listening on {address.line_with_port(port)}"),
     connection => talk.handle_connection(edit connection, tokens),
     talk.send_goodbye,
+    background: hub.run_timer,
   )
   if not has_listened { tasks.quit(1) }
 }
@@ -39,5 +43,6 @@ fn main() {
   system.private_file_modes()  // so that this machine's other users can't read what it saves
   options = cli.read<Options>("ring")
   tokens = config.tokens_from_file(options.tokens.path())
-  with Shared = hub.new(Switchboard(people_in(tokens))) { run_listener(options.listen, tokens) }
+  board = Switchboard(people_in(tokens), Duration.from_seconds(options.ring_seconds))
+  with Shared = hub.new(board) { run_listener(options.listen, tokens) }
 }

@@ -1,5 +1,6 @@
 // These tests run the real main on a simulated network and clock, so a wait takes no time and a
 // race can be repeated.
+import tasks
 import server/scenarios { checkpoint, close, send_sigterm, start, wait, write_bytes, write_file }
 import ./scene { heard, hello, send, sign_in, token_of }
 
@@ -84,5 +85,72 @@ test "the server won't start with a name that the protocol can't carry" {
     since = checkpoint()
     start([])
     expect since.exit_codes() == [2]
+  })
+}
+
+// ## Calls
+
+test "a call rings every device, and the first to answer is connected" {
+  with_server(() => {
+    sign_in(["ann/phone", "ann/laptop", "bob/phone", "bob/laptop", "bob/tablet"])
+    expect send("ann/phone", "CALL bob") == "OK 1"
+    expect send("bob/laptop", "ANSWER 1") == "RING 1 ann bob | OK | CONNECTED 1 ann phone"
+    expect heard("bob/phone") == "RING 1 ann bob | STOP 1 answered_elsewhere"
+    expect send("bob/tablet", "ANSWER 1") == "RING 1 ann bob | STOP 1 answered_elsewhere | ERR gone"
+
+    wait(1m)
+    expect send("ann/phone", "HANGUP 1") == "CONNECTED 1 bob laptop | OK"
+    expect heard("bob/laptop") == "ENDED 1 hung_up"
+    expect heard("ann/laptop") == "" and heard("bob/phone") == ""
+  })
+}
+
+test "a call that nobody answers stops ringing after 30 seconds" {
+  with_server(() => {
+    sign_in(["ann/phone", "bob/phone"])
+    for call in 1..=2 {
+      expect send("ann/phone", "CALL bob") == "OK {call}"
+      wait(29s)
+      expect heard("bob/phone") == "RING {call} ann bob"
+      wait(1s)
+      expect heard("bob/phone") == "STOP {call} no_answer"
+      expect heard("ann/phone") == "FAILED {call} no_answer"
+    }
+  })
+}
+
+test "a dropped connection ends its call" {
+  with_server(() => {
+    sign_in(["ann/phone", "bob/phone"])
+    expect send("ann/phone", "CALL bob") == "OK 1"
+    close("ann/phone")
+    expect heard("bob/phone") == "RING 1 ann bob | STOP 1 canceled"
+    expect send("bob/phone", "CALL ann") == "OK 2 | FAILED 2 offline"
+  })
+}
+
+test "a request with bad arguments is refused, and the connection stays open" {
+  with_server(() => {
+    sign_in(["ann/phone"])
+    for request in ["CALL", "CALL Bob", "CALL a b", "ANSWER -1", "HANGUP 99999999999999999999"] {
+      expect send("ann/phone", request) == "ERR bad_arguments"
+    }
+  })
+}
+
+// `simulate` runs these many times, with the server's tasks in different orders.
+test "of the devices that answer at once, one wins and the others are told once to stop" {
+  with_server(() => {
+    devices = ["bob/phone", "bob/laptop", "bob/tablet"]
+    sign_in(devices)
+    sign_in(["ann/phone"])
+    expect send("ann/phone", "CALL bob") == "OK 1"
+    for device in devices { expect heard(device) == "RING 1 ann bob" }
+
+    replies = simulate(only: [], () => tasks.map(devices, device => send(device, "ANSWER 1")))
+    lost = "STOP 1 answered_elsewhere | ERR gone"
+    expect replies.sorted() == ["OK | CONNECTED 1 ann phone", lost, lost]
+    winner = replies.find_where(reply => reply != lost) else panic("one won")
+    expect heard("ann/phone") == "CONNECTED 1 {devices[winner].replace("/", " ")}"
   })
 }

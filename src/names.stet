@@ -14,6 +14,8 @@ fn is_name(text: Str) -> Bool {
 // A device gets a new id each time that it signs in.
 pub type DeviceId = distinct Int
 
+pub type CallId = distinct Int
+
 pub data Device { id: DeviceId, person: Name, name: Name }
 
 expect Name.of("ann-2.b_c") is not none

@@ -1,20 +1,45 @@
 // Reads the lines that a device sends, and writes the ones that it's sent. README.md lists them.
-import ./names { Name }
+import ./names { CallId, Device, Name }
+import ./tree { Reason }
 
 pub const max_line_size = 16 << 10  // A message has room for a WebRTC session description.
 
 pub data Hello { token: Text, device: Name }
 
-pub type Request = ping
+// A request that's about calls in progress.
+pub type Action = call(Name) | answer(CallId) | hang_up(CallId)
+
+pub type Request = ping | action(Action)
 
 // Why a request was refused. The client is sent the case's name.
-pub type Refusal = unknown_command | bad_token | try_later | too_many_devices
+pub type Refusal =
+  | unknown_command
+  | bad_token
+  | try_later
+  | too_many_devices
+  | bad_arguments
+  | unknown_name
+  | self_call
+  | in_call
+  | gone
 
 // Why the server is closing a connection.
 pub type Farewell = replaced | too_slow | too_long | idle | full | shutdown
 
+// Why a device should stop ringing.
+pub type StopCause = answered_elsewhere | canceled | gave_up(Reason)
+
+// Why the other end of a call went away.
+pub type EndCause = hung_up | disconnected
+
 // What a device is told without having asked.
-pub type Event = bye(Farewell)
+pub type Event =
+  | ring(call: CallId, caller: Name, dialed: Name)
+  | stop(call: CallId, cause: StopCause)
+  | connected(call: CallId, peer: Device)
+  | failed(call: CallId, reason: Reason)
+  | ended(call: CallId, cause: EndCause)
+  | bye(Farewell)
 
 pub fn parse_hello(line: [u8]) -> Hello? {
   ["HELLO", token, device] = (try line.utf8()).words().list() else return none
@@ -25,14 +50,39 @@ pub fn parse_request(line: [u8]) -> Request fails Refusal {
   text = line.utf8() else fail Refusal.unknown_command
   match text.words().list() {
     ["PING"] => :ping
+    ["CALL", name] => :action(:call(parse_name(name)))
+    ["ANSWER", call] => :action(:answer(parse_call(call)))
+    ["HANGUP", call] => :action(:hang_up(parse_call(call)))
+    [verb, ..] if verbs.has(verb) => fail Refusal.bad_arguments
     else => fail Refusal.unknown_command
   }
 }
+
+const verbs: List<Text> = ["PING", "CALL", "ANSWER", "HANGUP"]
+
+fn parse_name(word: Str) -> Name { Name.of(word) else fail Refusal.bad_arguments }
+
+fn parse_call(word: Str) -> CallId { CallId(parse_number(word)) }
+
+fn parse_number(word: Str) -> Int { word.parse_digits(10) else fail Refusal.bad_arguments }
 
 pub fn Refusal.line(self) -> Text { "ERR {@name}\n" }
 
 pub fn Event.line(self) -> Text {
   match self {
+    :ring(call, caller, dialed) => "RING {Int(call)} {caller} {dialed}\n"
+    :stop(call, cause) => "STOP {Int(call)} {cause.word()}\n"
+    :connected(call, peer) => "CONNECTED {Int(call)} {peer.person} {peer.name}\n"
+    :failed(call, reason) => "FAILED {Int(call)} {reason.name}\n"
+    :ended(call, cause) => "ENDED {Int(call)} {cause.name}\n"
     :bye(farewell) => "BYE {farewell.name}\n"
+  }
+}
+
+fn StopCause.word(self) -> Str {
+  match self {
+    :answered_elsewhere => "answered_elsewhere"
+    :canceled => "canceled"
+    :gave_up(reason) => reason.name
   }
 }

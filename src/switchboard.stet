@@ -1,28 +1,52 @@
-// Who is signed in, and on which devices. Nothing here waits or uses a port: each method changes
-// the switchboard, and leaves notices of what the devices have to be told.
-import shared_state { Table, Visitor }
-import ./names { Device, DeviceId, Name }
-import ./protocol { Event, Refusal }
+// Who is signed in, and the calls between them. Nothing here waits or uses a port: each method
+// changes the switchboard, and leaves notices of what the devices have to be told.
+import shared_state { Queue, Table, Visitor }
+import ./names { CallId, Device, DeviceId, Name }
+import ./protocol { Action, EndCause, Event, Refusal, StopCause }
+import ./race { Race, Signal }
+import ./tree { Branch, Reason, Tree }
 
 const max_devices_per_person = 16
+const max_incoming_calls = 100  // Someone who has this many calls ringing is busy.
+
+// What a change needs to know of things outside the switchboard.
+pub data World { time: MonotonicTime }
 
 pub data Notice { to: DeviceId, event: Event }
 
-data Person { devices: List<Device> = [] }
+// A person's place in a call. It has no peer while a call that they placed is still ringing, and a
+// connected call is no more than its two seats.
+data Seat { call: CallId, device: Device, peer: Device? = none }
+
+// Each of the `incoming` calls is ringing all of the `devices`. Someone who has a seat has none.
+data Person { devices: List<Device> = [], seat: Seat? = none, incoming: List<CallId> = [] }
+
+// A call that's still ringing.
+data Attempt { caller: Device, dialed: Name, tree: Tree, race: Race }
+
+data Deadline { time: MonotonicTime, call: CallId }
 
 pub type Switchboard {
+  ring_time: Duration,
   people: Table<Name, Person> = Table(),
+  attempts: Table<CallId, Attempt> = Table(),
+  deadlines: Queue<Deadline> = Queue(),  // in order, since everyone rings for the same time
   sign_in_count: Int = 0,
+  call_count: Int = 0,
   notices: List<Notice> = [],
 }
 
-pub fn Switchboard.new(people: [Name]) -> Switchboard {
-  var board = Switchboard {}
+pub fn Switchboard.new(people: [Name], ring_time: Duration) -> Switchboard {
+  var board = Switchboard { ring_time }
   for name in people { board.people.put(name, Person {}) }
   board
 }
 
-pub fn Switchboard.visit_tables(edit self, edit visitor: Visitor) { @people.visit(edit visitor) }
+pub fn Switchboard.visit_tables(edit self, edit visitor: Visitor) {
+  @people.visit(edit visitor)
+  @attempts.visit(edit visitor)
+  @deadlines.visit(edit visitor)
+}
 
 // Returns what the devices have to be told, in order, since this was last called.
 pub fn Switchboard.take_notices(edit self) -> List<Notice> { replace(edit @notices, []) }
@@ -35,7 +59,8 @@ fn Switchboard.tell(edit self, to: DeviceId, take event: Event) {
 
 // A device takes the place of the person's earlier one of the same name, since a phone that changes
 // networks comes back before its old connection is known to be dead.
-pub fn Switchboard.sign_in(edit self, person: Name, name: Name) -> Device fails Refusal {
+pub fn Switchboard.sign_in(edit self, world: World, person: Name, name: Name) -> Device
+    fails Refusal {
   devices = @people.at(person).devices
   replaced = devices.first_where(other => other.name == name)
   if replaced is none and devices.size >= max_devices_per_person { fail Refusal.too_many_devices }
@@ -43,8 +68,11 @@ pub fn Switchboard.sign_in(edit self, person: Name, name: Name) -> Device fails 
   @sign_in_count += 1
   device = Device { id: DeviceId(@sign_in_count), person, name }
   @people.at_to_edit(person).devices.push(device)
+  for call in copy @people.at(person).incoming { @ring_device(call, device.id) }
+
+  // This comes last, so that the calls that are ringing don't find the person offline.
   if replaced is some(earlier) {
-    @sign_out(earlier)
+    @sign_out(world, earlier)
     @tell(earlier.id, :bye(:replaced))
   }
 
@@ -52,6 +80,170 @@ pub fn Switchboard.sign_in(edit self, person: Name, name: Name) -> Device fails 
 }
 
 // Does nothing if the device has already been signed out.
-pub fn Switchboard.sign_out(edit self, device: Device) {
+pub fn Switchboard.sign_out(edit self, world: World, device: Device) {
   @people.at_to_edit(device.person).devices.retain(other => other.id != device.id)
+
+  person = copy @people.at(device.person)
+  if person.seat is some(seat) and seat.device == device { @leave(seat, :disconnected) }
+  for call in person.incoming {
+    @stop_device(call, device.id, :offline)
+    if person.devices.is_empty() { @give_up_on(world, call, device.person, :offline) }
+  }
+}
+
+// ## Requests
+
+// Returns the call's id if the action placed one. A refusal changes nothing.
+pub fn Switchboard.act(edit self, world: World, device: Device, action: Action) -> CallId?
+    fails Refusal {
+  match action {
+    :call(dialed) => return @place(world, device, dialed)
+    :answer(call) => {
+      @check_rings(call, device)
+      @connect(world, call, device)
+    }
+    :hang_up(call) => @leave(@seat_of(call, device), :hung_up)
+  }
+
+  none
+}
+
+// A call that's over and one that's someone else's get the same refusal, here and in `seat_of`.
+fn Switchboard.check_rings(self, call: CallId, device: Device) fails Refusal {
+  attempt = @attempts.get(call) else fail Refusal.gone
+  if not attempt.race.is_ringing(device.id) { fail Refusal.gone }
+}
+
+fn Switchboard.seat_of(self, call: CallId, device: Device) -> Seat fails Refusal {
+  seat = @people.at(device.person).seat else fail Refusal.gone
+  if seat.call != call or seat.device != device { fail Refusal.gone }
+  seat
+}
+
+fn Switchboard.place(edit self, world: World, caller: Device, dialed: Name) -> CallId
+    fails Refusal {
+  if @people.at(caller.person).seat is not none { fail Refusal.in_call }
+  if not @people.has(dialed) { fail Refusal.unknown_name }
+  if dialed == caller.person { fail Refusal.self_call }
+
+  var tree = Tree(caller.person)
+  to_ring = tree.grow(dialed, person => @people.at(person).branch(world.time + @ring_time))
+
+  @call_count += 1
+  call = CallId(@call_count)
+  @attempts.put(call, Attempt { caller, dialed, tree, race: Race() })
+  @ring_people(world, call, to_ring)
+  @fail_if_hopeless(call)
+  if @attempts.has(call) { @take_seat(world, Seat { call, device: caller }) }
+  call
+}
+
+fn Switchboard.connect(edit self, world: World, call: CallId, winner: Device) {
+  caller = @attempts.at(call).caller
+  @finish(call, winner.id, :answered_elsewhere)
+  @tell(caller.id, :connected(call, winner))
+  @take_seat(world, Seat { call, device: caller, peer: winner })
+  @take_seat(world, Seat { call, device: winner, peer: caller })
+}
+
+// The person is busy from now on, even to the calls that are already ringing them.
+fn Switchboard.take_seat(edit self, world: World, seat: Seat) {
+  person = seat.device.person
+  @people.at_to_edit(person).seat = seat
+  for call in copy @people.at(person).incoming { @give_up_on(world, call, person, :busy) }
+}
+
+fn Switchboard.leave(edit self, seat: Seat, cause: EndCause) {
+  @people.at_to_edit(seat.device.person).seat = none
+  peer = seat.peer else return @finish(seat.call, none, :canceled)
+  @people.at_to_edit(peer.person).seat = none
+  @tell(peer.id, :ended(seat.call, cause))
+}
+
+// ## Ringing
+
+// Returns how a call that reaches this person begins.
+fn Person.branch(self, ring_until: MonotonicTime) -> Branch {
+  if @devices.is_empty() { return :ended(:offline) }
+  if @seat is not none or @incoming.size >= max_incoming_calls { return :ended(:busy) }
+  :ringing(ring_until)
+}
+
+fn Switchboard.ring_people(edit self, world: World, call: CallId, people: [Name]) {
+  if people.is_empty() { return }
+
+  @deadlines.push_back(Deadline { time: world.time + @ring_time, call })
+  for person in people {
+    @people.at_to_edit(person).incoming.push(call)
+    for device in copy @people.at(person).devices { @ring_device(call, device.id) }
+  }
+}
+
+// Stops ringing one person. The call fails if they were the last.
+fn Switchboard.give_up_on(edit self, _world: World, call: CallId, person: Name, reason: Reason) {
+  @people.at_to_edit(person).incoming.retain(other => other != call)
+  for device in copy @people.at(person).devices { @stop_device(call, device.id, reason) }
+
+  @attempts.at_to_edit(call).tree.end_branch(person, reason)
+  @fail_if_hopeless(call)
+}
+
+fn Switchboard.fail_if_hopeless(edit self, call: CallId) {
+  attempt = @attempts.at(call)
+  reason = attempt.tree.failure() else return
+  caller = attempt.caller
+  @finish(call, none, :gave_up(reason))
+  @people.at_to_edit(caller.person).seat = none
+  @tell(caller.id, :failed(call, reason))
+}
+
+pub fn Switchboard.next_deadline(self) -> MonotonicTime? { @deadlines.first()?.time }
+
+// Deals with the next deadline, if its time has come. Its call may have ended long ago.
+pub fn Switchboard.expire_next(edit self, world: World) {
+  Deadline { time, call } = @deadlines.first() else return
+  if time > world.time { return }
+
+  @deadlines.pop_front()
+  attempt = @attempts.get(call) else return
+  for person in attempt.tree.overdue(time) { @give_up_on(world, call, person, :no_answer) }
+}
+
+// ## Signals
+
+fn Switchboard.ring_device(edit self, call: CallId, device: DeviceId) {
+  @send_signals(call, @attempts.at_to_edit(call).race.ring(device))
+}
+
+fn Switchboard.stop_device(edit self, call: CallId, device: DeviceId, reason: Reason) {
+  @send_signals(call, @attempts.at_to_edit(call).race.stop(device), :gave_up(reason))
+}
+
+// Ends a call's ringing, with or without a winner.
+fn Switchboard.finish(edit self, call: CallId, winner: DeviceId?, cause: StopCause) {
+  @send_signals(call, @attempts.at_to_edit(call).race.finish(winner), cause)
+  for person in @attempts.at(call).tree.ringing() {
+    @people.at_to_edit(person).incoming.retain(other => other != call)
+  }
+
+  @attempts.remove(call)
+}
+
+// Only this sends RING or STOP, or tells a device that it won, so the race's rules hold for what
+// devices are told. `cause` is for any that have to stop.
+fn Switchboard.send_signals(
+  edit self,
+  call: CallId,
+  signals: [Signal],
+  cause: StopCause = :canceled,
+) {
+  caller = @attempts.at(call).caller
+  dialed = @attempts.at(call).dialed
+  for signal in signals {
+    match signal {
+      :ring(device) => @tell(device, :ring(call, caller.person, dialed))
+      :stop(device) => @tell(device, :stop(call, cause))
+      :connect(device) => @tell(device, :connected(call, caller))
+    }
+  }
 }

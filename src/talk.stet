@@ -62,6 +62,7 @@ fn sign_in(socket: net.Conn, line: [u8], tokens: config.Tokens) -> Session fails
 fn run(device: Device, request: Request) fails Refusal {
   match request {
     :ping => hub.reply(device.id, "OK\n")
+    :action(action) => hub.act(device, action)
   }
 }
 
