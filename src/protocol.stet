@@ -7,7 +7,7 @@ pub const max_line_size = 16 << 10  // A message has room for a WebRTC session d
 pub data Hello { token: Text, device: Name }
 
 // A request that's about calls in progress.
-pub type Action = call(Name) | answer(CallId) | hang_up(CallId)
+pub type Action = call(Name) | answer(CallId) | decline(CallId) | hang_up(CallId)
 
 pub type Request = ping | action(Action)
 
@@ -52,13 +52,14 @@ pub fn parse_request(line: [u8]) -> Request fails Refusal {
     ["PING"] => :ping
     ["CALL", name] => :action(:call(parse_name(name)))
     ["ANSWER", call] => :action(:answer(parse_call(call)))
+    ["DECLINE", call] => :action(:decline(parse_call(call)))
     ["HANGUP", call] => :action(:hang_up(parse_call(call)))
     [verb, ..] if verbs.has(verb) => fail Refusal.bad_arguments
     else => fail Refusal.unknown_command
   }
 }
 
-const verbs: List<Text> = ["PING", "CALL", "ANSWER", "HANGUP"]
+const verbs: List<Text> = ["PING", "CALL", "ANSWER", "DECLINE", "HANGUP"]
 
 fn parse_name(word: Str) -> Name { Name.of(word) else fail Refusal.bad_arguments }
 

@@ -102,6 +102,10 @@ pub fn Switchboard.act(edit self, world: World, device: Device, action: Action) 
       @check_rings(call, device)
       @connect(world, call, device)
     }
+    :decline(call) => {
+      @check_rings(call, device)
+      @give_up_on(world, call, device.person, :declined)
+    }
     :hang_up(call) => @leave(@seat_of(call, device), :hung_up)
   }
 
