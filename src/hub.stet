@@ -9,6 +9,10 @@ import ./switchboard { Switchboard, World }
 
 pub const max_outbox_size = 256 << 10  // A device that falls further behind is disconnected.
 
+// A device that's this far behind is sent no more messages, so that the other end of its call can't
+// get it disconnected.
+const max_backlog_for_messages = 64 << 10
+
 const output_added = tasks.Notify.new()
 const deadline_added = tasks.Notify.new()
 
@@ -103,6 +107,11 @@ pub fn act(device: Device, action: Action) fails Refusal {
   change((hub, tx, world) => {
     // A device that has been told goodbye may have had one more request on its way.
     if hub.outboxes.at(device.id).is_last { return }
+
+    if action is :say(call, _) {
+      backlog = hub.outboxes.at(hub.board.peer_of(call, device)).text.size
+      if backlog >= max_backlog_for_messages { fail Refusal.peer_behind }
+    }
 
     placed = hub.board.act(world, device, action)
     hub.post(edit tx, device.id, if placed is some(call) { "OK {Int(call)}\n" } else { "OK\n" })

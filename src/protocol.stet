@@ -4,10 +4,19 @@ import ./tree { Reason }
 
 pub const max_line_size = 16 << 10  // A message has room for a WebRTC session description.
 
+// With a control character, such as CR, part of a message could pass for a line of the server's.
+pub type Message = Text
+  where not it.is_empty() and it.bytes.all(byte => byte >= ' ' and byte != 0x7f)
+
 pub data Hello { token: Text, device: Name }
 
 // A request that's about calls in progress.
-pub type Action = call(Name) | answer(CallId) | decline(CallId) | hang_up(CallId)
+pub type Action =
+  | call(Name)
+  | answer(CallId)
+  | decline(CallId)
+  | hang_up(CallId)
+  | say(CallId, Message)
 
 pub type Request = ping | action(Action)
 
@@ -22,6 +31,8 @@ pub type Refusal =
   | self_call
   | in_call
   | gone
+  | not_connected
+  | peer_behind
 
 // Why the server is closing a connection.
 pub type Farewell = replaced | too_slow | too_long | idle | full | shutdown
@@ -38,6 +49,7 @@ pub type Event =
   | stop(call: CallId, cause: StopCause)
   | connected(call: CallId, peer: Device)
   | failed(call: CallId, reason: Reason)
+  | message(call: CallId, text: Message)
   | ended(call: CallId, cause: EndCause)
   | bye(Farewell)
 
@@ -48,6 +60,8 @@ pub fn parse_hello(line: [u8]) -> Hello? {
 
 pub fn parse_request(line: [u8]) -> Request fails Refusal {
   text = line.utf8() else fail Refusal.unknown_command
+  if text.strip_prefix("SAY ") is some(rest) { return :action(parse_say(rest)) }
+
   match text.words().list() {
     ["PING"] => :ping
     ["CALL", name] => :action(:call(parse_name(name)))
@@ -59,7 +73,13 @@ pub fn parse_request(line: [u8]) -> Request fails Refusal {
   }
 }
 
-const verbs: List<Text> = ["PING", "CALL", "ANSWER", "DECLINE", "HANGUP"]
+const verbs: List<Text> = ["PING", "CALL", "ANSWER", "DECLINE", "HANGUP", "SAY"]
+
+// The message is the rest of the line, with its spaces as they are.
+fn parse_say(arguments: Str) -> Action {
+  (call, some(text)) = arguments.cut(' ') else fail Refusal.bad_arguments
+  :say(parse_call(call), Message.of(text) else fail Refusal.bad_arguments)
+}
 
 fn parse_name(word: Str) -> Name { Name.of(word) else fail Refusal.bad_arguments }
 
@@ -75,6 +95,7 @@ pub fn Event.line(self) -> Text {
     :stop(call, cause) => "STOP {Int(call)} {cause.word()}\n"
     :connected(call, peer) => "CONNECTED {Int(call)} {peer.person} {peer.name}\n"
     :failed(call, reason) => "FAILED {Int(call)} {reason.name}\n"
+    :message(call, text) => "MESSAGE {Int(call)} {text}\n"
     :ended(call, cause) => "ENDED {Int(call)} {cause.name}\n"
     :bye(farewell) => "BYE {farewell.name}\n"
   }

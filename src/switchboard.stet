@@ -107,6 +107,7 @@ pub fn Switchboard.act(edit self, world: World, device: Device, action: Action) 
       @give_up_on(world, call, device.person, :declined)
     }
     :hang_up(call) => @leave(@seat_of(call, device), :hung_up)
+    :say(call, text) => @tell(@peer_of(call, device), :message(call, text))
   }
 
   none
@@ -122,6 +123,11 @@ fn Switchboard.seat_of(self, call: CallId, device: Device) -> Seat fails Refusal
   seat = @people.at(device.person).seat else fail Refusal.gone
   if seat.call != call or seat.device != device { fail Refusal.gone }
   seat
+}
+
+// Returns the device at the other end of this one's call.
+pub fn Switchboard.peer_of(self, call: CallId, device: Device) -> DeviceId fails Refusal {
+  @seat_of(call, device).peer?.id else fail Refusal.not_connected
 }
 
 fn Switchboard.place(edit self, world: World, caller: Device, dialed: Name) -> CallId
