@@ -243,6 +243,36 @@ test "a call follows a person's devices as they come and go" {
   })
 }
 
+test "two people who call each other at the same moment end up in one call" {
+  with_server(() => {
+    sign_in(["ann/phone", "bob/phone"])
+    moves = [("ann/phone", "CALL bob"), ("bob/phone", "CALL ann")]
+    replies =
+      simulate(only: [], () => tasks.map(moves, ((device, request)) => send(device, request)))
+
+    ann_first: List<Text> = [
+      "OK 1 | CONNECTED 1 bob phone",
+      "RING 1 ann bob | OK 1 | CONNECTED 1 ann phone",
+    ]
+    bob_first: List<Text> = [
+      "RING 1 bob ann | OK 1 | CONNECTED 1 bob phone",
+      "OK 1 | CONNECTED 1 ann phone",
+    ]
+    expect replies == ann_first or replies == bob_first
+    expect send("ann/phone", "SAY 1 snap") == "OK" and heard("bob/phone") == "MESSAGE 1 snap"
+  })
+}
+
+test "calling back stops the other devices, and nobody else can cut in that way" {
+  with_server(() => {
+    sign_in(["ann/phone", "bob/phone", "bob/laptop", "cat/phone"])
+    expect send("ann/phone", "CALL bob") == "OK 1"
+    expect send("cat/phone", "CALL ann") == "OK 2 | FAILED 2 busy"
+    expect send("bob/laptop", "CALL ann") == "RING 1 ann bob | OK 1 | CONNECTED 1 ann phone"
+    expect heard("bob/phone") == "RING 1 ann bob | STOP 1 answered_elsewhere"
+  })
+}
+
 // ## Messages
 
 fn connect_ann_and_bob() {

@@ -139,6 +139,11 @@ fn Switchboard.place(edit self, world: World, caller: Device, dialed: Name) -> C
   var tree = Tree(caller.person)
   to_ring = tree.grow(dialed, person => @people.at(person).branch(world.time + @ring_time))
 
+  if @crossed_call(caller.person, tree) is some(earlier) {
+    @connect(world, earlier, caller)
+    return earlier
+  }
+
   @call_count += 1
   call = CallId(@call_count)
   @attempts.put(call, Attempt { caller, dialed, tree, race: Race() })
@@ -146,6 +151,17 @@ fn Switchboard.place(edit self, world: World, caller: Device, dialed: Name) -> C
   @fail_if_hopeless(call)
   if @attempts.has(call) { @take_seat(world, Seat { call, device: caller }) }
   call
+}
+
+// Two calls cross if each has reached the other's caller, and the new one then answers the earlier.
+// Returns the first call still ringing that crosses a new one, which has this caller and tree.
+fn Switchboard.crossed_call(self, caller: Name, tree: Tree) -> CallId? {
+  for person, _ in tree.branches {
+    seat = @people.at(person).seat else continue
+    if seat.peer is none and @attempts.at(seat.call).tree.branches.has(caller) { return seat.call }
+  }
+
+  none
 }
 
 fn Switchboard.connect(edit self, world: World, call: CallId, winner: Device) {
