@@ -5,6 +5,7 @@ import shared_state { SharedState, Table, Tx, Visitor }
 import tasks
 import ./names { Device, DeviceId, Name }
 import ./protocol { Action, Event, Refusal }
+import ./state { database }
 import ./switchboard { Switchboard, World }
 
 pub const max_outbox_size = 256 << 10  // A device that falls further behind is disconnected.
@@ -31,7 +32,7 @@ pub fn new(take board: Switchboard) -> SharedState<Hub> {
   shared_state.new(Hub { board }, Hub.visit_tables)
 }
 
-fn current_world() -> World { World { time: Clock.monotonic() } }
+fn current_world() -> World { World { time: Clock.monotonic(), saved: database.state() } }
 
 // Every change to the switchboard goes through here, so that none of its notices is left unsent.
 fn change<R: Owned, E>(apply: pure fn(edit Hub, edit Tx, World) -> R fails E uses nothing) -> R
@@ -73,10 +74,6 @@ pub fn take_output(device: DeviceId) -> Outbox {
     edit outbox = hub.outboxes.at_to_edit(device)
     Outbox { text: replace(edit outbox.text, ""), is_last: outbox.is_last }
   })
-}
-
-pub fn reply(device: DeviceId, text: Str) {
-  shared_state.change(Shared, (hub, tx) => hub.post(edit tx, device, text))
 }
 
 // ## Sessions

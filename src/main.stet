@@ -1,4 +1,4 @@
-// ring --listen HOST:PORT --tokens FILE [--ring-seconds N]
+// ring --listen HOST:PORT --tokens FILE [--data DIR] [--ring-seconds N]
 //
 // A call signaling server that rings every device a person owns. README.md has the protocol.
 import cli
@@ -7,8 +7,10 @@ import system
 import tasks
 import server/config
 import server/listener
+import server/saved_state
 import ./hub { Shared }
 import ./names { Name }
+import ./state { database }
 import ./switchboard { Switchboard }
 import ./talk
 
@@ -17,6 +19,7 @@ type RingSeconds = Int where 1 <= it <= 3_600
 data Options is cli.Cli {
   listen: net.Address,             // where devices connect
   tokens: cli.File,                // the people who may sign in, as lines of NAME 0 TOKEN
+  data: cli.File?,                 // the folder for what's saved (data by default)
   ring_seconds: RingSeconds = 30,  // how long a person is rung for
 }
 
@@ -44,5 +47,8 @@ fn main() {
   options = cli.read<Options>("ring")
   tokens = config.tokens_from_file(options.tokens.path())
   board = Switchboard(people_in(tokens), Duration.from_seconds(options.ring_seconds))
-  with Shared = hub.new(board) { run_listener(options.listen, tokens) }
+  data: Path = options.data?.path() else "data"
+  with saved_state.Store = database.open_in(data), Shared = hub.new(board) {
+    database.upkeep().run(() => run_listener(options.listen, tokens))
+  }
 }

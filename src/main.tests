@@ -2,7 +2,9 @@
 // race can be repeated.
 import sim
 import tasks
-import server/scenarios { checkpoint, close, send_sigterm, start, wait, write_bytes, write_file }
+import server/scenarios {
+  checkpoint, close, power_loss, send_sigterm, set_disk_fault, start, wait, write_bytes, write_file,
+}
 import ./scene { heard, hello, send, sign_in, token_of }
 
 with scenarios
@@ -321,5 +323,59 @@ test "a flood of messages is refused, and doesn't disconnect a peer that's slow 
 
     expect send("ann/phone", "HANGUP 1") == "OK"
     expect heard("bob/phone") == "MESSAGE 1 {text} | ".repeat(accepted) + "ENDED 1 hung_up"
+  })
+}
+
+// ## Groups
+
+test "a group rings all of its members but the caller, and one who declines stops only their own devices" {
+  with_server(() => {
+    sign_in(["ann/phone", "ann/laptop", "bob/phone", "cat/phone", "dan/phone"])
+    expect send("cat/phone", "GROUP desk cat dan") == "OK"
+    expect send("ann/phone", "GROUP all ann bob cat cat/desk") == "OK"
+    expect send("ann/phone", "CALL ann/all") == "OK 1"
+    expect send("bob/phone", "DECLINE 1") == "RING 1 ann ann/all | OK | STOP 1 declined"
+    expect send("dan/phone", "ANSWER 1") == "RING 1 ann ann/all | OK | CONNECTED 1 ann phone"
+    expect heard("cat/phone") == "RING 1 ann ann/all | STOP 1 answered_elsewhere"
+    expect heard("bob/phone") == "" and heard("ann/laptop") == ""
+  })
+}
+
+test "two members who call their group at the same moment end up in one call" {
+  with_server(() => {
+    sign_in(["ann/phone", "bob/phone", "cat/phone"])
+    expect send("ann/phone", "GROUP all ann bob cat") == "OK"
+    expect send("ann/phone", "CALL ann/all") == "OK 1"
+    expect send("bob/phone", "CALL ann/all") == "RING 1 ann ann/all | OK 1 | CONNECTED 1 ann phone"
+    expect heard("cat/phone") == "RING 1 ann ann/all | STOP 1 answered_elsewhere"
+  })
+}
+
+test "a group is its owner's to change, and outlasts a power failure" {
+  with_server(() => {
+    sign_in(["ann/phone", "bob/phone"])
+    expect send("ann/phone", "GROUP team bob zed") == "ERR unknown_name"
+    expect send("ann/phone", "GROUP team bob/team") == "ERR unknown_name"
+    expect send("ann/phone", "GROUP team bob cat") == "OK"
+    expect send("bob/phone", "GROUP ann/team bob") == "ERR bad_arguments"
+    expect send("bob/phone", "UNGROUP team") == "OK" and send("bob/phone", "GROUPS") == "OK 0"
+
+    power_loss()
+    start([])
+    sign_in(["ann/laptop"])
+    expect send("ann/laptop", "GROUPS") == "OK 1 | GROUP ann/team bob cat"
+    expect send("ann/laptop", "UNGROUP team") == "OK"
+    expect send("ann/laptop", "CALL ann/team") == "ERR unknown_name"
+  })
+}
+
+test "calls go on while the disk is full" {
+  with_server(() => {
+    sign_in(["cat/phone"])
+    set_disk_fault(:full)
+    expect send("cat/phone", "GROUP team bob") == "ERR down"
+    connect_ann_and_bob()
+    set_disk_fault(:ok)
+    expect send("cat/phone", "GROUPS") == "OK 0"
   })
 }

@@ -1,5 +1,5 @@
 // Reads the lines that a device sends, and writes the ones that it's sent. README.md lists them.
-import ./names { CallId, Device, Name }
+import ./names { CallId, Device, GroupName, Name, Target }
 import ./tree { Reason }
 
 pub const max_line_size = 16 << 10  // A message has room for a WebRTC session description.
@@ -12,13 +12,16 @@ pub data Hello { token: Text, device: Name }
 
 // A request that's about calls in progress.
 pub type Action =
-  | call(Name)
+  | call(Target)
   | answer(CallId)
   | decline(CallId)
   | hang_up(CallId)
   | say(CallId, Message)
 
-pub type Request = ping | action(Action)
+// A request that changes what's saved for the person who sends it.
+pub type Edit = set_group(name: Name, members: List<Target>) | remove_group(Name)
+
+pub type Request = ping | action(Action) | save(Edit) | list_groups
 
 // Why a request was refused. The client is sent the case's name.
 pub type Refusal =
@@ -33,6 +36,9 @@ pub type Refusal =
   | gone
   | not_connected
   | peer_behind
+  | too_many
+  | too_wide
+  | down
 
 // Why the server is closing a connection.
 pub type Farewell = replaced | too_slow | too_long | idle | full | shutdown
@@ -45,7 +51,7 @@ pub type EndCause = hung_up | disconnected
 
 // What a device is told without having asked.
 pub type Event =
-  | ring(call: CallId, caller: Name, dialed: Name)
+  | ring(call: CallId, caller: Name, dialed: Target)
   | stop(call: CallId, cause: StopCause)
   | connected(call: CallId, peer: Device)
   | failed(call: CallId, reason: Reason)
@@ -62,18 +68,24 @@ pub fn parse_request(line: [u8]) -> Request fails Refusal {
   text = line.utf8() else fail Refusal.unknown_command
   if text.strip_prefix("SAY ") is some(rest) { return :action(parse_say(rest)) }
 
-  match text.words().list() {
+  words = text.words().list()
+  match words {
     ["PING"] => :ping
-    ["CALL", name] => :action(:call(parse_name(name)))
+    ["CALL", name] => :action(:call(parse_target(name)))
     ["ANSWER", call] => :action(:answer(parse_call(call)))
     ["DECLINE", call] => :action(:decline(parse_call(call)))
     ["HANGUP", call] => :action(:hang_up(parse_call(call)))
+    ["GROUP", name, _, ..] => :save(:set_group(parse_name(name), words[2..].map(parse_target)))
+    ["UNGROUP", name] => :save(:remove_group(parse_name(name)))
+    ["GROUPS"] => :list_groups
     [verb, ..] if verbs.has(verb) => fail Refusal.bad_arguments
     else => fail Refusal.unknown_command
   }
 }
 
-const verbs: List<Text> = ["PING", "CALL", "ANSWER", "DECLINE", "HANGUP", "SAY"]
+const verbs: List<Text> = [
+  "PING", "CALL", "ANSWER", "DECLINE", "HANGUP", "SAY", "GROUP", "UNGROUP", "GROUPS",
+]
 
 // The message is the rest of the line, with its spaces as they are.
 fn parse_say(arguments: Str) -> Action {
@@ -83,15 +95,25 @@ fn parse_say(arguments: Str) -> Action {
 
 fn parse_name(word: Str) -> Name { Name.of(word) else fail Refusal.bad_arguments }
 
+fn parse_target(word: Str) -> Target { Target.parse(word) else fail Refusal.bad_arguments }
+
 fn parse_call(word: Str) -> CallId { CallId(parse_number(word)) }
 
 fn parse_number(word: Str) -> Int { word.parse_digits(10) else fail Refusal.bad_arguments }
 
 pub fn Refusal.line(self) -> Text { "ERR {@name}\n" }
 
+fn listing(lines: [Text]) -> Text { "OK {lines.size}\n{lines.join("")}" }
+
+pub fn group_listing(groups: [(GroupName, List<Target>)]) -> Text {
+  listing(groups.map(((group, members)) => {
+    "GROUP {Target.group(group).word()} {members.map(member => member.word()).join(" ")}\n"
+  }))
+}
+
 pub fn Event.line(self) -> Text {
   match self {
-    :ring(call, caller, dialed) => "RING {Int(call)} {caller} {dialed}\n"
+    :ring(call, caller, dialed) => "RING {Int(call)} {caller} {dialed.word()}\n"
     :stop(call, cause) => "STOP {Int(call)} {cause.word()}\n"
     :connected(call, peer) => "CONNECTED {Int(call)} {peer.person} {peer.name}\n"
     :failed(call, reason) => "FAILED {Int(call)} {reason.name}\n"

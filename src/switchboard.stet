@@ -1,16 +1,17 @@
 // Who is signed in, and the calls between them. Nothing here waits or uses a port: each method
 // changes the switchboard, and leaves notices of what the devices have to be told.
 import shared_state { Queue, Table, Visitor }
-import ./names { CallId, Device, DeviceId, Name }
+import ./names { CallId, Device, DeviceId, Name, Target }
 import ./protocol { Action, EndCause, Event, Refusal, StopCause }
 import ./race { Race, Signal }
+import ./state { State }
 import ./tree { Branch, Reason, Tree }
 
 const max_devices_per_person = 16
 const max_incoming_calls = 100  // Someone who has this many calls ringing is busy.
 
 // What a change needs to know of things outside the switchboard.
-pub data World { time: MonotonicTime }
+pub data World { time: MonotonicTime, saved: Frozen<State> }
 
 pub data Notice { to: DeviceId, event: Event }
 
@@ -22,7 +23,7 @@ data Seat { call: CallId, device: Device, peer: Device? = none }
 data Person { devices: List<Device> = [], seat: Seat? = none, incoming: List<CallId> = [] }
 
 // A call that's still ringing.
-data Attempt { caller: Device, dialed: Name, tree: Tree, race: Race }
+data Attempt { caller: Device, dialed: Target, tree: Tree, race: Race }
 
 data Deadline { time: MonotonicTime, call: CallId }
 
@@ -130,14 +131,16 @@ pub fn Switchboard.peer_of(self, call: CallId, device: Device) -> DeviceId fails
   @seat_of(call, device).peer?.id else fail Refusal.not_connected
 }
 
-fn Switchboard.place(edit self, world: World, caller: Device, dialed: Name) -> CallId
+fn Switchboard.place(edit self, world: World, caller: Device, dialed: Target) -> CallId
     fails Refusal {
   if @people.at(caller.person).seat is not none { fail Refusal.in_call }
-  if not @people.has(dialed) { fail Refusal.unknown_name }
-  if dialed == caller.person { fail Refusal.self_call }
+  world.saved.check_exists(dialed, name => @people.has(name))
+  if dialed == :person(caller.person) { fail Refusal.self_call }
 
   var tree = Tree(caller.person)
-  to_ring = tree.grow(dialed, person => @people.at(person).branch(world.time + @ring_time))
+  to_ring =
+    tree.grow(dialed, world.saved, person => @people.get(person)?.branch(world.time + @ring_time))
+  if tree.is_cut_short { fail Refusal.too_wide }
 
   if @crossed_call(caller.person, tree) is some(earlier) {
     @connect(world, earlier, caller)

@@ -1,12 +1,15 @@
 // Handles one connection: it signs the device in, and then runs its requests and sends its outbox.
+import error
 import net
 import tasks
 import server/auth_throttle
 import server/config
 import server/listener
+import server/rules
 import ./hub { Session }
 import ./names { Device, Name }
-import ./protocol { Event, Farewell, Refusal, Request, max_line_size }
+import ./protocol { Edit, Event, Farewell, Refusal, Request, max_line_size }
+import ./state { database }
 
 const max_hello_size = 512
 
@@ -28,11 +31,7 @@ pub fn handle_connection(edit connection: listener.Connection, tokens: config.To
   // A device may wait all day for a call. TCP keepalive drops a dead one.
   connection.idle_timeout = forever
   device = session.device
-  loop {
-    output = hub.take_output(device.id)
-    connection.send(output.text)
-    if output.is_last { return }
-
+  while send_output(edit connection, device) {
     connection.mark_idle()  // A shutdown doesn't wait for a connection that is between requests.
     line = connection.read_line_or(
       max_line_size,
@@ -40,12 +39,25 @@ pub fn handle_connection(edit connection: listener.Connection, tokens: config.To
       () => hub.has_output(device.id),
     ) else continue
 
-    run(device, protocol.parse_request(line)) catch refusal {
+    reply = run(device, protocol.parse_request(line), tokens) catch refusal {
       // The client may be speaking another protocol, so its later lines mustn't run as requests.
       if refusal is :unknown_command { return connection.send(refusal.line()) }
-      hub.reply(device.id, refusal.line())
+      refusal.line()
+    }
+
+    // What has happened so far goes first, so that a refusal follows the news that explains it.
+    if reply is some(text) {
+      if not send_output(edit connection, device) { return }
+      connection.send(text)
     }
   }
+}
+
+// Sends what's in the device's outbox, and returns false if its connection has to end.
+fn send_output(edit connection: listener.Connection, device: Device) -> Bool {
+  output = hub.take_output(device.id)
+  connection.send(output.text)
+  not output.is_last
 }
 
 fn sign_in(socket: net.Conn, line: [u8], tokens: config.Tokens) -> Session fails Refusal {
@@ -59,10 +71,31 @@ fn sign_in(socket: net.Conn, line: [u8], tokens: config.Tokens) -> Session fails
   hub.sign_in(person, hello.device)
 }
 
-fn run(device: Device, request: Request) fails Refusal {
+// Returns the reply, or none if the hub has put it in the outbox. A listing can be too large for
+// that.
+fn run(device: Device, request: Request, tokens: config.Tokens) -> Text? fails Refusal {
   match request {
-    :ping => hub.reply(device.id, "OK\n")
-    :action(action) => hub.act(device, action)
+    :ping => "OK\n"
+    :action(action) => {
+      hub.act(device, action)
+      none
+    }
+    :save(change) => {
+      save(device.person, change, tokens)
+      "OK\n"
+    }
+    :list_groups => protocol.group_listing(database.state().groups_of(device.person))
+  }
+}
+
+// Returns once the change is on disk. After `down` it may or may not be, and is safe to repeat.
+fn save(person: Name, change: Edit, tokens: config.Tokens) fails Refusal {
+  database.change(
+    rules.no_caller(),
+    (state, _) => state.apply(person, change, name => tokens.has(name)),
+  ) catch error.Error(failure) {
+    Log.line("can't save a change: {failure}")
+    fail Refusal.down
   }
 }
 

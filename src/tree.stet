@@ -1,5 +1,8 @@
 // Whom one call has reached, and what came of each of them.
-import ./names { Name }
+import ./names { GroupName, Name, Target }
+import ./state { State }
+
+const max_names = 1_000  // the people and groups that one call may reach
 
 // Why a person didn't take a call. The caller is told the most useful one, which is the one that
 // says the most about the people who were called.
@@ -13,18 +16,55 @@ pub table Reason | usefulness: Int {
 
 pub type Branch = ringing(until: MonotonicTime) | ended(Reason)
 
-pub type Tree { caller: Name, pub readonly branches: Map<Name, Branch> = Map() }
+pub type Tree {
+  caller: Name,
+  pub readonly branches: Map<Name, Branch> = Map(),
+  groups: Set<GroupName> = Set(),
+  pub readonly is_cut_short: Bool = false,  // whether `max_names` has kept a name out
+}
 
 pub fn Tree.new(caller: Name) -> Tree { Tree { caller } }
 
-// Adds a branch for a person, unless the call has already reached them or is their own.
-// `try_person` says how their branch begins. Returns the people whose devices have to ring.
-pub fn Tree.grow(edit self, person: Name, try_person: fn(Name) -> Branch) -> List<Name> {
-  if person == @caller or @branches.has(person) { return [] }
+// Follows `start` through its groups, nearest names first, and adds a branch for each person. No
+// name is followed twice in one call, which is what ends a loop. `try_person` says how a person's
+// branch begins, or none if there's no longer such a person. Returns the people to ring.
+pub fn Tree.grow(
+  edit self,
+  start: Target,
+  saved: State,
+  try_person: fn(Name) -> Branch?,
+) -> List<Name> {
+  var to_ring = List<Name>(), waiting = Deque<Target>()
+  waiting.push_back(start)
+  while waiting.pop_front() is some(target) {
+    if @has_reached(target) { continue }
+    if @branches.size + @groups.size >= max_names {
+      @is_cut_short = true
+      break
+    }
 
-  branch = try_person(person)
-  @branches[person] = branch
-  if branch is :ringing(_) { [person] } else { [] }
+    match target {
+      :group(group) => {
+        @groups.add(group)
+        for member in saved.members(group) { waiting.push_back(member) }
+      }
+      :person(person) => {
+        branch = try_person(person) else continue
+        @branches[person] = branch
+        if branch is :ringing(_) { to_ring.push(person) }
+      }
+    }
+  }
+
+  to_ring
+}
+
+// The caller counts as reached, so that a call never rings them back.
+fn Tree.has_reached(self, target: Target) -> Bool {
+  match target {
+    :person(person) => person == @caller or @branches.has(person)
+    :group(group) => @groups.has(group)
+  }
 }
 
 pub fn Tree.end_branch(edit self, person: Name, reason: Reason) {

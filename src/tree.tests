@@ -1,12 +1,17 @@
 const start = MonotonicTime.distant_past()
 
-fn ring(_person: Name) -> Branch { :ringing(start + 30s) }
+fn ring(_person: Name) -> Branch? { :ringing(start + 30s) }
+
+fn target(word: Str) -> Target { Target.parse(word) else panic("{word} isn't a name") }
+
+fn set_group(edit saved: State, word: Str, members: [Text]) {
+  :group(group) = target(word) else panic("{word} isn't a group")
+  saved.apply(group.owner, :set_group(group.name, members.map(member => target(member))), _ => true)
+}
 
 fn failure_of(reasons: [Reason]) -> Reason? {
   var tree = Tree("ann")
-  for i, reason in reasons {
-    _ = tree.grow(Name.of("p{i}") else panic("a name"), _ => :ended(reason))
-  }
+  for i, reason in reasons { _ = tree.grow(target("p{i}"), State(), _ => :ended(reason)) }
 
   tree.failure()
 }
@@ -21,12 +26,35 @@ test "the caller is told the most useful reason, whatever the order" {
 
 test "a call rings a person once, and never its own caller" {
   var tree = Tree("ann")
-  expect tree.grow("bob", ring) == ["bob"]
-  expect tree.grow("bob", ring) == [] and tree.grow("ann", ring) == []
+  saved = State()
+  expect tree.grow(target("bob"), saved, ring) == ["bob"]
+  expect tree.grow(target("bob"), saved, ring) == [] and tree.grow(target("ann"), saved, ring) == []
   expect tree.failure() is none and tree.ringing() == ["bob"]
   expect tree.overdue(start + 29s) == [] and tree.overdue(start + 30s) == ["bob"]
 
   tree.end_branch("bob", :no_answer)
-  expect tree.grow("bob", ring) == []
+  expect tree.grow(target("bob"), saved, ring) == []
   expect tree.failure() == :no_answer
+}
+
+test "groups that contain each other ring each member once" {
+  var saved = State(), tree = Tree("ann")
+  set_group(edit saved, "ann/a", ["bob"])
+  set_group(edit saved, "bob/b", ["ann/a", "dan", "cat", "ann"])
+  set_group(edit saved, "ann/a", ["bob/b", "ann/a", "bob", "cat", "bob"])
+  expect tree.grow(target("ann/a"), saved, ring) == ["bob", "cat", "dan"]
+}
+
+test "a call reaches up to 1,000 names" {
+  // With the 10 groups of them and the one above those, 989 people make 1,000 names.
+  count = each(989, 990)
+  var saved = State(), tree = Tree("ann")
+  people = List.filled_by(count, i => "p{i}")
+  for i in 0..10 {
+    set_group(edit saved, "ann/g{i}", people[i * 100..].first_items(100))
+  }
+
+  set_group(edit saved, "ann/all", List.filled_by(10, i => "ann/g{i}"))
+  expect tree.grow(target("ann/all"), saved, ring).size == 989
+  expect tree.is_cut_short == (count == 990)
 }
