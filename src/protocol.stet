@@ -1,6 +1,6 @@
 // Reads the lines that a device sends, and writes the ones that it's sent. README.md lists them.
 import ./names { CallId, Device, GroupName, Name, Target }
-import ./tree { Reason }
+import ./tree { Condition, Reason }
 
 pub const max_line_size = 16 << 10  // A message has room for a WebRTC session description.
 
@@ -19,9 +19,13 @@ pub type Action =
   | say(CallId, Message)
 
 // A request that changes what's saved for the person who sends it.
-pub type Edit = set_group(name: Name, members: List<Target>) | remove_group(Name)
+pub type Edit =
+  | set_group(name: Name, members: List<Target>)
+  | remove_group(Name)
+  | forward(Condition, to: Target)
+  | unforward(Condition)
 
-pub type Request = ping | action(Action) | save(Edit) | list_groups
+pub type Request = ping | action(Action) | save(Edit) | list_groups | list_rules
 
 // Why a request was refused. The client is sent the case's name.
 pub type Refusal =
@@ -78,13 +82,17 @@ pub fn parse_request(line: [u8]) -> Request fails Refusal {
     ["GROUP", name, _, ..] => :save(:set_group(parse_name(name), words[2..].map(parse_target)))
     ["UNGROUP", name] => :save(:remove_group(parse_name(name)))
     ["GROUPS"] => :list_groups
+    ["FORWARD", condition, to] => :save(:forward(parse_condition(condition), parse_target(to)))
+    ["UNFORWARD", condition] => :save(:unforward(parse_condition(condition)))
+    ["RULES"] => :list_rules
     [verb, ..] if verbs.has(verb) => fail Refusal.bad_arguments
     else => fail Refusal.unknown_command
   }
 }
 
 const verbs: List<Text> = [
-  "PING", "CALL", "ANSWER", "DECLINE", "HANGUP", "SAY", "GROUP", "UNGROUP", "GROUPS",
+  "PING", "CALL", "ANSWER", "DECLINE", "HANGUP", "SAY", "GROUP", "UNGROUP", "GROUPS", "FORWARD",
+  "UNFORWARD", "RULES",
 ]
 
 // The message is the rest of the line, with its spaces as they are.
@@ -96,6 +104,10 @@ fn parse_say(arguments: Str) -> Action {
 fn parse_name(word: Str) -> Name { Name.of(word) else fail Refusal.bad_arguments }
 
 fn parse_target(word: Str) -> Target { Target.parse(word) else fail Refusal.bad_arguments }
+
+fn parse_condition(word: Str) -> Condition {
+  Condition.from_name(word) else fail Refusal.bad_arguments
+}
 
 fn parse_call(word: Str) -> CallId { CallId(parse_number(word)) }
 
@@ -109,6 +121,10 @@ pub fn group_listing(groups: [(GroupName, List<Target>)]) -> Text {
   listing(groups.map(((group, members)) => {
     "GROUP {Target.group(group).word()} {members.map(member => member.word()).join(" ")}\n"
   }))
+}
+
+pub fn rule_listing(rules: [(Condition, Target)]) -> Text {
+  listing(rules.map(((condition, to)) => "RULE {condition.name} {to.word()}\n"))
 }
 
 pub fn Event.line(self) -> Text {

@@ -4,13 +4,17 @@ import server/saved_state
 import server/store
 import ./names { GroupName, Name, Target }
 import ./protocol { Edit, Refusal }
+import ./tree { Condition }
 
 pub const max_groups_per_person = 100
 pub const max_group_size = 100
 
 data Group { members: List<Target> }
 
-pub type State { groups: store.Table<(Name, Name), Group> = store.Table() }
+pub type State {
+  groups: store.Table<(Name, Name), Group> = store.Table(),
+  forwarding: store.Table<(Name, Text), Target> = store.Table(),  // by person and condition
+}
 
 pub State is store.Tables
 
@@ -36,6 +40,11 @@ pub fn State.apply(edit self, person: Name, change: Edit, is_person: fn(Name) ->
       @groups.put((person, name), Group { members })
     }
     :remove_group(name) => @groups.remove((person, name))
+    :forward(condition, to) => {
+      @check_exists(to, is_person)
+      @forwarding.put((person, condition.name), to)
+    }
+    :unforward(condition) => @forwarding.remove((person, condition.name))
   }
 }
 
@@ -61,4 +70,14 @@ pub fn State.groups_of(self, owner: Name) -> List<(GroupName, List<Target>)> {
     .under(owner)
     .to_list()
     .map((((_, name), group)) => (GroupName { owner, name }, group.members))
+}
+
+// ## Forwarding
+
+pub fn State.forwards_to(self, person: Name, condition: Condition) -> Target? {
+  @forwarding.get((person, condition.name))
+}
+
+pub fn State.rules_of(self, person: Name) -> List<(Condition, Target)> {
+  Condition.all.filter_map(condition => (condition, try @forwards_to(person, condition)))
 }

@@ -138,8 +138,8 @@ fn Switchboard.place(edit self, world: World, caller: Device, dialed: Target) ->
   if dialed == :person(caller.person) { fail Refusal.self_call }
 
   var tree = Tree(caller.person)
-  to_ring =
-    tree.grow(dialed, world.saved, person => @people.get(person)?.branch(world.time + @ring_time))
+  until = world.time + @ring_time
+  to_ring = tree.grow(dialed, world.saved, person => @people.get(person)?.branch(until))
   if tree.is_cut_short { fail Refusal.too_wide }
 
   if @crossed_call(caller.person, tree) is some(earlier) {
@@ -208,12 +208,20 @@ fn Switchboard.ring_people(edit self, world: World, call: CallId, people: [Name]
   }
 }
 
-// Stops ringing one person. The call fails if they were the last.
-fn Switchboard.give_up_on(edit self, _world: World, call: CallId, person: Name, reason: Reason) {
+// Stops ringing one person, and follows their rule for that. The call fails if it's left with
+// nobody.
+fn Switchboard.give_up_on(edit self, world: World, call: CallId, person: Name, reason: Reason) {
   @people.at_to_edit(person).incoming.retain(other => other != call)
   for device in copy @people.at(person).devices { @stop_device(call, device.id, reason) }
 
-  @attempts.at_to_edit(call).tree.end_branch(person, reason)
+  edit tree = @attempts.at_to_edit(call).tree
+  tree.end_branch(person, reason)
+  if world.saved.forwards_to(person, reason.condition) is some(next) {
+    until = world.time + @ring_time
+    to_ring = tree.grow(next, world.saved, other => @people.get(other)?.branch(until))
+    @ring_people(world, call, to_ring)
+  }
+
   @fail_if_hopeless(call)
 }
 

@@ -85,6 +85,7 @@ fn run(device: Device, request: Request, tokens: config.Tokens) -> Text? fails R
       "OK\n"
     }
     :list_groups => protocol.group_listing(database.state().groups_of(device.person))
+    :list_rules => protocol.rule_listing(database.state().rules_of(device.person))
   }
 }
 

@@ -4,14 +4,19 @@ import ./state { State }
 
 const max_names = 1_000  // the people and groups that one call may reach
 
-// Why a person didn't take a call. The caller is told the most useful one, which is the one that
-// says the most about the people who were called.
-pub table Reason | usefulness: Int {
-  no_route       | 0
-  offline        | 1
-  no_answer      | 2
-  busy           | 3
-  declined       | 4
+// When a person's rule passes a call on.
+pub type Condition = always | offline | no_answer | busy | declined
+
+// Why a person didn't take a call, and which of their rules then applies. The caller is told the
+// most useful reason, which is the one that says the most about the people who were called.
+// `no_route` is for someone who forwards every call, so it's told only if that led to nobody, as in
+// a loop.
+pub table Reason | usefulness: Int | condition: Condition {
+  no_route       | 0               | :always
+  offline        | 1               | :offline
+  no_answer      | 2               | :no_answer
+  busy           | 3               | :busy
+  declined       | 4               | :declined
 }
 
 pub type Branch = ringing(until: MonotonicTime) | ended(Reason)
@@ -25,9 +30,10 @@ pub type Tree {
 
 pub fn Tree.new(caller: Name) -> Tree { Tree { caller } }
 
-// Follows `start` through its groups, nearest names first, and adds a branch for each person. No
-// name is followed twice in one call, which is what ends a loop. `try_person` says how a person's
-// branch begins, or none if there's no longer such a person. Returns the people to ring.
+// Follows `start` through groups and forwarding rules, nearest names first, and adds a branch for
+// each person. No name is followed twice in one call, which is what ends a loop. `try_person` says
+// how a person's branch begins, or none if there's no longer such a person. Returns the people to
+// ring.
 pub fn Tree.grow(
   edit self,
   start: Target,
@@ -49,9 +55,16 @@ pub fn Tree.grow(
         for member in saved.members(group) { waiting.push_back(member) }
       }
       :person(person) => {
-        branch = try_person(person) else continue
+        var branch = try_person(person) else continue
+        if saved.forwards_to(person, :always) is not none { branch = :ended(:no_route) }
+
         @branches[person] = branch
-        if branch is :ringing(_) { to_ring.push(person) }
+        match branch {
+          :ringing(_) => to_ring.push(person)
+          :ended(reason) => {
+            if saved.forwards_to(person, reason.condition) is some(next) { waiting.push_back(next) }
+          }
+        }
       }
     }
   }
