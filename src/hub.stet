@@ -1,8 +1,10 @@
 // The state that all connections share: the switchboard, and an outbox for each device. A change
 // and the lines that tell of it are committed together, so every device hears of things in the
 // order in which they happened. Only a device's own task writes to its socket.
+import error
 import shared_state { SharedState, Table, Tx, Visitor }
 import tasks
+import server/rules
 import ./names { Device, DeviceId, Name }
 import ./protocol { Action, Event, Refusal }
 import ./state { database }
@@ -14,8 +16,12 @@ pub const max_outbox_size = 256 << 10  // A device that falls further behind is 
 // get it disconnected.
 const max_backlog_for_messages = 64 << 10
 
+const max_missed_per_save = 5_000
+
 const output_added = tasks.Notify.new()
 const deadline_added = tasks.Notify.new()
+const missed_added = tasks.Notify.new()
+const missed_saved = tasks.Notify.new()
 
 // What a device has yet to be sent. If `is_last` is set, its connection ends after that.
 pub data Outbox { text: Text = "", is_last: Bool = false }
@@ -32,7 +38,9 @@ pub fn new(take board: Switchboard) -> SharedState<Hub> {
   shared_state.new(Hub { board }, Hub.visit_tables)
 }
 
-fn current_world() -> World { World { time: Clock.monotonic(), saved: database.state() } }
+fn current_world() -> World {
+  World { time: Clock.monotonic(), date: Clock.now(), saved: database.state() }
+}
 
 // Every change to the switchboard goes through here, so that none of its notices is left unsent.
 fn change<R: Owned, E>(apply: pure fn(edit Hub, edit Tx, World) -> R fails E uses nothing) -> R
@@ -40,12 +48,14 @@ fn change<R: Owned, E>(apply: pure fn(edit Hub, edit Tx, World) -> R fails E use
   world = current_world()
   shared_state.change(Shared, (hub, tx) => {
     had_deadline = hub.board.next_deadline() is not none
+    had_unsaved = not hub.board.unsaved.is_empty()
     value = apply(edit hub, edit tx, world)
     for notice in hub.board.take_notices() {
       hub.post(edit tx, notice.to, notice.event.line(), is_last: notice.event is :bye(_))
     }
 
     if not had_deadline and hub.board.next_deadline() is not none { tx.wake_all(deadline_added) }
+    if not had_unsaved and not hub.board.unsaved.is_empty() { tx.wake_all(missed_added) }
     value
   })
 }
@@ -126,3 +136,41 @@ pub fn run_timer() {
 }
 
 fn next_deadline() -> MonotonicTime? { shared_state.read(Shared, hub => hub.board.next_deadline()) }
+
+// ## Missed calls
+
+// Saves missed calls as they come, until this task is canceled.
+pub fn run_saver() {
+  while missed_added.wait_until(forever, has_unsaved) {
+    save_missed_calls() catch failure {
+      Log.line("can't save missed calls yet: {failure}")
+      if tasks.sleep(1s) is not :woke { return }
+    }
+  }
+}
+
+fn has_unsaved() -> Bool {
+  shared_state.read(Shared, hub => not hub.board.unsaved.is_empty())
+}
+
+pub fn save_missed_calls() fails error.Error {
+  while has_unsaved() {
+    batch = shared_state.read(Shared, hub => hub.board.unsaved.oldest(max_missed_per_save))
+    last_saved = database.change(rules.no_caller(), (state, _) => {
+      state.add_missed(batch)
+      state.last_missed
+    })
+
+    shared_state.change(Shared, (hub, tx) => {
+      hub.board.unsaved.forget_through(last_saved)
+      tx.wake_all(missed_saved)
+    })
+  }
+}
+
+// Returns true once the calls that the person has missed so far are saved, or false if that's
+// taking too long.
+pub fn wait_for_missed_calls(person: Name) -> Bool {
+  last = shared_state.read(Shared, hub => hub.board.last_missed(person))
+  missed_saved.wait_until(5s, () => database.state().last_missed >= last)
+}

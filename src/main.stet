@@ -37,7 +37,7 @@ fn run_listener(address: net.Address, tokens: config.Tokens) {
     port => Console.line("listening on {address.line_with_port(port)}"),
     connection => talk.handle_connection(edit connection, tokens),
     talk.send_goodbye,
-    background: hub.run_timer,
+    background: () => { _ = tasks.all(hub.run_timer, hub.run_saver) },
   )
   if not has_listened { tasks.quit(1) }
 }
@@ -46,9 +46,15 @@ fn main() {
   system.private_file_modes()  // so that this machine's other users can't read what it saves
   options = cli.read<Options>("ring")
   tokens = config.tokens_from_file(options.tokens.path())
-  board = Switchboard(people_in(tokens), Duration.from_seconds(options.ring_seconds))
+  people = people_in(tokens)
+  ring_time = Duration.from_seconds(options.ring_seconds)
   data: Path = options.data?.path() else "data"
-  with saved_state.Store = database.open_in(data), Shared = hub.new(board) {
-    database.upkeep().run(() => run_listener(options.listen, tokens))
+  with saved_state.Store = database.open_in(data) {
+    with Shared = hub.new(Switchboard(people, ring_time, database.state())) {
+      database.upkeep().run(() => {
+        run_listener(options.listen, tokens)
+        hub.save_missed_calls()  // The shutdown has ended the calls that were still ringing.
+      })
+    }
   }
 }

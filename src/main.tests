@@ -2,6 +2,7 @@
 // race can be repeated.
 import sim
 import tasks
+import time
 import server/scenarios {
   checkpoint, close, power_loss, send_sigterm, set_disk_fault, start, wait, write_bytes, write_file,
 }
@@ -475,5 +476,96 @@ test "whatever fails, a rule that was confirmed is kept" {
     sign_in(["bob/laptop"])
     rules = send("bob/laptop", "RULES")
     expect rules == "OK 1 | RULE busy cat" or (rules == "OK 0" and reply != "OK")
+  })
+}
+
+// ## Missed calls
+
+// Returns the person's missed calls without their times.
+fn missed(connection: Str) -> Text {
+  words = send(connection, "MISSED").words().list()
+  words.filter(word => time.parse(word) is none).join(" ")
+}
+
+test "a call that nobody answers is missed by all that it reached, unless they declined" {
+  with_server(() => {
+    sign_in(["ann/phone", "bob/phone", "cat/phone"])
+    expect send("ann/phone", "GROUP all ann bob cat dan") == "OK"
+    expect send("ann/phone", "CALL ann/all") == "OK 1"
+    expect send("bob/phone", "DECLINE 1") == "RING 1 ann ann/all | OK | STOP 1 declined"
+    expect send("ann/phone", "HANGUP 1") == "OK"
+    expect heard("cat/phone") == "RING 1 ann ann/all | STOP 1 canceled"
+
+    expect send("ann/phone", "CALL ann/all") == "OK 2"
+    expect send("bob/phone", "ANSWER 2") == "RING 2 ann ann/all | OK | CONNECTED 2 ann phone"
+    expect heard("cat/phone") == "RING 2 ann ann/all | STOP 2 answered_elsewhere"
+    expect heard("ann/phone") == "CONNECTED 2 bob phone"
+
+    sign_in(["dan/phone"])
+    expect missed("ann/phone") == "OK 0" and missed("bob/phone") == "OK 0"
+    expect missed("cat/phone") == "OK 1 | MISSED 1 ann ann/all"
+    expect missed("dan/phone") == "OK 1 | MISSED 2 ann ann/all"
+  })
+}
+
+test "clearing missed calls leaves those that came later, even across a restart" {
+  with_server(() => {
+    sign_in(["ann/phone"])
+    expect send("ann/phone", "CALL bob") == "OK 1 | FAILED 1 offline"
+    power_loss()
+    start([])
+    sign_in(["cat/phone"])
+    expect send("cat/phone", "CALL bob") == "OK 1 | FAILED 1 offline"
+
+    sign_in(["bob/phone"])
+    expect missed("bob/phone") == "OK 2 | MISSED 2 cat bob | MISSED 1 ann bob"
+    expect send("cat/phone", "CLEAR 2") == "OK" and send("bob/phone", "CLEAR 1") == "OK"
+    expect missed("bob/phone") == "OK 1 | MISSED 2 cat bob"
+  })
+}
+
+test "a call that's ringing at a shutdown is missed" {
+  with_server(() => {
+    sign_in(["ann/phone", "bob/phone"])
+    expect send("ann/phone", "CALL bob") == "OK 1"
+    since = checkpoint()
+    simulate(only: [], () => send_sigterm())
+    expect since.exit_codes() == [0]
+
+    start([])
+    sign_in(["bob/laptop"])
+    expect missed("bob/laptop") == "OK 1 | MISSED 1 ann bob"
+  })
+}
+
+test "a call that's missed while the disk is full is listed once there's room, and never left out" {
+  with_server(() => {
+    sign_in(["ann/phone"])
+    set_disk_fault(:full)
+    expect send("ann/phone", "CALL bob") == "OK 1 | FAILED 1 offline"
+    sign_in(["bob/phone"])
+    expect missed("ann/phone") == "OK 0" and missed("bob/phone") == ""
+    wait(5s)
+    expect heard("bob/phone") == "ERR down"
+
+    set_disk_fault(:ok)
+    wait(10s)
+    expect missed("bob/phone") == "OK 1 | MISSED 1 ann bob"
+  })
+}
+
+test "whatever fails, a missed call is listed at most once, and stays once it has been listed" {
+  with_server(() => {
+    sign_in(["ann/phone", "bob/phone"])
+    expect send("ann/phone", "CALL bob") == "OK 1" and heard("bob/phone") == "RING 1 ann bob"
+    seen = simulate(() => {
+      _ = send("ann/phone", "HANGUP 1")
+      missed("bob/phone")
+    })
+
+    wait(10s)
+    sign_in(["bob/laptop"])
+    listed = missed("bob/laptop")
+    expect listed == "OK 1 | MISSED 1 ann bob" or (listed == "OK 0" and not seen.contains("MISSED"))
   })
 }

@@ -1,4 +1,6 @@
 // Reads the lines that a device sends, and writes the ones that it's sent. README.md lists them.
+import time
+import ./missed { MissedCall, MissedNumber }
 import ./names { CallId, Device, GroupName, Name, Target }
 import ./tree { Condition, Reason }
 
@@ -24,8 +26,9 @@ pub type Edit =
   | remove_group(Name)
   | forward(Condition, to: Target)
   | unforward(Condition)
+  | clear_missed(through: MissedNumber)
 
-pub type Request = ping | action(Action) | save(Edit) | list_groups | list_rules
+pub type Request = ping | action(Action) | save(Edit) | list_groups | list_rules | list_missed
 
 // Why a request was refused. The client is sent the case's name.
 pub type Refusal =
@@ -85,6 +88,8 @@ pub fn parse_request(line: [u8]) -> Request fails Refusal {
     ["FORWARD", condition, to] => :save(:forward(parse_condition(condition), parse_target(to)))
     ["UNFORWARD", condition] => :save(:unforward(parse_condition(condition)))
     ["RULES"] => :list_rules
+    ["MISSED"] => :list_missed
+    ["CLEAR", number] => :save(:clear_missed(parse_number(number)))
     [verb, ..] if verbs.has(verb) => fail Refusal.bad_arguments
     else => fail Refusal.unknown_command
   }
@@ -92,7 +97,7 @@ pub fn parse_request(line: [u8]) -> Request fails Refusal {
 
 const verbs: List<Text> = [
   "PING", "CALL", "ANSWER", "DECLINE", "HANGUP", "SAY", "GROUP", "UNGROUP", "GROUPS", "FORWARD",
-  "UNFORWARD", "RULES",
+  "UNFORWARD", "RULES", "MISSED", "CLEAR",
 ]
 
 // The message is the rest of the line, with its spaces as they are.
@@ -125,6 +130,12 @@ pub fn group_listing(groups: [(GroupName, List<Target>)]) -> Text {
 
 pub fn rule_listing(rules: [(Condition, Target)]) -> Text {
   listing(rules.map(((condition, to)) => "RULE {condition.name} {to.word()}\n"))
+}
+
+pub fn missed_listing(calls: [(MissedNumber, MissedCall)]) -> Text {
+  listing(calls.map(((number, call)) => {
+    "MISSED {number} {time.format(call.at)} {call.caller} {call.dialed.word()}\n"
+  }))
 }
 
 pub fn Event.line(self) -> Text {

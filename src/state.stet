@@ -2,18 +2,22 @@
 // end with the process.
 import server/saved_state
 import server/store
+import ./missed { Entry, MissedCall, MissedNumber }
 import ./names { GroupName, Name, Target }
 import ./protocol { Edit, Refusal }
 import ./tree { Condition }
 
 pub const max_groups_per_person = 100
 pub const max_group_size = 100
+pub const max_missed_per_person = 200  // Older ones are dropped.
 
 data Group { members: List<Target> }
 
 pub type State {
   groups: store.Table<(Name, Name), Group> = store.Table(),
   forwarding: store.Table<(Name, Text), Target> = store.Table(),  // by person and condition
+  missed: store.Table<(Name, MissedNumber), MissedCall> = store.Table(),
+  pub readonly last_missed: MissedNumber = 0,
 }
 
 pub State is store.Tables
@@ -45,6 +49,11 @@ pub fn State.apply(edit self, person: Name, change: Edit, is_person: fn(Name) ->
       @forwarding.put((person, condition.name), to)
     }
     :unforward(condition) => @forwarding.remove((person, condition.name))
+    :clear_missed(through) => {
+      for key in @missed.all().under(person).through((person, through)).keys() {
+        @missed.remove(key)
+      }
+    }
   }
 }
 
@@ -80,4 +89,24 @@ pub fn State.forwards_to(self, person: Name, condition: Condition) -> Target? {
 
 pub fn State.rules_of(self, person: Name) -> List<(Condition, Target)> {
   Condition.all.filter_map(condition => (condition, try @forwards_to(person, condition)))
+}
+
+// ## Missed calls
+
+// Skips the entries that have been added before, since a save that seemed to fail may have worked.
+pub fn State.add_missed(edit self, entries: [Entry]) {
+  for Entry { number, person, call } in entries {
+    if number <= @last_missed { continue }
+
+    @last_missed = number
+    @missed.insert((person, number), call)
+    if @missed.count_under(person) > max_missed_per_person {
+      for oldest in @missed.all().under(person).limit(1).keys() { @missed.remove(oldest) }
+    }
+  }
+}
+
+// The newest comes first.
+pub fn State.missed_by(self, person: Name) -> List<(MissedNumber, MissedCall)> {
+  @missed.all().under(person).reversed().to_list().map((((_, number), call)) => (number, call))
 }

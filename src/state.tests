@@ -14,3 +14,28 @@ test "a person has up to 100 groups, of up to 100 members" {
   set_group(edit saved, "an", "extra", 1)
   expect saved.groups_of("ann").size == 100 and saved.groups_of("an").size == 1
 }
+
+fn entry(number: Int, person: Name) -> Entry {
+  Entry {
+    number,
+    person,
+    call: MissedCall { at: Moment.epoch(), caller: "cat", dialed: :person(person) },
+  }
+}
+
+fn numbers(saved: State, person: Name) -> List<Int> { saved.missed_by(person).map(row => row.0) }
+
+test "a save that's repeated neither doubles a missed call nor brings back a cleared one" {
+  var saved = State()
+  saved.add_missed([entry(1, "ann"), entry(2, "bob"), entry(3, "ann")])
+  saved.apply("ann", :clear_missed(2), _ => true)
+  saved.add_missed([entry(1, "ann"), entry(2, "bob"), entry(3, "ann"), entry(4, "ann")])
+  expect numbers(saved, "ann") == [4, 3] and numbers(saved, "bob") == [2]
+}
+
+test "a person's latest 200 missed calls are kept" {
+  var saved = State()
+  saved.add_missed([entry(1, "bob")])
+  saved.add_missed(List.filled_by(205, i => entry(i + 2, "ann")))
+  expect numbers(saved, "ann") == List.filled_by(200, i => 206 - i) and numbers(saved, "bob") == [1]
+}

@@ -1,6 +1,7 @@
 // Who is signed in, and the calls between them. Nothing here waits or uses a port: each method
 // changes the switchboard, and leaves notices of what the devices have to be told.
 import shared_state { Queue, Table, Visitor }
+import ./missed { Backlog, MissedCall, MissedNumber }
 import ./names { CallId, Device, DeviceId, Name, Target }
 import ./protocol { Action, EndCause, Event, Refusal, StopCause }
 import ./race { Race, Signal }
@@ -11,7 +12,7 @@ const max_devices_per_person = 16
 const max_incoming_calls = 100  // Someone who has this many calls ringing is busy.
 
 // What a change needs to know of things outside the switchboard.
-pub data World { time: MonotonicTime, saved: Frozen<State> }
+pub data World { time: MonotonicTime, date: Moment, saved: Frozen<State> }
 
 pub data Notice { to: DeviceId, event: Event }
 
@@ -20,10 +21,15 @@ pub data Notice { to: DeviceId, event: Event }
 data Seat { call: CallId, device: Device, peer: Device? = none }
 
 // Each of the `incoming` calls is ringing all of the `devices`. Someone who has a seat has none.
-data Person { devices: List<Device> = [], seat: Seat? = none, incoming: List<CallId> = [] }
+data Person {
+  devices: List<Device> = [],
+  seat: Seat? = none,
+  incoming: List<CallId> = [],
+  last_missed: MissedNumber = 0,
+}
 
 // A call that's still ringing.
-data Attempt { caller: Device, dialed: Target, tree: Tree, race: Race }
+data Attempt { caller: Device, dialed: Target, placed_at: Moment, tree: Tree, race: Race }
 
 data Deadline { time: MonotonicTime, call: CallId }
 
@@ -32,13 +38,14 @@ pub type Switchboard {
   people: Table<Name, Person> = Table(),
   attempts: Table<CallId, Attempt> = Table(),
   deadlines: Queue<Deadline> = Queue(),  // in order, since everyone rings for the same time
+  pub unsaved: Backlog,
   sign_in_count: Int = 0,
   call_count: Int = 0,
   notices: List<Notice> = [],
 }
 
-pub fn Switchboard.new(people: [Name], ring_time: Duration) -> Switchboard {
-  var board = Switchboard { ring_time }
+pub fn Switchboard.new(people: [Name], ring_time: Duration, saved: State) -> Switchboard {
+  var board = Switchboard { ring_time, unsaved: Backlog(saved.last_missed) }
   for name in people { board.people.put(name, Person {}) }
   board
 }
@@ -47,6 +54,7 @@ pub fn Switchboard.visit_tables(edit self, edit visitor: Visitor) {
   @people.visit(edit visitor)
   @attempts.visit(edit visitor)
   @deadlines.visit(edit visitor)
+  @unsaved.visit_tables(edit visitor)
 }
 
 // Returns what the devices have to be told, in order, since this was last called.
@@ -147,9 +155,11 @@ fn Switchboard.place(edit self, world: World, caller: Device, dialed: Target) ->
     return earlier
   }
 
+  if @unsaved.is_full() { fail Refusal.down }
+
   @call_count += 1
   call = CallId(@call_count)
-  @attempts.put(call, Attempt { caller, dialed, tree, race: Race() })
+  @attempts.put(call, Attempt { caller, dialed, placed_at: world.date, tree, race: Race() })
   @ring_people(world, call, to_ring)
   @fail_if_hopeless(call)
   if @attempts.has(call) { @take_seat(world, Seat { call, device: caller }) }
@@ -246,6 +256,27 @@ pub fn Switchboard.expire_next(edit self, world: World) {
   for person in attempt.tree.overdue(time) { @give_up_on(world, call, person, :no_answer) }
 }
 
+// ## Missed calls
+
+fn Switchboard.record_missed(edit self, call: CallId) {
+  attempt = @attempts.at(call)
+  missed = MissedCall {
+    at: attempt.placed_at,
+    caller: attempt.caller.person,
+    dialed: attempt.dialed,
+  }
+
+  for person, branch in attempt.tree.branches {
+    if branch is :ended(:declined) { continue }
+    @people.at_to_edit(person).last_missed = @unsaved.add(person, missed)
+  }
+}
+
+// Returns the number of the last call that the person has missed since the server started, or 0.
+pub fn Switchboard.last_missed(self, person: Name) -> MissedNumber {
+  @people.at(person).last_missed
+}
+
 // ## Signals
 
 fn Switchboard.ring_device(edit self, call: CallId, device: DeviceId) {
@@ -263,6 +294,7 @@ fn Switchboard.finish(edit self, call: CallId, winner: DeviceId?, cause: StopCau
     @people.at_to_edit(person).incoming.retain(other => other != call)
   }
 
+  if winner is none { @record_missed(call) }
   @attempts.remove(call)
 }
 

@@ -86,6 +86,10 @@ fn run(device: Device, request: Request, tokens: config.Tokens) -> Text? fails R
     }
     :list_groups => protocol.group_listing(database.state().groups_of(device.person))
     :list_rules => protocol.rule_listing(database.state().rules_of(device.person))
+    :list_missed => {
+      if not hub.wait_for_missed_calls(device.person) { fail Refusal.down }
+      protocol.missed_listing(database.state().missed_by(device.person))
+    }
   }
 }
 
