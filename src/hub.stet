@@ -131,7 +131,11 @@ pub fn run_timer() {
     deadline = next_deadline() else panic("only this task removes a deadline")
     if tasks.sleep(deadline - Clock.monotonic()) is not :woke { return }
 
-    change((hub, _, world) => hub.board.expire_next(world))
+    // A deadline is removed in a change of its own, so a panic in one call can't hold up the rest.
+    due = change((hub, _, world) => hub.board.take_due(world.time)) else continue
+    tasks.isolated(() => change((hub, _, world) => hub.board.expire(world, due))) catch report {
+      Log.line("call {Int(due.call)} couldn't be timed out: {report}")
+    }
   }
 }
 

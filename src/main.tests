@@ -569,3 +569,24 @@ test "whatever fails, a missed call is listed at most once, and stays once it ha
     expect listed == "OK 1 | MISSED 1 ann bob" or (listed == "OK 0" and not seen.contains("MISSED"))
   })
 }
+
+// ## Allowances
+
+test "a person may place 120 calls a minute, from all of their devices together" {
+  with_server(() => {
+    sign_in(["ann/phone", "ann/laptop", "cat/phone"])
+    replies = send("ann/phone", "CALL bob\n".repeat(120) + "CALL bob")
+    expect replies.ends_with("OK 120 | FAILED 120 offline | ERR try_later")
+    expect send("ann/laptop", "CALL bob") == "ERR try_later"
+    expect send("cat/phone", "CALL bob") == "OK 121 | FAILED 121 offline"
+    wait(2m)
+    expect send("ann/laptop", "CALL bob") == "OK 122 | FAILED 122 offline"
+  })
+}
+
+test "a person may sign in 120 times a minute" {
+  with_server(() => {
+    replies = List.filled_by(121, i => send("try-{i}", "HELLO {token_of("ann")} phone"))
+    expect replies.count(reply => reply == "OK ann") == 120 and replies[120] == "ERR try_later"
+  })
+}

@@ -31,7 +31,7 @@ data Person {
 // A call that's still ringing.
 data Attempt { caller: Device, dialed: Target, placed_at: Moment, tree: Tree, race: Race }
 
-data Deadline { time: MonotonicTime, call: CallId }
+pub data Deadline { time: MonotonicTime, call: CallId }
 
 pub type Switchboard {
   ring_time: Duration,
@@ -246,13 +246,15 @@ fn Switchboard.fail_if_hopeless(edit self, call: CallId) {
 
 pub fn Switchboard.next_deadline(self) -> MonotonicTime? { @deadlines.first()?.time }
 
-// Deals with the next deadline, if its time has come. Its call may have ended long ago.
-pub fn Switchboard.expire_next(edit self, world: World) {
-  Deadline { time, call } = @deadlines.first() else return
-  if time > world.time { return }
-
+// Removes the next deadline and returns it, if its time has come.
+pub fn Switchboard.take_due(edit self, now: MonotonicTime) -> Deadline? {
+  if (try @next_deadline()) > now { return none }
   @deadlines.pop_front()
-  attempt = @attempts.get(call) else return
+}
+
+pub fn Switchboard.expire(edit self, world: World, deadline: Deadline) {
+  Deadline { time, call } = deadline
+  attempt = @attempts.get(call) else return  // The call has been answered, or has ended.
   for person in attempt.tree.overdue(time) { @give_up_on(world, call, person, :no_answer) }
 }
 

@@ -5,6 +5,7 @@ import tasks
 import server/auth_throttle
 import server/config
 import server/listener
+import server/rate
 import server/rules
 import ./hub { Session }
 import ./names { Device, Name }
@@ -12,6 +13,10 @@ import ./protocol { Edit, Event, Farewell, Refusal, Request, max_line_size }
 import ./state { database }
 
 const max_hello_size = 512
+
+// Each of these makes work for other people's devices, so each person has an allowance of them.
+const call_rate = rate.Rate { name: "calls", n: 120, per: 1m }
+const sign_in_rate = rate.Rate { name: "sign-ins", n: 120, per: 1m }
 
 pub const options: listener.Options = listener.Options {
   idle_timeout: 10s,  // This is for signing in.
@@ -68,6 +73,7 @@ fn sign_in(socket: net.Conn, line: [u8], tokens: config.Tokens) -> Session fails
     :try_later => fail Refusal.try_later
   }
 
+  if not rate.spend(sign_in_rate, person, 1) { fail Refusal.try_later }
   hub.sign_in(person, hello.device)
 }
 
@@ -77,6 +83,10 @@ fn run(device: Device, request: Request, tokens: config.Tokens) -> Text? fails R
   match request {
     :ping => "OK\n"
     :action(action) => {
+      if action is :call(_) and not rate.spend(call_rate, device.person, 1) {
+        fail Refusal.try_later
+      }
+
       hub.act(device, action)
       none
     }
