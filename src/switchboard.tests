@@ -1,3 +1,6 @@
+import random
+import ./model { Model, Phone }
+
 fn empty_world() -> World {
   World { time: MonotonicTime.distant_past(), date: Moment.epoch(), saved: Frozen.of(State()) }
 }
@@ -29,4 +32,169 @@ test "no call is placed while too many missed calls are waiting for the disk" {
   expect board.act(world, phone, :call(:person("bob"))) fails :down
   board.unsaved.forget_through(1)
   expect board.act(world, phone, :call(:person("bob"))) == CallId(2)
+}
+
+// ## Random days
+
+const people: List<Text> = ["ann", "bob", "cat", "dan", "eve"]
+const targets: List<Text> = people + ["ann/team", "bob/team"]
+const conditions: List<Text> = ["always", "offline", "no_answer", "busy", "declined"]
+
+// The real switchboard and the model, which are given the same steps.
+type Trial {
+  rng: random.Rng,
+  board: Switchboard,
+  world: World,
+  model: Model = Model(),
+  devices: List<Device> = [],
+  history: List<Notice> = [],
+}
+
+fn as_phone(device: Device) -> Phone {
+  Phone { id: Int(device.id), person: device.person, name: device.name }
+}
+
+fn Trial.pick(edit self, words: [Text]) -> Text { words[@rng.below(words.size)] }
+
+fn Trial.sign_in(edit self) {
+  owner = name(@pick(people))
+  kind = name(@pick(["phone", "laptop"]))
+  device = @board.sign_in(@world, owner, kind)
+  @devices.retain(other => (other.person, other.name) != (device.person, device.name))
+  @devices.push(device)
+  @model.sign_in(as_phone(device))
+}
+
+fn Trial.sign_out(edit self, device: Device) {
+  @devices.retain(other => other != device)
+  @board.sign_out(@world, device)
+  @model.sign_out(as_phone(device))
+}
+
+fn Trial.wait(edit self) {
+  @world.time += 15s
+  while @board.take_due(@world.time) is some(deadline) { @board.expire(@world, deadline) }
+
+  @model.wait(15)
+}
+
+// Returns whether the request was accepted.
+fn Trial.save(edit self, person: Str, line: Str) -> Bool {
+  :save(change) = protocol.parse_request(line) else panic("{line} saves nothing")
+  @world.saved.edit_value(saved => saved.apply(name(person), change, _ => true)) catch _ {
+    return false
+  }
+
+  true
+}
+
+fn Trial.change_routes(edit self) {
+  person = @pick(people)
+  owner = @pick(["ann", "bob"])
+  condition = @pick(conditions)
+  members = List.filled_by(1 + @rng.below(4), _ => @pick(targets))
+  match @rng.below(10) {
+    0..=2 => if @save(person, "FORWARD {condition} {members[0]}") {
+      @model.rules[(person, condition)] = members[0]
+    }
+    3..=5 => if @save(person, "UNFORWARD {condition}") {
+      @model.rules.swap_remove((person, condition))
+    }
+    6 => if @save(owner, "UNGROUP team") { @model.groups.swap_remove("{owner}/team") }
+    else => if @save(owner, "GROUP team {members.join(" ")}") {
+      @model.groups["{owner}/team"] = members
+    }
+  }
+}
+
+fn Trial.request(edit self, device: Device, line: Str) -> Text {
+  :action(action) = protocol.parse_request(line) else panic("{line} isn't an action")
+  placed = @board.act(@world, device, action) catch refusal { return "ERR {refusal.name}" }
+  if placed is some(call) { "OK {Int(call)}" } else { "OK" }
+}
+
+fn Trial.step(edit self) {
+  if @rng.below(10) >= @devices.size { return @sign_in() }
+
+  device = @devices[@rng.below(@devices.size)]
+  phone = as_phone(device)
+
+  // Most requests are about a call that the person has to do with, but some are stale or meddling.
+  person = copy @board.people.at(device.person)
+  call = @rng.choice(person.incoming) else person.seat?.call
+  id = if call is some(own) and @rng.below(5) > 0 {
+    Int(own)
+  } else {
+    max(@board.call_count - @rng.below(3), 0)
+  }
+
+  match @rng.below(20) {
+    0..=5 => {
+      dialed = @pick(targets)
+      reply = @request(device, "CALL {dialed}")
+      expect reply == @model.call(phone, dialed, reply.trim_prefix("OK ").to_int())
+    }
+    6 | 7 => expect @request(device, "ANSWER {id}") == @model.answer(phone, id)
+    8 | 9 => expect @request(device, "DECLINE {id}") == @model.decline(phone, id)
+    10..=12 => expect @request(device, "HANGUP {id}") == @model.hang_up(phone, id)
+    13 => expect @request(device, "SAY {id} hi") == @model.say(phone, id, "hi")
+    14 => @sign_out(device)
+    15 | 16 => @wait()
+    else => @change_routes()
+  }
+}
+
+fn Trial.compare(edit self) {
+  notices = @board.take_notices()
+  told = notices.map(notice => "{Int(notice.to)} {notice.event.line().trim_end()}")
+  expect told.sorted() == replace(edit @model.told, []).sorted()
+  @history.extend(notices)
+
+  entries = @board.unsaved.oldest(100)
+  listed = entries.map(entry => "{entry.person} {entry.call.caller} {entry.call.dialed.word()}")
+  expect listed.sorted() == replace(edit @model.missed, []).sorted()
+  @board.unsaved.forget_through(Int.max_value())
+}
+
+// Checks rules 1 to 3 against what the devices were told, without the model.
+fn check_ringing(history: [Notice]) {
+  var is_ringing = Map<(CallId, DeviceId), Bool>(), connected = Map<CallId, Int>()
+  for Notice { to, event } in history {
+    match event {
+      :ring(call, _, _) => {
+        expect not is_ringing.has((call, to)) and not connected.has(call)
+        is_ringing[(call, to)] = true
+      }
+      :stop(call, _) => {
+        expect is_ringing.get((call, to)) == true
+        is_ringing[(call, to)] = false
+      }
+      :connected(call, _) => {
+        connected.increment(call)
+        is_ringing[(call, to)] = false
+      }
+      else => {}
+    }
+  }
+
+  expect connected.all((_, ends) => ends == 2) and not is_ringing.values().has(true)
+}
+
+test "the switchboard agrees with a plain model, and leaves nothing ringing" (seed: u64) {
+  world = empty_world()
+  board = Switchboard(people.map(person => name(person)), 30s, world.saved)
+  var trial = Trial { rng: random.new(seed), board, world }
+  for _ in 0..300 {
+    trial.step()
+    trial.compare()
+  }
+
+  // That's long enough for a call to ring each of the other people in turn.
+  for _ in 0..2 * (people.size - 1) {
+    trial.wait()
+    trial.compare()
+  }
+
+  check_ringing(trial.history)
+  expect trial.board.attempts.is_empty() and trial.board.next_deadline() is none
 }
