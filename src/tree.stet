@@ -40,9 +40,27 @@ pub fn Tree.grow(
   saved: State,
   try_person: fn(Name) -> Branch?,
 ) -> List<Name> {
+  // However the groups and rules loop, this ends. It names nobody twice, nobody whom the call had
+  // already reached, and never the caller.
+  claim terminates
+  claim every person in result {
+    result.count(other => other == person) == 1
+      and not (old @branches).has(person)
+      and person != @caller
+  }
+
   var to_ring = List<Name>(), waiting = Deque<Target>()
   waiting.push_back(start)
   while waiting.pop_front() is some(target) {
+    decreases (max_names - @branches.size - @groups.size, waiting.size)
+    invariant every person, _ in old @branches { @branches.has(person) }
+    invariant every person in to_ring {
+      to_ring.count(other => other == person) == 1
+        and @branches.has(person)
+        and not (old @branches).has(person)
+        and person != @caller
+    }
+
     if @has_reached(target) { continue }
     if @branches.size + @groups.size >= max_names {
       @is_cut_short = true
