@@ -28,8 +28,9 @@ data Person {
   last_missed: MissedNumber = 0,
 }
 
-// A call that's still ringing.
-data Attempt { caller: Device, dialed: Target, placed_at: Moment, tree: Tree, race: Race }
+// A call that's still ringing. Its race is in a row of its own, since a change copies each row that
+// it edits, and a device that comes or goes seldom changes the tree.
+data Attempt { caller: Device, dialed: Target, placed_at: Moment, tree: Tree }
 
 pub data Deadline { time: MonotonicTime, call: CallId }
 
@@ -37,6 +38,7 @@ pub type Switchboard {
   ring_time: Duration,
   people: Table<Name, Person> = Table(),
   attempts: Table<CallId, Attempt> = Table(),
+  races: Table<CallId, Race> = Table(),
   deadlines: Queue<Deadline> = Queue(),  // in order, since everyone rings for the same time
   pub unsaved: Backlog,
   sign_in_count: Int = 0,
@@ -53,6 +55,7 @@ pub fn Switchboard.new(people: [Name], ring_time: Duration, saved: State) -> Swi
 pub fn Switchboard.visit_tables(edit self, edit visitor: Visitor) {
   @people.visit(edit visitor)
   @attempts.visit(edit visitor)
+  @races.visit(edit visitor)
   @deadlines.visit(edit visitor)
   @unsaved.visit_tables(edit visitor)
 }
@@ -124,8 +127,8 @@ pub fn Switchboard.act(edit self, world: World, device: Device, action: Action) 
 
 // A call that's over and one that's someone else's get the same refusal, here and in `seat_of`.
 fn Switchboard.check_rings(self, call: CallId, device: Device) fails Refusal {
-  attempt = @attempts.get(call) else fail Refusal.gone
-  if not attempt.race.is_ringing(device.id) { fail Refusal.gone }
+  race = @races.get(call) else fail Refusal.gone
+  if not race.is_ringing(device.id) { fail Refusal.gone }
 }
 
 fn Switchboard.seat_of(self, call: CallId, device: Device) -> Seat fails Refusal {
@@ -159,7 +162,8 @@ fn Switchboard.place(edit self, world: World, caller: Device, dialed: Target) ->
 
   @call_count += 1
   call = CallId(@call_count)
-  @attempts.put(call, Attempt { caller, dialed, placed_at: world.date, tree, race: Race() })
+  @attempts.put(call, Attempt { caller, dialed, placed_at: world.date, tree })
+  @races.put(call, Race())
   @ring_people(world, call, to_ring)
   @fail_if_hopeless(call)
   if @attempts.has(call) { @take_seat(world, Seat { call, device: caller }) }
@@ -282,22 +286,23 @@ pub fn Switchboard.last_missed(self, person: Name) -> MissedNumber {
 // ## Signals
 
 fn Switchboard.ring_device(edit self, call: CallId, device: DeviceId) {
-  @send_signals(call, @attempts.at_to_edit(call).race.ring(device))
+  @send_signals(call, @races.at_to_edit(call).ring(device))
 }
 
 fn Switchboard.stop_device(edit self, call: CallId, device: DeviceId, reason: Reason) {
-  @send_signals(call, @attempts.at_to_edit(call).race.stop(device), :gave_up(reason))
+  @send_signals(call, @races.at_to_edit(call).stop(device), :gave_up(reason))
 }
 
 // Ends a call's ringing, with or without a winner.
 fn Switchboard.finish(edit self, call: CallId, winner: DeviceId?, cause: StopCause) {
-  @send_signals(call, @attempts.at_to_edit(call).race.finish(winner), cause)
+  @send_signals(call, @races.at_to_edit(call).finish(winner), cause)
   for person in @attempts.at(call).tree.ringing() {
     @people.at_to_edit(person).incoming.retain(other => other != call)
   }
 
   if winner is none { @record_missed(call) }
   @attempts.remove(call)
+  @races.remove(call)
 }
 
 // Only this sends RING or STOP, or tells a device that it won, so the race's rules hold for what

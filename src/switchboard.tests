@@ -196,5 +196,6 @@ test "the switchboard agrees with a plain model, and leaves nothing ringing" (se
   }
 
   check_ringing(trial.history)
-  expect trial.board.attempts.is_empty() and trial.board.next_deadline() is none
+  expect trial.board.attempts.is_empty() and trial.board.races.is_empty()
+  expect trial.board.next_deadline() is none
 }

@@ -2,7 +2,9 @@
 import ./names { GroupName, Name, Target }
 import ./state { State }
 
-const max_names = 1_000  // the people and groups that one call may reach
+// The people and groups that one call may reach. Each change to a call copies its tree, so when all
+// of its people disconnect at once, the work grows with the square of this.
+const max_names = 250
 
 // When a person's rule passes a call on.
 pub type Condition = always | offline | no_answer | busy | declined

@@ -45,16 +45,16 @@ test "groups that contain each other ring each member once" {
   expect tree.grow(target("ann/a"), saved, ring) == ["bob", "cat", "dan"]
 }
 
-test "a call reaches up to 1,000 names" {
-  // With the 10 groups of them and the one above those, 989 people make 1,000 names.
-  count = each(989, 990)
+test "a call reaches up to 250 names" {
+  // With the 3 groups of them and the one above those, 246 people make 250 names.
+  count = each(246, 247)
   var saved = State(), tree = Tree("ann")
   people = List.filled_by(count, i => "p{i}")
-  for i in 0..10 {
+  for i in 0..3 {
     set_group(edit saved, "ann/g{i}", people[i * 100..].first_items(100))
   }
 
-  set_group(edit saved, "ann/all", List.filled_by(10, i => "ann/g{i}"))
-  expect tree.grow(target("ann/all"), saved, ring).size == 989
-  expect tree.is_cut_short == (count == 990)
+  set_group(edit saved, "ann/all", List.filled_by(3, i => "ann/g{i}"))
+  expect tree.grow(target("ann/all"), saved, ring).size == 246
+  expect tree.is_cut_short == (count == 247)
 }

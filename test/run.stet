@@ -7,8 +7,8 @@ import io
 import net
 import settings
 
-// With the 11 groups that hold them, these make the 1,000 names that a call may reach.
-const member_count = 989
+// With the 4 groups that hold them, these make the 250 names that a call may reach.
+const member_count = 246
 
 type Client { socket: net.Conn, unread: Text = "" }
 
