@@ -160,9 +160,13 @@ fn has_unsaved() -> Bool {
 pub fn save_missed_calls() fails error.Error {
   while has_unsaved() {
     batch = shared_state.read(Shared, hub => hub.board.unsaved.oldest(max_missed_per_save))
-    last_saved = database.change(rules.no_caller(), (state, _) => {
-      state.add_missed(batch)
-      state.last_missed
+
+    // These calls have already been missed, so a shutdown waits for them to be saved.
+    last_saved = tasks.uncanceled(5s, () => {
+      database.change(rules.no_caller(), (state, _) => {
+        state.add_missed(batch)
+        state.last_missed
+      })
     })
 
     shared_state.change(Shared, (hub, tx) => {

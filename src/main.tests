@@ -538,6 +538,26 @@ test "a call that's ringing at a shutdown is missed" {
   })
 }
 
+test "a missed call is saved even if the shutdown has to cut its caller off" {
+  with_server(() => {
+    sign_in(["ann/phone", "bob/phone"])
+    expect send("ann/phone", "CALL bob") == "OK 1"
+
+    // A line that's never finished holds a connection open for as long as the shutdown allows.
+    for device in ["ann/phone", "bob/phone"] { _ = write_bytes(device, "HANG", 100ms) }
+
+    set_disk_fault(:slow(100ms))
+    since = checkpoint()
+    send_sigterm()
+    expect since.exit_codes() == [0] and checkpoint().at - since.at > 3000
+
+    set_disk_fault(:ok)
+    start([])
+    sign_in(["bob/laptop"])
+    expect missed("bob/laptop") == "OK 1 | MISSED 1 ann bob"
+  })
+}
+
 test "a call that's missed while the disk is full is listed once there's room, and never left out" {
   with_server(() => {
     sign_in(["ann/phone"])
