@@ -381,6 +381,19 @@ test "calls go on while the disk is full" {
   })
 }
 
+test "a slow disk holds up only the request that needs it, and what follows on that connection" {
+  with_server(() => {
+    sign_in(["ann/phone", "bob/phone", "bob/laptop"])
+    set_disk_fault(:slow(5s))
+    expect send("bob/phone", "PING\nGROUP team cat") == "OK"
+    expect send("ann/phone", "CALL bob") == "OK 1"
+    expect heard("bob/laptop") == "RING 1 ann bob"
+    wait(10s)
+    expect heard("bob/phone") == "RING 1 ann bob | OK"
+    set_disk_fault(:ok)
+  })
+}
+
 // ## Forwarding
 
 test "a call goes on to the next person when it's unanswered, and again when it's declined" {

@@ -1,7 +1,6 @@
 // Handles one connection: it signs the device in, and then runs its requests and sends its outbox.
 import error
 import net
-import tasks
 import server/auth_throttle
 import server/config
 import server/listener
@@ -44,7 +43,12 @@ pub fn handle_connection(edit connection: listener.Connection, tokens: config.To
       () => hub.has_output(device.id),
     ) else continue
 
-    reply = run(device, protocol.parse_request(line), tokens) catch refusal {
+    reply = run(
+      edit connection,
+      device,
+      protocol.parse_request(line),
+      tokens,
+    ) catch Refusal(refusal) {
       // The client may be speaking another protocol, so its later lines mustn't run as requests.
       if refusal is :unknown_command { return connection.send(refusal.line()) }
       refusal.line()
@@ -79,7 +83,15 @@ fn sign_in(socket: net.Conn, line: [u8], tokens: config.Tokens) -> Session fails
 
 // Returns the reply, or none if the hub has put it in the outbox. A listing can be too large for
 // that.
-fn run(device: Device, request: Request, tokens: config.Tokens) -> Text? fails Refusal {
+fn run(
+  edit connection: listener.Connection,
+  device: Device,
+  request: Request,
+  tokens: config.Tokens,
+) -> Text? {
+  // These wait for the disk, and a RING that's ready to go mustn't wait with them.
+  if request is :save(_) | :list_missed { connection.flush() }
+
   match request {
     :ping => "OK\n"
     :action(action) => {
