@@ -51,6 +51,10 @@ pub fn Tree.grow(
       and person != @caller
   }
 
+  // Those that it names count as reached from now on, so that a later rule can't pick them again.
+  claim every person in result { @branches.has(person) }
+  claim @caller == old @caller and every person, _ in old @branches { @branches.has(person) }
+
   var to_ring = List<Name>(), waiting = Deque<Target>()
   waiting.push_back(start)
   while waiting.pop_front() is some(target) {
@@ -102,6 +106,7 @@ fn Tree.has_reached(self, target: Target) -> Bool {
 
 pub fn Tree.end_branch(edit self, person: Name, reason: Reason) {
   require @branches.get(person) is some(:ringing(_))
+  claim @caller == old @caller and every other, _ in old @branches { @branches.has(other) }
 
   @branches[person] = :ended(reason)
 }
