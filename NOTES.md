@@ -7,7 +7,8 @@ SPEC.md is a brief, so these are decisions that the owner may want to change.
 - **Which reason is the most useful?** Taken as the one that says the most about the people called: declined, then busy, no answer, offline, and last that the name led to nobody.
 - **Who missed a call?** Taken as everyone that it reached and who didn't decline it, but only if nobody answered.
 - **When is "the same moment"?** Taken as any time while the first call is still ringing.
-- **Who are the people?** Taken as the names in a file of tokens that the operator writes. Any of them may call any other.
+- **Who are the people?** Taken as the names in a file of tokens that the operator writes. Any of them may call any other, or put them in a group or a rule.
+- **May a crash lose a missed call?** Taken as yes, if it was still ringing or hadn't yet been saved, so that no call has to wait for the disk. One that has been listed is never lost, and a shutdown saves them all if the disk works.
 
 ## Rules that must always hold
 1. At most one device wins a call.
@@ -15,5 +16,21 @@ SPEC.md is a brief, so these are decisions that the owner may want to change.
 3. No call rings my device twice, however the groups and forwarding rules loop.
 4. If you and I call each other at the same moment, we end up in one call.
 5. If nobody answers my call, it ends, and I'm told the most useful reason.
-6. A call that nobody answered is in my missed calls once, unless I declined it.
+6. A call that nobody answered is in my missed calls once, unless I declined it or the server crashed before saving it.
 7. Only the other end of my call gets my messages, and nobody outside a call can answer or end it.
+
+## Other rules
+- A call tries each person once, as they are when it reaches them. It doesn't come back to someone who was busy or offline, and a rule or a group that leads back to the caller is passed over.
+- Each person rings for the whole ring time, counted from when the call reaches them. They stop ringing before their rule passes it on.
+- A group or a rule is read when the call comes to it, so an edit affects only what the call hasn't yet followed.
+- A device that signs in while its person is being rung starts to ring. One that reconnects counts as a new device, so it rings again on its new connection, but it doesn't get back a call that it was in.
+- When a person's last device disconnects while ringing, they count as offline at once.
+- Answering a call, or placing one that rings, makes a person busy to the other calls that are ringing them.
+- Two calls cross if each has reached the other's caller, even through groups or rules, and even if that person wasn't rung. That's looked at when the second is placed. If it crosses several, it joins the one whose caller is nearest to the name that was dialed.
+- A call that's too wide at the start is refused. If a later rule takes it to the limit, the names nearest to that rule are tried and the rest aren't.
+- A target has to exist when it's put in a group or a rule. If it's later removed, it leads to nobody. Removing a group or a rule that isn't there is OK.
+- The tokens are read at startup. Someone who no longer has one is passed over, along with their rules, but their groups still work. What's saved belongs to the name, so don't give a name to a second person.
+- Calls end with the server, and their numbers start again at 1. Missed calls have numbers of their own, which go on rising, and the time at which the call was placed.
+- A request that saves, and MISSED, wait for the disk, and that device is sent nothing meanwhile. MISSED gives `down` after 5 seconds, and never a list with a call left out.
+- While the disk is failing, calls go on, until 250,000 missed calls are waiting to be saved. Then CALL gives `down`.
+- A connection has 10 seconds to sign in, and may then be silent for ever. A dead one is found by TCP keepalive, which takes a few minutes, and its person stays in their call until then, unless that device signs in again.
