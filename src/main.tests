@@ -352,6 +352,24 @@ test "two members who call their group at the same moment end up in one call" {
   })
 }
 
+test "a call that crosses several joins the one whose caller is nearest, or else is named first" {
+  (members, joined) = each(
+    ("ann/inner cat", "OK 2 | CONNECTED 2 cat phone"),
+    ("cat bob", "OK 2 | CONNECTED 2 cat phone"),
+    ("bob cat", "OK 1 | CONNECTED 1 bob phone"),
+  )
+  with_server(() => {
+    sign_in(["ann/phone", "bob/phone", "cat/phone"])
+    expect send("ann/phone", "GROUP inner bob") == "OK"
+    expect send("ann/phone", "GROUP all {members}") == "OK"
+    expect send("bob/phone", "CALL ann") == "OK 1" and send("cat/phone", "CALL ann") == "OK 2"
+    expect heard("ann/phone") == "RING 1 bob ann | RING 2 cat ann"
+
+    other = if joined.contains("bob") { 2 } else { 1 }
+    expect send("ann/phone", "CALL ann/all") == "{joined} | STOP {other} busy"
+  })
+}
+
 test "a group is its owner's to change, and outlasts a power failure" {
   with_server(() => {
     sign_in(["ann/phone", "bob/phone"])

@@ -9,18 +9,20 @@ data Call {
   dialed: Text,
   callee: Phone? = none,
   is_live: Bool = true,
-  seen: List<Text> = [],            // the people and groups that it has reached
-  ringing: Map<Text, Int> = Map(),  // until which second
+  seen: List<Text> = [],  // the people and groups that it has reached, nearest first
   outcomes: Map<Text, Text> = Map(),
 }
+
+data Ring { call: Int, person: Text, until_second: Int, is_on: Bool = true }
 
 pub type Model {
   pub groups: Map<Text, List<Text>> = Map(),
   pub rules: Map<(Text, Text), Text> = Map(),
-  pub told: List<Text> = [],    // each is a device's id, and a line
-  pub missed: List<Text> = [],  // each is a person, a caller and a name
+  pub told: List<(Int, Text)> = [],  // each is a device's id, and a line
+  pub missed: List<Text> = [],       // each is a person, a caller and a name
   phones: List<Phone> = [],
   calls: List<Call> = [],
+  rings: List<Ring> = [],  // oldest first
   second: Int = 0,
 }
 
@@ -30,7 +32,7 @@ fn Model.phones_of(self, person: Str) -> List<Phone> {
   @phones.filter(phone => phone.person == person)
 }
 
-fn Model.tell(edit self, phone: Phone, line: Str) { @told.push("{phone.id} {line}") }
+fn Model.tell(edit self, phone: Phone, line: Str) { @told.push((phone.id, line)) }
 
 fn Model.is_in_call(self, person: Str) -> Bool {
   @calls.any(
@@ -38,37 +40,52 @@ fn Model.is_in_call(self, person: Str) -> Bool {
   )
 }
 
-// Returns the people who start to ring.
-fn Model.reach(self, edit call: Call, name: Str) -> List<Text> {
-  if call.seen.has(name) or name == call.caller.person { return [] }
+// Tries these names, then all that they lead to, and so on. Returns the people who start to ring.
+fn Model.reach(self, edit call: Call, names: [Text]) -> List<Text> {
+  if names.is_empty() { return [] }
 
-  call.seen.push(name)
-  if name.has('/') {
-    return (@groups.get(name) else []).flat_map(member => @reach(edit call, member))
+  var to_ring = List<Text>(), further = List<Text>()
+  for name in names {
+    if call.seen.has(name) or name == call.caller.person { continue }
+
+    call.seen.push(name)
+    if name.has('/') {
+      further.append(@groups.get(name) else [])
+    } else if @why_not_rung(name) is some(why) {
+      further.append(@pass_on(edit call, name, why))
+    } else {
+      to_ring.push(name)
+    }
   }
 
-  if @rules.has((name, "always")) { return @pass_on(edit call, name, "always") }
-  if @phones_of(name).is_empty() { return @pass_on(edit call, name, "offline") }
-  if @is_in_call(name) { return @pass_on(edit call, name, "busy") }
-
-  call.ringing[name] = @second + 30
-  [name]
+  to_ring + @reach(edit call, further)
 }
 
+fn Model.why_not_rung(self, person: Str) -> Text? {
+  if @rules.has((person, "always")) { return "always" }
+  if @phones_of(person).is_empty() { return "offline" }
+  if @is_in_call(person) { return "busy" }
+  none
+}
+
+// Returns the name that the person's rule leads to, if they have one.
 fn Model.pass_on(self, edit call: Call, person: Str, why: Str) -> List<Text> {
-  call.ringing.swap_remove(person)
   call.outcomes[person] = why
-  @reach(edit call, @rules.get((person, why)) else return [])
+  [@rules.get((person, why)) else return []]
 }
 
 // Saves a call that has changed, rings these people, and fails it if nobody is ringing.
 fn Model.go_on(edit self, call: Call, to_ring: [Text]) {
   @calls[call.id - 1] = call
+  for person in to_ring {
+    @rings.push(Ring { call: call.id, person, until_second: @second + 30 })
+  }
+
   for phone in to_ring.flat_map(person => @phones_of(person)) {
     @tell(phone, "RING {call.id} {call.caller.person} {call.dialed}")
   }
 
-  if not call.ringing.is_empty() { return }
+  if not @rings_of(call.id).is_empty() { return }
 
   best =
     ["declined", "busy", "no_answer", "offline"].first_where(why => call.outcomes.values().has(why))
@@ -87,21 +104,32 @@ fn Model.miss(edit self, call: Call) {
 fn Model.give_up(edit self, id: Int, person: Str, why: Str) {
   for phone in @phones_of(person) { @tell(phone, "STOP {id} {why}") }
 
+  for edit ring in @rings {
+    if (ring.call, ring.person) == (id, person) { ring.is_on = false }
+  }
+
   var call = copy @calls[id - 1]
-  to_ring = @pass_on(edit call, person, why)
+  next = @pass_on(edit call, person, why)
+  to_ring = @reach(edit call, next)
   @go_on(call, to_ring)
 }
 
+fn Model.rings_of(self, id: Int) -> List<Ring> {
+  @rings.filter(ring => ring.is_on and ring.call == id)
+}
+
 fn Model.calls_ringing(self, person: Str) -> List<Call> {
-  @calls.filter(call => call.ringing.has(person))
+  @rings.filter(ring => ring.is_on and ring.person == person).map(ring => @calls[ring.call - 1])
 }
 
 fn Model.stop_all(edit self, id: Int, why: Str, except: Phone?) {
-  for phone in @phones.filter(phone => @calls[id - 1].ringing.has(phone.person)) {
+  for phone in @rings_of(id).flat_map(ring => @phones_of(ring.person)) {
     if except != phone { @tell(phone, "STOP {id} {why}") }
   }
 
-  @calls[id - 1].ringing.clear()
+  for edit ring in @rings {
+    if ring.call == id { ring.is_on = false }
+  }
 }
 
 fn Model.connect(edit self, id: Int, phone: Phone) {
@@ -157,30 +185,31 @@ pub fn Model.sign_out(edit self, phone: Phone) {
 
 pub fn Model.wait(edit self, seconds: Int) {
   @second += seconds
-  for call in copy @calls {
-    for person, until in call.ringing {
-      if until <= @second { @give_up(call.id, person, "no_answer") }
+
+  // Calls time out in the order that they began to ring, each for all whom it began to ring then.
+  for due in @rings.filter(ring => ring.until_second <= @second) {
+    for ring in @rings_of(due.call) {
+      if ring.until_second == due.until_second { @give_up(ring.call, ring.person, "no_answer") }
     }
   }
+
+  @rings.retain(ring => ring.until_second > @second)
 }
 
-// This and the rest return the reply. If the call crosses several, it joins the one that's
-// `preferred`.
-pub fn Model.call(edit self, phone: Phone, dialed: Str, preferred: Int?) -> Text {
+// This and the rest return the reply.
+pub fn Model.call(edit self, phone: Phone, dialed: Str) -> Text {
   if @is_in_call(phone.person) { return "ERR in_call" }
   if dialed.has('/') and not @groups.has(dialed) { return "ERR unknown_name" }
   if dialed == phone.person { return "ERR self_call" }
 
   var call = Call { id: @calls.size + 1, caller: phone, dialed }
-  to_ring = @reach(edit call, dialed)
+  to_ring = @reach(edit call, [dialed])
   crossed = @calls
     .filter(other => other.is_live and other.callee is none)
     .filter(other => other.seen.has(phone.person) and call.seen.has(other.caller.person))
-    .map(other => other.id)
-  if crossed.first() is some(first) {
-    id = if preferred is some(choice) and crossed.has(choice) { choice } else { first }
-    @connect(id, phone)
-    return "OK {id}"
+  if crossed.min_by(other => call.seen.find(other.caller.person) else 0) is some(nearest) {
+    @connect(nearest.id, phone)
+    return "OK {nearest.id}"
   }
 
   @calls.push(call)

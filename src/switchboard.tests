@@ -131,8 +131,7 @@ fn Trial.step(edit self) {
   match @rng.below(20) {
     0..=5 => {
       dialed = @pick(targets)
-      reply = @request(device, "CALL {dialed}")
-      expect reply == @model.call(phone, dialed, reply.trim_prefix("OK ").to_int())
+      expect @request(device, "CALL {dialed}") == @model.call(phone, dialed)
     }
     6 | 7 => expect @request(device, "ANSWER {id}") == @model.answer(phone, id)
     8 | 9 => expect @request(device, "DECLINE {id}") == @model.decline(phone, id)
@@ -146,8 +145,10 @@ fn Trial.step(edit self) {
 
 fn Trial.compare(edit self) {
   notices = @board.take_notices()
-  told = notices.map(notice => "{Int(notice.to)} {notice.event.line().trim_end()}")
-  expect told.sorted() == replace(edit @model.told, []).sorted()
+  told = notices.map(notice => (Int(notice.to), "{notice.event.line().trim_end()}"))
+
+  // The sort is stable, so this compares the order in which each device hears its lines.
+  expect told.sorted_by(line => line.0) == replace(edit @model.told, []).sorted_by(line => line.0)
   @history.extend(notices)
 
   entries = @board.unsaved.oldest(100)
