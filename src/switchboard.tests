@@ -34,6 +34,70 @@ test "no call is placed while too many missed calls are waiting for the disk" {
   expect board.act(world, phone, :call(:person("bob"))) == CallId(2)
 }
 
+// ## The limit of 250 names
+
+fn save(edit world: World, person: Str, line: Str) {
+  :save(change) = protocol.parse_request(line) else panic("{line} saves nothing")
+  world.saved.edit_value(saved => saved.apply(name(person), change, _ => true))
+}
+
+const crowd = List.filled_by(300, i => "p{i}")
+
+// Ann, Bob and the crowd each have a phone. `ann/crowd` leads to three groups of 100, and to Cat.
+fn crowded_board(edit world: World) -> Switchboard {
+  for i in 0..3 {
+    save(edit world, "ann", "GROUP g{i} {crowd[i * 100..][..100].join(" ")}")
+  }
+
+  save(edit world, "ann", "GROUP crowd ann/g0 ann/g1 ann/g2 cat")
+
+  everyone = (crowd + ["ann", "bob", "cat"]).map(person => name(person))
+  var board = Switchboard(everyone, 30s, world.saved)
+  for person in everyone { _ = board.sign_in(world, person, "phone") }
+  board
+}
+
+fn Switchboard.phone(self, person: Str) -> Device { @people.at(name(person)).devices[0] }
+
+// Returns who has been sent this line since the notices were last taken, in order.
+fn Switchboard.who_heard(self, line: Str) -> List<Text> {
+  told = @notices.filter(notice => notice.event.line() == "{line}\n").map(notice => notice.to)
+  owners = Map.of(@people.keys(), person => (@phone(person).id, "{person}"))
+  told.map(device => owners[device])
+}
+
+test "a later rule that takes a call to its limit rings the nearest names, and the call still ends" {
+  var world = empty_world()
+  var board = crowded_board(edit world)
+  save(edit world, "bob", "FORWARD declined ann/crowd")
+  save(edit world, "cat", "FORWARD no_answer p299")
+  expect board.act(world, board.phone("ann"), :call(:person("bob"))) == CallId(1)
+  _ = board.take_notices()
+
+  // Bob and the four groups leave room for 245 people, and Cat is the nearest though named last.
+  expect board.act(world, board.phone("bob"), :decline(CallId(1))) is none
+  nearest = ["cat"] + crowd[..244]
+  expect board.who_heard("RING 1 ann bob") == nearest
+  expect board.act(world, board.phone("p244"), :answer(CallId(1))) fails :gone
+  _ = board.take_notices()
+
+  // There's no room left for Cat's rule.
+  world.time += 30s
+  board.expire(world, board.take_due(world.time) else panic("Bob's time is up"))
+  expect board.who_heard("STOP 1 no_answer") == nearest and board.who_heard("RING 1 ann bob") == []
+  expect board.who_heard("FAILED 1 declined") == ["ann"]
+  expect board.unsaved.oldest(300).map(entry => "{entry.person}") == nearest
+}
+
+test "a call that's too wide at the start rings nobody, and isn't missed" {
+  var world = empty_world()
+  var board = crowded_board(edit world)
+  save(edit world, "bob", "FORWARD always ann/crowd")
+  expect board.act(world, board.phone("ann"), :call(:person("bob"))) fails :too_wide
+  expect board.take_notices() == [] and board.unsaved.is_empty()
+  expect board.act(world, board.phone("ann"), :call(:person("cat"))) == CallId(1)
+}
+
 // ## Random days
 
 const people: List<Text> = ["ann", "bob", "cat", "dan", "eve"]
@@ -80,11 +144,7 @@ fn Trial.wait(edit self) {
 
 // Returns whether the request was accepted.
 fn Trial.save(edit self, person: Str, line: Str) -> Bool {
-  :save(change) = protocol.parse_request(line) else panic("{line} saves nothing")
-  @world.saved.edit_value(saved => saved.apply(name(person), change, _ => true)) catch _ {
-    return false
-  }
-
+  save(edit @world, person, line) catch _ { return false }
   true
 }
 
