@@ -151,13 +151,14 @@ fn Switchboard.place(edit self, world: World, caller: Device, dialed: Target) ->
   var tree = Tree(caller.person)
   until = world.time + @ring_time
   to_ring = tree.grow(dialed, world.saved, person => @people.get(person)?.branch(until))
-  if tree.is_cut_short { fail Refusal.too_wide }
 
+  // Joining a call rings nobody and can't be missed, so the limits below don't apply to it.
   if @crossed_call(caller.person, tree) is some(earlier) {
     @connect(world, earlier, caller)
     return earlier
   }
 
+  if tree.is_cut_short { fail Refusal.too_wide }
   if @unsaved.is_full() { fail Refusal.down }
 
   @call_count += 1

@@ -98,6 +98,18 @@ test "a call that's too wide at the start rings nobody, and isn't missed" {
   expect board.act(world, board.phone("ann"), :call(:person("cat"))) == CallId(1)
 }
 
+test "two people who call each other end up in one call, even if the second call is too wide" {
+  var world = empty_world()
+  var board = crowded_board(edit world)
+
+  // Ann is busy with her own call, so Bob's follows this rule.
+  save(edit world, "ann", "FORWARD busy ann/crowd")
+  expect board.act(world, board.phone("ann"), :call(:person("bob"))) == CallId(1)
+  expect board.act(world, board.phone("bob"), :call(:person("ann"))) == CallId(1)
+  expect board.who_heard("CONNECTED 1 bob phone") == ["ann"]
+  expect board.who_heard("CONNECTED 1 ann phone") == ["bob"]
+}
+
 // ## Random days
 
 const people: List<Text> = ["ann", "bob", "cat", "dan", "eve"]
