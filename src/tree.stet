@@ -69,6 +69,7 @@ pub fn Tree.grow(
 
     if @has_reached(target) { continue }
     if @branches.size + @groups.size >= max_names {
+      if target is :person(person) and try_person(person) is none { continue }
       @is_cut_short = true
       break
     }

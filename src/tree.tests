@@ -58,3 +58,20 @@ test "a call reaches up to 250 names" {
   expect tree.grow(target("ann/all"), saved, ring).size == 246
   expect tree.is_cut_short == (count == 247)
 }
+
+test "someone who has lost their token doesn't take a call over its limit" {
+  var saved = State(), tree = Tree("ann")
+  people = List.filled_by(246, i => "p{i}") + ["left"]
+  for i in 0..3 {
+    set_group(edit saved, "ann/g{i}", people[i * 100..].first_items(100))
+  }
+
+  set_group(edit saved, "ann/all", List.filled_by(3, i => "ann/g{i}"))
+  rung = tree.grow(target("ann/all"), saved, person => if person == "left" {
+    none
+  } else {
+    ring(person)
+  })
+
+  expect rung.size == 246 and not tree.is_cut_short
+}
