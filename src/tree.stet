@@ -21,6 +21,11 @@ pub table Reason | usefulness: Int | condition: Condition {
   declined       | 4               | :declined
 }
 
+// A rule applies for the reason that it's named for.
+claim every reason: Reason {
+  reason.condition.name == if reason is :no_route { "always" } else { reason.name }
+}
+
 pub type Branch = ringing(until: MonotonicTime) | ended(Reason)
 
 pub type Tree {
@@ -51,20 +56,73 @@ pub fn Tree.grow(
       and person != @caller
   }
 
-  // Those that it names count as reached from now on, so that a later rule can't pick them again.
-  claim every person in result { @branches.has(person) }
-  claim @caller == old @caller and every person, _ in old @branches { @branches.has(person) }
+  // It names just the people whose branches it has added as ringing, so a later rule can't pick
+  // them again. The branches that were there stay as they were.
+  claim every person: Name {
+    result.has(person) == (@is_ringing(person) and not (old @branches).has(person))
+  }
+
+  claim @caller == old @caller and @extends(old self)
+
+  // Each person that it adds is tried, unless they forward every call.
+  claim every person, branch in @branches {
+    (old @branches).has(person)
+      or (person != @caller and first_branch(person, saved, try_person(person)) == branch)
+  }
+
+  // **Everyone is found.** It reaches `start`, and all that the names which it adds lead to, unless
+  // there's no such person or the call already has 250 names. It adds no other name.
+  claim every name: Target {
+    if name == start or @leads_to(name, old self, saved) {
+      @has_reached(name)
+        or (name is :person(person) and try_person(person) is none)
+        or @is_cut_short
+    }
+  }
+
+  claim if @is_cut_short { old @is_cut_short or @name_count() >= 250 }
+  claim every name: Target {
+    if @has_added(name, old self) { name == start or @leads_to(name, old self, saved) }
+  }
+
+  // A person who is dialed has the first branch.
+  claim if (old self).name_count() == 0 and start is :person(person) and person != @caller {
+    try_person(person) is none or @starts_with(person)
+  }
 
   var to_ring = List<Name>(), waiting = Deque<Target>()
   waiting.push_back(start)
   while waiting.pop_front() is some(target) {
     decreases (max_names - @branches.size - @groups.size, waiting.size)
-    invariant every person, _ in old @branches { @branches.has(person) }
-    invariant every person in to_ring {
-      to_ring.count(other => other == person) == 1
-        and @branches.has(person)
-        and not (old @branches).has(person)
-        and person != @caller
+    invariant @extends(old self) and @is_cut_short == old @is_cut_short
+    invariant every person in to_ring { to_ring.count(other => other == person) == 1 }
+    invariant every person: Name {
+      to_ring.has(person) == (@is_ringing(person) and not (old @branches).has(person))
+    }
+
+    invariant every person, branch in @branches {
+      (old @branches).has(person)
+        or (person != @caller and first_branch(person, saved, try_person(person)) == branch)
+    }
+
+    invariant every name: Target {
+      if name == start or @leads_to(name, old self, saved) {
+        @has_reached(name)
+          or (name is :person(person) and try_person(person) is none)
+          or waiting.items().has(name)
+      }
+    }
+
+    invariant every name: Target {
+      if @has_added(name, old self) or waiting.items().has(name) {
+        name == start or @leads_to(name, old self, saved)
+      }
+    }
+
+    invariant if (old self).name_count() == 0 and start is :person(person) and person != @caller {
+      try_person(person) is none
+        or @starts_with(person)
+        or (@name_count() == 0 and waiting.items() == [start])
     }
 
     if @has_reached(target) { continue }
@@ -77,7 +135,13 @@ pub fn Tree.grow(
     match target {
       :group(group) => {
         @groups.add(group)
-        for member in saved.members(group) { waiting.push_back(member) }
+        spec earlier = waiting.items()
+        members = saved.members(group)
+        for at, member in members {
+          invariant waiting.items() == earlier + members[..at]
+
+          waiting.push_back(member)
+        }
       }
       :person(person) => {
         var branch = try_person(person) else continue
@@ -99,6 +163,9 @@ pub fn Tree.grow(
 
 // The caller counts as reached, so that a call never rings them back.
 fn Tree.has_reached(self, target: Target) -> Bool {
+  claim if target is :person(person) { result == (@branches.has(person) or person == @caller) }
+  claim if target is :group(group) { result == @groups.has(group) }
+
   match target {
     :person(person) => person == @caller or @branches.has(person)
     :group(group) => @groups.has(group)
@@ -151,4 +218,52 @@ pub fn Tree.failure(self) -> Reason? {
   }
 
   best
+}
+
+// ## Terms for claims
+
+pub spec fn Tree.is_ringing(self, person: Name) -> Bool {
+  @branches.get(person) is some(:ringing(_))
+}
+
+pub spec fn Tree.name_count(self) -> Int { @branches.size + @groups.size }
+
+pub spec fn Tree.starts_with(self, person: Name) -> Bool {
+  @branches.size > 0 and @branches.entry_list()[0].key == person
+}
+
+pub spec fn Tree.extends(self, earlier: Tree) -> Bool {
+  every person, branch in earlier.branches { @branches.get(person) == branch }
+    and every group in earlier.groups { @groups.has(group) }
+}
+
+pub spec fn first_branch(person: Name, saved: State, tried: Branch?) -> Branch? {
+  if tried is not none and saved.forwards_to(person, :always) is not none {
+    :ended(:no_route)
+  } else {
+    tried
+  }
+}
+
+pub spec fn Tree.has_added(self, name: Target, earlier: Tree) -> Bool {
+  match name {
+    :person(person) => @branches.has(person) and not earlier.branches.has(person)
+    :group(group) => @groups.has(group) and not earlier.groups.has(group)
+  }
+}
+
+// Whether a name that has been added since `earlier` passes the call on to this one.
+pub spec fn Tree.leads_to(self, name: Target, earlier: Tree, saved: State) -> Bool {
+  any from: Target { @has_added(from, earlier) and @passes_on(from, name, saved) }
+}
+
+// A group passes a call on to its members, and a person who didn't take it to their rule's target.
+spec fn Tree.passes_on(self, from: Target, to: Target, saved: State) -> Bool {
+  match from {
+    :group(group) => saved.members(group).has(to)
+    :person(person) => {
+      @branches.get(person) is some(:ended(reason))
+        and saved.forwards_to(person, reason.condition) == to
+    }
+  }
 }
