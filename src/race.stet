@@ -12,7 +12,8 @@ type Leg = ringing | stopped | won
 pub type Race {
   legs: Map<DeviceId, Leg> = Map(),
   pub readonly is_over: Bool = false,
-  sent: ProofOnly<List<Signal>> = proof_only([]),  // all that the methods have returned
+  // all that the methods have returned
+  pub readonly sent: ProofOnly<List<Signal>> = proof_only([]),
 }
   // **One winner.** At most one device is connected, and none while the race is on.
   claim @sent.count(signal => signal is :connect(_)) <= if @is_over { 1 } else { 0 }
@@ -30,11 +31,11 @@ pub type Race {
   claim every device, leg in @legs { leg is not :won or @sent.has(:connect(device)) }
   claim every _, leg in @legs { not (@is_over and leg is :ringing) }
 
-spec fn rings(signals: [Signal], device: DeviceId) -> Int {
+pub spec fn rings(signals: [Signal], device: DeviceId) -> Int {
   signals.count(signal => signal == :ring(device))
 }
 
-spec fn stops(signals: [Signal], device: DeviceId) -> Int {
+pub spec fn stops(signals: [Signal], device: DeviceId) -> Int {
   signals.count(signal => signal == :stop(device))
 }
 
@@ -85,7 +86,14 @@ pub fn Race.finish(edit self, winner: DeviceId?) -> List<Signal> {
     result.has(:connect(device)) == (winner == device and not old @is_over)
   }
 
+  claim result.count(signal => signal is :connect(_))
+    == Int(winner is not none and not old @is_over)
   claim if winner is some(device) { not result.has(:stop(device)) }
+
+  // Every other device that was ringing is told to stop.
+  claim every device: DeviceId {
+    stops(result, device) == Int((old self).is_ringing(device) and winner != device)
+  }
 
   if @is_over { return [] }
 
@@ -93,6 +101,10 @@ pub fn Race.finish(edit self, winner: DeviceId?) -> List<Signal> {
   devices = @legs.keys()
   for at, device in devices {
     invariant not @is_over and @sent == old @sent + signals
+    invariant every other: DeviceId {
+      stops(signals, other) + Int(@is_ringing(other)) == Int((old self).is_ringing(other))
+    }
+
     invariant every signal in signals { signal is :stop(loser) and winner != loser }
     invariant every other, leg in @legs {
       leg is not :ringing or winner == other or devices[at..].has(other)

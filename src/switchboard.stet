@@ -3,8 +3,8 @@
 import shared_state { Queue, Table, Visitor }
 import ./missed { Backlog, MissedCall, MissedNumber }
 import ./names { CallId, Device, DeviceId, Name, Target }
-import ./protocol { Action, EndCause, Event, Refusal, StopCause }
-import ./race { Race, Signal }
+import ./protocol { Action, EndCause, Refusal }
+import ./ringer { Notice, Outcome, Ringer }
 import ./state { State }
 import ./tree { Branch, Reason, Tree }
 
@@ -13,8 +13,6 @@ const max_incoming_calls = 100  // Someone who has this many calls ringing is bu
 
 // What a change needs to know of things outside the switchboard.
 pub data World { time: MonotonicTime, date: Moment, saved: Frozen<State> }
-
-pub data Notice { to: DeviceId, event: Event }
 
 // A person's place in a call. It has no peer while a call that they placed is still ringing, and a
 // connected call is no more than its two seats.
@@ -28,8 +26,8 @@ data Person {
   last_missed: MissedNumber = 0,
 }
 
-// A call that's still ringing. Its race is in a row of its own, since a change copies each row that
-// it edits, and a device that comes or goes seldom changes the tree.
+// A call that's still ringing. Its race is in a row of the ringer's, since a change copies each row
+// that it edits, and a device that comes or goes seldom changes the tree.
 data Attempt { caller: Device, dialed: Target, placed_at: Moment, tree: Tree }
 
 pub data Deadline { time: MonotonicTime, call: CallId }
@@ -38,12 +36,10 @@ pub type Switchboard {
   ring_time: Duration,
   people: Table<Name, Person> = Table(),
   attempts: Table<CallId, Attempt> = Table(),
-  races: Table<CallId, Race> = Table(),
+  ringer: Ringer = Ringer(),
   deadlines: Queue<Deadline> = Queue(),  // in order, since everyone rings for the same time
   pub unsaved: Backlog,
   sign_in_count: Int = 0,
-  call_count: Int = 0,
-  notices: List<Notice> = [],
 }
 
 pub fn Switchboard.new(people: [Name], ring_time: Duration, saved: State) -> Switchboard {
@@ -55,17 +51,13 @@ pub fn Switchboard.new(people: [Name], ring_time: Duration, saved: State) -> Swi
 pub fn Switchboard.visit_tables(edit self, edit visitor: Visitor) {
   @people.visit(edit visitor)
   @attempts.visit(edit visitor)
-  @races.visit(edit visitor)
+  @ringer.visit_tables(edit visitor)
   @deadlines.visit(edit visitor)
   @unsaved.visit_tables(edit visitor)
 }
 
 // Returns what the devices have to be told, in order, since this was last called.
-pub fn Switchboard.take_notices(edit self) -> List<Notice> { replace(edit @notices, []) }
-
-fn Switchboard.tell(edit self, to: DeviceId, take event: Event) {
-  @notices.push(Notice { to, event })
-}
+pub fn Switchboard.take_notices(edit self) -> List<Notice> { @ringer.take_notices() }
 
 // ## Devices
 
@@ -85,7 +77,7 @@ pub fn Switchboard.sign_in(edit self, world: World, person: Name, name: Name) ->
   // This comes last, so that the calls that are ringing don't find the person offline.
   if replaced is some(earlier) {
     @sign_out(world, earlier)
-    @tell(earlier.id, :bye(:replaced))
+    @ringer.tell(earlier.id, :bye(:replaced))
   }
 
   device
@@ -98,7 +90,7 @@ pub fn Switchboard.sign_out(edit self, world: World, device: Device) {
   person = copy @people.at(device.person)
   if person.seat is some(seat) and seat.device == device { @leave(seat, :disconnected) }
   for call in person.incoming {
-    @stop_device(call, device.id, :offline)
+    @ringer.stop(call, device.id, :offline)
     if person.devices.is_empty() { @give_up_on(world, call, device.person, :offline) }
   }
 }
@@ -119,7 +111,7 @@ pub fn Switchboard.act(edit self, world: World, device: Device, action: Action) 
       @give_up_on(world, call, device.person, :declined)
     }
     :hang_up(call) => @leave(@seat_of(call, device), :hung_up)
-    :say(call, text) => @tell(@peer_of(call, device), :message(call, text))
+    :say(call, text) => @ringer.tell(@peer_of(call, device), :message(call, text))
   }
 
   none
@@ -127,8 +119,7 @@ pub fn Switchboard.act(edit self, world: World, device: Device, action: Action) 
 
 // A call that's over and one that's someone else's get the same refusal, here and in `seat_of`.
 fn Switchboard.check_rings(self, call: CallId, device: Device) fails Refusal {
-  race = @races.get(call) else fail Refusal.gone
-  if not race.is_ringing(device.id) { fail Refusal.gone }
+  if not @ringer.is_ringing(call, device.id) { fail Refusal.gone }
 }
 
 fn Switchboard.seat_of(self, call: CallId, device: Device) -> Seat fails Refusal {
@@ -161,10 +152,8 @@ fn Switchboard.place(edit self, world: World, caller: Device, dialed: Target) ->
   if tree.is_cut_short { fail Refusal.too_wide }
   if @unsaved.is_full() { fail Refusal.down }
 
-  @call_count += 1
-  call = CallId(@call_count)
+  call = @ringer.open_call()
   @attempts.put(call, Attempt { caller, dialed, placed_at: world.date, tree })
-  @races.put(call, Race())
   @ring_people(world, call, to_ring)
   @fail_if_hopeless(call)
   if @attempts.has(call) { @take_seat(world, Seat { call, device: caller }) }
@@ -184,8 +173,7 @@ fn Switchboard.crossed_call(self, caller: Name, tree: Tree) -> CallId? {
 
 fn Switchboard.connect(edit self, world: World, call: CallId, winner: Device) {
   caller = @attempts.at(call).caller
-  @finish(call, winner.id, :answered_elsewhere)
-  @tell(caller.id, :connected(call, winner))
+  @finish(call, :answered(winner))
   @take_seat(world, Seat { call, device: caller, peer: winner })
   @take_seat(world, Seat { call, device: winner, peer: caller })
 }
@@ -199,9 +187,9 @@ fn Switchboard.take_seat(edit self, world: World, seat: Seat) {
 
 fn Switchboard.leave(edit self, seat: Seat, cause: EndCause) {
   @people.at_to_edit(seat.device.person).seat = none
-  peer = seat.peer else return @finish(seat.call, none, :canceled)
+  peer = seat.peer else return @finish(seat.call, :canceled)
   @people.at_to_edit(peer.person).seat = none
-  @tell(peer.id, :ended(seat.call, cause))
+  @ringer.tell(peer.id, :ended(seat.call, cause))
 }
 
 // ## Ringing
@@ -223,11 +211,16 @@ fn Switchboard.ring_people(edit self, world: World, call: CallId, people: [Name]
   }
 }
 
+fn Switchboard.ring_device(edit self, call: CallId, device: DeviceId) {
+  attempt = @attempts.at(call)
+  @ringer.ring(call, device, attempt.caller.person, attempt.dialed)
+}
+
 // Stops ringing one person, and follows their rule for that. The call fails if it's left with
 // nobody.
 fn Switchboard.give_up_on(edit self, world: World, call: CallId, person: Name, reason: Reason) {
   @people.at_to_edit(person).incoming.retain(other => other != call)
-  for device in copy @people.at(person).devices { @stop_device(call, device.id, reason) }
+  for device in copy @people.at(person).devices { @ringer.stop(call, device.id, reason) }
 
   edit tree = @attempts.at_to_edit(call).tree
   tree.end_branch(person, reason)
@@ -244,9 +237,19 @@ fn Switchboard.fail_if_hopeless(edit self, call: CallId) {
   attempt = @attempts.at(call)
   reason = attempt.tree.failure() else return
   caller = attempt.caller
-  @finish(call, none, :gave_up(reason))
+  @finish(call, :failed(reason))
   @people.at_to_edit(caller.person).seat = none
-  @tell(caller.id, :failed(call, reason))
+}
+
+// Ends a call's ringing, with or without a winner.
+fn Switchboard.finish(edit self, call: CallId, outcome: Outcome) {
+  @ringer.finish(call, @attempts.at(call).caller, outcome)
+  for person in @attempts.at(call).tree.ringing() {
+    @people.at_to_edit(person).incoming.retain(other => other != call)
+  }
+
+  if outcome is not :answered(_) { @record_missed(call) }
+  @attempts.remove(call)
 }
 
 pub fn Switchboard.next_deadline(self) -> MonotonicTime? { @deadlines.first()?.time }
@@ -282,45 +285,4 @@ fn Switchboard.record_missed(edit self, call: CallId) {
 // Returns the number of the last call that the person has missed since the server started, or 0.
 pub fn Switchboard.last_missed(self, person: Name) -> MissedNumber {
   @people.at(person).last_missed
-}
-
-// ## Signals
-
-fn Switchboard.ring_device(edit self, call: CallId, device: DeviceId) {
-  @send_signals(call, @races.at_to_edit(call).ring(device))
-}
-
-fn Switchboard.stop_device(edit self, call: CallId, device: DeviceId, reason: Reason) {
-  @send_signals(call, @races.at_to_edit(call).stop(device), :gave_up(reason))
-}
-
-// Ends a call's ringing, with or without a winner.
-fn Switchboard.finish(edit self, call: CallId, winner: DeviceId?, cause: StopCause) {
-  @send_signals(call, @races.at_to_edit(call).finish(winner), cause)
-  for person in @attempts.at(call).tree.ringing() {
-    @people.at_to_edit(person).incoming.retain(other => other != call)
-  }
-
-  if winner is none { @record_missed(call) }
-  @attempts.remove(call)
-  @races.remove(call)
-}
-
-// Only this sends RING or STOP, or tells a device that it won, so the race's rules hold for what
-// devices are told. `cause` is for any that have to stop.
-fn Switchboard.send_signals(
-  edit self,
-  call: CallId,
-  signals: [Signal],
-  cause: StopCause = :canceled,
-) {
-  caller = @attempts.at(call).caller
-  dialed = @attempts.at(call).dialed
-  for signal in signals {
-    match signal {
-      :ring(device) => @tell(device, :ring(call, caller.person, dialed))
-      :stop(device) => @tell(device, :stop(call, cause))
-      :connect(device) => @tell(device, :connected(call, caller))
-    }
-  }
 }

@@ -61,7 +61,8 @@ fn Switchboard.phone(self, person: Str) -> Device { @people.at(name(person)).dev
 
 // Returns who has been sent this line since the notices were last taken, in order.
 fn Switchboard.who_heard(self, line: Str) -> List<Text> {
-  told = @notices.filter(notice => notice.event.line() == "{line}\n").map(notice => notice.to)
+  told =
+    @ringer.notices.filter(notice => notice.event.line() == "{line}\n").map(notice => notice.to)
   owners = Map.of(@people.keys(), person => (@phone(person).id, "{person}"))
   told.map(device => owners[device])
 }
@@ -197,7 +198,7 @@ fn Trial.step(edit self) {
   id = if call is some(own) and @rng.below(5) > 0 {
     Int(own)
   } else {
-    max(@board.call_count - @rng.below(3), 0)
+    max(@board.ringer.call_count - @rng.below(3), 0)
   }
 
   match @rng.below(20) {
@@ -269,6 +270,6 @@ test "the switchboard agrees with a plain model, and leaves nothing ringing" (se
   }
 
   check_ringing(trial.history)
-  expect trial.board.attempts.is_empty() and trial.board.races.is_empty()
+  expect trial.board.attempts.is_empty() and trial.board.ringer.races.is_empty()
   expect trial.board.next_deadline() is none
 }
