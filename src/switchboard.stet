@@ -5,26 +5,14 @@ import ./missed { Backlog, MissedCall, MissedNumber }
 import ./names { CallId, Device, DeviceId, Name, Target }
 import ./protocol { Action, EndCause, Refusal }
 import ./ringer { Notice, Outcome, Ringer }
+import ./roster { Roster, Seat }
 import ./state { State }
-import ./tree { Branch, Reason, Tree }
+import ./tree { Reason, Tree }
 
 const max_devices_per_person = 16
-const max_incoming_calls = 100  // Someone who has this many calls ringing is busy.
 
 // What a change needs to know of things outside the switchboard.
 pub data World { time: MonotonicTime, date: Moment, saved: Frozen<State> }
-
-// A person's place in a call. It has no peer while a call that they placed is still ringing, and a
-// connected call is no more than its two seats.
-data Seat { call: CallId, device: Device, peer: Device? = none }
-
-// Each of the `incoming` calls is ringing all of the `devices`. Someone who has a seat has none.
-data Person {
-  devices: List<Device> = [],
-  seat: Seat? = none,
-  incoming: List<CallId> = [],
-  last_missed: MissedNumber = 0,
-}
 
 // A call that's still ringing. Its race is in a row of the ringer's, since a change copies each row
 // that it edits, and a device that comes or goes seldom changes the tree.
@@ -34,22 +22,19 @@ pub data Deadline { time: MonotonicTime, call: CallId }
 
 pub type Switchboard {
   ring_time: Duration,
-  people: Table<Name, Person> = Table(),
+  people: Roster,
   attempts: Table<CallId, Attempt> = Table(),
   ringer: Ringer = Ringer(),
   deadlines: Queue<Deadline> = Queue(),  // in order, since everyone rings for the same time
   pub unsaved: Backlog,
-  sign_in_count: Int = 0,
 }
 
 pub fn Switchboard.new(people: [Name], ring_time: Duration, saved: State) -> Switchboard {
-  var board = Switchboard { ring_time, unsaved: Backlog(saved.last_missed) }
-  for name in people { board.people.put(name, Person {}) }
-  board
+  Switchboard { ring_time, people: Roster(people), unsaved: Backlog(saved.last_missed) }
 }
 
 pub fn Switchboard.visit_tables(edit self, edit visitor: Visitor) {
-  @people.visit(edit visitor)
+  @people.visit_tables(edit visitor)
   @attempts.visit(edit visitor)
   @ringer.visit_tables(edit visitor)
   @deadlines.visit(edit visitor)
@@ -65,14 +50,12 @@ pub fn Switchboard.take_notices(edit self) -> List<Notice> { @ringer.take_notice
 // networks comes back before its old connection is known to be dead.
 pub fn Switchboard.sign_in(edit self, world: World, person: Name, name: Name) -> Device
     fails Refusal {
-  devices = @people.at(person).devices
+  devices = @people.devices(person)
   replaced = devices.first_where(other => other.name == name)
   if replaced is none and devices.size >= max_devices_per_person { fail Refusal.too_many_devices }
 
-  @sign_in_count += 1
-  device = Device { id: DeviceId(@sign_in_count), person, name }
-  @people.at_to_edit(person).devices.push(device)
-  for call in copy @people.at(person).incoming { @ring_device(call, device.id) }
+  device = @people.add_device(person, name)
+  for call in @people.incoming(person) { @ring_device(call, device.id) }
 
   // This comes last, so that the calls that are ringing don't find the person offline.
   if replaced is some(earlier) {
@@ -85,13 +68,15 @@ pub fn Switchboard.sign_in(edit self, world: World, person: Name, name: Name) ->
 
 // Does nothing if the device has already been signed out.
 pub fn Switchboard.sign_out(edit self, world: World, device: Device) {
-  @people.at_to_edit(device.person).devices.retain(other => other.id != device.id)
+  if not @people.has_device(device) { return }
 
-  person = copy @people.at(device.person)
-  if person.seat is some(seat) and seat.device == device { @leave(seat, :disconnected) }
-  for call in person.incoming {
+  person = device.person
+  if @people.seat(person) is some(seat) and seat.device == device { @leave(seat, :disconnected) }
+  @people.remove_device(device)
+  is_offline = @people.devices(person).is_empty()
+  for call in @people.incoming(person) {
     @ringer.stop(call, device.id, :offline)
-    if person.devices.is_empty() { @give_up_on(world, call, device.person, :offline) }
+    if is_offline { @give_up_on(world, call, person, :offline) }
   }
 }
 
@@ -123,7 +108,7 @@ fn Switchboard.check_rings(self, call: CallId, device: Device) fails Refusal {
 }
 
 fn Switchboard.seat_of(self, call: CallId, device: Device) -> Seat fails Refusal {
-  seat = @people.at(device.person).seat else fail Refusal.gone
+  seat = @people.seat(device.person) else fail Refusal.gone
   if seat.call != call or seat.device != device { fail Refusal.gone }
   seat
 }
@@ -135,13 +120,13 @@ pub fn Switchboard.peer_of(self, call: CallId, device: Device) -> DeviceId fails
 
 fn Switchboard.place(edit self, world: World, caller: Device, dialed: Target) -> CallId
     fails Refusal {
-  if @people.at(caller.person).seat is not none { fail Refusal.in_call }
+  if @people.seat(caller.person) is not none { fail Refusal.in_call }
   world.saved.check_exists(dialed, name => @people.has(name))
   if dialed == :person(caller.person) { fail Refusal.self_call }
 
   var tree = Tree(caller.person)
   until = world.time + @ring_time
-  to_ring = tree.grow(dialed, world.saved, person => @people.get(person)?.branch(until))
+  to_ring = tree.grow(dialed, world.saved, person => @people.branch(person, until))
 
   // Joining a call rings nobody and can't be missed, so the limits below don't apply to it.
   if @crossed_call(caller.person, tree) is some(earlier) {
@@ -164,7 +149,7 @@ fn Switchboard.place(edit self, world: World, caller: Device, dialed: Target) ->
 // Returns the first call still ringing that crosses a new one, which has this caller and tree.
 fn Switchboard.crossed_call(self, caller: Name, tree: Tree) -> CallId? {
   for person, _ in tree.branches {
-    seat = @people.at(person).seat else continue
+    seat = @people.seat(person) else continue
     if seat.peer is none and @attempts.at(seat.call).tree.branches.has(caller) { return seat.call }
   }
 
@@ -181,33 +166,26 @@ fn Switchboard.connect(edit self, world: World, call: CallId, winner: Device) {
 // The person is busy from now on, even to the calls that are already ringing them.
 fn Switchboard.take_seat(edit self, world: World, seat: Seat) {
   person = seat.device.person
-  @people.at_to_edit(person).seat = seat
-  for call in copy @people.at(person).incoming { @give_up_on(world, call, person, :busy) }
+  @people.set_seat(person, seat)
+  for call in @people.incoming(person) { @give_up_on(world, call, person, :busy) }
 }
 
 fn Switchboard.leave(edit self, seat: Seat, cause: EndCause) {
-  @people.at_to_edit(seat.device.person).seat = none
+  @people.set_seat(seat.device.person, none)
   peer = seat.peer else return @finish(seat.call, :canceled)
-  @people.at_to_edit(peer.person).seat = none
+  @people.set_seat(peer.person, none)
   @ringer.tell(peer.id, :ended(seat.call, cause))
 }
 
 // ## Ringing
-
-// Returns how a call that reaches this person begins.
-fn Person.branch(self, ring_until: MonotonicTime) -> Branch {
-  if @devices.is_empty() { return :ended(:offline) }
-  if @seat is not none or @incoming.size >= max_incoming_calls { return :ended(:busy) }
-  :ringing(ring_until)
-}
 
 fn Switchboard.ring_people(edit self, world: World, call: CallId, people: [Name]) {
   if people.is_empty() { return }
 
   @deadlines.push_back(Deadline { time: world.time + @ring_time, call })
   for person in people {
-    @people.at_to_edit(person).incoming.push(call)
-    for device in copy @people.at(person).devices { @ring_device(call, device.id) }
+    @people.add_incoming(call, person)
+    for device in @people.devices(person) { @ring_device(call, device.id) }
   }
 }
 
@@ -219,14 +197,14 @@ fn Switchboard.ring_device(edit self, call: CallId, device: DeviceId) {
 // Stops ringing one person, and follows their rule for that. The call fails if it's left with
 // nobody.
 fn Switchboard.give_up_on(edit self, world: World, call: CallId, person: Name, reason: Reason) {
-  @people.at_to_edit(person).incoming.retain(other => other != call)
-  for device in copy @people.at(person).devices { @ringer.stop(call, device.id, reason) }
+  @people.remove_incoming(call, person)
+  for device in @people.devices(person) { @ringer.stop(call, device.id, reason) }
 
   edit tree = @attempts.at_to_edit(call).tree
   tree.end_branch(person, reason)
   if world.saved.forwards_to(person, reason.condition) is some(next) {
     until = world.time + @ring_time
-    to_ring = tree.grow(next, world.saved, other => @people.get(other)?.branch(until))
+    to_ring = tree.grow(next, world.saved, other => @people.branch(other, until))
     @ring_people(world, call, to_ring)
   }
 
@@ -238,15 +216,13 @@ fn Switchboard.fail_if_hopeless(edit self, call: CallId) {
   reason = attempt.tree.failure() else return
   caller = attempt.caller
   @finish(call, :failed(reason))
-  @people.at_to_edit(caller.person).seat = none
+  @people.set_seat(caller.person, none)
 }
 
 // Ends a call's ringing, with or without a winner.
 fn Switchboard.finish(edit self, call: CallId, outcome: Outcome) {
   @ringer.finish(call, @attempts.at(call).caller, outcome)
-  for person in @attempts.at(call).tree.ringing() {
-    @people.at_to_edit(person).incoming.retain(other => other != call)
-  }
+  for person in @attempts.at(call).tree.ringing() { @people.remove_incoming(call, person) }
 
   if outcome is not :answered(_) { @record_missed(call) }
   @attempts.remove(call)
@@ -278,11 +254,9 @@ fn Switchboard.record_missed(edit self, call: CallId) {
 
   for person, branch in attempt.tree.branches {
     if branch is :ended(:declined) { continue }
-    @people.at_to_edit(person).last_missed = @unsaved.add(person, missed)
+    @people.set_last_missed(person, @unsaved.add(person, missed))
   }
 }
 
 // Returns the number of the last call that the person has missed since the server started, or 0.
-pub fn Switchboard.last_missed(self, person: Name) -> MissedNumber {
-  @people.at(person).last_missed
-}
+pub fn Switchboard.last_missed(self, person: Name) -> MissedNumber { @people.last_missed(person) }

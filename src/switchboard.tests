@@ -42,8 +42,9 @@ fn save(edit world: World, person: Str, line: Str) {
 }
 
 const crowd = List.filled_by(300, i => "p{i}")
+const everyone: List<Text> = crowd + ["ann", "bob", "cat"]
 
-// Ann, Bob and the crowd each have a phone. `ann/crowd` leads to three groups of 100, and to Cat.
+// Everyone has a phone. `ann/crowd` leads to three groups of 100, and to Cat.
 fn crowded_board(edit world: World) -> Switchboard {
   for i in 0..3 {
     save(edit world, "ann", "GROUP g{i} {crowd[i * 100..][..100].join(" ")}")
@@ -51,19 +52,18 @@ fn crowded_board(edit world: World) -> Switchboard {
 
   save(edit world, "ann", "GROUP crowd ann/g0 ann/g1 ann/g2 cat")
 
-  everyone = (crowd + ["ann", "bob", "cat"]).map(person => name(person))
-  var board = Switchboard(everyone, 30s, world.saved)
-  for person in everyone { _ = board.sign_in(world, person, "phone") }
+  var board = Switchboard(everyone.map(person => name(person)), 30s, world.saved)
+  for person in everyone { _ = board.sign_in(world, name(person), "phone") }
   board
 }
 
-fn Switchboard.phone(self, person: Str) -> Device { @people.at(name(person)).devices[0] }
+fn Switchboard.phone(self, person: Str) -> Device { @people.devices(name(person))[0] }
 
 // Returns who has been sent this line since the notices were last taken, in order.
 fn Switchboard.who_heard(self, line: Str) -> List<Text> {
   told =
     @ringer.notices.filter(notice => notice.event.line() == "{line}\n").map(notice => notice.to)
-  owners = Map.of(@people.keys(), person => (@phone(person).id, "{person}"))
+  owners = Map.of(everyone, person => (@phone(person).id, person))
   told.map(device => owners[device])
 }
 
@@ -193,8 +193,8 @@ fn Trial.step(edit self) {
   phone = as_phone(device)
 
   // Most requests are about a call that the person has to do with, but some are stale or meddling.
-  person = copy @board.people.at(device.person)
-  call = @rng.choice(person.incoming) else person.seat?.call
+  call =
+    @rng.choice(@board.people.incoming(device.person)) else @board.people.seat(device.person)?.call
   id = if call is some(own) and @rng.below(5) > 0 {
     Int(own)
   } else {
