@@ -27,7 +27,9 @@ const missed_saved = tasks.Notify.new()
 pub data Outbox { text: Text = "", is_last: Bool = false }
 
 pub shared port Shared = SharedState<Hub>
+
 pub type Hub { board: Switchboard, outboxes: Table<DeviceId, Outbox> = Table() }
+  claim @board.is_sound()
 
 fn Hub.visit_tables(edit self, edit visitor: Visitor) {
   @board.visit_tables(edit visitor)
@@ -35,6 +37,8 @@ fn Hub.visit_tables(edit self, edit visitor: Visitor) {
 }
 
 pub fn new(take board: Switchboard) -> SharedState<Hub> {
+  proved require board.is_sound()
+
   shared_state.new(Hub { board }, Hub.visit_tables)
 }
 

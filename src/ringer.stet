@@ -91,6 +91,8 @@ pub fn Ringer.take_notices(edit self) -> List<Notice> {
 }
 
 pub fn Ringer.is_ringing(self, call: CallId, device: DeviceId) -> Bool {
+  claim result == (@leg(call, device) is :ringing)
+
   @races.get(call) is some(open) and open.is_ringing(device)
 }
 
@@ -215,7 +217,10 @@ pub fn Ringer.tell(edit self, to: DeviceId, take event: Event) {
 // Every notice so far, in order.
 pub spec fn Ringer.told(self) -> [Notice] { @taken + @notices }
 
-pub spec fn Ringer.is_open(self, call: CallId) -> Bool { @races.has(call) }
+pub spec fn Ringer.is_open(self, call: CallId) -> Bool {
+  opaque
+  @races.has(call)
+}
 
 spec fn Ringer.is_over(self, call: CallId) -> Bool {
   Int(call) <= @call_count and not @is_open(call)
@@ -225,6 +230,7 @@ spec fn Ringer.is_over(self, call: CallId) -> Bool {
 pub type Leg = unrung | ringing | stopped
 
 pub spec fn Ringer.leg(self, call: CallId, device: DeviceId) -> Leg {
+  opaque
   open = @races.get(call) else return :unrung
   if open.is_ringing(device) { return :ringing }
   if race.rings(open.sent, device) > 0 { :stopped } else { :unrung }

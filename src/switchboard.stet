@@ -1,13 +1,15 @@
 // Who is signed in, and the calls between them. Nothing here waits or uses a port: each method
 // changes the switchboard, and leaves notices of what the devices have to be told.
+part soundness
+
 import shared_state { Queue, Table, Visitor }
 import ./missed { Backlog, MissedCall, MissedNumber }
 import ./names { CallId, Device, DeviceId, Name, Target }
 import ./protocol { Action, EndCause, Refusal }
-import ./ringer { Notice, Outcome, Ringer }
+import ./ringer { Leg, Notice, Outcome, Ringer }
 import ./roster { Roster, Seat }
 import ./state { State }
-import ./tree { Reason, Tree }
+import ./tree { Branch, Reason, Tree }
 
 const max_devices_per_person = 16
 
@@ -30,19 +32,33 @@ pub type Switchboard {
 }
 
 pub fn Switchboard.new(people: [Name], ring_time: Duration, saved: State) -> Switchboard {
+  claim result.is_sound()
+
   Switchboard { ring_time, people: Roster(people), unsaved: Backlog(saved.last_missed) }
 }
 
 pub fn Switchboard.visit_tables(edit self, edit visitor: Visitor) {
+  proved require @is_sound()
+  claim @is_sound()
+
   @people.visit_tables(edit visitor)
   @attempts.visit(edit visitor)
   @ringer.visit_tables(edit visitor)
   @deadlines.visit(edit visitor)
   @unsaved.visit_tables(edit visitor)
+  prove every call: CallId { @caller(call) == (old self).caller(call) }
+  prove every call: CallId, person: Name {
+    @branch(call, person) == (old self).branch(call, person)
+  }
 }
 
 // Returns what the devices have to be told, in order, since this was last called.
-pub fn Switchboard.take_notices(edit self) -> List<Notice> { @ringer.take_notices() }
+pub fn Switchboard.take_notices(edit self) -> List<Notice> {
+  proved require @is_sound()
+  claim @is_sound()
+
+  @ringer.take_notices()
+}
 
 // ## Devices
 
@@ -50,12 +66,28 @@ pub fn Switchboard.take_notices(edit self) -> List<Notice> { @ringer.take_notice
 // networks comes back before its old connection is known to be dead.
 pub fn Switchboard.sign_in(edit self, world: World, person: Name, name: Name) -> Device
     fails Refusal {
+  proved require @is_sound()
+  claim @is_sound()
+
   devices = @people.devices(person)
   replaced = devices.first_where(other => other.name == name)
   if replaced is none and devices.size >= max_devices_per_person { fail Refusal.too_many_devices }
 
   device = @people.add_device(person, name)
-  for call in @people.incoming(person) { @ring_device(call, device.id) }
+  incoming = @people.incoming(person)
+  for at, call in incoming {
+    invariant every other: CallId { @ringer.is_open(other) == (old @ringer).is_open(other) }
+    invariant every other: CallId, id: DeviceId {
+      @ringer.leg(other, id)
+        == if id == device.id and incoming[..at].has(other) {
+          :ringing
+        } else {
+          (old @ringer).leg(other, id)
+        }
+    }
+
+    @ring_device(call, device.id)
+  }
 
   // This comes last, so that the calls that are ringing don't find the person offline.
   if replaced is some(earlier) {
@@ -68,6 +100,9 @@ pub fn Switchboard.sign_in(edit self, world: World, person: Name, name: Name) ->
 
 // Does nothing if the device has already been signed out.
 pub fn Switchboard.sign_out(edit self, world: World, device: Device) {
+  proved require @is_sound()
+  claim @is_sound()
+
   if not @people.has_device(device) { return }
 
   person = device.person
@@ -75,6 +110,9 @@ pub fn Switchboard.sign_out(edit self, world: World, device: Device) {
   @people.remove_device(device)
   is_offline = @people.devices(person).is_empty()
   for call in @people.incoming(person) {
+    invariant @is_in_step() and Int(device.id) <= @people.sign_in_count
+    invariant every other: Device { not (@people.is_signed_in(other) and other.id == device.id) }
+
     @ringer.stop(call, device.id, :offline)
     if is_offline { @give_up_on(world, call, person, :offline) }
   }
@@ -85,6 +123,9 @@ pub fn Switchboard.sign_out(edit self, world: World, device: Device) {
 // Returns the call's id if the action placed one. A refusal changes nothing.
 pub fn Switchboard.act(edit self, world: World, device: Device, action: Action) -> CallId?
     fails Refusal {
+  proved require @is_sound()
+  claim @is_sound()
+
   match action {
     :call(dialed) => return @place(world, device, dialed)
     :answer(call) => {
@@ -120,6 +161,9 @@ pub fn Switchboard.peer_of(self, call: CallId, device: Device) -> DeviceId fails
 
 fn Switchboard.place(edit self, world: World, caller: Device, dialed: Target) -> CallId
     fails Refusal {
+  proved require @is_sound()
+  claim @is_sound()
+
   if @people.seat(caller.person) is not none { fail Refusal.in_call }
   world.saved.check_exists(dialed, name => @people.has(name))
   if dialed == :person(caller.person) { fail Refusal.self_call }
@@ -138,7 +182,10 @@ fn Switchboard.place(edit self, world: World, caller: Device, dialed: Target) ->
   if @unsaved.is_full() { fail Refusal.down }
 
   call = @ringer.open_call()
+  spec branches = tree.branches
   @attempts.put(call, Attempt { caller, dialed, placed_at: world.date, tree })
+  prove @has_changed_only(old self, call) and @caller(call) == caller
+  prove every person: Name { @branch(call, person) == branches.get(person) }
   @ring_people(world, call, to_ring)
   @fail_if_hopeless(call)
   if @attempts.has(call) { @take_seat(world, Seat { call, device: caller }) }
@@ -157,6 +204,9 @@ fn Switchboard.crossed_call(self, caller: Name, tree: Tree) -> CallId? {
 }
 
 fn Switchboard.connect(edit self, world: World, call: CallId, winner: Device) {
+  proved require @is_in_step()
+  claim @is_in_step() and @people.has_same_devices(old @people)
+
   caller = @attempts.at(call).caller
   @finish(call, :answered(winner))
   @take_seat(world, Seat { call, device: caller, peer: winner })
@@ -165,12 +215,22 @@ fn Switchboard.connect(edit self, world: World, call: CallId, winner: Device) {
 
 // The person is busy from now on, even to the calls that are already ringing them.
 fn Switchboard.take_seat(edit self, world: World, seat: Seat) {
+  proved require @is_in_step()
+  claim @is_in_step() and @people.has_same_devices(old @people)
+
   person = seat.device.person
   @people.set_seat(person, seat)
-  for call in @people.incoming(person) { @give_up_on(world, call, person, :busy) }
+  for call in @people.incoming(person) {
+    invariant @is_in_step() and @people.has_same_devices(old @people)
+
+    @give_up_on(world, call, person, :busy)
+  }
 }
 
 fn Switchboard.leave(edit self, seat: Seat, cause: EndCause) {
+  proved require @is_in_step()
+  claim @is_in_step() and @people.has_same_devices(old @people)
+
   @people.set_seat(seat.device.person, none)
   peer = seat.peer else return @finish(seat.call, :canceled)
   @people.set_seat(peer.person, none)
@@ -180,12 +240,48 @@ fn Switchboard.leave(edit self, seat: Seat, cause: EndCause) {
 // ## Ringing
 
 fn Switchboard.ring_people(edit self, world: World, call: CallId, people: [Name]) {
+  proved require @races_agree() and every person in people { @can_ring(call, person) }
+  claim @races_agree() and @people.has_same_devices(old @people)
+  claim every other: CallId, name: Name {
+    @people.is_incoming(other, name)
+      == ((old @people).is_incoming(other, name) or (other == call and people.has(name)))
+  }
+
   if people.is_empty() { return }
 
   @deadlines.push_back(Deadline { time: world.time + @ring_time, call })
-  for person in people {
+  for at, person in people {
+    invariant @races_agree() and @people.has_same_devices(old @people)
+    invariant every name in people { @can_ring(call, name) }
+    invariant every other: CallId, name: Name {
+      @people.is_incoming(other, name)
+        == ((old @people).is_incoming(other, name) or (other == call and people[..at].has(name)))
+    }
+
     @people.add_incoming(call, person)
-    for device in @people.devices(person) { @ring_device(call, device.id) }
+    @ring_devices(call, @people.devices(person))
+  }
+}
+
+fn Switchboard.ring_devices(edit self, call: CallId, devices: [Device]) {
+  proved require every device in devices { @people.is_signed_in(device) }
+  claim @has_moved(old @ringer, call, devices, from: :unrung, to: :ringing)
+
+  for at, device in devices {
+    invariant @has_moved(old @ringer, call, devices[..at], from: :unrung, to: :ringing)
+
+    @ring_device(call, device.id)
+  }
+}
+
+fn Switchboard.stop_devices(edit self, call: CallId, devices: [Device], reason: Reason) {
+  proved require every device in devices { @people.is_signed_in(device) }
+  claim @has_moved(old @ringer, call, devices, from: :ringing, to: :stopped)
+
+  for at, device in devices {
+    invariant @has_moved(old @ringer, call, devices[..at], from: :ringing, to: :stopped)
+
+    @ringer.stop(call, device.id, reason)
   }
 }
 
@@ -197,21 +293,53 @@ fn Switchboard.ring_device(edit self, call: CallId, device: DeviceId) {
 // Stops ringing one person, and follows their rule for that. The call fails if it's left with
 // nobody.
 fn Switchboard.give_up_on(edit self, world: World, call: CallId, person: Name, reason: Reason) {
-  @people.remove_incoming(call, person)
-  for device in @people.devices(person) { @ringer.stop(call, device.id, reason) }
+  proved require @is_in_step()
+  claim @is_in_step() and @people.has_same_devices(old @people)
 
-  edit tree = @attempts.at_to_edit(call).tree
-  tree.end_branch(person, reason)
-  if world.saved.forwards_to(person, reason.condition) is some(next) {
-    until = world.time + @ring_time
-    to_ring = tree.grow(next, world.saved, other => @people.branch(other, until))
-    @ring_people(world, call, to_ring)
-  }
+  @stop_person(call, person, reason)
+  if world.saved.forwards_to(person, reason.condition) is some(next) { @pass_on(world, call, next) }
 
   @fail_if_hopeless(call)
 }
 
+fn Switchboard.stop_person(edit self, call: CallId, person: Name, reason: Reason) {
+  proved require @is_in_step()
+  claim @is_in_step() and @people.has_same_devices(old @people)
+
+  @attempts.at_to_edit(call).tree.end_branch(person, reason)
+  prove @has_changed_only(old self, call) and @caller(call) == (old self).caller(call)
+  prove every name: Name {
+    @branch(call, name)
+      == if name == person { :ended(reason) } else { (old self).branch(call, name) }
+  }
+
+  @people.remove_incoming(call, person)
+  @stop_devices(call, @people.devices(person), reason)
+}
+
+fn Switchboard.pass_on(edit self, world: World, call: CallId, next: Target) {
+  proved require @is_in_step()
+  claim @is_in_step() and @people.has_same_devices(old @people)
+
+  until = world.time + @ring_time
+  edit tree = @attempts.at_to_edit(call).tree
+  to_ring = tree.grow(next, world.saved, other => @people.branch(other, until))
+  prove @has_changed_only(old self, call) and @caller(call) == (old self).caller(call)
+  prove every name: Name {
+    if (old self).branch(call, name) is some(branch) {
+      @branch(call, name) == branch and not to_ring.has(name)
+    } else {
+      to_ring.has(name) == (@branch(call, name) is some(:ringing(_)))
+    }
+  }
+
+  @ring_people(world, call, to_ring)
+}
+
 fn Switchboard.fail_if_hopeless(edit self, call: CallId) {
+  proved require @is_in_step()
+  claim @is_in_step() and @people.has_same_devices(old @people)
+
   attempt = @attempts.at(call)
   reason = attempt.tree.failure() else return
   caller = attempt.caller
@@ -221,30 +349,60 @@ fn Switchboard.fail_if_hopeless(edit self, call: CallId) {
 
 // Ends a call's ringing, with or without a winner.
 fn Switchboard.finish(edit self, call: CallId, outcome: Outcome) {
+  proved require @is_in_step()
+  claim @is_in_step() and @people.has_same_devices(old @people)
+
   @ringer.finish(call, @attempts.at(call).caller, outcome)
-  for person in @attempts.at(call).tree.ringing() { @people.remove_incoming(call, person) }
+  ringing = @attempts.at(call).tree.ringing()
+  prove every name: Name {
+    ringing.has(name) == (@branch(call, name) is some(:ringing(_)))
+  }
+
+  for at, person in ringing {
+    invariant @people.has_same_devices(old @people)
+    invariant every other: CallId, name: Name {
+      @people.is_incoming(other, name)
+        == ((old @people).is_incoming(other, name)
+          and not (other == call and ringing[..at].has(name)))
+    }
+
+    @people.remove_incoming(call, person)
+  }
 
   if outcome is not :answered(_) { @record_missed(call) }
   @attempts.remove(call)
+  prove @has_changed_only(old self, call) and @caller(call) is none
 }
 
 pub fn Switchboard.next_deadline(self) -> MonotonicTime? { @deadlines.first()?.time }
 
 // Removes the next deadline and returns it, if its time has come.
 pub fn Switchboard.take_due(edit self, now: MonotonicTime) -> Deadline? {
+  proved require @is_sound()
+  claim @is_sound()
+
   if (try @next_deadline()) > now { return none }
   @deadlines.pop_front()
 }
 
 pub fn Switchboard.expire(edit self, world: World, deadline: Deadline) {
+  proved require @is_sound()
+  claim @is_sound()
+
   Deadline { time, call } = deadline
   attempt = @attempts.get(call) else return  // The call has been answered, or has ended.
-  for person in attempt.tree.overdue(time) { @give_up_on(world, call, person, :no_answer) }
+  for person in attempt.tree.overdue(time) {
+    invariant @is_sound()
+
+    @give_up_on(world, call, person, :no_answer)
+  }
 }
 
 // ## Missed calls
 
 fn Switchboard.record_missed(edit self, call: CallId) {
+  claim @people.has_same_devices(old @people) and @people.has_same_incoming(old @people)
+
   attempt = @attempts.at(call)
   missed = MissedCall {
     at: attempt.placed_at,
@@ -253,6 +411,8 @@ fn Switchboard.record_missed(edit self, call: CallId) {
   }
 
   for person, branch in attempt.tree.branches {
+    invariant @people.has_same_devices(old @people) and @people.has_same_incoming(old @people)
+
     if branch is :ended(:declined) { continue }
     @people.set_last_missed(person, @unsaved.add(person, missed))
   }

@@ -174,12 +174,18 @@ fn Tree.has_reached(self, target: Target) -> Bool {
 
 pub fn Tree.end_branch(edit self, person: Name, reason: Reason) {
   require @branches.get(person) is some(:ringing(_))
-  claim @caller == old @caller and every other, _ in old @branches { @branches.has(other) }
+  claim @caller == old @caller
+  claim every other: Name {
+    @branches.get(other)
+      == if other == person { :ended(reason) } else { (old @branches).get(other) }
+  }
 
   @branches[person] = :ended(reason)
 }
 
 pub fn Tree.ringing(self) -> List<Name> {
+  claim every person: Name { result.has(person) == @is_ringing(person) }
+
   @branches.filter_map((person, branch) => if branch is :ringing(_) { person } else { none })
 }
 
