@@ -66,7 +66,9 @@ pub type Ringer {
   }
 
   // Nothing that has been told is lost, or put in another order.
-  claim every method { (old self).told().is_prefix_of(@told()) }
+  claim every method {
+    (old self).told().is_prefix_of(@told()) and @keeps_connections(old self)
+  }
 
 pub fn Ringer.new() -> Ringer {
   claim every call: CallId { not result.is_open(call) }
@@ -152,7 +154,10 @@ pub fn Ringer.finish(edit self, call: CallId, caller: Device, outcome: Outcome) 
     other == call or @leg(other, device) == (old self).leg(other, device)
   }
 
-  claim if outcome is :answered(winner) { connects_both(@told(), call, caller, winner) }
+  claim if outcome is :answered(winner) {
+    @has_connected(call, caller, winner) and @has_connected(call, winner, caller)
+  }
+
   claim if outcome is :failed(reason) {
     @told().has(Notice { to: caller.id, event: :failed(call, reason) })
   }
@@ -258,7 +263,18 @@ pub spec fn Ringer.has_moved(
 }
 
 // Whether each of these devices has been told that it's connected to the other.
-pub spec fn connects_both(told: [Notice], call: CallId, one: Device, other: Device) -> Bool {
+pub spec fn Ringer.has_connected(self, call: CallId, one: Device, other: Device) -> Bool {
+  opaque
+  connects_both(@told(), call, one, other)
+}
+
+pub spec fn Ringer.keeps_connections(self, earlier: Ringer) -> Bool {
+  every call: CallId, one: Device, other: Device {
+    if earlier.has_connected(call, one, other) { @has_connected(call, one, other) }
+  }
+}
+
+spec fn connects_both(told: [Notice], call: CallId, one: Device, other: Device) -> Bool {
   told.has(Notice { to: one.id, event: :connected(call, other) })
     and told.has(Notice { to: other.id, event: :connected(call, one) })
 }

@@ -76,6 +76,7 @@ pub fn Switchboard.sign_in(edit self, world: World, person: Name, name: Name) ->
   device = @people.add_device(person, name)
   incoming = @people.incoming(person)
   for at, call in incoming {
+    invariant @ringer.keeps_connections(old @ringer)
     invariant every other: CallId { @ringer.is_open(other) == (old @ringer).is_open(other) }
     invariant every other: CallId, id: DeviceId {
       @ringer.leg(other, id)
@@ -107,10 +108,11 @@ pub fn Switchboard.sign_out(edit self, world: World, device: Device) {
 
   person = device.person
   if @people.seat(person) is some(seat) and seat.device == device { @leave(seat, :disconnected) }
+  prove @is_sound() and @people.seat_of(person)?.device != device
   @people.remove_device(device)
   is_offline = @people.devices(person).is_empty()
   for call in @people.incoming(person) {
-    invariant @is_in_step() and Int(device.id) <= @people.sign_in_count
+    invariant @is_sound() and Int(device.id) <= @people.sign_in_count
     invariant every other: Device { not (@people.is_signed_in(other) and other.id == device.id) }
 
     @ringer.stop(call, device.id, :offline)
@@ -125,6 +127,8 @@ pub fn Switchboard.act(edit self, world: World, device: Device, action: Action) 
     fails Refusal {
   proved require @is_sound()
   claim @is_sound()
+
+  if not @people.has_device(device) { fail Refusal.gone }
 
   match action {
     :call(dialed) => return @place(world, device, dialed)
@@ -161,7 +165,7 @@ pub fn Switchboard.peer_of(self, call: CallId, device: Device) -> DeviceId fails
 
 fn Switchboard.place(edit self, world: World, caller: Device, dialed: Target) -> CallId
     fails Refusal {
-  proved require @is_sound()
+  proved require @is_sound() and @people.is_signed_in(caller)
   claim @is_sound()
 
   if @people.seat(caller.person) is not none { fail Refusal.in_call }
@@ -186,15 +190,20 @@ fn Switchboard.place(edit self, world: World, caller: Device, dialed: Target) ->
   @attempts.put(call, Attempt { caller, dialed, placed_at: world.date, tree })
   prove @has_changed_only(old self, call) and @caller(call) == caller
   prove every person: Name { @branch(call, person) == branches.get(person) }
+  @people.set_seat(caller.person, Seat { call, device: caller })
   @ring_people(world, call, to_ring)
+  prove @is_in_step()
   @fail_if_hopeless(call)
-  if @attempts.has(call) { @take_seat(world, Seat { call, device: caller }) }
+  prove @no_call_hangs()
+  if @attempts.has(call) { @become_busy(world, caller.person) }
   call
 }
 
 // Two calls cross if each has reached the other's caller, and the new one then answers the earlier.
 // Returns the first call still ringing that crosses a new one, which has this caller and tree.
 fn Switchboard.crossed_call(self, caller: Name, tree: Tree) -> CallId? {
+  claim if result is some(call) { @branch(call, caller) is not none }
+
   for person, _ in tree.branches {
     seat = @people.seat(person) else continue
     if seat.peer is none and @attempts.at(seat.call).tree.branches.has(caller) { return seat.call }
@@ -204,35 +213,42 @@ fn Switchboard.crossed_call(self, caller: Name, tree: Tree) -> CallId? {
 }
 
 fn Switchboard.connect(edit self, world: World, call: CallId, winner: Device) {
-  proved require @is_in_step()
-  claim @is_in_step() and @people.has_same_devices(old @people)
+  proved require @is_sound()
+    and @people.is_signed_in(winner)
+    and @people.seat_of(winner.person) is none
+  claim @is_sound()
 
   caller = @attempts.at(call).caller
+  prove @caller(call) == caller
   @finish(call, :answered(winner))
-  @take_seat(world, Seat { call, device: caller, peer: winner })
-  @take_seat(world, Seat { call, device: winner, peer: caller })
+  @people.set_seat(caller.person, Seat { call, device: caller, peer: winner })
+  @people.set_seat(winner.person, Seat { call, device: winner, peer: caller })
+  @become_busy(world, winner.person)
 }
 
-// The person is busy from now on, even to the calls that are already ringing them.
-fn Switchboard.take_seat(edit self, world: World, seat: Seat) {
-  proved require @is_in_step()
-  claim @is_in_step() and @people.has_same_devices(old @people)
+// Someone who has just taken a seat is busy even to the calls that are already ringing them.
+fn Switchboard.become_busy(edit self, world: World, person: Name) {
+  proved require @is_in_step() and @no_call_hangs()
+  proved require every other: Name { other == person or @is_left_in_peace(other) }
+  claim @is_sound() and @has_moved_on(old self)
 
-  person = seat.device.person
-  @people.set_seat(person, seat)
-  for call in @people.incoming(person) {
-    invariant @is_in_step() and @people.has_same_devices(old @people)
+  incoming = @people.incoming(person)
+  for at, call in incoming {
+    invariant @is_in_step() and @no_call_hangs() and @has_moved_on(old self)
+    invariant @people.seat_of(person) is none
+      or every done in incoming[..at] { not @people.is_incoming(done, person) }
 
     @give_up_on(world, call, person, :busy)
   }
 }
 
 fn Switchboard.leave(edit self, seat: Seat, cause: EndCause) {
-  proved require @is_in_step()
-  claim @is_in_step() and @people.has_same_devices(old @people)
+  proved require @is_sound() and @people.seat_of(seat.device.person) == seat
+  claim @is_sound() and @people.has_same_devices(old @people)
+  claim @people.seat_of(seat.device.person) is none
 
-  @people.set_seat(seat.device.person, none)
   peer = seat.peer else return @finish(seat.call, :canceled)
+  @people.set_seat(seat.device.person, none)
   @people.set_seat(peer.person, none)
   @ringer.tell(peer.id, :ended(seat.call, cause))
 }
@@ -241,7 +257,7 @@ fn Switchboard.leave(edit self, seat: Seat, cause: EndCause) {
 
 fn Switchboard.ring_people(edit self, world: World, call: CallId, people: [Name]) {
   proved require @races_agree() and every person in people { @can_ring(call, person) }
-  claim @races_agree() and @people.has_same_devices(old @people)
+  claim @races_agree() and @has_same_places(old self)
   claim every other: CallId, name: Name {
     @people.is_incoming(other, name)
       == ((old @people).is_incoming(other, name) or (other == call and people.has(name)))
@@ -251,7 +267,7 @@ fn Switchboard.ring_people(edit self, world: World, call: CallId, people: [Name]
 
   @deadlines.push_back(Deadline { time: world.time + @ring_time, call })
   for at, person in people {
-    invariant @races_agree() and @people.has_same_devices(old @people)
+    invariant @races_agree() and @has_same_places(old self)
     invariant every name in people { @can_ring(call, name) }
     invariant every other: CallId, name: Name {
       @people.is_incoming(other, name)
@@ -293,8 +309,9 @@ fn Switchboard.ring_device(edit self, call: CallId, device: DeviceId) {
 // Stops ringing one person, and follows their rule for that. The call fails if it's left with
 // nobody.
 fn Switchboard.give_up_on(edit self, world: World, call: CallId, person: Name, reason: Reason) {
-  proved require @is_in_step()
-  claim @is_in_step() and @people.has_same_devices(old @people)
+  proved require @is_in_step() and @no_call_hangs()
+  claim @is_in_step() and @no_call_hangs() and @has_moved_on(old self)
+  claim @has_changed_only(old self, call) and not @people.is_incoming(call, person)
 
   @stop_person(call, person, reason)
   if world.saved.forwards_to(person, reason.condition) is some(next) { @pass_on(world, call, next) }
@@ -304,7 +321,8 @@ fn Switchboard.give_up_on(edit self, world: World, call: CallId, person: Name, r
 
 fn Switchboard.stop_person(edit self, call: CallId, person: Name, reason: Reason) {
   proved require @is_in_step()
-  claim @is_in_step() and @people.has_same_devices(old @people)
+  claim @is_in_step() and @has_moved_on(old self) and @has_changed_only(old self, call)
+  claim @branch(call, person) == :ended(reason)
 
   @attempts.at_to_edit(call).tree.end_branch(person, reason)
   prove @has_changed_only(old self, call) and @caller(call) == (old self).caller(call)
@@ -319,7 +337,11 @@ fn Switchboard.stop_person(edit self, call: CallId, person: Name, reason: Reason
 
 fn Switchboard.pass_on(edit self, world: World, call: CallId, next: Target) {
   proved require @is_in_step()
-  claim @is_in_step() and @people.has_same_devices(old @people)
+  claim @is_in_step() and @has_moved_on(old self) and @has_changed_only(old self, call)
+  claim every person: Name {
+    (old self).branch(call, person) is none
+      or @branch(call, person) == (old self).branch(call, person)
+  }
 
   until = world.time + @ring_time
   edit tree = @attempts.at_to_edit(call).tree
@@ -338,28 +360,31 @@ fn Switchboard.pass_on(edit self, world: World, call: CallId, next: Target) {
 
 fn Switchboard.fail_if_hopeless(edit self, call: CallId) {
   proved require @is_in_step()
-  claim @is_in_step() and @people.has_same_devices(old @people)
+  claim @is_in_step() and @has_moved_on(old self) and @has_changed_only(old self, call)
+  claim @caller(call) is none or (@may_be_answered(call) and identical(self, old self))
 
-  attempt = @attempts.at(call)
-  reason = attempt.tree.failure() else return
-  caller = attempt.caller
-  @finish(call, :failed(reason))
-  @people.set_seat(caller.person, none)
+  if @attempts.at(call).tree.failure() is some(reason) { @finish(call, :failed(reason)) }
 }
 
-// Ends a call's ringing, with or without a winner.
+// Ends a call's ringing, with or without a winner, and leaves its caller without a seat.
 fn Switchboard.finish(edit self, call: CallId, outcome: Outcome) {
   proved require @is_in_step()
-  claim @is_in_step() and @people.has_same_devices(old @people)
+  claim @is_in_step() and @has_moved_on(old self) and @has_changed_only(old self, call)
+  claim @caller(call) is none
+  claim if outcome is :answered(winner) and (old self).caller(call) is some(caller) {
+    @ringer.has_connected(call, caller, winner) and @ringer.has_connected(call, winner, caller)
+  }
 
-  @ringer.finish(call, @attempts.at(call).caller, outcome)
+  caller = @attempts.at(call).caller
+  prove @caller(call) == caller
+  @ringer.finish(call, caller, outcome)
   ringing = @attempts.at(call).tree.ringing()
   prove every name: Name {
     ringing.has(name) == (@branch(call, name) is some(:ringing(_)))
   }
 
   for at, person in ringing {
-    invariant @people.has_same_devices(old @people)
+    invariant @people.has_same_devices(old @people) and @people.has_same_seats(old @people)
     invariant every other: CallId, name: Name {
       @people.is_incoming(other, name)
         == ((old @people).is_incoming(other, name)
@@ -370,6 +395,7 @@ fn Switchboard.finish(edit self, call: CallId, outcome: Outcome) {
   }
 
   if outcome is not :answered(_) { @record_missed(call) }
+  @people.set_seat(caller.person, none)
   @attempts.remove(call)
   prove @has_changed_only(old self, call) and @caller(call) is none
 }
@@ -401,7 +427,9 @@ pub fn Switchboard.expire(edit self, world: World, deadline: Deadline) {
 // ## Missed calls
 
 fn Switchboard.record_missed(edit self, call: CallId) {
-  claim @people.has_same_devices(old @people) and @people.has_same_incoming(old @people)
+  claim @people.has_same_devices(old @people)
+    and @people.has_same_incoming(old @people)
+    and @people.has_same_seats(old @people)
 
   attempt = @attempts.at(call)
   missed = MissedCall {
@@ -411,7 +439,9 @@ fn Switchboard.record_missed(edit self, call: CallId) {
   }
 
   for person, branch in attempt.tree.branches {
-    invariant @people.has_same_devices(old @people) and @people.has_same_incoming(old @people)
+    invariant @people.has_same_devices(old @people)
+      and @people.has_same_incoming(old @people)
+      and @people.has_same_seats(old @people)
 
     if branch is :ended(:declined) { continue }
     @people.set_last_missed(person, @unsaved.add(person, missed))

@@ -34,6 +34,20 @@ test "no call is placed while too many missed calls are waiting for the disk" {
   expect board.act(world, phone, :call(:person("bob"))) == CallId(2)
 }
 
+test "a device that has been replaced can't place a call, and signing it out again ends none" {
+  world = empty_world()
+  var board = Switchboard([name("ann"), name("bob")], 30s, world.saved)
+  _ = board.sign_in(world, "bob", "phone")
+  replaced = board.sign_in(world, "ann", "phone")
+  phone = board.sign_in(world, "ann", "phone")
+  expect board.act(world, replaced, :call(:person("bob"))) fails :gone
+  expect board.act(world, phone, :call(:person("bob"))) == CallId(1)
+
+  _ = board.take_notices()
+  board.sign_out(world, replaced)
+  expect board.take_notices() == []
+}
+
 // ## The limit of 250 names
 
 fn save(edit world: World, person: Str, line: Str) {

@@ -29,7 +29,7 @@ claim every reason: Reason {
 pub type Branch = ringing(until: MonotonicTime) | ended(Reason)
 
 pub type Tree {
-  caller: Name,
+  pub readonly caller: Name,
   pub readonly branches: Map<Name, Branch> = Map(),
   groups: Set<GroupName> = Set(),
   pub readonly is_cut_short: Bool = false,  // whether `max_names` has kept a name out
