@@ -8,7 +8,20 @@ pub spec fn Switchboard.is_sound(self) -> Bool {
 
 // The tables agree with each other. This also holds between the parts of a change.
 spec fn Switchboard.is_in_step(self) -> Bool {
-  @races_agree() and @trees_agree() and @seats_agree()
+  @races_agree() and @trees_agree() and @seats_agree() and @no_calls_cross()
+}
+
+// **One call.** Two people are never both waiting on calls that they've placed to each other. A
+// call has always reached the person who was dialed, which is how the second one finds the first.
+spec fn Switchboard.no_calls_cross(self) -> Bool {
+  every one: CallId, other: CallId {
+    if @origin(one) is some((ann, anns_target)) and @origin(other) is some((bob, bobs_target)) {
+      anns_target != :person(bob.person) or bobs_target != :person(ann.person)
+    }
+  }
+    and every call: CallId {
+      if @origin(call) is some((_, :person(dialed))) { @branch(call, dialed) is not none }
+    }
 }
 
 // **No call hangs.** A call that hasn't been answered or ended is ringing someone.
@@ -75,8 +88,31 @@ spec fn Switchboard.may_be_answered(self, call: CallId) -> Bool {
   any person: Name { @people.is_incoming(call, person) }
 }
 
-// The caller of a call that's still ringing.
-spec fn Switchboard.caller(self, call: CallId) -> Device? { caller_in(@attempts, call) }
+// Whether these two devices are the two ends of the call, and have each been told so.
+spec fn Switchboard.connects(self, call: CallId, one: Device, other: Device) -> Bool {
+  @sits(one, call, other) and @sits(other, call, one) and @ringer.has_connected(call, one, other)
+}
+
+// Whether a call that's still ringing has reached this person, and their own tree its caller.
+spec fn Switchboard.crosses(self, call: CallId, person: Name, tree: Tree) -> Bool {
+  @branch(call, person) is not none
+    and @caller(call) is some(caller)
+    and tree.branches.has(caller.person)
+}
+
+// Whether a device that's free is dialing the caller of a call that has reached its person.
+spec fn Switchboard.is_calling_back(self, device: Device, action: Action, call: CallId) -> Bool {
+  @people.is_signed_in(device)
+    and @people.seat_of(device.person) is none
+    and @branch(call, device.person) is not none
+    and @caller(call) is some(caller)
+    and action == :call(:person(caller.person))
+}
+
+// The caller of a call that's still ringing, and what they dialed.
+spec fn Switchboard.origin(self, call: CallId) -> (Device, Target)? { origin_in(@attempts, call) }
+
+spec fn Switchboard.caller(self, call: CallId) -> Device? { @origin(call)?.0 }
 
 // What has come of a person in a call that's still ringing, if it has reached them.
 spec fn Switchboard.branch(self, call: CallId, person: Name) -> Branch? {
@@ -84,12 +120,13 @@ spec fn Switchboard.branch(self, call: CallId, person: Name) -> Branch? {
 }
 
 // These two take just the table, so that an edit of another field plainly leaves them alone.
-spec fn caller_in(attempts: Table<CallId, Attempt>, call: CallId) -> Device? {
+spec fn origin_in(attempts: Table<CallId, Attempt>, call: CallId) -> (Device, Target)? {
   opaque
 
   claim result is not none or every person: Name { branch_in(attempts, call, person) is none }
 
-  attempts.get(call)?.caller
+  attempt = try attempts.get(call)
+  (attempt.caller, attempt.dialed)
 }
 
 spec fn branch_in(attempts: Table<CallId, Attempt>, call: CallId, person: Name) -> Branch? {
@@ -129,12 +166,14 @@ spec fn Switchboard.has_moved(
     }
 }
 
-// Whether every other call that's ringing is as it was.
+// Whether the call is as it was, with the same people ringing.
+spec fn Switchboard.has_left_alone(self, earlier: Switchboard, call: CallId) -> Bool {
+  @origin(call) == earlier.origin(call)
+    and every person: Name { @branch(call, person) == earlier.branch(call, person) }
+}
+
 spec fn Switchboard.has_changed_only(self, earlier: Switchboard, call: CallId) -> Bool {
-  every other: CallId { other == call or @caller(other) == earlier.caller(other) }
-    and every other: CallId, person: Name {
-      other == call or @branch(other, person) == earlier.branch(other, person)
-    }
+  every other: CallId { other == call or @has_left_alone(earlier, other) }
 }
 
 // Whether the same devices are signed in and in the same calls.
@@ -149,7 +188,7 @@ spec fn Switchboard.has_same_places(self, earlier: Switchboard) -> Bool {
 spec fn Switchboard.has_moved_on(self, earlier: Switchboard) -> Bool {
   @people.has_same_devices(earlier.people)
     and every call: CallId {
-      @caller(call) is none or @caller(call) == earlier.caller(call)
+      @caller(call) is none or @origin(call) == earlier.origin(call)
     }
     and every person: Name {
       was = earlier.people.seat_of(person)

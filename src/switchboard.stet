@@ -46,7 +46,7 @@ pub fn Switchboard.visit_tables(edit self, edit visitor: Visitor) {
   @ringer.visit_tables(edit visitor)
   @deadlines.visit(edit visitor)
   @unsaved.visit_tables(edit visitor)
-  prove every call: CallId { @caller(call) == (old self).caller(call) }
+  prove every call: CallId { @origin(call) == (old self).origin(call) }
   prove every call: CallId, person: Name {
     @branch(call, person) == (old self).branch(call, person)
   }
@@ -128,6 +128,15 @@ pub fn Switchboard.act(edit self, world: World, device: Device, action: Action) 
   proved require @is_sound()
   claim @is_sound()
 
+  // **Crossed calls.** If I call someone whose call has reached me and is still ringing, then
+  // unless I'm in another call, I'm connected to them in theirs.
+  claim every call: CallId {
+    if (old self).is_calling_back(device, action, call)
+        and (old self).caller(call) is some(caller) {
+      succeeds and result == call and @connects(call, caller, device)
+    }
+  }
+
   if not @people.has_device(device) { fail Refusal.gone }
 
   match action {
@@ -167,6 +176,23 @@ fn Switchboard.place(edit self, world: World, caller: Device, dialed: Target) ->
     fails Refusal {
   proved require @is_sound() and @people.is_signed_in(caller)
   claim @is_sound()
+  claim every call: CallId {
+    if (old self).is_calling_back(caller, :call(dialed), call)
+        and (old self).caller(call) is some(first) {
+      succeeds and result == call and @connects(call, first, caller)
+    }
+  }
+
+  // A call that's placed is the one that was asked for. It crosses none that was already ringing,
+  // even through groups or rules.
+  claim if succeeds and @caller(result) is not none {
+    @origin(result) == (caller, dialed) and every call: CallId {
+      if (old self).caller(call) is some(first)
+          and (old self).branch(call, caller.person) is not none {
+        @branch(result, first.person) is none
+      }
+    }
+  }
 
   if @people.seat(caller.person) is not none { fail Refusal.in_call }
   world.saved.check_exists(dialed, name => @people.has(name))
@@ -188,7 +214,7 @@ fn Switchboard.place(edit self, world: World, caller: Device, dialed: Target) ->
   call = @ringer.open_call()
   spec branches = tree.branches
   @attempts.put(call, Attempt { caller, dialed, placed_at: world.date, tree })
-  prove @has_changed_only(old self, call) and @caller(call) == caller
+  prove @has_changed_only(old self, call) and @origin(call) == (caller, dialed)
   prove every person: Name { @branch(call, person) == branches.get(person) }
   @people.set_seat(caller.person, Seat { call, device: caller })
   @ring_people(world, call, to_ring)
@@ -202,7 +228,19 @@ fn Switchboard.place(edit self, world: World, caller: Device, dialed: Target) ->
 // Two calls cross if each has reached the other's caller, and the new one then answers the earlier.
 // Returns the first call still ringing that crosses a new one, which has this caller and tree.
 fn Switchboard.crossed_call(self, caller: Name, tree: Tree) -> CallId? {
-  claim if result is some(call) { @branch(call, caller) is not none }
+  proved require @is_sound()
+  claim if result is some(call) { @crosses(call, caller, tree) }
+  claim every call: CallId {
+    if @crosses(call, caller, tree) { result is not none }
+  }
+
+  claim every call: CallId {
+    if @crosses(call, caller, tree)
+        and @caller(call) is some(first)
+        and tree.starts_with(first.person) {
+      result == call
+    }
+  }
 
   for person, _ in tree.branches {
     seat = @people.seat(person) else continue
@@ -217,6 +255,10 @@ fn Switchboard.connect(edit self, world: World, call: CallId, winner: Device) {
     and @people.is_signed_in(winner)
     and @people.seat_of(winner.person) is none
   claim @is_sound()
+  claim (old self).caller(call) is some(caller) and @connects(call, caller, winner)
+  claim every other: CallId {
+    @caller(other) is none or (other != call and (old self).caller(other) is not none)
+  }
 
   caller = @attempts.at(call).caller
   prove @caller(call) == caller
@@ -231,10 +273,14 @@ fn Switchboard.become_busy(edit self, world: World, person: Name) {
   proved require @is_in_step() and @no_call_hangs()
   proved require every other: Name { other == person or @is_left_in_peace(other) }
   claim @is_sound() and @has_moved_on(old self)
+  claim every call: CallId {
+    (old @people).is_incoming(call, person) or @has_left_alone(old self, call)
+  }
 
   incoming = @people.incoming(person)
   for at, call in incoming {
     invariant @is_in_step() and @no_call_hangs() and @has_moved_on(old self)
+    invariant every other: CallId { incoming.has(other) or @has_left_alone(old self, other) }
     invariant @people.seat_of(person) is none
       or every done in incoming[..at] { not @people.is_incoming(done, person) }
 
@@ -325,7 +371,7 @@ fn Switchboard.stop_person(edit self, call: CallId, person: Name, reason: Reason
   claim @branch(call, person) == :ended(reason)
 
   @attempts.at_to_edit(call).tree.end_branch(person, reason)
-  prove @has_changed_only(old self, call) and @caller(call) == (old self).caller(call)
+  prove @has_changed_only(old self, call) and @origin(call) == (old self).origin(call)
   prove every name: Name {
     @branch(call, name)
       == if name == person { :ended(reason) } else { (old self).branch(call, name) }
@@ -346,7 +392,7 @@ fn Switchboard.pass_on(edit self, world: World, call: CallId, next: Target) {
   until = world.time + @ring_time
   edit tree = @attempts.at_to_edit(call).tree
   to_ring = tree.grow(next, world.saved, other => @people.branch(other, until))
-  prove @has_changed_only(old self, call) and @caller(call) == (old self).caller(call)
+  prove @has_changed_only(old self, call) and @origin(call) == (old self).origin(call)
   prove every name: Name {
     if (old self).branch(call, name) is some(branch) {
       @branch(call, name) == branch and not to_ring.has(name)
