@@ -53,6 +53,10 @@ pub type Ringer {
       or (ended == 0 and @is_over(call) and was_connected(@told(), call, device))
   }
 
+  // **Two ends.** Only a device that a call has connected is sent its messages, or told that it
+  // ended.
+  claim only_ends_hear(@told())
+
   // A call that's still ringing has told its devices just what its race returned.
   claim every call: CallId {
     if @races.get(call) is some(open) { Int(call) <= @call_count and not open.is_over }
@@ -125,7 +129,11 @@ pub fn Ringer.ring(edit self, call: CallId, device: DeviceId, caller: Name, dial
   claim @has_moved(old self, call, device, from: :unrung, to: :ringing)
 
   if @races.at_to_edit(call).ring(device).is_empty() { return }
-  @notices.push(Notice { to: device, event: :ring(call, caller, dialed) })
+  notice = Notice { to: device, event: :ring(call, caller, dialed) }
+  proof one_more(@told(), notice)
+  prove @told() + [notice] == @taken + (@notices + [notice])
+  prove every other: CallId { @is_open(other) == (old self).is_open(other) }
+  @notices.push(notice)
 }
 
 // Does nothing unless the call is ringing this device.
@@ -140,7 +148,11 @@ pub fn Ringer.stop(edit self, call: CallId, device: DeviceId, reason: Reason) {
   claim @has_moved(old self, call, device, from: :ringing, to: :stopped)
 
   if @races.at_to_edit(call).stop(device).is_empty() { return }
-  @notices.push(Notice { to: device, event: :stop(call, :gave_up(reason)) })
+  notice = Notice { to: device, event: :stop(call, :gave_up(reason)) }
+  proof one_more(@told(), notice)
+  prove @told() + [notice] == @taken + (@notices + [notice])
+  prove every other: CallId { @is_open(other) == (old self).is_open(other) }
+  @notices.push(notice)
 }
 
 // Ends a call's race. Nothing else removes one, so none is dropped while a device is ringing.
@@ -169,9 +181,6 @@ pub fn Ringer.finish(edit self, call: CallId, caller: Device, outcome: Outcome) 
   @notices.extend(added)
   prove @told() == (old self).told() + added
   prove if outcome is :answered(winner) { was_connected(@told(), call, winner.id) }
-  prove every other: CallId, device: DeviceId {
-    if was_connected((old self).told(), other, device) { was_connected(@told(), other, device) }
-  }
 }
 
 // Puts the signals that end a race into words, and tells the caller what came of it.
@@ -187,6 +196,10 @@ fn last_notices(signals: [Signal], call: CallId, caller: Device, outcome: Outcom
   claim every other: CallId {
     failures(result, other) == Int(other == call and outcome is :failed(_))
       and connects(result, other) == if other == call and outcome is :answered(_) { 2 } else { 0 }
+  }
+
+  claim every notice in result {
+    notice.event is :stop(_, _) | :connected(_, _) | :failed(_, _)
   }
 
   claim if outcome is :answered(winner) { connects_both(result, call, caller, winner) }
@@ -212,8 +225,13 @@ fn last_notices(signals: [Signal], call: CallId, caller: Device, outcome: Outcom
 // Sends a notice that has nothing to do with a race.
 pub fn Ringer.tell(edit self, to: DeviceId, take event: Event) {
   require event is :message(_, _) | :ended(_, _) | :bye(_)
+  proved require if event is :message(call, _) | :ended(call, _) {
+    any device: Device, peer: Device { device.id == to and @has_connected(call, device, peer) }
+  }
+
   claim @notices == old @notices + [Notice { to, event }] and @has_same_races(old self)
 
+  proof one_more(@told(), Notice { to, event })
   @notices.push(Notice { to, event })
 }
 
@@ -280,24 +298,64 @@ spec fn connects_both(told: [Notice], call: CallId, one: Device, other: Device) 
 }
 
 spec fn rings(told: [Notice], call: CallId, device: DeviceId) -> Int {
+  opaque
   told.count(notice => notice.to == device and notice.event is :ring(id, _, _) and id == call)
 }
 
 spec fn stops(told: [Notice], call: CallId, device: DeviceId) -> Int {
+  opaque
   told.count(notice => notice.to == device and notice.event is :stop(id, _) and id == call)
 }
 
 spec fn connects(told: [Notice], call: CallId) -> Int {
+  opaque
   told.count(notice => notice.event is :connected(id, _) and id == call)
 }
 
 spec fn failures(told: [Notice], call: CallId) -> Int {
+  opaque
   told.count(notice => notice.event is :failed(id, _) and id == call)
 }
 
 spec fn was_connected(told: [Notice], call: CallId, device: DeviceId) -> Bool {
+  opaque
   any notice in told {
     notice.to == device and notice.event is :connected(id, _) and id == call
+  }
+}
+
+spec fn only_ends_hear(told: [Notice]) -> Bool {
+  opaque
+  every notice in told {
+    if notice.event is :message(call, _) | :ended(call, _) { was_connected(told, call, notice.to) }
+  }
+}
+
+// What one more notice does to each count.
+proof fn one_more(told: [Notice], notice: Notice) {
+  spec now = told + [notice]
+  claim every call: CallId, device: DeviceId {
+    rings(now, call, device)
+        == rings(told, call, device)
+          + Int(notice.to == device and notice.event is :ring(id, _, _) and id == call)
+      and stops(now, call, device)
+        == stops(told, call, device)
+          + Int(notice.to == device and notice.event is :stop(id, _) and id == call)
+      and if was_connected(told, call, device) { was_connected(now, call, device) }
+  }
+
+  claim every call: CallId {
+    connects(now, call)
+        == connects(told, call) + Int(notice.event is :connected(id, _) and id == call)
+      and failures(now, call)
+        == failures(told, call) + Int(notice.event is :failed(id, _) and id == call)
+  }
+
+  claim if only_ends_hear(told)
+      and (if notice.event is :message(call, _) | :ended(call, _) {
+        was_connected(told, call, notice.to)
+      }) {
+    only_ends_hear(now)
   }
 }
 
@@ -311,5 +369,14 @@ proof fn counts_add_up(told: [Notice], added: [Notice]) {
   claim every call: CallId {
     connects(told + added, call) == connects(told, call) + connects(added, call)
       and failures(told + added, call) == failures(told, call) + failures(added, call)
+  }
+
+  claim every call: CallId, device: DeviceId {
+    if was_connected(told, call, device) { was_connected(told + added, call, device) }
+  }
+
+  claim if only_ends_hear(told)
+      and every notice in added { notice.event is not :message(_, _) | :ended(_, _) } {
+    only_ends_hear(told + added)
   }
 }

@@ -109,6 +109,35 @@ spec fn Switchboard.is_calling_back(self, device: Device, action: Action, call: 
     and action == :call(:person(caller.person))
 }
 
+spec fn Switchboard.is_rung(self, device: Device, call: CallId) -> Bool {
+  @people.is_signed_in(device) and @branch(call, device.person) is some(:ringing(_))
+}
+
+// Whether the device placed this call or answered it, and the call hasn't ended.
+spec fn Switchboard.is_in(self, device: Device, call: CallId) -> Bool {
+  @people.seat_of(device.person) is some(seat) and seat.call == call and seat.device == device
+}
+
+// Whether all calls that this person has nothing to do with are as they were, and so is each
+// connected call that doesn't have this device at either end.
+spec fn Switchboard.has_spared_others(self, earlier: Switchboard, device: Device) -> Bool {
+  every call: CallId {
+    if earlier.caller(call) is some(caller)
+        and caller != device
+        and earlier.branch(call, device.person) is none {
+      @has_left_alone(earlier, call)
+    }
+  }
+    and every person: Name {
+      if earlier.people.seat_of(person) is some(seat)
+          and seat.peer is some(peer)
+          and seat.device != device
+          and peer != device {
+        @people.seat_of(person) == seat
+      }
+    }
+}
+
 // The caller of a call that's still ringing, and what they dialed.
 spec fn Switchboard.origin(self, call: CallId) -> (Device, Target)? { origin_in(@attempts, call) }
 

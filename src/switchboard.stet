@@ -102,7 +102,8 @@ pub fn Switchboard.sign_in(edit self, world: World, person: Name, name: Name) ->
 // Does nothing if the device has already been signed out.
 pub fn Switchboard.sign_out(edit self, world: World, device: Device) {
   proved require @is_sound()
-  claim @is_sound()
+  claim @is_sound() and @has_spared_others(old self, device)
+  claim not @people.is_signed_in(device)
 
   if not @people.has_device(device) { return }
 
@@ -112,6 +113,7 @@ pub fn Switchboard.sign_out(edit self, world: World, device: Device) {
   @people.remove_device(device)
   is_offline = @people.devices(person).is_empty()
   for call in @people.incoming(person) {
+    invariant @has_spared_others(old self, device)
     invariant @is_sound() and Int(device.id) <= @people.sign_in_count
     invariant every other: Device { not (@people.is_signed_in(other) and other.id == device.id) }
 
@@ -122,7 +124,7 @@ pub fn Switchboard.sign_out(edit self, world: World, device: Device) {
 
 // ## Requests
 
-// Returns the call's id if the action placed one. A refusal changes nothing.
+// Returns the call's id if the action placed one.
 pub fn Switchboard.act(edit self, world: World, device: Device, action: Action) -> CallId?
     fails Refusal {
   proved require @is_sound()
@@ -136,6 +138,49 @@ pub fn Switchboard.act(edit self, world: World, device: Device, action: Action) 
       succeeds and result == call and @connects(call, caller, device)
     }
   }
+
+  // **Who may do what.** Only a device that a call is ringing can answer or decline it, and only
+  // one that's in a call can hang up. Any other gets the same refusal whether or not there's such a
+  // call.
+  claim if action is :answer(call) | :decline(call) {
+    if (old self).is_rung(device, call) { succeeds } else { fails :gone }
+  }
+
+  claim if action is :answer(call) and succeeds {
+    (old self).caller(call) is some(caller) and @connects(call, caller, device)
+  }
+
+  claim if action is :hang_up(call) {
+    if (old self).is_in(device, call) {
+      succeeds and @people.seat_of(device.person) is none
+    } else {
+      fails :gone
+    }
+  }
+
+  // A message goes to the other end of the sender's call, and nothing else is sent.
+  claim if action is :say(call, text) {
+    if not (old self).is_in(device, call) {
+      fails :gone
+    } else if (old @people).seat_of(device.person)?.peer is some(peer) {
+      succeeds
+        and @ringer.notices
+          == old @ringer.notices + [Notice { to: peer.id, event: :message(call, text) }]
+    } else {
+      fails :not_connected
+    }
+  }
+
+  // A device wins only by answering a call that's ringing it, or by placing one that crosses it.
+  claim before Switchboard.connect(_, _, call, winner) {
+    winner == device
+      and (action == :answer(call) and (old self).is_rung(device, call)
+        or action is :call(_) and Switchboard.crossed_call returned some(call))
+  }
+
+  // No request can answer, end or change a call that its sender is outside of.
+  claim @has_spared_others(old self, device)
+  claim if fails { identical(self, old self) }
 
   if not @people.has_device(device) { fail Refusal.gone }
 
@@ -175,7 +220,8 @@ pub fn Switchboard.peer_of(self, call: CallId, device: Device) -> DeviceId fails
 fn Switchboard.place(edit self, world: World, caller: Device, dialed: Target) -> CallId
     fails Refusal {
   proved require @is_sound() and @people.is_signed_in(caller)
-  claim @is_sound()
+  claim @is_sound() and @has_spared_others(old self, caller)
+  claim if fails { identical(self, old self) }
   claim every call: CallId {
     if (old self).is_calling_back(caller, :call(dialed), call)
         and (old self).caller(call) is some(first) {
@@ -219,6 +265,10 @@ fn Switchboard.place(edit self, world: World, caller: Device, dialed: Target) ->
   @people.set_seat(caller.person, Seat { call, device: caller })
   @ring_people(world, call, to_ring)
   prove @is_in_step()
+  prove every other: CallId {
+    other == call or @caller(other) is none or @may_be_answered(other)
+  }
+
   @fail_if_hopeless(call)
   prove @no_call_hangs()
   if @attempts.has(call) { @become_busy(world, caller.person) }
@@ -254,7 +304,8 @@ fn Switchboard.connect(edit self, world: World, call: CallId, winner: Device) {
   proved require @is_sound()
     and @people.is_signed_in(winner)
     and @people.seat_of(winner.person) is none
-  claim @is_sound()
+  proved require @branch(call, winner.person) is not none
+  claim @is_sound() and @has_spared_others(old self, winner)
   claim (old self).caller(call) is some(caller) and @connects(call, caller, winner)
   claim every other: CallId {
     @caller(other) is none or (other != call and (old self).caller(other) is not none)
@@ -291,7 +342,10 @@ fn Switchboard.become_busy(edit self, world: World, person: Name) {
 fn Switchboard.leave(edit self, seat: Seat, cause: EndCause) {
   proved require @is_sound() and @people.seat_of(seat.device.person) == seat
   claim @is_sound() and @people.has_same_devices(old @people)
-  claim @people.seat_of(seat.device.person) is none
+  claim @people.seat_of(seat.device.person) is none and @has_spared_others(old self, seat.device)
+  claim every call: CallId, person: Name {
+    if @people.is_incoming(call, person) { (old @people).is_incoming(call, person) }
+  }
 
   peer = seat.peer else return @finish(seat.call, :canceled)
   @people.set_seat(seat.device.person, none)
@@ -407,6 +461,12 @@ fn Switchboard.pass_on(edit self, world: World, call: CallId, next: Target) {
 fn Switchboard.fail_if_hopeless(edit self, call: CallId) {
   proved require @is_in_step()
   claim @is_in_step() and @has_moved_on(old self) and @has_changed_only(old self, call)
+  claim if every other: CallId {
+    other == call or (old self).caller(other) is none or (old self).may_be_answered(other)
+  } {
+    @no_call_hangs()
+  }
+
   claim @caller(call) is none or (@may_be_answered(call) and identical(self, old self))
 
   if @attempts.at(call).tree.failure() is some(reason) { @finish(call, :failed(reason)) }
@@ -414,9 +474,14 @@ fn Switchboard.fail_if_hopeless(edit self, call: CallId) {
 
 // Ends a call's ringing, with or without a winner, and leaves its caller without a seat.
 fn Switchboard.finish(edit self, call: CallId, outcome: Outcome) {
+  proved require if outcome is :answered(winner) { @branch(call, winner.person) is not none }
   proved require @is_in_step()
   claim @is_in_step() and @has_moved_on(old self) and @has_changed_only(old self, call)
   claim @caller(call) is none
+  claim every other: CallId, person: Name {
+    if @people.is_incoming(other, person) { (old @people).is_incoming(other, person) }
+  }
+
   claim if outcome is :answered(winner) and (old self).caller(call) is some(caller) {
     @ringer.has_connected(call, caller, winner) and @ringer.has_connected(call, winner, caller)
   }
