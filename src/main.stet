@@ -9,10 +9,17 @@ import server/config
 import server/listener
 import server/saved_state
 import ./hub { Shared }
+import ./missed { Backlog }
 import ./names { Name }
+import ./ringer { Ringer }
 import ./state { database }
 import ./switchboard { Switchboard }
 import ./talk
+
+// Every call's ringing ends in `Switchboard.finish`, and nothing else adds a missed call. So its
+// claims cover all calls, and each of them once.
+claim never uses Ringer.finish except [Switchboard.finish]
+claim never uses Backlog.add except [Switchboard.finish]
 
 type RingSeconds = Int where 1 <= it <= 3_600
 

@@ -12,7 +12,19 @@ pub type MissedNumber = Int
 pub data MissedCall { at: Moment, caller: Name, dialed: Target }
 pub data Entry { number: MissedNumber, person: Name, call: MissedCall }
 
-pub type Backlog { entries: Queue<Entry> = Queue(), last_number: MissedNumber }
+pub type Backlog {
+  entries: Queue<Entry> = Queue(),
+  last_number: MissedNumber,
+  added: ProofOnly<List<Entry>> = proof_only([]),  // every entry so far
+}
+  // Numbers rise, so a save can tell a new entry from one that it has already had.
+  claim every entry in @added { entry.number <= @last_number }
+
+// How many times this call has been put down as missed by this person.
+pub spec fn Backlog.times_missed(self, person: Name, call: MissedCall) -> Int {
+  opaque
+  @added.count(entry => entry.person == person and entry.call == call)
+}
 
 pub fn Backlog.new(last_saved: MissedNumber) -> Backlog { Backlog { last_number: last_saved } }
 
@@ -23,8 +35,16 @@ pub fn Backlog.is_empty(self) -> Bool { @entries.is_empty() }
 pub fn Backlog.is_full(self) -> Bool { @entries.size() >= max_unsaved }
 
 pub fn Backlog.add(edit self, person: Name, call: MissedCall) -> MissedNumber {
+  claim every entry in old @added { entry.number < result }
+  claim every name: Name, other: MissedCall {
+    @times_missed(name, other)
+      == (old self).times_missed(name, other) + Int(name == person and other == call)
+  }
+
   @last_number += 1
-  @entries.push_back(Entry { number: @last_number, person, call })
+  entry = Entry { number: @last_number, person, call }
+  @added = proof_only(@added + [entry])
+  @entries.push_back(entry)
   @last_number
 }
 

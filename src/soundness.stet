@@ -138,6 +138,26 @@ spec fn Switchboard.has_spared_others(self, earlier: Switchboard, device: Device
     }
 }
 
+// Whether each person whom the call had reached, and who hadn't declined it, has gained it once as
+// a missed call, and no other missed call has been added.
+spec fn Switchboard.has_missed(self, earlier: Switchboard, call: CallId) -> Bool {
+  attempt = earlier.attempts.get(call) else return false
+  this = MissedCall { at: attempt.placed_at, caller: attempt.caller.person, dialed: attempt.dialed }
+  every person: Name, missed: MissedCall {
+    @unsaved.times_missed(person, missed) - earlier.unsaved.times_missed(person, missed) == Int(
+      missed == this
+        and attempt.tree.branches.get(person) is some(branch)
+        and branch is not :ended(:declined)
+    )
+  }
+}
+
+// Whether the caller of a call that was ringing has been told that it failed for this reason.
+spec fn Switchboard.has_failed(self, earlier: Switchboard, call: CallId, reason: Reason) -> Bool {
+  earlier.caller(call) is some(caller)
+    and @ringer.told().has(Notice { to: caller.id, event: :failed(call, reason) })
+}
+
 // The caller of a call that's still ringing, and what they dialed.
 spec fn Switchboard.origin(self, call: CallId) -> (Device, Target)? { origin_in(@attempts, call) }
 

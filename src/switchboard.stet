@@ -412,6 +412,8 @@ fn Switchboard.give_up_on(edit self, world: World, call: CallId, person: Name, r
   proved require @is_in_step() and @no_call_hangs()
   claim @is_in_step() and @no_call_hangs() and @has_moved_on(old self)
   claim @has_changed_only(old self, call) and not @people.is_incoming(call, person)
+  claim @branch(call, person) == :ended(reason)
+    or any why: Reason { @has_failed(old self, call, why) }
 
   @stop_person(call, person, reason)
   if world.saved.forwards_to(person, reason.condition) is some(next) { @pass_on(world, call, next) }
@@ -467,6 +469,7 @@ fn Switchboard.fail_if_hopeless(edit self, call: CallId) {
     @no_call_hangs()
   }
 
+  claim @caller(call) is not none or any reason: Reason { @has_failed(old self, call, reason) }
   claim @caller(call) is none or (@may_be_answered(call) and identical(self, old self))
 
   if @attempts.at(call).tree.failure() is some(reason) { @finish(call, :failed(reason)) }
@@ -478,6 +481,18 @@ fn Switchboard.finish(edit self, call: CallId, outcome: Outcome) {
   proved require @is_in_step()
   claim @is_in_step() and @has_moved_on(old self) and @has_changed_only(old self, call)
   claim @caller(call) is none
+
+  // A call fails only when nobody is left, and its caller is then told the most useful reason.
+  proved require if outcome is :failed(reason) { @attempts.get(call)?.tree.failure() == reason }
+  claim if outcome is :failed(reason) { @has_failed(old self, call, reason) }
+
+  // **Missed calls.** A call that was answered is missed by nobody.
+  claim if outcome is :answered(_) {
+    identical(@unsaved, old @unsaved)
+  } else {
+    @has_missed(old self, call)
+  }
+
   claim every other: CallId, person: Name {
     if @people.is_incoming(other, person) { (old @people).is_incoming(other, person) }
   }
@@ -538,6 +553,7 @@ pub fn Switchboard.expire(edit self, world: World, deadline: Deadline) {
 // ## Missed calls
 
 fn Switchboard.record_missed(edit self, call: CallId) {
+  claim @has_missed(old self, call)
   claim @people.has_same_devices(old @people)
     and @people.has_same_incoming(old @people)
     and @people.has_same_seats(old @people)
@@ -550,6 +566,15 @@ fn Switchboard.record_missed(edit self, call: CallId) {
   }
 
   for person, branch in attempt.tree.branches {
+    invariant every name: Name, other: MissedCall {
+      @unsaved.times_missed(name, other) - (old @unsaved).times_missed(name, other) == Int(
+        other == missed
+          and not _rest.has(name)
+          and attempt.tree.branches.get(name) is some(done)
+          and done is not :ended(:declined)
+      )
+    }
+
     invariant @people.has_same_devices(old @people)
       and @people.has_same_incoming(old @people)
       and @people.has_same_seats(old @people)
