@@ -25,15 +25,49 @@ pub State is store.Tables
 pub const database = saved_state.Database<State>.new()
 
 pub State is saved_state.Stored {
-  fn rules(_before: State, _after: State, edit _tx: saved_state.Tx) {}
+  fn rules(before: State, after: State, edit tx: saved_state.Tx) {
+    is_new = adds_only_new_calls(before, after)
+    kept_is_new = tx.keeps_rule("a missed call is saved only under a new number", is_new)
+    proved require kept_is_new
+  }
+}
+
+// So no save, however often it's repeated, doubles a missed call or brings back a cleared one.
+fn adds_only_new_calls(before: State, after: State) -> Bool {
+  after.last_missed >= before.last_missed
+    and after.missed.all_changes(before.missed, (key, was, now) => {
+      now is none or now == was or before.last_missed < key.1 <= after.last_missed
+    })
 }
 
 pub fn State.new() -> State { State {} }
 
-// Every key that this writes begins with `person`, so nobody can edit what's someone else's.
-// A refusal changes nothing.
 pub fn State.apply(edit self, person: Name, change: Edit, is_person: fn(Name) -> Bool)
     fails Refusal {
+  // Nobody can edit what's someone else's, and a refusal changes nothing.
+  claim every key: (Name, Name) {
+    key.0 == person or @groups.row(key) == (old @groups).row(key)
+  }
+
+  claim every key: (Name, Text) {
+    key.0 == person or @forwarding.row(key) == (old @forwarding).row(key)
+  }
+
+  claim if fails { identical(self, old self) }
+
+  // A missed call goes only when its own person clears it.
+  claim every key: (Name, MissedNumber) {
+    is_cleared = change is :clear_missed(through) and key.0 == person and key.1 <= through
+    @missed.row(key) == if is_cleared { none } else { (old @missed).row(key) }
+  }
+
+  // What has been set is what calls follow.
+  claim if succeeds and change is :set_group(name, members) {
+    @members(GroupName { owner: person, name }) == members
+  }
+
+  claim if succeeds and change is :forward(condition, to) { @forwards_to(person, condition) == to }
+
   match change {
     :set_group(name, members) => {
       is_new = not @groups.has((person, name))
@@ -50,7 +84,12 @@ pub fn State.apply(edit self, person: Name, change: Edit, is_person: fn(Name) ->
     }
     :unforward(condition) => @forwarding.remove((person, condition.name))
     :clear_missed(through) => {
-      for key in @missed.all().under(person).through((person, through)).keys() {
+      keys = @missed.all().under(person).through((person, through)).keys()
+      for at, key in keys {
+        invariant every other: (Name, MissedNumber) {
+          @missed.row(other) == if keys[..at].has(other) { none } else { (old @missed).row(other) }
+        }
+
         @missed.remove(key)
       }
     }
@@ -75,6 +114,9 @@ pub fn State.members(self, group: GroupName) -> List<Target> {
 }
 
 pub fn State.groups_of(self, owner: Name) -> List<(GroupName, List<Target>)> {
+  // A person is shown only their own groups.
+  claim every (group, members) in result { group.owner == owner and @members(group) == members }
+
   @groups.all()
     .under(owner)
     .to_list()
@@ -95,7 +137,23 @@ pub fn State.rules_of(self, person: Name) -> List<(Condition, Target)> {
 
 // Skips the entries that have been added before, since a save that seemed to fail may have worked.
 pub fn State.add_missed(edit self, entries: [Entry]) {
+  claim @last_missed >= old @last_missed and every entry in entries { entry.number <= @last_missed }
+  claim every key: (Name, MissedNumber) {
+    if @missed.row(key) is some(call) and (old @missed).row(key) != call {
+      old @last_missed < key.1 <= @last_missed
+        and entries.has(Entry { number: key.1, person: key.0, call })
+    }
+  }
+
   for Entry { number, person, call } in entries {
+    invariant @last_missed >= old @last_missed
+    invariant every key: (Name, MissedNumber) {
+      if @missed.row(key) is some(saved) and (old @missed).row(key) != saved {
+        old @last_missed < key.1 <= @last_missed
+          and entries.has(Entry { number: key.1, person: key.0, call: saved })
+      }
+    }
+
     if number <= @last_missed { continue }
 
     @last_missed = number
@@ -108,5 +166,10 @@ pub fn State.add_missed(edit self, entries: [Entry]) {
 
 // The newest comes first.
 pub fn State.missed_by(self, person: Name) -> List<(MissedNumber, MissedCall)> {
+  // A person is shown all of their own missed calls, and nobody else's.
+  claim every number: MissedNumber, call: MissedCall {
+    result.has((number, call)) == (@missed.row((person, number)) == call)
+  }
+
   @missed.all().under(person).reversed().to_list().map((((_, number), call)) => (number, call))
 }

@@ -39,3 +39,22 @@ test "a person's latest 200 missed calls are kept" {
   saved.add_missed(List.filled_by(205, i => entry(i + 2, "ann")))
   expect numbers(saved, "ann") == List.filled_by(200, i => 206 - i) and numbers(saved, "bob") == [1]
 }
+
+test "the store's rule refuses a missed call under a number that has been used" {
+  var before = State()
+  before.add_missed([entry(1, "ann"), entry(2, "ann")])
+  before.apply("ann", :clear_missed(1), _ => true)
+
+  // These bring one back, double one, and use a number that a later call would get too.
+  (person, number) = each((name("ann"), 1), (name("bob"), 2), (name("ann"), 3))
+  var after = copy before
+  after.missed.put((person, number), entry(number, person).call)
+  expect not adds_only_new_calls(before, after)
+
+  after = State { ..copy before, last_missed: 1 }
+  expect not adds_only_new_calls(before, after)
+
+  after = copy before
+  after.add_missed([entry(2, "ann"), entry(3, "ann")])
+  expect adds_only_new_calls(before, after)
+}
