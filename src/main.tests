@@ -276,6 +276,21 @@ test "calling back stops the other devices, and nobody else can cut in that way"
   })
 }
 
+test "of three members who call their group at the same moment, two end up in one call" {
+  with_server(() => {
+    devices = ["ann/phone", "bob/phone", "cat/phone"]
+    sign_in(devices)
+    expect send("ann/phone", "GROUP all ann bob cat") == "OK"
+    replies = simulate(only: [], () => tasks.map(devices, device => send(device, "CALL ann/all")))
+
+    // The second joins the first, and the third finds them both busy.
+    expect replies.count(reply => reply.contains("OK 1 | CONNECTED 1 ")) == 2
+    expect replies.count(reply => {
+      reply.ends_with(" ann/all | STOP 1 answered_elsewhere | OK 2 | FAILED 2 busy")
+    }) == 1
+  })
+}
+
 // ## Messages
 
 fn connect_ann_and_bob() {
@@ -618,6 +633,36 @@ test "whatever fails, a missed call is listed at most once, and stays once it ha
     sign_in(["bob/laptop"])
     listed = missed("bob/laptop")
     expect listed == "OK 1 | MISSED 1 ann bob" or (listed == "OK 0" and not seen.contains("MISSED"))
+  })
+}
+
+// ## Privacy
+
+test "an outsider gets the same replies whether or not others have calls, rules or missed calls" {
+  has_secrets = each(false, true)
+  with_server(() => {
+    sign_in(["cat/phone"])
+    if has_secrets {
+      connect_ann_and_bob()
+      expect send("ann/phone", "SAY 1 the secret") == "OK"
+      expect send("ann/phone", "FORWARD busy dan") == "OK"
+      expect send("ann/phone", "GROUP team bob dan") == "OK"
+      sign_in(["dan/phone"])
+      expect send("dan/phone", "CALL ann") == "OK 2 | FAILED 2 busy"
+    }
+
+    for call in 1..=2 {
+      for request in ["ANSWER {call}", "DECLINE {call}", "HANGUP {call}", "SAY {call} hi"] {
+        expect send("cat/phone", request) == "ERR gone"
+      }
+    }
+
+    for request in ["CLEAR 9", "UNFORWARD busy", "UNGROUP team"] {
+      expect send("cat/phone", request) == "OK"
+    }
+
+    for request in ["GROUPS", "RULES", "MISSED"] { expect send("cat/phone", request) == "OK 0" }
+    if has_secrets { expect missed("ann/phone") == "OK 1 | MISSED 1 dan ann" }
   })
 }
 
