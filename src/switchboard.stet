@@ -331,7 +331,6 @@ fn Switchboard.become_busy(edit self, world: World, person: Name) {
   incoming = @people.incoming(person)
   for at, call in incoming {
     invariant @is_in_step() and @no_call_hangs() and @has_moved_on(old self)
-    invariant every other: CallId { incoming.has(other) or @has_left_alone(old self, other) }
     invariant @people.seat_of(person) is none
       or every done in incoming[..at] { not @people.is_incoming(done, person) }
 
@@ -367,7 +366,6 @@ fn Switchboard.ring_people(edit self, world: World, call: CallId, people: [Name]
 
   @deadlines.push_back(Deadline { time: world.time + @ring_time, call })
   for at, person in people {
-    invariant @races_agree() and @has_same_places(old self)
     invariant every name in people { @can_ring(call, name) }
     invariant every other: CallId, name: Name {
       @people.is_incoming(other, name)
@@ -543,11 +541,7 @@ pub fn Switchboard.expire(edit self, world: World, deadline: Deadline) {
 
   Deadline { time, call } = deadline
   attempt = @attempts.get(call) else return  // The call has been answered, or has ended.
-  for person in attempt.tree.overdue(time) {
-    invariant @is_sound()
-
-    @give_up_on(world, call, person, :no_answer)
-  }
+  for person in attempt.tree.overdue(time) { @give_up_on(world, call, person, :no_answer) }
 }
 
 // ## Missed calls
@@ -574,10 +568,6 @@ fn Switchboard.record_missed(edit self, call: CallId) {
           and done is not :ended(:declined)
       )
     }
-
-    invariant @people.has_same_devices(old @people)
-      and @people.has_same_incoming(old @people)
-      and @people.has_same_seats(old @people)
 
     if branch is :ended(:declined) { continue }
     @people.set_last_missed(person, @unsaved.add(person, missed))
