@@ -78,7 +78,7 @@ spec fn Switchboard.trees_agree(self) -> Bool {
   }
 }
 
-// ## Terms
+// ## Terms for the rules
 
 spec fn Switchboard.sits(self, device: Device, call: CallId, peer: Device?) -> Bool {
   @people.seat_of(device.person) == Seat { call, device, peer }
@@ -183,6 +183,9 @@ spec fn branch_in(attempts: Table<CallId, Attempt>, call: CallId, person: Name) 
   (try attempts.get(call)).tree.branches.get(person)
 }
 
+// ## Terms for what the parts of a change leave alone
+
+// Whether the call has reached this person, and hasn't already stopped any of their devices.
 spec fn Switchboard.can_ring(self, call: CallId, person: Name) -> Bool {
   @branch(call, person) is not none and every device: Device {
     if @people.is_signed_in(device) and device.person == person {

@@ -412,6 +412,9 @@ fn Switchboard.give_up_on(edit self, world: World, call: CallId, person: Name, r
   claim @has_changed_only(old self, call) and not @people.is_incoming(call, person)
   claim @branch(call, person) == :ended(reason)
     or any why: Reason { @has_failed(old self, call, why) }
+  claim if world.saved.forwards_to(person, reason.condition) is some(next) {
+    Switchboard.pass_on(call: call, next: next) called
+  }
 
   @stop_person(call, person, reason)
   if world.saved.forwards_to(person, reason.condition) is some(next) { @pass_on(world, call, next) }
