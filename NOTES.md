@@ -24,13 +24,14 @@ SPEC.md is a brief, so these are decisions that the owner may want to change.
 - Each person rings for the whole ring time, counted from when the call reaches them. They stop ringing before their rule passes it on.
 - A group or a rule is read when the call comes to it, so an edit affects only what the call hasn't yet followed.
 - A device that signs in while its person is being rung starts to ring. One that reconnects counts as a new device, so it rings again on its new connection, but it doesn't get back a call that it was in.
+- When several calls ring or stop a device at once, as when it signs in or its person becomes busy, it hears of them in the order that they began to ring that person.
 - When a person's last device disconnects while ringing, they count as offline at once.
 - Answering a call, or placing one that rings, makes a person busy to the other calls that are ringing them.
 - Two calls cross if each has reached the other's caller, even through groups or rules, and even if that person wasn't rung. That's looked at when the second is placed. If it crosses several, it joins the one whose caller is nearest to the name that was dialed, and of those the one that's named first.
 - A call that's too wide at the start is refused, unless one of its nearest 250 names is the caller of a call that it crosses. If a later rule takes it to the limit, the names nearest to that rule are tried and the rest aren't.
 - A target has to exist when it's put in a group or a rule. If it's later removed, it leads to nobody. Removing a group or a rule that isn't there is OK.
 - The tokens are read at startup. Someone who no longer has one is passed over, along with their rules, but their groups still work. What's saved belongs to the name, so don't give a name to a second person.
-- Calls end with the server, and their numbers start again at 1. Missed calls have numbers of their own, which go on rising, and the time at which the call was placed.
+- Calls end with the server, and their numbers start again at 1. Missed calls have numbers of their own, which go on rising, and the time at which the call was placed. Each kind of number is one sequence for everyone, so its gaps show how many other calls there have been.
 - A request that saves, and MISSED, wait for the disk, and that device is sent nothing meanwhile. MISSED gives `down` after 5 seconds, and never a list with a call left out.
 - While the disk is failing, calls go on, until 250,000 missed calls are waiting to be saved. Then CALL gives `down`.
 - A connection has 10 seconds to sign in, and may then be silent for ever. A dead one is found by TCP keepalive, which takes a few minutes, and its person stays in their call until then, unless that device signs in again.
