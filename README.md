@@ -72,9 +72,9 @@ These hold after any run of sign-ins, requests, disconnections and timeouts. "To
 
 - **One winner.** A call connects two devices or none, and isn't also said to have failed. A request wins a call only by answering on a device that it's ringing, or by placing a call that crosses it.
 - **One ring, one stop.** No call rings a device twice, or tells one to stop twice or without having rung it. Once a call is answered, canceled or has failed, every device that rang and wasn't connected has been told to stop.
-- **Every device rings.** While a call is ringing a person, it's ringing all of their signed-in devices. It's ringing nobody else's, and never rings someone who is placing a call or is in one.
+- **Every device rings.** While a call is ringing a person, it's ringing all of their signed-in devices. It's ringing no other signed-in device, and never rings someone who is placing a call or is in one.
 - **Crossed calls.** If your call has reached me and is still ringing, and I'm in no call and dial you, we're connected in yours. Two calls that people have placed to each other are never both ringing. Nor does a call start to ring if it crosses another through groups or rules.
-- **Following a name** always ends, however the groups and rules loop, and picks nobody twice and never the caller. It reaches the name, every member of each group that it reaches, and the target of each rule that applies, unless that person has no token or the call already has 250 names. When a person stops ringing, their rule for that reason is followed.
+- **Following a name** always ends, however the groups and rules loop, and picks nobody twice and never the caller. It reaches the name, every member of each group that it reaches, and the target of each rule that applies, unless that person has no token or the call already has 250 names. A call follows the name that was dialed, and when it gives up on a person, their rule for that reason.
 - **Failing.** A call that hasn't been answered or ended is ringing someone. It fails only when nobody is left, and its caller is then told the most useful reason that's true of anyone it reached.
 - **Missed calls.** When a call's ringing ends unanswered, it's put down once for each person that it reached and who isn't marked as having declined, and for nobody else. One that's answered is put down for nobody. The store adds a missed call only under a new number, so a repeated save can't double it or bring back a cleared one. That last rule is also checked at every save.
 - **Who may do what.** ANSWER and DECLINE work exactly on a device that the call is ringing, and HANGUP exactly on one that's in it. SAY sends its text to the other end and nowhere else, and only a device that a call has connected is ever sent its messages. To any other device all four say `gone`, whether or not there's such a call. A request or a disconnection changes no ringing call that the device didn't place and that hasn't reached its person, and no connected call that the device isn't in. A refusal changes nothing.
@@ -83,5 +83,5 @@ These hold after any run of sign-ins, requests, disconnections and timeouts. "To
 The rules for notices are claims on the type in src/ringer.stet, and those for the switchboard are in src/soundness.stet and on `act` and `finish` in src/switchboard.stet. The proofs are about changes that finish. One that panics, as on a row that should be there and isn't, is dropped whole. They take the library's tables and store at their word.
 
 ## What's only tested
-- **In the switchboard:** that ringing times out, and when; that a person who is reached is rung unless they're offline or busy, and is given the right reason if not; that a decline is remembered until the call ends; that names are followed nearest first, and so which of several crossed calls is joined and who is left out at the limit; the word in a STOP; that ENDED is sent; and that no change panics. That's by examples, and by comparing it with a plain model on random runs, down to the order of each device's lines.
+- **In the switchboard:** that ringing times out, and when; that a person who is reached is rung unless they're offline or busy, and is given the right reason if not; that a decline is remembered until the call ends; that names are followed nearest first, and so which of several crossed calls is joined and who is left out at the limit; that a device is stopped as soon as it's signed out; the word in a STOP; that ENDED is sent; and that no change panics. That's by examples, and by comparing it with a plain model on random runs, down to the order of each device's lines.
 - **Around it:** reading requests and writing lines; that a request is made as the device that sent it; that each notice reaches its device; that a missed call gets from memory to the disk, and that the latest 200 are kept; signing in; the limits; requests that race; and saving through crashes and a bad disk. Those are tested on the whole server, or on the part that has the job.

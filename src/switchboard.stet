@@ -229,6 +229,8 @@ fn Switchboard.place(edit self, world: World, caller: Device, dialed: Target) ->
     }
   }
 
+  claim if succeeds { Tree.grow(start: dialed) called }
+
   // A call that's placed is the one that was asked for. It crosses none that was already ringing,
   // even through groups or rules.
   claim if succeeds and @caller(result) is not none {
@@ -445,6 +447,8 @@ fn Switchboard.pass_on(edit self, world: World, call: CallId, next: Target) {
     (old self).branch(call, person) is none
       or @branch(call, person) == (old self).branch(call, person)
   }
+
+  claim Tree.grow(start: next) called
 
   until = world.time + @ring_time
   edit tree = @attempts.at_to_edit(call).tree
