@@ -680,6 +680,16 @@ test "a person may place 120 calls a minute, from all of their devices together"
   })
 }
 
+test "two people who call each other end up in one call, even if one has no calls left" {
+  with_server(() => {
+    sign_in(["ann/phone", "bob/phone"])
+    expect send("bob/phone", "CALL cat\n".repeat(120) + "CALL ann").ends_with("ERR try_later")
+    expect send("ann/phone", "CALL bob") == "OK 121"
+    expect send("bob/phone", "CALL ann") == "RING 121 ann bob | OK 121 | CONNECTED 121 ann phone"
+    expect send("bob/phone", "HANGUP 121\nCALL ann") == "OK | ERR try_later"
+  })
+}
+
 test "a person may sign in 120 times a minute" {
   with_server(() => {
     replies = List.filled_by(121, i => send("try-{i}", "HELLO {token_of("ann")} phone"))
