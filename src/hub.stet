@@ -115,6 +115,11 @@ fn sign_out(device: Device) {
 
 // The device gets its reply before any notice that the action causes.
 pub fn act(device: Device, action: Action) fails Refusal {
+  // Only the switchboard can tell whether a request would settle a call, so only it may refuse one.
+  claim if fails and action is not :say(_, _) {
+    Switchboard.act(device: device, action: action) called
+  }
+
   change((hub, tx, world) => {
     // A device that has been told goodbye may have had one more request on its way.
     if hub.outboxes.at(device.id).is_last { return }

@@ -89,6 +89,9 @@ fn run(
   request: Request,
   tokens: config.Tokens,
 ) -> Text? {
+  // What's proved of calls covers only the requests that get to the switchboard.
+  claim if request is :action(action) { hub.act(device: device, action: action) called }
+
   // These wait for the disk, and a RING that's ready to go mustn't wait with them.
   if request is :save(_) | :list_missed { connection.flush() }
 
