@@ -114,7 +114,7 @@ fn sign_out(device: Device) {
 // ## Calls
 
 // The device gets its reply before any notice that the action causes.
-pub fn act(device: Device, action: Action) fails Refusal {
+pub fn act(device: Device, action: Action, is_throttled: Bool) fails Refusal {
   // Only the switchboard can tell whether a request would settle a call, so only it may refuse one.
   claim if fails and action is not :say(_, _) {
     Switchboard.act(device: device, action: action) called
@@ -129,7 +129,7 @@ pub fn act(device: Device, action: Action) fails Refusal {
       if backlog >= max_backlog_for_messages { fail Refusal.peer_behind }
     }
 
-    placed = hub.board.act(world, device, action)
+    placed = hub.board.act(world, device, action, is_throttled)
     hub.post(edit tx, device.id, if placed is some(call) { "OK {Int(call)}\n" } else { "OK\n" })
   })
 }

@@ -124,9 +124,15 @@ pub fn Switchboard.sign_out(edit self, world: World, device: Device) {
 
 // ## Requests
 
-// Returns the call's id if the action placed one.
-pub fn Switchboard.act(edit self, world: World, device: Device, action: Action) -> CallId?
-    fails Refusal {
+// Returns the call's id if the action placed one. `is_throttled` says that the person has used up
+// their allowance of calls.
+pub fn Switchboard.act(
+  edit self,
+  world: World,
+  device: Device,
+  action: Action,
+  is_throttled: Bool = false,
+) -> CallId? fails Refusal {
   proved require @is_sound()
   claim @is_sound()
 
@@ -185,7 +191,7 @@ pub fn Switchboard.act(edit self, world: World, device: Device, action: Action) 
   if not @people.has_device(device) { fail Refusal.gone }
 
   match action {
-    :call(dialed) => return @place(world, device, dialed)
+    :call(dialed) => return @place(world, device, dialed, is_throttled)
     :answer(call) => {
       @check_rings(call, device)
       @connect(world, call, device)
@@ -217,8 +223,13 @@ pub fn Switchboard.peer_of(self, call: CallId, device: Device) -> DeviceId fails
   @seat_of(call, device).peer?.id else fail Refusal.not_connected
 }
 
-fn Switchboard.place(edit self, world: World, caller: Device, dialed: Target) -> CallId
-    fails Refusal {
+fn Switchboard.place(
+  edit self,
+  world: World,
+  caller: Device,
+  dialed: Target,
+  is_throttled: Bool,
+) -> CallId fails Refusal {
   proved require @is_sound() and @people.is_signed_in(caller)
   claim @is_sound() and @has_spared_others(old self, caller)
   claim if fails { identical(self, old self) }
@@ -256,6 +267,7 @@ fn Switchboard.place(edit self, world: World, caller: Device, dialed: Target) ->
     return earlier
   }
 
+  if is_throttled { fail Refusal.try_later }
   if tree.is_cut_short { fail Refusal.too_wide }
   if @unsaved.is_full() { fail Refusal.down }
 

@@ -98,11 +98,8 @@ fn run(
   match request {
     :ping => "OK\n"
     :action(action) => {
-      if action is :call(_) and not rate.spend(call_rate, device.person, 1) {
-        fail Refusal.try_later
-      }
-
-      hub.act(device, action)
+      is_throttled = action is :call(_) and not rate.spend(call_rate, device.person, 1)
+      hub.act(device, action, is_throttled)
       none
     }
     :save(change) => {
