@@ -125,6 +125,22 @@ test "two people who call each other end up in one call, even if the second call
   expect board.who_heard("CONNECTED 1 ann phone") == ["bob"]
 }
 
+test "groups that have been removed don't make a call too wide" {
+  var world = empty_world()
+  var board = crowded_board(edit world)
+  for i, names in crowd.chunks(75).list() {
+    for group in names { save(edit world, "cat", "GROUP {group} cat") }
+
+    save(edit world, "cat", "GROUP g{i} {names.map(group => "cat/{group}").join(" ")}")
+    for group in names { save(edit world, "cat", "UNGROUP {group}") }
+  }
+
+  save(edit world, "cat", "GROUP all bob cat/g0 cat/g1 cat/g2 cat/g3")
+  dialed = Target.parse("cat/all") else panic("that's a group")
+  expect board.act(world, board.phone("ann"), :call(dialed)) == CallId(1)
+  expect board.who_heard("RING 1 ann cat/all") == ["bob"]
+}
+
 // ## Random days
 
 const people: List<Text> = ["ann", "bob", "cat", "dan", "eve"]
