@@ -97,13 +97,15 @@ pub fn State.apply(edit self, person: Name, change: Edit, is_person: fn(Name) ->
 }
 
 // People aren't saved here, so the caller says who they are.
-pub fn State.check_exists(self, target: Target, is_person: fn(Name) -> Bool) fails Refusal {
-  exists = match target {
+pub fn State.has_target(self, target: Target, is_person: fn(Name) -> Bool) -> Bool {
+  match target {
     :person(name) => is_person(name)
     :group(group) => @groups.has((group.owner, group.name))
   }
+}
 
-  if not exists { fail Refusal.unknown_name }
+pub fn State.check_exists(self, target: Target, is_person: fn(Name) -> Bool) fails Refusal {
+  if not @has_target(target, is_person) { fail Refusal.unknown_name }
 }
 
 // ## Groups

@@ -80,9 +80,21 @@ pub fn Tree.grow(
     }
   }
 
-  claim if @is_cut_short { old @is_cut_short or @name_count() >= 250 }
   claim every name: Target {
     if @has_added(name, old self) { name == start or @leads_to(name, old self, saved) }
+  }
+
+  // A call is cut short only if it has 250 names that exist, and leads to one more.
+  claim every name: Target {
+    if @has_added(name, old self) { exists(name, saved, try_person) }
+  }
+
+  claim if @is_cut_short and not old @is_cut_short {
+    @name_count() >= 250 and any name: Target {
+      (name == start or @leads_to(name, old self, saved))
+        and exists(name, saved, try_person)
+        and not @has_reached(name)
+    }
   }
 
   // A person who is dialed has the first branch.
@@ -159,6 +171,11 @@ pub fn Tree.grow(
   }
 
   to_ring
+}
+
+// A group or a rule may still name a group that has been removed, or someone who has no token.
+fn exists(name: Target, saved: State, try_person: fn(Name) -> Branch?) -> Bool {
+  saved.has_target(name, person => try_person(person) is not none)
 }
 
 // The caller counts as reached, so that a call never rings them back.
