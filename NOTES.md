@@ -30,7 +30,7 @@ SPEC.md is a brief, so these are decisions that the owner may want to change.
 - Two calls cross if each has reached the other's caller, even through groups or rules, and even if that person wasn't rung. That's looked at when the second is placed. If it crosses several, it joins the one whose caller is nearest to the name that was dialed, and of those the one that's named first.
 - A call that's too wide at the start is refused, unless one of its nearest 250 names is the caller of a call that it crosses. If a later rule takes it to the limit, the names nearest to that rule are tried and the rest aren't.
 - Every CALL counts toward the 120 a minute, even one that's refused for another reason. One that crosses another call joins it even if none are left.
-- A target has to exist when it's put in a group or a rule. If it's later removed, it leads to nobody. Removing a group or a rule that isn't there is OK.
+- A target has to exist when it's put in a group or a rule. If it's later removed, it leads to nobody, and isn't one of a call's 250 names. Removing a group or a rule that isn't there is OK.
 - The tokens are read at startup. Someone who no longer has one is passed over, along with their rules, but their groups still work. What's saved belongs to the name, so don't give a name to a second person.
 - Calls end with the server, and their numbers start again at 1. Missed calls have numbers of their own, which go on rising, and the time at which the call was placed. Each kind of number is one sequence for everyone, so its gaps show how many other calls there have been.
 - A request that saves, and MISSED, wait for the disk, and that device is sent nothing meanwhile. MISSED gives `down` after 5 seconds, and never a list with a call left out.

@@ -47,10 +47,11 @@ fn Model.reach(self, edit call: Call, names: [Text]) -> List<Text> {
   var to_ring = List<Text>(), further = List<Text>()
   for name in names {
     if call.seen.has(name) or name == call.caller.person { continue }
+    if name.has('/') and not @groups.has(name) { continue }
 
     call.seen.push(name)
-    if name.has('/') {
-      further.append(@groups.get(name) else [])
+    if @groups.get(name) is some(members) {
+      further.extend(members)
     } else if @why_not_rung(name) is some(why) {
       further.append(@pass_on(edit call, name, why))
     } else {

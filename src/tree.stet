@@ -71,12 +71,10 @@ pub fn Tree.grow(
   }
 
   // **Everyone is found.** It reaches `start`, and all that the names which it adds lead to, unless
-  // there's no such person or the call already has 250 names. It adds no other name.
+  // there's no such name or the call already has 250 names. It adds no other name.
   claim every name: Target {
     if name == start or @leads_to(name, old self, saved) {
-      @has_reached(name)
-        or (name is :person(person) and try_person(person) is none)
-        or @is_cut_short
+      @has_reached(name) or not exists(name, saved, try_person) or @is_cut_short
     }
   }
 
@@ -119,9 +117,7 @@ pub fn Tree.grow(
 
     invariant every name: Target {
       if name == start or @leads_to(name, old self, saved) {
-        @has_reached(name)
-          or (name is :person(person) and try_person(person) is none)
-          or waiting.items().has(name)
+        @has_reached(name) or not exists(name, saved, try_person) or waiting.items().has(name)
       }
     }
 
@@ -131,15 +127,18 @@ pub fn Tree.grow(
       }
     }
 
+    invariant every name: Target {
+      if @has_added(name, old self) { exists(name, saved, try_person) }
+    }
+
     invariant if (old self).name_count() == 0 and start is :person(person) and person != @caller {
       try_person(person) is none
         or @starts_with(person)
         or (@name_count() == 0 and waiting.items() == [start])
     }
 
-    if @has_reached(target) { continue }
+    if @has_reached(target) or not exists(target, saved, try_person) { continue }
     if @branches.size + @groups.size >= max_names {
-      if target is :person(person) and try_person(person) is none { continue }
       @is_cut_short = true
       break
     }
@@ -156,7 +155,7 @@ pub fn Tree.grow(
         }
       }
       :person(person) => {
-        var branch = try_person(person) else continue
+        var branch = try_person(person) else panic("the person exists")
         if saved.forwards_to(person, :always) is not none { branch = :ended(:no_route) }
 
         @branches[person] = branch
