@@ -43,6 +43,17 @@ test "nothing runs after a wrong token, or before a right one" {
   })
 }
 
+test "sending a HELLO slowly doesn't earn more time to sign in" {
+  with_server(() => {
+    for part in ["HELLO ", "the-secret"] {
+      _ = write_bytes("slow", part, 100ms)
+      wait(6s)
+    }
+
+    expect heard("slow") == "BYE idle"
+  })
+}
+
 test "a line that isn't a command, or is too long, closes the connection" {
   with_server(() => {
     sign_in(["ann/phone", "ann/laptop"])
