@@ -54,6 +54,21 @@ test "sending a HELLO slowly doesn't earn more time to sign in" {
   })
 }
 
+test "a HELLO is accepted just if all of it comes in 10 seconds, however it's split" {
+  part_count = each(1, 2, 5)
+  total = each(9s, 11s)
+  with_server(() => {
+    line = "HELLO {token_of("ann")} phone\n"
+    var told = write_bytes("slow", "", 10ms).bytes()
+    for part in line.bytes.chunks(line.size.ceil_div(part_count)) {
+      wait(total / part_count)
+      told.append(write_bytes("slow", part, 10ms).bytes())
+    }
+
+    expect told.utf8_lossy() == if total < 10s { "OK ann\n" } else { "BYE idle\n" }
+  })
+}
+
 test "a line that isn't a command, or is too long, closes the connection" {
   with_server(() => {
     sign_in(["ann/phone", "ann/laptop"])
