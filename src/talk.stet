@@ -1,6 +1,7 @@
 // Handles one connection: it signs the device in, and then runs its requests and sends its outbox.
 import error
 import net
+import tasks
 import server/auth_throttle
 import server/config
 import server/listener
@@ -12,13 +13,14 @@ import ./protocol { Edit, Event, Farewell, Refusal, Request, max_line_size }
 import ./state { database }
 
 const max_hello_size = 512
+const sign_in_time = 10s
 
 // Each of these makes work for other people's devices, so each person has an allowance of them.
 const call_rate = rate.Rate { name: "calls", n: 120, per: 1m }
 const sign_in_rate = rate.Rate { name: "sign-ins", n: 120, per: 1m }
 
 pub const options: listener.Options = listener.Options {
-  idle_timeout: 10s,  // This is for signing in.
+  idle_timeout: sign_in_time,
   request_read_timeout: 30s,
   shutdown_timeout: 4s,
   files_per_connection: 0,
@@ -27,7 +29,7 @@ pub const options: listener.Options = listener.Options {
 
 pub fn handle_connection(edit connection: listener.Connection, tokens: config.Tokens) {
   connection.mark_idle()
-  hello = connection.read_line(max_hello_size)
+  hello = tasks.limit_waits(sign_in_time, () => connection.read_line(max_hello_size))
   session = sign_in(connection.socket, hello, tokens) catch refusal {
     return connection.send(refusal.line())
   }
