@@ -69,6 +69,18 @@ test "a HELLO is accepted just if all of it comes in 10 seconds, however it's sp
   })
 }
 
+test "a token may be as long as a line has room for" {
+  size = each(600, 16_384 - "HELLO  phone".size)
+  with_server(() => {
+    token = "x".repeat(size)
+    send_sigterm()
+    write_file("tokens", "ann 0 {token}\n")
+    start([])
+    expect send("fits", "HELLO {token} phone") == "OK ann"
+    expect send("over", "HELLO {token} phone".pad_end(16_385)) == "BYE too_long"
+  })
+}
+
 test "a line that isn't a command, or is too long, closes the connection" {
   with_server(() => {
     sign_in(["ann/phone", "ann/laptop"])
