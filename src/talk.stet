@@ -12,7 +12,6 @@ import ./names { Device, Name }
 import ./protocol { Edit, Event, Farewell, Refusal, Request, max_line_size }
 import ./state { database }
 
-const max_hello_size = 512
 const sign_in_time = 10s
 
 // Each of these makes work for other people's devices, so each person has an allowance of them.
@@ -29,7 +28,7 @@ pub const options: listener.Options = listener.Options {
 
 pub fn handle_connection(edit connection: listener.Connection, tokens: config.Tokens) {
   connection.mark_idle()
-  hello = tasks.limit_waits(sign_in_time, () => connection.read_line(max_hello_size))
+  hello = tasks.limit_waits(sign_in_time, () => connection.read_line(max_line_size))
   session = sign_in(connection.socket, hello, tokens) catch refusal {
     return connection.send(refusal.line())
   }
