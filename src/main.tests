@@ -608,6 +608,23 @@ test "clearing missed calls leaves those that came later, even across a restart"
   })
 }
 
+test "clearing missed calls removes those that were still waiting for the disk" {
+  with_server(() => {
+    sign_in(["ann/phone"])
+    set_disk_fault(:slow(1s))
+    for call in 1..=2 {
+      expect send("ann/phone", "CALL bob") == "OK {call} | FAILED {call} offline"
+    }
+
+    sign_in(["bob/phone"])
+    expect send("bob/phone", "CLEAR 99") == ""
+    wait(10s)
+    expect heard("bob/phone") == "OK"
+    expect missed("bob/phone") == "OK 0"
+    set_disk_fault(:ok)
+  })
+}
+
 test "a call that's ringing at a shutdown is missed" {
   with_server(() => {
     sign_in(["ann/phone", "bob/phone"])
