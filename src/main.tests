@@ -625,6 +625,43 @@ test "clearing missed calls removes those that were still waiting for the disk" 
   })
 }
 
+test "CLEAR removes just the calls up to its number, however many of them have been saved" {
+  saved_count = each(0..=3)
+  through = each(0..=4)
+  with_server(() => {
+    sign_in(["ann/phone"])
+    for call in 1..=3 {
+      if call == saved_count + 1 { set_disk_fault(:slow(1s)) }
+      expect send("ann/phone", "CALL bob") == "OK {call} | FAILED {call} offline"
+    }
+
+    sign_in(["bob/phone"])
+    reply = send("bob/phone", "CLEAR {through}")
+    wait(10s)
+    expect reply + heard("bob/phone") == "OK"
+
+    left = [3, 2, 1].filter(number => number > through)
+    expect missed("bob/phone")
+      == "OK {left.size}" + left.map(number => " | MISSED {number} ann bob").join("")
+    set_disk_fault(:ok)
+  })
+}
+
+test "on a full disk, CLEAR waits only for the calls that it names, and then gives up" {
+  with_server(() => {
+    sign_in(["ann/phone"])
+    expect send("ann/phone", "CALL bob") == "OK 1 | FAILED 1 offline"
+    set_disk_fault(:full)
+    expect send("ann/phone", "CALL bob") == "OK 2 | FAILED 2 offline"
+    sign_in(["bob/phone"])
+    expect send("bob/phone", "CLEAR 0") == "OK"
+    expect send("bob/phone", "CLEAR 2") == ""
+    wait(5s)
+    expect heard("bob/phone") == "ERR down"
+    set_disk_fault(:ok)
+  })
+}
+
 test "a call that's ringing at a shutdown is missed" {
   with_server(() => {
     sign_in(["ann/phone", "bob/phone"])
