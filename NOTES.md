@@ -33,6 +33,6 @@ SPEC.md is a brief, so these are decisions that the owner may want to change.
 - A target has to exist when it's put in a group or a rule. If it's later removed, it leads to nobody, and isn't one of a call's 250 names. Removing a group or a rule that isn't there is OK.
 - The tokens are read at startup. Someone who no longer has one is passed over, along with their rules, but their groups still work. What's saved belongs to the name, so don't give a name to a second person.
 - Calls end with the server, and their numbers start again at 1. Missed calls have numbers of their own, which go on rising, and the time at which the call was placed. Each kind of number is one sequence for everyone, so its gaps show how many other calls there have been.
-- A request that saves, and MISSED, wait for the disk, and that device is sent nothing meanwhile. MISSED gives `down` after 5 seconds, and never a list with a call left out.
+- A request that saves, and MISSED, wait for the disk, and that device is sent nothing meanwhile. MISSED gives `down` after 5 seconds, and never a list with a call left out. CLEAR waits in the same way for the calls that it names.
 - While the disk is failing, calls go on, until 250,000 missed calls are waiting to be saved. Then CALL gives `down`.
 - A connection has 10 seconds to sign in, and may then be silent for ever. A dead one is found by TCP keepalive, which takes a few minutes, and its person stays in their call until then, unless that device signs in again.

@@ -5,6 +5,7 @@ import error
 import shared_state { SharedState, Table, Tx, Visitor }
 import tasks
 import server/rules
+import ./missed { MissedNumber }
 import ./names { Device, DeviceId, Name }
 import ./protocol { Action, Event, Refusal }
 import ./state { database }
@@ -185,9 +186,10 @@ pub fn save_missed_calls() fails error.Error {
   }
 }
 
-// Returns true once the calls that the person has missed so far are saved, or false if that's
-// taking too long.
-pub fn wait_for_missed_calls(person: Name) -> Bool {
-  last = shared_state.read(Shared, hub => hub.board.last_missed(person))
-  missed_saved.wait_until(5s, () => database.state().last_missed >= last)
+// Returns once the calls that the person has missed so far are saved, up to the number `through`.
+// Whatever reads or edits a person's missed calls in the store has to call this first.
+pub fn wait_for_missed_calls(person: Name, through: MissedNumber = Int.max_value()) fails Refusal {
+  last = min(through, shared_state.read(Shared, hub => hub.board.last_missed(person)))
+  is_saved = missed_saved.wait_until(5s, () => database.state().last_missed >= last)
+  if not is_saved { fail Refusal.down }
 }

@@ -110,7 +110,7 @@ fn run(
     :list_groups => protocol.group_listing(database.state().groups_of(device.person))
     :list_rules => protocol.rule_listing(database.state().rules_of(device.person))
     :list_missed => {
-      if not hub.wait_for_missed_calls(device.person) { fail Refusal.down }
+      hub.wait_for_missed_calls(device.person)
       protocol.missed_listing(database.state().missed_by(device.person))
     }
   }
@@ -118,6 +118,8 @@ fn run(
 
 // Returns once the change is on disk. After `down` it may or may not be, and is safe to repeat.
 fn save(person: Name, change: Edit, tokens: config.Tokens) fails Refusal {
+  if change is :clear_missed(through) { hub.wait_for_missed_calls(person, through) }
+
   database.change(
     rules.no_caller(),
     (state, _) => state.apply(person, change, name => tokens.has(name)),
