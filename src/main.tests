@@ -380,6 +380,39 @@ test "a flood of messages is refused, and doesn't disconnect a peer that's slow 
   })
 }
 
+// ## Devices that fall behind
+
+// Long names make long lines, so fewer calls are needed.
+const pests = List.filled_by(30, i => "pest{i}".pad_end(32, 'x'))
+
+fn restart_with_pests() {
+  send_sigterm()
+  write_file("tokens", scene.tokens_file() + scene.tokens_file(pests.map(pest => pest[..])))
+  start([])
+  for pest in pests { sign_in(["{pest}/phone"]) }
+
+  expect send("{pests[0]}/phone", "GROUP {pests[0]} bob") == "OK"
+}
+
+// Places and cancels 3,000 calls to Bob, whose lines are more than an outbox and a socket hold.
+fn pester_bob() {
+  for i, pest in pests {
+    requests = List.filled_by(100, n => "CALL {pests[0]}/{pests[0]}\nHANGUP {i * 100 + n + 1}")
+    expect send("{pest}/phone", requests.join("\n")).contains("OK {i * 100 + 100} ")
+  }
+}
+
+test "a call isn't left ringing a device that has fallen too far behind to be told of it" {
+  set_time_limit(120s)
+  with_server(() => {
+    restart_with_pests()
+    sign_in(["ann/phone", "bob/phone"])
+    pester_bob()
+    expect send("ann/phone", "CALL bob") == "OK 3001 | FAILED 3001 offline"
+    expect heard("bob/phone").ends_with("BYE too_slow")
+  })
+}
+
 // ## Groups
 
 test "a group rings all of its members but the caller, and one who declines stops only their own devices" {
