@@ -25,7 +25,7 @@ const missed_added = tasks.Notify.new()
 const missed_saved = tasks.Notify.new()
 
 // What a device has yet to be sent. If `is_last` is set, its connection ends after that.
-pub data Outbox { text: Text = "", is_last: Bool = false }
+pub data Outbox { device: Device, text: Text = "", is_last: Bool = false }
 
 pub shared port Shared = SharedState<Hub>
 
@@ -68,6 +68,12 @@ fn change<R: Owned, E>(apply: pure fn(edit Hub, edit Tx, World) -> R fails E use
 // ## Outboxes
 
 fn Hub.post(edit self, edit tx: Tx, to: DeviceId, line: Str, is_last: Bool = false) {
+  // Until it has been told goodbye, a device that's signed in misses no line.
+  spec was = (old @outboxes).at(to)
+  claim was.is_last
+    or not @board.is_signed_in(was.device)
+    or @outboxes.at(to).text == was.text + line
+
   edit outbox = @outboxes.at_to_edit(to)
   if outbox.is_last { return }
 
@@ -87,7 +93,7 @@ pub fn has_output(device: DeviceId) -> Bool {
 pub fn take_output(device: DeviceId) -> Outbox {
   shared_state.change(Shared, (hub, _) => {
     edit outbox = hub.outboxes.at_to_edit(device)
-    Outbox { text: replace(edit outbox.text, ""), is_last: outbox.is_last }
+    replace(edit outbox, Outbox { device: outbox.device, is_last: outbox.is_last })
   })
 }
 
@@ -99,7 +105,7 @@ pub unique type Session { pub readonly device: Device } cleanup sign_out(device)
 pub fn sign_in(person: Name, name: Name) -> Session fails Refusal {
   device = change((hub, tx, world) => {
     added = hub.board.sign_in(world, person, name)
-    hub.outboxes.put(added.id, Outbox {})
+    hub.outboxes.put(added.id, Outbox { device: added })
     hub.post(edit tx, added.id, "OK {person}\n")
     added
   })

@@ -80,6 +80,8 @@ spec fn Switchboard.trees_agree(self) -> Bool {
 
 // ## Terms for the rules
 
+pub spec fn Switchboard.is_signed_in(self, device: Device) -> Bool { @people.is_signed_in(device) }
+
 spec fn Switchboard.sits(self, device: Device, call: CallId, peer: Device?) -> Bool {
   @people.seat_of(device.person) == Seat { call, device, peer }
 }
