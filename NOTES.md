@@ -25,7 +25,7 @@ SPEC.md is a brief, so these are decisions that the owner may want to change.
 - A group or a rule is read when the call comes to it, so an edit affects only what the call hasn't yet followed.
 - A device that signs in while its person is being rung starts to ring. One that reconnects counts as a new device, so it rings again on its new connection, but it doesn't get back a call that it was in.
 - When several calls ring or stop a device at once, as when it signs in or its person becomes busy, it hears of them in the order that they began to ring that person.
-- When a person's last device disconnects while ringing, they count as offline at once.
+- When a person's last device disconnects or falls too far behind while ringing, they count as offline at once.
 - Answering a call, or placing one that rings, makes a person busy to the other calls that are ringing them.
 - Two calls cross if each has reached the other's caller, even through groups or rules, and even if that person wasn't rung. That's looked at when the second is placed. If it crosses several, it joins the one whose caller is nearest to the name that was dialed, and of those the one that's named first.
 - A call that's too wide at the start is refused, unless one of its nearest 250 names is the caller of a call that it crosses. If a later rule takes it to the limit, the names nearest to that rule are tried and the rest aren't.

@@ -55,10 +55,7 @@ fn change<R: Owned, E>(apply: pure fn(edit Hub, edit Tx, World) -> R fails E use
     had_deadline = hub.board.next_deadline() is not none
     had_unsaved = not hub.board.unsaved.is_empty()
     value = apply(edit hub, edit tx, world)
-    for notice in hub.board.take_notices() {
-      hub.post(edit tx, notice.to, notice.event.line(), is_last: notice.event is :bye(_))
-    }
-
+    hub.post_notices(edit tx, world)
     if not had_deadline and hub.board.next_deadline() is not none { tx.wake_all(deadline_added) }
     if not had_unsaved and not hub.board.unsaved.is_empty() { tx.wake_all(missed_added) }
     value
@@ -67,7 +64,18 @@ fn change<R: Owned, E>(apply: pure fn(edit Hub, edit Tx, World) -> R fails E use
 
 // ## Outboxes
 
-fn Hub.post(edit self, edit tx: Tx, to: DeviceId, line: Str, is_last: Bool = false) {
+// Posting a notice may sign its device out, which makes more of them.
+fn Hub.post_notices(edit self, edit tx: Tx, world: World) {
+  loop {
+    notices = @board.take_notices()
+    if notices.is_empty() { return }
+    for notice in notices {
+      @post(edit tx, world, notice.to, notice.event.line(), is_last: notice.event is :bye(_))
+    }
+  }
+}
+
+fn Hub.post(edit self, edit tx: Tx, world: World, to: DeviceId, line: Str, is_last: Bool = false) {
   // Until it has been told goodbye, a device that's signed in misses no line.
   spec was = (old @outboxes).at(to)
   claim was.is_last
@@ -81,6 +89,9 @@ fn Hub.post(edit self, edit tx: Tx, to: DeviceId, line: Str, is_last: Bool = fal
   outbox.text.add(if overflows { Event.bye(:too_slow).line() } else { line })
   outbox.is_last = is_last or overflows
   tx.wake_all(output_key(to))
+
+  // The device's own task may be stuck in a write, and calls mustn't wait for it to notice.
+  if overflows { @board.sign_out(world, outbox.device) }
 }
 
 // This is woken when the device's outbox is added to.
@@ -106,7 +117,7 @@ pub fn sign_in(person: Name, name: Name) -> Session fails Refusal {
   device = change((hub, tx, world) => {
     added = hub.board.sign_in(world, person, name)
     hub.outboxes.put(added.id, Outbox { device: added })
-    hub.post(edit tx, added.id, "OK {person}\n")
+    hub.post(edit tx, world, added.id, "OK {person}\n")
     added
   })
 
@@ -137,7 +148,12 @@ pub fn act(device: Device, action: Action, is_throttled: Bool) fails Refusal {
     }
 
     placed = hub.board.act(world, device, action, is_throttled)
-    hub.post(edit tx, device.id, if placed is some(call) { "OK {Int(call)}\n" } else { "OK\n" })
+    hub.post(
+      edit tx,
+      world,
+      device.id,
+      if placed is some(call) { "OK {Int(call)}\n" } else { "OK\n" },
+    )
   })
 }
 
