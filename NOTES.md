@@ -9,6 +9,10 @@ SPEC.md is a brief, so these are decisions that the owner may want to change.
 - **When is "the same moment"?** Taken as any time while the first call is still ringing.
 - **Who are the people?** Taken as the names in a file of tokens that the operator writes. Any of them may call any other, or put them in a group or a rule.
 - **May a crash lose a missed call?** Taken as yes, if it was still ringing or hadn't yet been saved, so that no call has to wait for the disk. One that has been listed is never lost, and a shutdown saves them all if the disk works.
+- **May one member's rule make a whole group too wide to call?** Taken as yes: the call is refused, and nobody is told whose rule did it. The alternative is to ring the nearest 250 names, as a later rule does.
+- **Should a device ring while its own request waits for the disk?** Taken as no, so on a stalled disk it can get RING and STOP together. The alternative is to send events meanwhile, though its ANSWER would still wait its turn.
+- **Should a shutdown follow `offline` rules?** Taken as yes, if it closes the rung device before the caller's, so a stand-in may have a missed call that never rang. The alternative is to cancel every call first.
+- **May a message hold a Unicode line break, such as U+2028?** Taken as yes, so a client has to split lines at LF alone. The alternative is to refuse it.
 
 ## Rules that must always hold
 1. At most one device wins a call.
@@ -32,7 +36,7 @@ SPEC.md is a brief, so these are decisions that the owner may want to change.
 - Every CALL counts toward the 120 a minute, even one that's refused for another reason. One that crosses another call joins it even if none are left.
 - A target has to exist when it's put in a group or a rule. If it's later removed, it leads to nobody, and isn't one of a call's 250 names. Removing a group or a rule that isn't there is OK.
 - The tokens are read at startup. Someone who no longer has one is passed over, along with their rules, but their groups still work. What's saved belongs to the name, so don't give a name to a second person.
-- Calls end with the server, and their numbers start again at 1. Missed calls have numbers of their own, which go on rising, and the time at which the call was placed. Each kind of number is one sequence for everyone, so its gaps show how many other calls there have been.
+- Calls end with the server, and their numbers start again at 1. Missed calls have numbers of their own, which go on rising, and the time at which the call was placed. They're numbered and listed by when they ended, so those times can be out of order. Each kind of number is one sequence for everyone, so its gaps show how many other calls there have been.
 - A request that saves, and MISSED, wait for the disk, and that device is sent nothing meanwhile. MISSED gives `down` after 5 seconds, and never a list with a call left out. CLEAR waits in the same way for the calls that it names.
-- While the disk is failing, calls go on, until 250,000 missed calls are waiting to be saved. Then CALL gives `down`.
+- While the disk is failing, calls go on, until 250,000 missed calls are waiting to be saved. Then CALL gives `down`, to everyone. A burst of about 1,000 of the widest calls can briefly do that on a good disk too.
 - A connection has 10 seconds to sign in, and may then be silent for ever. A dead one is found by TCP keepalive, which takes a few minutes, and its person stays in their call until then, unless that device signs in again.

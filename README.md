@@ -83,5 +83,5 @@ These hold after any run of sign-ins, requests, disconnections and timeouts. "To
 The rules for notices are claims on the type in src/ringer.stet, and those for the switchboard are in src/soundness.stet and on `act` and `finish` in src/switchboard.stet. The proofs are about changes that finish. One that panics, as on a row that should be there and isn't, is dropped whole. They take the library's tables and store at their word.
 
 ## What's only tested
-- **In the switchboard:** that ringing times out, and when; that a person who is reached is rung unless they're offline or busy, and is given the right reason if not; that a decline is remembered until the call ends; that names are followed nearest first, and so which of several crossed calls is joined and who is left out at the limit; that a device is stopped as soon as it's signed out; the word in a STOP; that ENDED is sent; and that no change panics. That's by examples, and by comparing it with a plain model on random runs, down to the order of each device's lines.
-- **Around it:** reading requests and writing lines; that a request is made as the device that sent it; that each notice reaches its device; that a missed call gets from memory to the disk, and that the latest 200 are kept; signing in; the limits; requests that race; and saving through crashes and a bad disk. Those are tested on the whole server, or on the part that has the job.
+- **In the switchboard:** that a sign-in, or a call that crosses no other, is refused only for the reasons above; that `declined` ranks above `busy`, and that above `no_answer`; that DECLINE stops the ringing; that ringing times out, and when; that a person who is reached is rung unless they're offline or busy, and is given the right reason if not; that a decline is remembered until the call ends; that names are followed nearest first, and so which of several crossed calls is joined and who is left out at the limit; that a device is stopped as soon as it's signed out; the word in a STOP; that ENDED is sent; and that no change panics. That's by examples, and by comparing it with a plain model on random runs, down to the order of each device's lines.
+- **Around it:** reading requests and writing lines; that a request is made as the device that sent it; that each notice reaches its device; that a missed call gets from memory to the disk, and that the latest 200 are kept; that a valid edit is accepted, and that UNGROUP and UNFORWARD remove what they name; signing in; the limits; requests that race; and saving through crashes and a bad disk. Those are tested on the whole server, or on the part that has the job.
