@@ -1,5 +1,5 @@
-// Runs the built server on real sockets, with the widest call and the longest message that it
-// allows. Behavior, races and failures are tested in src/main.tests.
+// Runs the built server on real sockets, with the widest call, the longest message and the most
+// ringing that it allows. Behavior, races and failures are tested in src/main.tests.
 //
 // This starts in an empty folder, with the program's path in PROGRAM and a free port in PORT.
 import exec
@@ -8,15 +8,19 @@ import net
 import settings
 
 // With the 4 groups that hold them, these make the 250 names that a call may reach.
-const member_count = 246
+const members = List.filled_by(246, i => "p{i}")
+
+// As many devices as a person may have, and as many callers as may be ringing them.
+const device_names = List.filled_by(16, i => "d{i}")
+const callers = List.filled_by(100, i => "c{i}")
 
 type Client { socket: net.Conn, unread: Text = "" }
 
 fn token_of(person: Str) -> Text { "the-secret-token-of-{person}" }
 
-fn sign_in(port: net.Port, person: Str) -> Client {
+fn sign_in(port: net.Port, person: Str, device: Str = "phone") -> Client {
   var client = Client { socket: net.connect("127.0.0.1", port) }
-  client.ask("HELLO {token_of(person)} phone", "OK {person}")
+  client.ask("HELLO {token_of(person)} {device}", "OK {person}")
   client
 }
 
@@ -44,7 +48,7 @@ fn Client.ask(edit self, request: Str, reply: Str) {
   @hear(reply)
 }
 
-fn make_groups(edit caller: Client, members: [Text]) {
+fn make_groups(edit caller: Client) {
   var groups = List<Text>()
   for chunk in members.chunks(100) {
     caller.ask("GROUP g{groups.size} {chunk.join(" ")}", "OK")
@@ -92,29 +96,71 @@ fn nobody_answers(edit caller: Client, edit devices: List<Client>) {
   }
 }
 
-fn main() {
+// Runs the server for as long as `work` takes. The clients that it returns stay connected through
+// the shutdown.
+fn with_server<E>(
+  port: net.Port,
+  ring_seconds: Int,
+  work: fn() -> List<Client> fails E,
+) -> List<Client> {
   program = Env.get("PROGRAM") else panic("PROGRAM isn't set")
-  port = settings.port("PORT") else panic("PORT isn't set")
-  members = List.filled_by(member_count, i => "p{i}")
-  io.save("tokens", (members + ["ann"]).map(person => "{person} 0 {token_of(person)}\n").join(""))
-
   command = exec.any_program(program, [
     "--listen",
     "127.0.0.1:{port}",
     "--tokens",
     "tokens",
     "--ring-seconds",
-    "5",
+    "{ring_seconds}",
   ])
   :started(server) = exec.start(command, exec.Start { output: :pipe, error: :inherit })
     else panic("the server didn't start")
   if Exec.stream(server, :output)?.next() is none { panic("the server didn't start") }
 
-  var caller = sign_in(port, "ann"), devices = members.map(person => sign_in(port, person))
-  make_groups(edit caller, members)
-  all_answer_at_once(edit caller, edit devices)
-  nobody_answers(edit caller, edit devices)
-
+  clients = work()
   if exec.stop(server, :term, 10s) is not :exited(0) { panic("the server didn't stop cleanly") }
-  caller.hear("BYE shutdown")
+  clients
+}
+
+fn widest_call(port: net.Port) {
+  var clients = with_server(port, ring_seconds: 5, () => {
+    var caller = sign_in(port, "ann"), devices = members.map(person => sign_in(port, person))
+    make_groups(edit caller)
+    all_answer_at_once(edit caller, edit devices)
+    nobody_answers(edit caller, edit devices)
+    [caller]
+  })
+
+  clients[0].hear("BYE shutdown")
+}
+
+fn sign_in_every_device(port: net.Port) -> List<Client> {
+  members.flat_map(person => device_names.map(device => sign_in(port, person, device)))
+}
+
+// This starts with the groups and the one missed call that `widest_call` has saved.
+fn every_limit_at_once(port: net.Port) {
+  _ = with_server(port, ring_seconds: 600, () => {
+    var clients = sign_in_every_device(port)
+    for i, person in callers {
+      var caller = sign_in(port, person)
+      caller.ask("CALL ann/all", "OK {i + 1}")
+      clients.push(caller)
+    }
+
+    clients
+  })
+
+  _ = with_server(port, ring_seconds: 600, () => {
+    var devices = members.map(person => sign_in(port, person))
+    for edit device in devices { device.ask("MISSED", "OK {callers.size + 1}") }
+    devices
+  })
+}
+
+fn main() {
+  port = settings.port("PORT") else panic("PORT isn't set")
+  people = members + callers + ["ann"]
+  io.save("tokens", people.map(person => "{person} 0 {token_of(person)}\n").join(""))
+  widest_call(port)
+  every_limit_at_once(port)
 }
