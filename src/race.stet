@@ -1,7 +1,8 @@
 // The race among the devices of one call. Only this module decides that a device rings, stops or
 // wins, and each method returns the signals that its caller has to send for that.
-must not panic
+must only panic explicitly
 
+import shared_state { Table, Visitor }
 import ./names { DeviceId }
 
 pub type Signal = ring(DeviceId) | stop(DeviceId) | connect(DeviceId)
@@ -10,7 +11,8 @@ pub type Signal = ring(DeviceId) | stop(DeviceId) | connect(DeviceId)
 type Leg = ringing | stopped | won
 
 pub type Race {
-  legs: Map<DeviceId, Leg> = Map(),
+  // A call may ring thousands of devices, and a Map would be copied for each that comes or goes.
+  legs: Table<DeviceId, Leg> = Table(),
   pub readonly is_over: Bool = false,
   // all that the methods have returned
   pub readonly sent: ProofOnly<List<Signal>> = proof_only([]),
@@ -28,8 +30,8 @@ pub type Race {
     stops(@sent, device) == if @legs.get(device) == :stopped { 1 } else { 0 }
   }
 
-  claim every device, leg in @legs { leg is not :won or @sent.has(:connect(device)) }
-  claim every _, leg in @legs { not (@is_over and leg is :ringing) }
+  claim every device: DeviceId { @legs.get(device) != :won or @sent.has(:connect(device)) }
+  claim every device: DeviceId { not (@is_over and @legs.get(device) == :ringing) }
 
 pub spec fn rings(signals: [Signal], device: DeviceId) -> Int {
   signals.count(signal => signal == :ring(device))
@@ -49,6 +51,12 @@ pub proof fn every_loser_is_stopped_once(race: Race, device: DeviceId) {
 
 pub fn Race.new() -> Race { Race {} }
 
+pub fn Race.visit_tables(edit self, edit visitor: Visitor) {
+  claim @sent == old @sent and @is_over == old @is_over
+
+  @legs.visit(edit visitor)
+}
+
 pub fn Race.is_ringing(self, device: DeviceId) -> Bool {
   claim result == (rings(@sent, device) > stops(@sent, device) and not @is_over)
 
@@ -60,7 +68,7 @@ pub fn Race.ring(edit self, device: DeviceId) -> List<Signal> {
   claim result == if @is_over or rings(old @sent, device) > 0 { [] } else { [:ring(device)] }
 
   if @is_over or @legs.has(device) { return [] }
-  @legs[device] = :ringing
+  @legs.put(device, :ringing)
   @sent = proof_only(@sent + [:ring(device)])
   [:ring(device)]
 }
@@ -70,7 +78,7 @@ pub fn Race.stop(edit self, device: DeviceId) -> List<Signal> {
   claim result == if (old self).is_ringing(device) { [:stop(device)] } else { [] }
 
   if not @is_ringing(device) { return [] }
-  @legs[device] = :stopped
+  @legs.put(device, :stopped)
   @sent = proof_only(@sent + [:stop(device)])
   [:stop(device)]
 }
@@ -98,7 +106,7 @@ pub fn Race.finish(edit self, winner: DeviceId?) -> List<Signal> {
   if @is_over { return [] }
 
   var signals = List<Signal>()
-  devices = @legs.keys()
+  devices = @legs.keys().sorted()
   for at, device in devices {
     invariant not @is_over and @sent == old @sent + signals
     invariant every other: DeviceId {
@@ -106,8 +114,8 @@ pub fn Race.finish(edit self, winner: DeviceId?) -> List<Signal> {
     }
 
     invariant every signal in signals { signal is :stop(loser) and winner != loser }
-    invariant every other, leg in @legs {
-      leg is not :ringing or winner == other or devices[at..].has(other)
+    invariant every other: DeviceId {
+      @legs.get(other) != :ringing or winner == other or devices[at..].has(other)
     }
 
     if winner != device { signals.extend(@stop(device)) }
@@ -115,7 +123,7 @@ pub fn Race.finish(edit self, winner: DeviceId?) -> List<Signal> {
 
   @is_over = true
   if winner is some(device) {
-    if @legs.get(device) == :ringing { @legs[device] = :won }
+    if @legs.get(device) == :ringing { @legs.put(device, :won) }
     @sent = proof_only(@sent + [:connect(device)])
     signals.push(:connect(device))
   }

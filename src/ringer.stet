@@ -84,7 +84,7 @@ pub fn Ringer.new() -> Ringer {
 pub fn Ringer.visit_tables(edit self, edit visitor: Visitor) {
   claim @has_same_races(old self)
 
-  @races.visit(edit visitor)
+  @races.visit_with_rows(edit visitor, Race.visit_tables)
 }
 
 // Returns what the devices have to be told, in order, since this was last called.
