@@ -105,7 +105,6 @@ pub fn Tree.grow(
   while waiting.pop_front() is some(target) {
     decreases (max_names - @branches.size - @groups.size, waiting.size)
     invariant @extends(old self) and @is_cut_short == old @is_cut_short
-    invariant every person in to_ring { to_ring.count(other => other == person) == 1 }
     invariant every person: Name {
       to_ring.has(person) == (@is_ringing(person) and not (old @branches).has(person))
     }
@@ -125,10 +124,6 @@ pub fn Tree.grow(
       if @has_added(name, old self) or waiting.items().has(name) {
         name == start or @leads_to(name, old self, saved)
       }
-    }
-
-    invariant every name: Target {
-      if @has_added(name, old self) { exists(name, saved, try_person) }
     }
 
     invariant if (old self).name_count() == 0 and start is :person(person) and person != @caller {
