@@ -2,17 +2,8 @@
 
 ## Open questions
 SPEC.md is a brief, so these are decisions that the owner may want to change.
-- **Does declining on one device decline on all of a person's devices?** Taken as yes. The other members of a group go on ringing.
-- **Is there call waiting?** Taken as no. Someone who is placing a call or is in one is busy on all of their devices.
-- **Which reason is the most useful?** Taken as the one that says the most about the people called: declined, then busy, no answer, offline, and last that the name led to nobody.
-- **Who missed a call?** Taken as everyone that it reached and who didn't decline it, but only if nobody answered.
-- **When is "the same moment"?** Taken as any time while the first call is still ringing.
-- **Who are the people?** Taken as the names in a file of tokens that the operator writes. Any of them may call any other, or put them in a group or a rule.
-- **May a crash lose a missed call?** Taken as yes, if it was still ringing or hadn't yet been saved, so that no call has to wait for the disk. One that has been listed is never lost, and a shutdown saves them all if the disk works.
 - **May one member's rule make a whole group too wide to call?** Taken as yes: the call is refused, and nobody is told whose rule did it. The alternative is to ring the nearest 250 names, as a later rule does.
-- **Should a device ring while its own request waits for the disk?** Taken as no, so on a stalled disk it can get RING and STOP together. The alternative is to send events meanwhile, though its ANSWER would still wait its turn.
 - **Should a shutdown follow `offline` rules?** Taken as yes, if it closes the rung device before the caller's, so a stand-in may have a missed call that never rang. The alternative is to cancel every call first.
-- **May a message hold a Unicode line break, such as U+2028?** Taken as yes, so a client has to split lines at LF alone. The alternative is to refuse it.
 
 ## Rules that must always hold
 1. At most one device wins a call.
@@ -24,6 +15,12 @@ SPEC.md is a brief, so these are decisions that the owner may want to change.
 7. Only the other end of my call gets my messages, and nobody outside a call can answer or end it.
 
 ## Other rules
+- The people are the names in the operator's file of tokens. Any of them may call any other, or put them in a group or a rule.
+- There's no call waiting. Someone who is placing a call or is in one is busy on all of their devices.
+- Declining on one device declines on all of that person's devices. The other members of a group go on ringing.
+- The most useful reason is the one that says the most about the people called: declined, then busy, no answer, offline, and last that the name led to nobody.
+- A call is missed by everyone that it reached and who didn't decline it, but only if nobody answered.
+- A crash may lose a missed call that was still ringing or hadn't yet been saved, so that no call has to wait for the disk. One that has been listed is never lost, and a shutdown saves them all if the disk works.
 - A call tries each person once, as they are when it reaches them. It doesn't come back to someone who was busy or offline, and a rule or a group that leads back to the caller is passed over.
 - Each person rings for the whole ring time, counted from when the call reaches them. They stop ringing before their rule passes it on.
 - A group or a rule is read when the call comes to it, so an edit affects only what the call hasn't yet followed.
@@ -31,12 +28,13 @@ SPEC.md is a brief, so these are decisions that the owner may want to change.
 - When several calls ring or stop a device at once, as when it signs in or its person becomes busy, it hears of them in the order that they began to ring that person.
 - When a person's last device disconnects or falls too far behind while ringing, they count as offline at once.
 - Answering a call, or placing one that rings, makes a person busy to the other calls that are ringing them.
-- Two calls cross if each has reached the other's caller, even through groups or rules, and even if that person wasn't rung. That's looked at when the second is placed. If it crosses several, it joins the one whose caller is nearest to the name that was dialed, and of those the one that's named first.
+- "The same moment" is any time while the first call is still ringing. Two calls cross if each has reached the other's caller, even through groups or rules, and even if that person wasn't rung. That's looked at when the second is placed. If it crosses several, it joins the one whose caller is nearest to the name that was dialed, and of those the one that's named first.
 - A call that's too wide at the start is refused, unless one of its nearest 250 names is the caller of a call that it crosses. If a later rule takes it to the limit, the names nearest to that rule are tried and the rest aren't.
 - Every CALL counts toward the 120 a minute, even one that's refused for another reason. One that crosses another call joins it even if none are left.
 - A target has to exist when it's put in a group or a rule. If it's later removed, it leads to nobody, and isn't one of a call's 250 names. Removing a group or a rule that isn't there is OK.
 - The tokens are read at startup. Someone who no longer has one is passed over, along with their rules, but their groups still work. What's saved belongs to the name, so don't give a name to a second person.
 - Calls end with the server, and their numbers start again at 1. Missed calls have numbers of their own, which go on rising, and the time at which the call was placed. They're numbered and listed by when they ended, so those times can be out of order. Each kind of number is one sequence for everyone, so its gaps show how many other calls there have been.
-- A request that saves, and MISSED, wait for the disk, and that device is sent nothing meanwhile. MISSED gives `down` after 5 seconds, and never a list with a call left out. CLEAR waits in the same way for the calls that it names.
+- A request that saves, and MISSED, wait for the disk, and that device is sent nothing meanwhile, so on a stalled disk it can get RING and STOP together. MISSED gives `down` after 5 seconds, and never a list with a call left out. CLEAR waits in the same way for the calls that it names.
 - While the disk is failing, calls go on, until 250,000 missed calls are waiting to be saved. Then CALL gives `down`, to everyone. A burst of about 1,000 of the widest calls can briefly do that on a good disk too.
+- A message may hold a Unicode line break, such as U+2028, so a client has to split lines at LF alone.
 - A connection has 10 seconds to sign in, and may then be silent for ever. A dead one is found by TCP keepalive, which takes a few minutes, and its person stays in their call until then, unless that device signs in again.
