@@ -79,6 +79,7 @@ These hold after any run of sign-ins, requests, disconnections and timeouts. "To
 - **Missed calls.** When a call's ringing ends unanswered, it's put down once for each person that it reached and who isn't marked as having declined, and for nobody else. One that's answered is put down for nobody. The store adds a missed call only under a new number, so a repeated save can't double it or bring back a cleared one. That last rule is also checked at every save.
 - **Who may do what.** ANSWER and DECLINE work exactly on a device that the call is ringing, and HANGUP exactly on one that's in it. SAY sends its text to the other end and nowhere else, and only a device that a call has connected is ever sent its messages. To any other device all four say `gone`, whether or not there's such a call. A request or a disconnection changes no ringing call that the device didn't place and that hasn't reached its person, and no connected call that the device isn't in. A refusal changes nothing.
 - **What's saved is its owner's.** A person's edit changes nobody else's groups, rules or missed calls. Their list of groups has only their own, and their list of missed calls has just those that are saved for them.
+- **The race doesn't panic.** Nothing in src/race.stet, which decides which devices ring, stop and win, can panic, nor can anything that it calls, with one exception: the library's `Table.put` has a guard of its own that isn't proved, and is called as a device starts to ring. That guard rules out `must not panic` for the file, so each function makes the claim for itself. A helper that they call is covered, but a new entry point needs its own.
 
 The rules for notices are claims on the type in src/ringer.stet, and those for the switchboard are in src/soundness.stet and on `act` and `finish` in src/switchboard.stet. The proofs are about changes that finish. One that panics, as on a row that should be there and isn't, is dropped whole. They take the library's tables and store at their word.
 

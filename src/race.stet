@@ -1,5 +1,8 @@
 // The race among the devices of one call. Only this module decides that a device rings, stops or
 // wins, and each method returns the signals that its caller has to send for that.
+//
+// `must not panic` would refuse the guard inside the library's `Table.put`, so each function here
+// claims `never panics` for itself. Give a new one that claim too.
 must only panic explicitly
 
 import shared_state { Table, Visitor }
@@ -49,21 +52,28 @@ pub proof fn every_loser_is_stopped_once(race: Race, device: DeviceId) {
   claim stops(race.sent, device) == 1
 }
 
-pub fn Race.new() -> Race { Race {} }
+pub fn Race.new() -> Race {
+  claim never panics
+
+  Race {}
+}
 
 pub fn Race.visit_tables(edit self, edit visitor: Visitor) {
+  claim never panics
   claim @sent == old @sent and @is_over == old @is_over
 
   @legs.visit(edit visitor)
 }
 
 pub fn Race.is_ringing(self, device: DeviceId) -> Bool {
+  claim never panics
   claim result == (rings(@sent, device) > stops(@sent, device) and not @is_over)
 
   @legs.get(device) == :ringing
 }
 
 pub fn Race.ring(edit self, device: DeviceId) -> List<Signal> {
+  claim never panics except [Table.put]
   claim @sent == old @sent + result and @is_over == old @is_over
   claim result == if @is_over or rings(old @sent, device) > 0 { [] } else { [:ring(device)] }
 
@@ -74,11 +84,12 @@ pub fn Race.ring(edit self, device: DeviceId) -> List<Signal> {
 }
 
 pub fn Race.stop(edit self, device: DeviceId) -> List<Signal> {
+  claim never panics
   claim @sent == old @sent + result and @is_over == old @is_over
   claim result == if (old self).is_ringing(device) { [:stop(device)] } else { [] }
 
   if not @is_ringing(device) { return [] }
-  @legs.put(device, :stopped)
+  @legs.at_to_edit(device) = :stopped
   @sent = proof_only(@sent + [:stop(device)])
   [:stop(device)]
 }
@@ -86,6 +97,7 @@ pub fn Race.stop(edit self, device: DeviceId) -> List<Signal> {
 // Ends the race, unless it's already over. The winner needn't be ringing, since a device can also
 // win by calling the caller back.
 pub fn Race.finish(edit self, winner: DeviceId?) -> List<Signal> {
+  claim never panics
   claim @sent == old @sent + result and @is_over
   claim if old @is_over { result == [] }
 
@@ -123,7 +135,7 @@ pub fn Race.finish(edit self, winner: DeviceId?) -> List<Signal> {
 
   @is_over = true
   if winner is some(device) {
-    if @legs.get(device) == :ringing { @legs.put(device, :won) }
+    if @legs.get(device) == :ringing { @legs.at_to_edit(device) = :won }
     @sent = proof_only(@sent + [:connect(device)])
     signals.push(:connect(device))
   }
