@@ -43,6 +43,19 @@ test "nothing runs after a wrong token, or before a right one" {
   })
 }
 
+// Returns the reply to a first line, which has to close the connection.
+fn refusal_of(line: [u8]) -> Text {
+  reply = write_bytes("newcomer", concat([line, "\nPING\n"]), 1s)
+  expect reply.is_closed()
+  reply.bytes().utf8_lossy()
+}
+
+test "a HELLO with a bad device name or the wrong number of words has bad arguments" {
+  token = each(token_of("ann"), "wrong")
+  line = each("HELLO {token} iPhone-15", "HELLO {token}", "HELLO {token} my phone", "HELLO")
+  with_server(() => { expect refusal_of(line) == "ERR bad_arguments\n" })
+}
+
 test "sending a HELLO slowly doesn't earn more time to sign in" {
   with_server(() => {
     for part in ["HELLO ", "the-secret"] {
