@@ -56,6 +56,36 @@ test "a HELLO with a bad device name or the wrong number of words has bad argume
   with_server(() => { expect refusal_of(line) == "ERR bad_arguments\n" })
 }
 
+const not_utf8: List<u8> = [0xff]
+
+fn bytes_of(words: [Text]) -> List<List<u8>> { words.map(word => copy word.bytes) }
+
+test "the reply to any first line names the first thing that's wrong with it" {
+  good_names = bytes_of(["phone", "x".repeat(32)])
+  bad_names = bytes_of(["Phone", "a/b", "é", "x".repeat(33)]) + [not_utf8]
+  verb = each("HELLO", " \tHELLO", "hello", "HELLOS", "PING")
+  token = each(bytes_of([token_of("ann"), "wrong"]) + [not_utf8])
+  device = each(good_names + bad_names)
+  words = [copy verb.bytes, token, device, copy "more".bytes][..each(1..=4)]
+  expected = if verb.trim() != "HELLO" {
+    "ERR unknown_command\n"
+  } else if words.size != 3 or bad_names.has(device) {
+    "ERR bad_arguments\n"
+  } else if token == not_utf8 {
+    "ERR unknown_command\n"
+  } else if token == "wrong" {
+    "ERR bad_token\n"
+  } else {
+    "OK ann\n"
+  }
+
+  with_server(() => {
+    reply = write_bytes("newcomer", concat([words.join(" "), "\n"]), 1s)
+    expect reply.bytes().utf8_lossy() == expected
+    expect reply.is_closed() == expected.starts_with("ERR")
+  })
+}
+
 test "sending a HELLO slowly doesn't earn more time to sign in" {
   with_server(() => {
     for part in ["HELLO ", "the-secret"] {
