@@ -37,4 +37,5 @@ SPEC.md is a brief, so these are decisions that the owner may want to change.
 - A request that saves, and MISSED, wait for the disk, and that device is sent nothing meanwhile, so on a stalled disk it can get RING and STOP together. MISSED gives `down` after 5 seconds, and never a list with a call left out. CLEAR waits in the same way for the calls that it names.
 - While the disk is failing, calls go on, until 250,000 missed calls are waiting to be saved. Then CALL gives `down`, to everyone. A burst of about 1,000 of the widest calls can briefly do that on a good disk too.
 - A message may hold a Unicode line break, such as U+2028, so a client has to split lines at LF alone.
+- A first line whose first word is HELLO gets `bad_arguments` if it has a bad device name or the wrong number of words, whether or not its token is good. One with any other first word, or with a token that isn't UTF-8, gets `unknown_command`.
 - A connection has 10 seconds to sign in, and may then be silent for ever. A dead one is found by TCP keepalive, which takes a few minutes, and its person stays in their call until then, unless that device signs in again.

@@ -66,9 +66,13 @@ pub type Event =
   | ended(call: CallId, cause: EndCause)
   | bye(Farewell)
 
-pub fn parse_hello(line: [u8]) -> Hello? {
-  ["HELLO", token, device] = (try line.utf8()).words().list() else return none
-  Hello { token, device: try Name.of(device) }
+pub fn parse_hello(line: [u8]) -> Hello fails Refusal {
+  words = line.words().list()
+  if words.first() != "HELLO" { fail Refusal.unknown_command }
+
+  [_, token, name] = words else fail Refusal.bad_arguments
+  device = parse_name(name.utf8_lossy())
+  Hello { token: token.utf8() else fail Refusal.unknown_command, device }
 }
 
 pub fn parse_request(line: [u8]) -> Request fails Refusal {

@@ -71,7 +71,7 @@ fn send_output(edit connection: listener.Connection, device: Device) -> Bool {
 }
 
 fn sign_in(socket: net.Conn, line: [u8], tokens: config.Tokens) -> Session fails Refusal {
-  hello = protocol.parse_hello(line) else fail Refusal.unknown_command
+  hello = protocol.parse_hello(line)
   person = match auth_throttle.verify_token_text(socket, hello.token, tokens) {
     :valid(name) => Name.of(name) else panic("main checks the names in the file of tokens")
     :invalid => fail Refusal.bad_token
