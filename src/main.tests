@@ -752,6 +752,49 @@ test "a call that's ringing at a shutdown is missed" {
   })
 }
 
+const sign_in_orders: List<Text> = [
+  "ann bob cat", "ann cat bob", "bob ann cat", "bob cat ann", "cat ann bob", "cat bob ann",
+]
+
+fn sign_in_phones(people: Str) {
+  for person in people.words() { sign_in(["{person}/phone"]) }
+}
+
+// Starts the server again, and returns each person's missed calls.
+fn missed_after_restart(people: [Str]) -> List<Text> {
+  start([])
+  people.map(person => {
+    sign_in(["{person}/laptop"])
+    missed("{person}/laptop")
+  })
+}
+
+test "a shutdown doesn't pass a call on to a stand-in, whoever signed in first" {
+  order = each(sign_in_orders)
+  with_server(() => {
+    sign_in_phones(order)
+    expect send("bob/phone", "FORWARD offline cat") == "OK"
+    expect send("ann/phone", "CALL bob") == "OK 1"
+    send_sigterm()
+    expect heard("cat/phone") == "BYE shutdown"
+    expect missed_after_restart(["bob", "cat"]) == ["OK 1 | MISSED 1 ann bob", "OK 0"]
+  })
+}
+
+test "a call that had been passed on before a shutdown is missed by those that it had reached" {
+  with_server(() => {
+    sign_in(["bob/phone"])
+    expect send("bob/phone", "FORWARD offline cat") == "OK"
+    close("bob/phone")
+    sign_in_phones("cat dan ann")
+    expect send("cat/phone", "FORWARD offline dan") == "OK"
+    expect send("ann/phone", "CALL bob") == "OK 1" and heard("cat/phone") == "RING 1 ann bob"
+    send_sigterm()
+    expect missed_after_restart(["bob", "cat", "dan"])
+      == ["OK 1 | MISSED 1 ann bob", "OK 1 | MISSED 2 ann bob", "OK 0"]
+  })
+}
+
 test "a missed call is saved even if the shutdown has to cut its caller off" {
   with_server(() => {
     sign_in(["ann/phone", "bob/phone"])
