@@ -4,6 +4,7 @@
 import error
 import shared_state { SharedState, Table, Tx, Visitor }
 import tasks
+import server/listener
 import server/rules
 import ./missed { MissedNumber }
 import ./names { Device, DeviceId, Name }
@@ -44,7 +45,12 @@ pub fn new(take board: Switchboard) -> SharedState<Hub> {
 }
 
 fn current_world() -> World {
-  World { time: Clock.monotonic(), date: Clock.now(), saved: database.state() }
+  World {
+    time: Clock.monotonic(),
+    date: Clock.now(),
+    saved: database.state(),
+    is_stopping: listener.is_stopping(),
+  }
 }
 
 // Every change to the switchboard goes through here, so that none of its notices is left unsent.

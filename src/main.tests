@@ -795,6 +795,54 @@ test "a call that had been passed on before a shutdown is missed by those that i
   })
 }
 
+// Stops the server while each phone is partway through its line, which it finishes 2 seconds into
+// the shutdown. One with an empty line is idle. Returns all that each person's phone then hears.
+fn stop_during(lines: [(Str, Str)]) -> Map<Text, Text> {
+  var told = Map<Text, Text>()
+  for (person, line) in lines { _ = write_bytes("{person}/phone", line, 10ms) }
+
+  (_, replies) = tasks.all(
+    () => send_sigterm(),
+    () => {
+      _ = tasks.sleep(2s)
+      lines.map(
+        ((person, line)) => write_bytes("{person}/phone", if line == "" { "" } else { "\n" }, 10ms)
+      )
+    },
+  )
+
+  for i, (person, _) in lines {
+    told[person] =
+      (replies[i].bytes() + write_bytes("{person}/phone", "", 10ms).bytes()).utf8_lossy()
+  }
+
+  told
+}
+
+test "whatever happens during a shutdown, a call is missed by just those that it had reached" {
+  order = each("ann bob cat dan", "dan cat bob ann")
+  rung_for = each(1s, 29s)  // With the second, Bob's time runs out during the shutdown.
+  anns = each("", "PING", "HANGUP 1")
+  bobs = each("", "PING", "DECLINE 1", "CALL cat")
+  dans = each("", "CALL bob", "CALL cat")
+  with_server(() => {
+    sign_in_phones(order)
+    for condition in ["offline", "no_answer", "busy", "declined"] {
+      expect send("bob/phone", "FORWARD {condition} cat") == "OK"
+    }
+
+    expect send("ann/phone", "CALL bob") == "OK 1"
+    wait(rung_for)
+    told = stop_during([("bob", bobs), ("dan", dans), ("ann", anns), ("cat", "")])
+    expect told.all((_, lines) => lines.ends_with("BYE shutdown\n"))
+    expect told["cat"] == "BYE shutdown\n"
+
+    has_declined = bobs == "DECLINE 1" and rung_for == 1s
+    expect missed_after_restart(["ann", "bob", "cat", "dan"])
+      == ["OK 0", if has_declined { "OK 0" } else { "OK 1 | MISSED 1 ann bob" }, "OK 0", "OK 0"]
+  })
+}
+
 test "a missed call is saved even if the shutdown has to cut its caller off" {
   with_server(() => {
     sign_in(["ann/phone", "bob/phone"])
@@ -807,6 +855,7 @@ test "a missed call is saved even if the shutdown has to cut its caller off" {
     since = checkpoint()
     send_sigterm()
     expect since.exit_codes() == [0] and checkpoint().at - since.at > 3000
+    for device in ["ann/phone", "bob/phone"] { expect heard(device).ends_with("BYE shutdown") }
 
     set_disk_fault(:ok)
     start([])

@@ -20,6 +20,7 @@ pub type Model {
   pub rules: Map<(Text, Text), Text> = Map(),
   pub told: List<(Int, Text)> = [],  // each is a device's id, and a line
   pub missed: List<Text> = [],       // each is a person, a caller and a name
+  pub is_stopping: Bool = false,
   phones: List<Phone> = [],
   calls: List<Call> = [],
   rings: List<Ring> = [],  // oldest first
@@ -111,7 +112,7 @@ fn Model.give_up(edit self, id: Int, person: Str, why: Str) {
 
   var call = copy @calls[id - 1]
   next = @pass_on(edit call, person, why)
-  to_ring = @reach(edit call, next)
+  to_ring = @reach(edit call, if @is_stopping { [] } else { next })
   @go_on(call, to_ring)
 }
 
@@ -212,6 +213,8 @@ pub fn Model.call(edit self, phone: Phone, dialed: Str) -> Text {
     @connect(nearest.id, phone)
     return "OK {nearest.id}"
   }
+
+  if @is_stopping { return "ERR down" }
 
   @calls.push(call)
   @go_on(call, to_ring)

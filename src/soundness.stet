@@ -154,6 +154,24 @@ spec fn Switchboard.has_missed(self, earlier: Switchboard, call: CallId) -> Bool
   }
 }
 
+// **A shutdown.** Whether no call has reached anyone new, and whoever has gained a missed call had
+// already been reached by that call.
+spec fn Switchboard.has_gone_no_further(self, earlier: Switchboard) -> Bool {
+  every call: CallId, person: Name {
+    if @branch(call, person) is not none {
+      earlier.branch(call, person) is not none and @origin(call) == earlier.origin(call)
+    }
+  }
+    and every person: Name, missed: MissedCall {
+      @unsaved.times_missed(person, missed) == earlier.unsaved.times_missed(person, missed)
+        or any call: CallId {
+          earlier.branch(call, person) is not none
+            and earlier.origin(call) is some((caller, dialed))
+            and (caller.person, dialed) == (missed.caller, missed.dialed)
+        }
+    }
+}
+
 // Whether the caller of a call that was ringing has been told that it failed for this reason.
 spec fn Switchboard.has_failed(self, earlier: Switchboard, call: CallId, reason: Reason) -> Bool {
   earlier.caller(call) is some(caller)

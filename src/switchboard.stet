@@ -14,7 +14,12 @@ import ./tree { Branch, Reason, Tree }
 const max_devices_per_person = 16
 
 // What a change needs to know of things outside the switchboard.
-pub data World { time: MonotonicTime, date: Moment, saved: Frozen<State> }
+pub data World {
+  time: MonotonicTime,
+  date: Moment,
+  saved: Frozen<State>,
+  is_stopping: Bool = false,  // whether the server has begun to shut down
+}
 
 // A call that's still ringing. Its race is in a row of the ringer's, since a change copies each row
 // that it edits, and a device that comes or goes seldom changes the tree.
@@ -68,6 +73,7 @@ pub fn Switchboard.sign_in(edit self, world: World, person: Name, name: Name) ->
     fails Refusal {
   proved require @is_sound()
   claim @is_sound()
+  claim if world.is_stopping { @has_gone_no_further(old self) }
 
   devices = @people.devices(person)
   replaced = devices.first_where(other => other.name == name)
@@ -104,6 +110,7 @@ pub fn Switchboard.sign_out(edit self, world: World, device: Device) {
   proved require @is_sound()
   claim @is_sound() and @has_spared_others(old self, device)
   claim not @people.is_signed_in(device)
+  claim if world.is_stopping { @has_gone_no_further(old self) }
 
   if not @people.has_device(device) { return }
 
@@ -114,6 +121,7 @@ pub fn Switchboard.sign_out(edit self, world: World, device: Device) {
   is_offline = @people.devices(person).is_empty()
   for call in @people.incoming(person) {
     invariant @has_spared_others(old self, device)
+    invariant if world.is_stopping { @has_gone_no_further(old self) }
     invariant @is_sound() and Int(device.id) <= @people.sign_in_count
     invariant every other: Device { not (@people.is_signed_in(other) and other.id == device.id) }
 
@@ -187,6 +195,7 @@ pub fn Switchboard.act(
   // No request can answer, end or change a call that its sender is outside of.
   claim @has_spared_others(old self, device)
   claim if fails { identical(self, old self) }
+  claim if world.is_stopping { @has_gone_no_further(old self) }
 
   if not @people.has_device(device) { fail Refusal.gone }
 
@@ -232,6 +241,7 @@ fn Switchboard.place(
 ) -> CallId fails Refusal {
   proved require @is_sound() and @people.is_signed_in(caller)
   claim @is_sound() and @has_spared_others(old self, caller)
+  claim if world.is_stopping { @has_gone_no_further(old self) }
   claim if fails { identical(self, old self) }
   claim every call: CallId {
     if (old self).is_calling_back(caller, :call(dialed), call)
@@ -320,6 +330,7 @@ fn Switchboard.connect(edit self, world: World, call: CallId, winner: Device) {
     and @people.seat_of(winner.person) is none
   proved require @branch(call, winner.person) is not none
   claim @is_sound() and @has_spared_others(old self, winner)
+  claim if world.is_stopping { @has_gone_no_further(old self) }
   claim (old self).caller(call) is some(caller) and @connects(call, caller, winner)
   claim every other: CallId {
     @caller(other) is none or (other != call and (old self).caller(other) is not none)
@@ -338,6 +349,7 @@ fn Switchboard.become_busy(edit self, world: World, person: Name) {
   proved require @is_in_step() and @no_call_hangs()
   proved require every other: Name { other == person or @is_left_in_peace(other) }
   claim @is_sound() and @has_moved_on(old self)
+  claim if world.is_stopping { @has_gone_no_further(old self) }
   claim every call: CallId {
     (old @people).is_incoming(call, person) or @has_left_alone(old self, call)
   }
@@ -345,6 +357,7 @@ fn Switchboard.become_busy(edit self, world: World, person: Name) {
   incoming = @people.incoming(person)
   for at, call in incoming {
     invariant @is_in_step() and @no_call_hangs() and @has_moved_on(old self)
+    invariant if world.is_stopping { @has_gone_no_further(old self) }
     invariant @people.seat_of(person) is none
       or every done in incoming[..at] { not @people.is_incoming(done, person) }
 
@@ -354,7 +367,7 @@ fn Switchboard.become_busy(edit self, world: World, person: Name) {
 
 fn Switchboard.leave(edit self, seat: Seat, cause: EndCause) {
   proved require @is_sound() and @people.seat_of(seat.device.person) == seat
-  claim @is_sound() and @people.has_same_devices(old @people)
+  claim @is_sound() and @people.has_same_devices(old @people) and @has_gone_no_further(old self)
   claim @people.seat_of(seat.device.person) is none and @has_spared_others(old self, seat.device)
   claim every call: CallId, person: Name {
     if @people.is_incoming(call, person) { (old @people).is_incoming(call, person) }
@@ -426,6 +439,7 @@ fn Switchboard.give_up_on(edit self, world: World, call: CallId, person: Name, r
   claim @has_changed_only(old self, call) and not @people.is_incoming(call, person)
   claim @branch(call, person) == :ended(reason)
     or any why: Reason { @has_failed(old self, call, why) }
+  claim if world.is_stopping { @has_gone_no_further(old self) }
   claim if world.saved.forwards_to(person, reason.condition) is some(next) {
     Switchboard.pass_on(call: call, next: next) called
   }
@@ -439,7 +453,7 @@ fn Switchboard.give_up_on(edit self, world: World, call: CallId, person: Name, r
 fn Switchboard.stop_person(edit self, call: CallId, person: Name, reason: Reason) {
   proved require @is_in_step()
   claim @is_in_step() and @has_moved_on(old self) and @has_changed_only(old self, call)
-  claim @branch(call, person) == :ended(reason)
+  claim @branch(call, person) == :ended(reason) and @has_gone_no_further(old self)
 
   @attempts.at_to_edit(call).tree.end_branch(person, reason)
   prove @has_changed_only(old self, call) and @origin(call) == (old self).origin(call)
@@ -487,6 +501,7 @@ fn Switchboard.fail_if_hopeless(edit self, call: CallId) {
   }
 
   claim @caller(call) is not none or any reason: Reason { @has_failed(old self, call, reason) }
+  claim @has_gone_no_further(old self)
   claim @caller(call) is none or (@may_be_answered(call) and identical(self, old self))
 
   if @attempts.at(call).tree.failure() is some(reason) { @finish(call, :failed(reason)) }
@@ -497,7 +512,7 @@ fn Switchboard.finish(edit self, call: CallId, outcome: Outcome) {
   proved require if outcome is :answered(winner) { @branch(call, winner.person) is not none }
   proved require @is_in_step()
   claim @is_in_step() and @has_moved_on(old self) and @has_changed_only(old self, call)
-  claim @caller(call) is none
+  claim @caller(call) is none and @has_gone_no_further(old self)
 
   // A call fails only when nobody is left, and its caller is then told the most useful reason.
   proved require if outcome is :failed(reason) { @attempts.get(call)?.tree.failure() == reason }
@@ -557,10 +572,15 @@ pub fn Switchboard.take_due(edit self, now: MonotonicTime) -> Deadline? {
 pub fn Switchboard.expire(edit self, world: World, deadline: Deadline) {
   proved require @is_sound()
   claim @is_sound()
+  claim if world.is_stopping { @has_gone_no_further(old self) }
 
   Deadline { time, call } = deadline
   attempt = @attempts.get(call) else return  // The call has been answered, or has ended.
-  for person in attempt.tree.overdue(time) { @give_up_on(world, call, person, :no_answer) }
+  for person in attempt.tree.overdue(time) {
+    invariant if world.is_stopping { @has_gone_no_further(old self) }
+
+    @give_up_on(world, call, person, :no_answer)
+  }
 }
 
 // ## Missed calls

@@ -185,6 +185,11 @@ fn Trial.wait(edit self) {
   @model.wait(15)
 }
 
+fn Trial.begin_shutdown(edit self) {
+  @world.is_stopping = true
+  @model.is_stopping = true
+}
+
 // Returns whether the request was accepted.
 fn Trial.save(edit self, person: Str, line: Str) -> Bool {
   save(edit @world, person, line) catch _ { return false }
@@ -260,6 +265,13 @@ fn Trial.compare(edit self) {
   @board.unsaved.forget_through(Int.max_value())
 }
 
+fn Trial.run(edit self, step_count: Int) {
+  for _ in 0..step_count {
+    @step()
+    @compare()
+  }
+}
+
 // Checks rules 1 to 3 against what the devices were told, without the model.
 fn check_ringing(history: [Notice]) {
   var is_ringing = Map<(CallId, DeviceId), Bool>(), connected = Map<CallId, Int>()
@@ -288,9 +300,10 @@ test "the switchboard agrees with a plain model, and leaves nothing ringing" (se
   world = empty_world()
   board = Switchboard(people.map(person => name(person)), 30s, world.saved)
   var trial = Trial { rng: random.new(seed), board, world }
-  for _ in 0..300 {
-    trial.step()
-    trial.compare()
+  trial.run(300)
+  if trial.rng.below(2) == 0 {
+    trial.begin_shutdown()
+    trial.run(30)
   }
 
   // That's long enough for a call to ring each of the other people in turn.
