@@ -3,7 +3,6 @@
 ## Open questions
 SPEC.md is a brief, so these are decisions that the owner may want to change.
 - **May one member's rule make a whole group too wide to call?** Taken as yes: the call is refused, and nobody is told whose rule did it. The alternative is to ring the nearest 250 names, as a later rule does.
-- **Should a shutdown follow `offline` rules?** Taken as yes, if it closes the rung device before the caller's, so a stand-in may have a missed call that never rang. The alternative is to cancel every call first.
 
 ## Rules that must always hold
 1. At most one device wins a call.
@@ -13,6 +12,7 @@ SPEC.md is a brief, so these are decisions that the owner may want to change.
 5. If nobody answers my call, it ends, and I'm told the most useful reason.
 6. A call that nobody answered is in my missed calls once, unless I declined it or the server crashed before saving it.
 7. Only the other end of my call gets my messages, and nobody outside a call can answer or end it.
+8. Stopping the server never gives me a missed call that hadn't reached me.
 
 ## Other rules
 - The people are the names in the operator's file of tokens. Any of them may call any other, or put them in a group or a rule.
@@ -33,6 +33,7 @@ SPEC.md is a brief, so these are decisions that the owner may want to change.
 - Every CALL counts toward the 120 a minute, even one that's refused for another reason. One that crosses another call joins it even if none are left.
 - A target has to exist when it's put in a group or a rule. If it's later removed, it leads to nobody, and isn't one of a call's 250 names. Removing a group or a rule that isn't there is OK.
 - The tokens are read at startup. Someone who no longer has one is passed over, along with their rules, but their groups still work. What's saved belongs to the name, so don't give a name to a second person.
+- A shutdown passes no call on, whether a device is closed, its time runs out, or it declines or becomes busy. A call that was ringing is missed by just those that it had already reached and who hadn't declined. A CALL that's read after the shutdown has begun gives `down`, unless it joins a call that it crosses. Every device gets `BYE shutdown`.
 - Calls end with the server, and their numbers start again at 1. Missed calls have numbers of their own, which go on rising, and the time at which the call was placed. They're numbered and listed by when they ended, so those times can be out of order. Each kind of number is one sequence for everyone, so its gaps show how many other calls there have been.
 - A request that saves, and MISSED, wait for the disk, and that device is sent nothing meanwhile, so on a stalled disk it can get RING and STOP together. MISSED gives `down` after 5 seconds, and never a list with a call left out. CLEAR waits in the same way for the calls that it names.
 - While the disk is failing, calls go on, until 250,000 missed calls are waiting to be saved. Then CALL gives `down`, to everyone. A burst of about 1,000 of the widest calls can briefly do that on a good disk too.

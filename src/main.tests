@@ -836,6 +836,7 @@ test "whatever happens during a shutdown, a call is missed by just those that it
     told = stop_during([("bob", bobs), ("dan", dans), ("ann", anns), ("cat", "")])
     expect told.all((_, lines) => lines.ends_with("BYE shutdown\n"))
     expect told["cat"] == "BYE shutdown\n"
+    expect told["dan"] == if dans == "" { "BYE shutdown\n" } else { "ERR down\nBYE shutdown\n" }
 
     has_declined = bobs == "DECLINE 1" and rung_for == 1s
     expect missed_after_restart(["ann", "bob", "cat", "dan"])

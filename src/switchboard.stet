@@ -281,6 +281,9 @@ fn Switchboard.place(
   if tree.is_cut_short { fail Refusal.too_wide }
   if @unsaved.is_full() { fail Refusal.down }
 
+  // The caller's connection is about to close, so this call could only be missed.
+  if world.is_stopping { fail Refusal.down }
+
   call = @ringer.open_call()
   spec branches = tree.branches
   @attempts.put(call, Attempt { caller, dialed, placed_at: world.date, tree })
@@ -440,12 +443,15 @@ fn Switchboard.give_up_on(edit self, world: World, call: CallId, person: Name, r
   claim @branch(call, person) == :ended(reason)
     or any why: Reason { @has_failed(old self, call, why) }
   claim if world.is_stopping { @has_gone_no_further(old self) }
-  claim if world.saved.forwards_to(person, reason.condition) is some(next) {
+  claim if not world.is_stopping
+      and world.saved.forwards_to(person, reason.condition) is some(next) {
     Switchboard.pass_on(call: call, next: next) called
   }
 
   @stop_person(call, person, reason)
-  if world.saved.forwards_to(person, reason.condition) is some(next) { @pass_on(world, call, next) }
+  if not world.is_stopping and world.saved.forwards_to(person, reason.condition) is some(next) {
+    @pass_on(world, call, next)
+  }
 
   @fail_if_hopeless(call)
 }
