@@ -897,6 +897,92 @@ test "whatever fails, a missed call is listed at most once, and stays once it ha
   })
 }
 
+// ## Wide calls
+
+const crowd = List.filled_by(300, i => "m{i}")
+
+// Cat is offline, and forwards to `cat/all`, which leads to the crowd through three groups of 100.
+fn with_crowd(scenario: fn()) {
+  with_server(() => {
+    send_sigterm()
+    write_file("tokens", scene.tokens_file() + scene.tokens_file(crowd.map(person => person[..])))
+    start([])
+    sign_in(["cat/phone"])
+    for i, group in ["a", "b", "c"] {
+      expect send("cat/phone", "GROUP {group} {crowd[i * 100..][..100].join(" ")}") == "OK"
+    }
+
+    expect send("cat/phone", "GROUP all cat/a cat/b cat/c\nFORWARD offline cat/all") == "OK | OK"
+    close("cat/phone")
+    scenario()
+  })
+}
+
+// Returns those of the people who have a missed call.
+fn who_missed(people: [Text]) -> List<Text> {
+  people.filter(person => {
+    sign_in(["{person}/laptop"])
+    missed("{person}/laptop") != "OK 0"
+  })
+}
+
+test "one member's wide rule doesn't stop a group from being called" {
+  with_crowd(() => {
+    sign_in_phones("ann bob m242 m243")
+    expect send("ann/phone", "GROUP help bob cat\nCALL ann/help") == "OK | OK 1"
+    for device in ["bob/phone", "m242/phone"] { expect heard(device) == "RING 1 ann ann/help" }
+
+    expect heard("m243/phone") == ""
+    expect send("ann/phone", "HANGUP 1") == "OK"
+    expect who_missed(crowd + ["bob", "cat"]) == crowd[..243] + ["bob", "cat"]
+  })
+}
+
+test "a dialed name is reached, though a rule leads to 300 that are nearer" {
+  with_crowd(() => {
+    sign_in_phones("ann bob m239 m240")
+    for group in ["g4 bob", "g3 ann/g4", "g2 ann/g3", "g1 cat ann/g2"] {
+      expect send("ann/phone", "GROUP {group}") == "OK"
+    }
+
+    expect send("ann/phone", "CALL ann/g1") == "OK 1"
+    for device in ["bob/phone", "m239/phone"] { expect heard(device) == "RING 1 ann ann/g1" }
+
+    expect heard("m240/phone") == ""
+  })
+}
+
+test "a group that's too wide to dial is cut short when a rule leads to it" {
+  with_crowd(() => {
+    sign_in_phones("ann")
+    expect send("ann/phone", "CALL cat") == "OK 1 | FAILED 1 offline"
+    expect send("ann/phone", "CALL cat/all") == "ERR too_wide"
+    expect who_missed(["m244", "m245", "cat"]) == ["m244", "cat"]
+    expect missed("cat/laptop") == "OK 1 | MISSED 1 ann cat"
+    expect missed("m244/laptop") == "OK 1 | MISSED 246 ann cat"
+  })
+}
+
+test "a call may have 250 dialed names, which leave no place for a rule" {
+  with_crowd(() => {
+    sign_in_phones("ann m244 m245")
+    rest = "GROUP rest {crowd[200..245].join(" ")} cat"
+    expect send("ann/phone", "{rest}\nGROUP full cat/a cat/b ann/rest") == "OK | OK"
+    expect send("ann/phone", "CALL ann/full") == "OK 1"
+    expect heard("m244/phone") == "RING 1 ann ann/full" and heard("m245/phone") == ""
+    expect send("ann/phone", "HANGUP 1\n{rest} bob\nCALL ann/full") == "OK | OK | ERR too_wide"
+  })
+}
+
+test "calling back joins a call that was cut short" {
+  with_crowd(() => {
+    sign_in_phones("ann bob")
+    expect send("ann/phone", "GROUP help bob cat\nCALL ann/help") == "OK | OK 1"
+    expect send("bob/phone", "CALL ann") == "RING 1 ann ann/help | OK 1 | CONNECTED 1 ann phone"
+    expect heard("ann/phone") == "CONNECTED 1 bob phone"
+  })
+}
+
 // ## Privacy
 
 test "an outsider gets the same replies whether or not others have calls, rules or missed calls" {
