@@ -1,5 +1,6 @@
 // A slow, plain switchboard, written from the rules in README.md and NOTES.md. It keeps no indexes,
-// has no limits, works in the protocol's words, and calls nothing of the real one's.
+// has no limit but the 250 names, works in the protocol's words, and calls nothing of the real
+// one's.
 
 pub data Phone { id: Int, person: Text, name: Text }
 
@@ -9,7 +10,7 @@ data Call {
   dialed: Text,
   callee: Phone? = none,
   is_live: Bool = true,
-  seen: List<Text> = [],  // the people and groups that it has reached, nearest first
+  seen: Set<Text> = Set(),  // the people and groups that it has reached, nearest first
   outcomes: Map<Text, Text> = Map(),
 }
 
@@ -41,16 +42,38 @@ fn Model.is_in_call(self, person: Str) -> Bool {
   )
 }
 
+fn Model.can_count(self, call: Call, name: Str) -> Bool {
+  name != call.caller.person and (not name.has('/') or @groups.has(name))
+}
+
+// Adds this name, and all that it leads to through groups alone.
+fn Model.add_dialed(self, call: Call, name: Str, edit dialed: Set<Text>) {
+  if @can_count(call, name) and dialed.add(name) and @groups.get(name) is some(members) {
+    for member in members { @add_dialed(call, member, edit dialed) }
+  }
+}
+
+// The 250 places go to `first`, and then to the nearest of all that the call would reach with no
+// limit.
+fn Model.reach_250(self, edit call: Call, names: [Text], first: Set<Text> = Set()) -> List<Text> {
+  var unlimited = copy call
+  _ = @reach(edit unlimited, names, none)
+  @reach(
+    edit call,
+    names,
+    Set.of((first.keys() + unlimited.seen.difference(first).keys()).first_items(250)),
+  )
+}
+
 // Tries these names, then all that they lead to, and so on. Returns the people who start to ring.
-fn Model.reach(self, edit call: Call, names: [Text]) -> List<Text> {
+fn Model.reach(self, edit call: Call, names: [Text], only: Set<Text>?) -> List<Text> {
   if names.is_empty() { return [] }
 
   var to_ring = List<Text>(), further = List<Text>()
   for name in names {
-    if call.seen.has(name) or name == call.caller.person { continue }
-    if name.has('/') and not @groups.has(name) { continue }
+    if call.seen.has(name) or not @can_count(call, name) or only?.has(name) == false { continue }
 
-    call.seen.push(name)
+    call.seen.add(name)
     if @groups.get(name) is some(members) {
       further.extend(members)
     } else if @why_not_rung(name) is some(why) {
@@ -60,7 +83,7 @@ fn Model.reach(self, edit call: Call, names: [Text]) -> List<Text> {
     }
   }
 
-  to_ring + @reach(edit call, further)
+  to_ring + @reach(edit call, further, only)
 }
 
 fn Model.why_not_rung(self, person: Str) -> Text? {
@@ -112,7 +135,7 @@ fn Model.give_up(edit self, id: Int, person: Str, why: Str) {
 
   var call = copy @calls[id - 1]
   next = @pass_on(edit call, person, why)
-  to_ring = @reach(edit call, if @is_stopping { [] } else { next })
+  to_ring = @reach_250(edit call, if @is_stopping { [] } else { next })
   @go_on(call, to_ring)
 }
 
@@ -205,15 +228,19 @@ pub fn Model.call(edit self, phone: Phone, dialed: Str) -> Text {
   if dialed == phone.person { return "ERR self_call" }
 
   var call = Call { id: @calls.size + 1, caller: phone, dialed }
-  to_ring = @reach(edit call, [dialed])
+  var dialed_names = Set<Text>()
+  @add_dialed(call, dialed, edit dialed_names)
+  is_too_wide = dialed_names.size > 250
+  to_ring = @reach_250(edit call, [dialed], if is_too_wide { Set() } else { dialed_names })
   crossed = @calls
     .filter(other => other.is_live and other.callee is none)
     .filter(other => other.seen.has(phone.person) and call.seen.has(other.caller.person))
-  if crossed.min_by(other => call.seen.find(other.caller.person) else 0) is some(nearest) {
+  if crossed.min_by(other => call.seen.position(other.caller.person) else 0) is some(nearest) {
     @connect(nearest.id, phone)
     return "OK {nearest.id}"
   }
 
+  if is_too_wide { return "ERR too_wide" }
   if @is_stopping { return "ERR down" }
 
   @calls.push(call)

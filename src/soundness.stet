@@ -111,6 +111,13 @@ spec fn Switchboard.is_calling_back(self, device: Device, action: Action, call: 
     and action == :call(:person(caller.person))
 }
 
+// Whether this is one of a call's dialed names, which exist and don't include the caller.
+spec fn Switchboard.dials(self, saved: State, caller: Name, dialed: Target, name: Target) -> Bool {
+  is_dialed(name, dialed, saved)
+    and name != :person(caller)
+    and saved.has_target(name, person => @people.has(person))
+}
+
 spec fn Switchboard.is_rung(self, device: Device, call: CallId) -> Bool {
   @people.is_signed_in(device) and @branch(call, device.person) is some(:ringing(_))
 }

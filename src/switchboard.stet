@@ -9,7 +9,7 @@ import ./protocol { Action, EndCause, Refusal }
 import ./ringer { Leg, Notice, Outcome, Ringer }
 import ./roster { Roster, Seat }
 import ./state { State }
-import ./tree { Branch, Reason, Tree }
+import ./tree { Branch, Reason, Tree, is_dialed }
 
 const max_devices_per_person = 16
 
@@ -259,6 +259,22 @@ fn Switchboard.place(
       if (old self).caller(call) is some(first)
           and (old self).branch(call, caller.person) is not none {
         @branch(result, first.person) is none
+      }
+    }
+  }
+
+  // **Wide calls.** Whatever anyone's rules are, a call is too wide only if it has more than 250
+  // dialed names, and one that's placed has reached everyone who was dialed.
+  claim if fails :too_wide {
+    any names: Set<Target> {
+      names.size > 250 and every name in names { @dials(world.saved, caller.person, dialed, name) }
+    }
+  }
+
+  claim if succeeds and @caller(result) is not none {
+    every person: Name {
+      if (old self).dials(world.saved, caller.person, dialed, :person(person)) {
+        @branch(result, person) is not none
       }
     }
   }

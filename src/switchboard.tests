@@ -144,7 +144,6 @@ test "groups that have been removed don't make a call too wide" {
 // ## Random days
 
 const people: List<Text> = ["ann", "bob", "cat", "dan", "eve"]
-const targets: List<Text> = people + ["ann/team", "bob/team"]
 const conditions: List<Text> = ["always", "offline", "no_answer", "busy", "declined"]
 
 // The real switchboard and the model, which are given the same steps.
@@ -152,6 +151,7 @@ type Trial {
   rng: random.Rng,
   board: Switchboard,
   world: World,
+  targets: List<Text> = people + ["ann/team", "bob/team"],
   model: Model = Model(),
   devices: List<Device> = [],
   history: List<Notice> = [],
@@ -196,11 +196,17 @@ fn Trial.save(edit self, person: Str, line: Str) -> Bool {
   true
 }
 
+fn Trial.set_group(edit self, owner: Str, group: Str, members: [Text]) {
+  if @save(owner, "GROUP {group} {members.join(" ")}") {
+    @model.groups["{owner}/{group}"] = members
+  }
+}
+
 fn Trial.change_routes(edit self) {
   person = @pick(people)
   owner = @pick(["ann", "bob"])
   condition = @pick(conditions)
-  members = List.filled_by(1 + @rng.below(4), _ => @pick(targets))
+  members = List.filled_by(1 + @rng.below(4), _ => @pick(@targets))
   match @rng.below(10) {
     0..=2 => if @save(person, "FORWARD {condition} {members[0]}") {
       @model.rules[(person, condition)] = members[0]
@@ -209,9 +215,7 @@ fn Trial.change_routes(edit self) {
       @model.rules.swap_remove((person, condition))
     }
     6 => if @save(owner, "UNGROUP team") { @model.groups.swap_remove("{owner}/team") }
-    else => if @save(owner, "GROUP team {members.join(" ")}") {
-      @model.groups["{owner}/team"] = members
-    }
+    else => @set_group(owner, "team", members)
   }
 }
 
@@ -238,7 +242,7 @@ fn Trial.step(edit self) {
 
   match @rng.below(20) {
     0..=5 => {
-      dialed = @pick(targets)
+      dialed = @pick(@targets)
       expect @request(device, "CALL {dialed}") == @model.call(phone, dialed)
     }
     6 | 7 => expect @request(device, "ANSWER {id}") == @model.answer(phone, id)
@@ -259,7 +263,7 @@ fn Trial.compare(edit self) {
   expect told.sorted_by(line => line.0) == replace(edit @model.told, []).sorted_by(line => line.0)
   @history.extend(notices)
 
-  entries = @board.unsaved.oldest(100)
+  entries = @board.unsaved.oldest(missed.max_unsaved)
   listed = entries.map(entry => "{entry.person} {entry.call.caller} {entry.call.dialed.word()}")
   expect listed.sorted() == replace(edit @model.missed, []).sorted()
   @board.unsaved.forget_through(Int.max_value())
@@ -315,4 +319,20 @@ test "the switchboard agrees with a plain model, and leaves nothing ringing" (se
   check_ringing(trial.history)
   expect trial.board.attempts.is_empty() and trial.board.ringer.races.is_empty()
   expect trial.board.next_deadline() is none
+}
+
+// `cat/crowd` takes nearly all of a call's places, so the limit falls among the other names.
+test "the switchboard agrees with the model on calls that are near the limit" (seed: u64) {
+  world = empty_world()
+  board = Switchboard((people + crowd).map(person => name(person)), 30s, world.saved)
+  var trial = Trial { rng: random.new(seed), board, world }
+  last = crowd[200..240 + trial.rng.below(6)] + List.filled_by(3, _ => trial.pick(people))
+  trial.set_group("cat", "a", crowd[..100])
+  trial.set_group("cat", "b", crowd[100..200])
+  trial.set_group("cat", "c", last)
+  trial.set_group("cat", "crowd", ["cat/a", "cat/b", "cat/c"])
+  trial.targets.extend(["cat/crowd", "cat/crowd", "cat/crowd"])
+  for _ in 0..30 { trial.change_routes() }
+
+  trial.run(100)
 }

@@ -243,6 +243,23 @@ pub spec fn Tree.is_ringing(self, person: Name) -> Bool {
   @branches.get(person) is some(:ringing(_))
 }
 
+// Whether `target` is this name, or leads to it through groups alone.
+pub spec fn is_dialed(name: Target, target: Target, saved: State) -> Bool {
+  opaque
+  any depth: Depth { is_within(name, target, saved, depth.count) }
+}
+
+spec data Depth { count: Int }
+
+spec fn is_within(name: Target, target: Target, saved: State, depth: Int) -> Bool {
+  decreases depth
+
+  name == target
+    or (depth > 0 and any group: GroupName {
+      is_within(:group(group), target, saved, depth - 1) and saved.members(group).has(name)
+    })
+}
+
 pub spec fn Tree.name_count(self) -> Int { @branches.size + @groups.size }
 
 pub spec fn Tree.starts_with(self, person: Name) -> Bool {
