@@ -1,8 +1,7 @@
 # Notes
 
 ## Open questions
-SPEC.md is a brief, so these are decisions that the owner may want to change.
-- **May one member's rule make a whole group too wide to call?** Taken as yes: the call is refused, and nobody is told whose rule did it. The alternative is to ring the nearest 250 names, as a later rule does.
+None.
 
 ## Rules that must always hold
 1. At most one device wins a call.
@@ -13,6 +12,8 @@ SPEC.md is a brief, so these are decisions that the owner may want to change.
 6. A call that nobody answered is in my missed calls once, unless I declined it or the server crashed before saving it.
 7. Only the other end of my call gets my messages, and nobody outside a call can answer or end it.
 8. Stopping the server never gives me a missed call that hadn't reached me.
+9. Nobody's forwarding rule can get my call refused as too wide, or keep it from reaching someone whom I dialed.
+10. No call reaches more than 250 names.
 
 ## Other rules
 - The people are the names in the operator's file of tokens. Any of them may call any other, or put them in a group or a rule.
@@ -29,7 +30,8 @@ SPEC.md is a brief, so these are decisions that the owner may want to change.
 - When a person's last device disconnects or falls too far behind while ringing, they count as offline at once.
 - Answering a call, or placing one that rings, makes a person busy to the other calls that are ringing them.
 - "The same moment" is any time while the first call is still ringing. Two calls cross if each has reached the other's caller, even through groups or rules, and even if that person wasn't rung. That's looked at when the second is placed. If it crosses several, it joins the one whose caller is nearest to the name that was dialed, and of those the one that's named first.
-- A call that's too wide at the start is refused, unless one of its nearest 250 names is the caller of a call that it crosses. If a later rule takes it to the limit, the names nearest to that rule are tried and the rest aren't.
+- A call's *dialed names* are its target and all that it leads to through groups alone, each once, only if it exists, and never the caller. With more than 250 of them it's too wide, and is refused, unless one of its nearest 250 names, counting those that rules lead to, is the caller of a call that it crosses.
+- Any other call reaches all of its dialed names, however deep they lie. The names that only rules lead to take the places that are left of the 250, nearest first. The rest aren't rung, don't miss the call or cross it with their own, and don't count toward its reason. If a later rule takes a call to the limit, the names nearest to that rule are tried and the rest aren't.
 - Every CALL counts toward the 120 a minute, even one that's refused for another reason. One that crosses another call joins it even if none are left.
 - A target has to exist when it's put in a group or a rule. If it's later removed, it leads to nobody, and isn't one of a call's 250 names. Removing a group or a rule that isn't there is OK.
 - The tokens are read at startup. Someone who no longer has one is passed over, along with their rules, but their groups still work. What's saved belongs to the name, so don't give a name to a second person.

@@ -65,7 +65,7 @@ Requests that race are settled in the order that the server reads them, and a lo
 | `try_later`, `too_many`, `too_wide`, `peer_behind` | It's over one of the limits below |
 | `down` | The disk is failing, or a CALL came during a shutdown. The request may or may not have been saved, and is safe to repeat |
 
-**Limits.** A line may have 16 KiB. A person may have 16 devices, and 100 groups of 100 members, and may sign in and call 120 times a minute each. Their latest 200 missed calls are kept, and they're busy while 100 calls are ringing them. One call reaches at most 250 people and groups. A device with 64 KiB waiting to be sent gets no more messages, and one with 256 KiB is disconnected.
+**Limits.** A line may have 16 KiB. A person may have 16 devices, and 100 groups of 100 members, and may sign in and call 120 times a minute each. Their latest 200 missed calls are kept, and they're busy while 100 calls are ringing them. One call reaches at most 250 people and groups. It's `too_wide` only if the target leads to more than that through groups alone, and forwarding rules get just the places that those leave. A device with 64 KiB waiting to be sent gets no more messages, and one with 256 KiB is disconnected.
 
 ## What's proved
 These hold after any run of sign-ins, requests, disconnections and timeouts. "Told" means that the switchboard has made the notice for that device. Turning it into a line and sending it is only tested.
@@ -74,7 +74,8 @@ These hold after any run of sign-ins, requests, disconnections and timeouts. "To
 - **One ring, one stop.** No call rings a device twice, or tells one to stop twice or without having rung it. Once a call is answered, canceled or has failed, every device that rang and wasn't connected has been told to stop.
 - **Every device rings.** While a call is ringing a person, it's ringing all of their signed-in devices. It's ringing no other signed-in device, and never rings someone who is placing a call or is in one.
 - **Crossed calls.** If your call has reached me and is still ringing, and I'm in no call and dial you, we're connected in yours. Two calls that people have placed to each other are never both ringing. Nor does a call start to ring if it crosses another through groups or rules.
-- **Following a name** always ends, however the groups and rules loop, and picks nobody twice and never the caller. It reaches the name, every member of each group that it reaches, and the target of each rule that applies, unless that name no longer exists or the call already has 250 that do. A call follows the name that was dialed, and when it gives up on a person, their rule for that reason, unless the server is stopping.
+- **Following a name** always ends, however the groups and rules loop, and picks nobody twice and never the caller. It reaches the name, every member of each group that it reaches, and the target of each rule that applies, unless that name no longer exists or the call's 250 places all go to names that do. A call follows the name that was dialed, and when it gives up on a person, their rule for that reason, unless the server is stopping.
+- **Wide calls.** No call reaches more than 250 names. Whatever anyone's rules are, a call is refused as too wide only if its target leads to more than 250 through groups alone, and any call that starts to ring has reached every person among those.
 - **Failing.** A call that hasn't been answered or ended is ringing someone. It fails only when nobody is left, and its caller is then told the most useful reason that's true of anyone it reached.
 - **Missed calls.** When a call's ringing ends unanswered, it's put down once for each person that it reached and who isn't marked as having declined, and for nobody else. One that's answered is put down for nobody. The store adds a missed call only under a new number, so a repeated save can't double it or bring back a cleared one. That last rule is also checked at every save.
 - **A shutdown.** Once the switchboard has been told that the server is stopping, no call reaches anyone new, and a missed call is put down only for someone whom a call from that caller to that target had already reached.
@@ -82,8 +83,8 @@ These hold after any run of sign-ins, requests, disconnections and timeouts. "To
 - **What's saved is its owner's.** A person's edit changes nobody else's groups, rules or missed calls. Their list of groups has only their own, and their list of missed calls has just those that are saved for them.
 - **The race doesn't panic.** Nothing in src/race.stet, which decides which devices ring, stop and win, can panic, nor can anything that it calls, with one exception: the library's `Table.put` has a guard of its own that isn't proved, and is called as a device starts to ring. That guard rules out `must not panic` for the file, so each function makes the claim for itself. A helper that they call is covered, but a new entry point needs its own.
 
-The rules for notices are claims on the type in src/ringer.stet, and those for the switchboard are in src/soundness.stet and on `act` and `finish` in src/switchboard.stet. The proofs are about changes that finish. One that panics, as on a row that should be there and isn't, is dropped whole. They take the library's tables and store at their word.
+The rules for notices are claims on the type in src/ringer.stet, and those for the switchboard are in src/soundness.stet and on `act`, `place` and `finish` in src/switchboard.stet. The proofs are about changes that finish. One that panics, as on a row that should be there and isn't, is dropped whole. They take the library's tables and store at their word.
 
 ## What's only tested
-- **In the switchboard:** that a sign-in, or a call that crosses no other, is refused only for the reasons above; that `declined` ranks above `busy`, and that above `no_answer`; that DECLINE stops the ringing; that ringing times out, and when; that a person who is reached is rung unless they're offline or busy, and is given the right reason if not; that a decline is remembered until the call ends; that names are followed nearest first, and so which of several crossed calls is joined and who is left out at the limit; that a device is stopped as soon as it's signed out; the word in a STOP; that ENDED is sent; and that no change panics. That's by examples, and by comparing it with a plain model on random runs, down to the order of each device's lines.
+- **In the switchboard:** that a sign-in, or a call that crosses no other, is refused only for the reasons above; that `declined` ranks above `busy`, and that above `no_answer`; that DECLINE stops the ringing; that ringing times out, and when; that a person who is reached is rung unless they're offline or busy, and is given the right reason if not; that a decline is remembered until the call ends; that names are followed nearest first, and so which of several crossed calls is joined and which of the names that only rules lead to are left out at the limit; that a device is stopped as soon as it's signed out; the word in a STOP; that ENDED is sent; and that no change panics. That's by examples, and by comparing it with a plain model on random runs, down to the order of each device's lines.
 - **Around it:** reading requests and writing lines; that a request is made as the device that sent it; that each notice reaches its device; that a missed call gets from memory to the disk, and that the latest 200 are kept; that a valid edit is accepted, and that UNGROUP and UNFORWARD remove what they name; signing in; that the switchboard is told of a shutdown before any device is closed; the limits; requests that race; and saving through crashes and a bad disk. Those are tested on the whole server, or on the part that has the job.

@@ -250,7 +250,7 @@ fn Switchboard.place(
     }
   }
 
-  claim if succeeds { Tree.grow(start: dialed) called }
+  claim if succeeds { Tree.dial(target: dialed) called }
 
   // A call that's placed is the one that was asked for. It crosses none that was already ringing,
   // even through groups or rules.
@@ -285,7 +285,7 @@ fn Switchboard.place(
 
   var tree = Tree(caller.person)
   until = world.time + @ring_time
-  to_ring = tree.grow(dialed, world.saved, person => @people.branch(person, until))
+  reached = tree.dial(dialed, world.saved, person => @people.branch(person, until))
 
   // Joining a call rings nobody and can't be missed, so the limits below don't apply to it.
   if @crossed_call(caller.person, tree) is some(earlier) {
@@ -294,7 +294,7 @@ fn Switchboard.place(
   }
 
   if is_throttled { fail Refusal.try_later }
-  if tree.is_cut_short { fail Refusal.too_wide }
+  to_ring = reached else fail Refusal.too_wide
   if @unsaved.is_full() { fail Refusal.down }
 
   // The caller's connection is about to close, so this call could only be missed.

@@ -104,25 +104,50 @@ test "a later rule that takes a call to its limit rings the nearest names, and t
   expect board.unsaved.oldest(300).map(entry => "{entry.person}") == nearest
 }
 
+fn call_to(word: Str) -> Action { :call(Target.parse(word) else panic("{word} isn't a name")) }
+
 test "a call that's too wide at the start rings nobody, and isn't missed" {
   var world = empty_world()
   var board = crowded_board(edit world)
-  save(edit world, "bob", "FORWARD always ann/crowd")
-  expect board.act(world, board.phone("ann"), :call(:person("bob"))) fails :too_wide
+  expect board.act(world, board.phone("ann"), call_to("ann/crowd")) fails :too_wide
   expect board.take_notices() == [] and board.unsaved.is_empty()
   expect board.act(world, board.phone("ann"), :call(:person("cat"))) == CallId(1)
 }
 
-test "two people who call each other end up in one call, even if the second call is too wide" {
+test "a rule that's too wide at the start rings the nearest names" {
   var world = empty_world()
   var board = crowded_board(edit world)
+  save(edit world, "bob", "FORWARD always ann/crowd")
+  expect board.act(world, board.phone("ann"), :call(:person("bob"))) == CallId(1)
+  expect board.who_heard("RING 1 ann bob") == ["cat"] + crowd[..244]
+}
+
+test "two people who call each other end up in one call, even if the second call is too wide" {
+  dialed = each("ann", "bob/wide")
+  var world = empty_world()
+  var board = crowded_board(edit world)
+  save(edit world, "bob", "GROUP wide ann/crowd ann")
 
   // Ann is busy with her own call, so Bob's follows this rule.
   save(edit world, "ann", "FORWARD busy ann/crowd")
   expect board.act(world, board.phone("ann"), :call(:person("bob"))) == CallId(1)
-  expect board.act(world, board.phone("bob"), :call(:person("ann"))) == CallId(1)
+  expect board.act(world, board.phone("bob"), call_to(dialed)) == CallId(1)
   expect board.who_heard("CONNECTED 1 bob phone") == ["ann"]
   expect board.who_heard("CONNECTED 1 ann phone") == ["bob"]
+}
+
+test "a call that's too wide joins one whose caller is among its nearest 250 names, even by a rule" {
+  (first, joins) = each(("p242", true), ("p243", false), ("ann", true))
+  var world = empty_world()
+  var board = crowded_board(edit world)
+  save(edit world, "cat", "FORWARD always ann")
+  save(edit world, "bob", "GROUP wide ann/crowd cat")
+  expect board.act(world, board.phone(first), :call(:person("bob"))) == CallId(1)
+  if joins {
+    expect board.act(world, board.phone("bob"), call_to("bob/wide")) == CallId(1)
+  } else {
+    expect board.act(world, board.phone("bob"), call_to("bob/wide")) fails :too_wide
+  }
 }
 
 test "groups that have been removed don't make a call too wide" {
@@ -321,16 +346,23 @@ test "the switchboard agrees with a plain model, and leaves nothing ringing" (se
   expect trial.board.next_deadline() is none
 }
 
-// `cat/crowd` takes nearly all of a call's places, so the limit falls among the other names.
+// `cat/crowd` takes nearly all of a call's places, so the limit falls among the other names. Two
+// of its people are near, and their rules compete for places with the rest of it.
 test "the switchboard agrees with the model on calls that are near the limit" (seed: u64) {
   world = empty_world()
   board = Switchboard((people + crowd).map(person => name(person)), 30s, world.saved)
   var trial = Trial { rng: random.new(seed), board, world }
-  last = crowd[200..240 + trial.rng.below(6)] + List.filled_by(3, _ => trial.pick(people))
+  last = crowd[200..242 + trial.rng.below(4)] + [trial.pick(people)]
   trial.set_group("cat", "a", crowd[..100])
   trial.set_group("cat", "b", crowd[100..200])
   trial.set_group("cat", "c", last)
-  trial.set_group("cat", "crowd", ["cat/a", "cat/b", "cat/c"])
+  trial.set_group("cat", "crowd", [
+    trial.pick(people),
+    trial.pick(people),
+    "cat/a",
+    "cat/b",
+    "cat/c",
+  ])
   trial.targets.extend(["cat/crowd", "cat/crowd", "cat/crowd"])
   for _ in 0..30 { trial.change_routes() }
 

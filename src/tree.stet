@@ -34,19 +34,134 @@ pub type Tree {
   groups: Set<GroupName> = Set(),
   pub readonly is_cut_short: Bool = false,  // whether `max_names` has kept a name out
 }
+  // **The limit.** No call reaches more than 250 names.
+  claim @branches.size + @groups.size <= 250
 
 pub fn Tree.new(caller: Name) -> Tree { Tree { caller } }
 
+// Grows a new call's tree from the name that was dialed. Returns the people to ring, or none if the
+// call is too wide, which leaves the tree with its nearest names.
+pub fn Tree.dial(
+  edit self,
+  target: Target,
+  saved: State,
+  try_person: fn(Name) -> Branch?,
+) -> List<Name>? {
+  proved require identical(self, Tree(@caller))
+  claim terminates
+
+  // Whatever anyone's rules are, a call is too wide only if it has more than 250 dialed names, and
+  // otherwise it reaches them all.
+  claim if result is none {
+    any names: Set<Target> {
+      names.size > 250 and every name in names {
+        is_dialed(name, target, saved) and counts(name, @caller, saved, try_person)
+      }
+    }
+  }
+
+  claim every name: Target {
+    if result is not none and is_dialed(name, target, saved) and exists(name, saved, try_person) {
+      @has_reached(name)
+    }
+  }
+
+  // It's cut short only if it has all 250 names. The rest is as for `grow`.
+  claim @caller == old @caller and if @is_cut_short { @name_count() == 250 }
+  claim if result is some(to_ring) {
+    every person: Name { to_ring.has(person) == @is_ringing(person) }
+  }
+
+  claim every person, branch in @branches {
+    person != @caller and first_branch(person, saved, try_person(person)) == branch
+  }
+
+  claim if target is :person(person) and person != @caller {
+    try_person(person) is none or @starts_with(person)
+  }
+
+  var to_ring = @grow(target, saved, try_person)
+  proof dialing_spreads(target, saved)
+  if @is_cut_short {
+    dialed = dialed_names(@caller, target, saved, try_person)
+    if dialed.size > max_names { return none }
+
+    // Names that only rules lead to may have taken the places of some that were dialed.
+    self = Tree(@caller)
+    to_ring = @grow(target, saved, try_person, reserved: dialed)
+  }
+
+  proof holds_of_dialed(
+    target,
+    saved,
+    name => @has_reached(name) or not exists(name, saved, try_person),
+  )
+  to_ring
+}
+
+// Returns the target and all that it leads to through groups alone, or else more of them than a
+// call may have.
+fn dialed_names(
+  caller: Name,
+  target: Target,
+  saved: State,
+  try_person: fn(Name) -> Branch?,
+) -> Set<Target> {
+  claim terminates
+  claim every name in result {
+    is_dialed(name, target, saved) and counts(name, caller, saved, try_person)
+  }
+
+  claim every name: Target {
+    if is_dialed(name, target, saved) and counts(name, caller, saved, try_person) {
+      result.has(name) or result.size > 250
+    }
+  }
+
+  var found = Set<Target>(), waiting: List<Target> = [target]
+  proof dialing_spreads(target, saved)
+  while found.size <= max_names and waiting.pop() is some(name) {
+    decreases (max_names - found.size, waiting.size)
+    invariant every other in waiting { is_dialed(other, target, saved) }
+    invariant every other in found {
+      is_dialed(other, target, saved) and counts(other, caller, saved, try_person)
+    }
+
+    invariant every other: Target {
+      if other == target
+          or any group: GroupName { found.has(:group(group)) and saved.members(group).has(other) } {
+        found.has(other) or waiting.has(other) or not counts(other, caller, saved, try_person)
+      }
+    }
+
+    if found.has(name) or not counts(name, caller, saved, try_person) { continue }
+
+    found.add(name)
+    if name is :group(group) { waiting.append(saved.members(group)) }
+  }
+
+  proof holds_of_dialed(
+    target,
+    saved,
+    name => found.size > 250 or found.has(name) or not counts(name, caller, saved, try_person),
+  )
+
+  found
+}
+
 // Follows `start` through groups and forwarding rules, nearest names first, and adds a branch for
 // each person. No name is followed twice in one call, which is what ends a loop. `try_person` says
-// how a person's branch begins, or none if there's no longer such a person. Returns the people to
-// ring.
+// how a person's branch begins, or none if there's no longer such a person. A place is kept for
+// each name in `reserved`, however far away it is. Returns the people to ring.
 pub fn Tree.grow(
   edit self,
   start: Target,
   saved: State,
   try_person: fn(Name) -> Branch?,
+  reserved: Set<Target> = Set(),
 ) -> List<Name> {
+  proved require @name_count() + reserved.size <= 250
+
   // However the groups and rules loop, this ends. It names nobody twice, nobody whom the call had
   // already reached, and never the caller.
   claim terminates
@@ -71,10 +186,12 @@ pub fn Tree.grow(
   }
 
   // **Everyone is found.** It reaches `start`, and all that the names which it adds lead to, unless
-  // there's no such name or the call already has 250 names. It adds no other name.
+  // there's no such name or the call has no place left for it. It adds no other name.
   claim every name: Target {
     if name == start or @leads_to(name, old self, saved) {
-      @has_reached(name) or not exists(name, saved, try_person) or @is_cut_short
+      @has_reached(name)
+        or not exists(name, saved, try_person)
+        or (@is_cut_short and not reserved.has(name))
     }
   }
 
@@ -82,29 +199,47 @@ pub fn Tree.grow(
     if @has_added(name, old self) { name == start or @leads_to(name, old self, saved) }
   }
 
-  // A call is cut short only if it has 250 names that exist, and leads to one more.
+  // A call is cut short only if its 250 places are taken or reserved, and it leads to one more
+  // name.
   claim every name: Target {
     if @has_added(name, old self) { exists(name, saved, try_person) }
   }
 
   claim if @is_cut_short and not old @is_cut_short {
-    @name_count() >= 250 and any name: Target {
-      (name == start or @leads_to(name, old self, saved))
-        and exists(name, saved, try_person)
-        and not @has_reached(name)
-    }
+    (@name_count() >= 250 or any name in reserved { not @has_added(name, old self) })
+      and any name: Target {
+        (name == start or @leads_to(name, old self, saved))
+          and exists(name, saved, try_person)
+          and not @has_reached(name)
+      }
   }
 
   // A person who is dialed has the first branch.
-  claim if (old self).name_count() == 0 and start is :person(person) and person != @caller {
+  claim if (old self).name_count() == 0
+      and start is :person(person)
+      and person != @caller
+      and (reserved.is_empty() or reserved.has(start)) {
     try_person(person) is none or @starts_with(person)
   }
 
-  var to_ring = List<Name>(), waiting = Deque<Target>()
+  var to_ring = List<Name>(), waiting = Deque<Target>(), awaited = copy reserved
   waiting.push_back(start)
   while waiting.pop_front() is some(target) {
     decreases (max_names - @branches.size - @groups.size, waiting.size)
-    invariant @extends(old self) and @is_cut_short == old @is_cut_short
+    invariant @extends(old self) and @name_count() + awaited.size <= 250
+    invariant every name: Target {
+      awaited.has(name) == (reserved.has(name) and not @has_added(name, old self))
+    }
+
+    invariant if @is_cut_short and not old @is_cut_short {
+      @name_count() + awaited.size >= 250 and any name: Target {
+        (name == start or @leads_to(name, old self, saved))
+          and exists(name, saved, try_person)
+          and not @has_reached(name)
+          and not reserved.has(name)
+      }
+    }
+
     invariant every person: Name {
       to_ring.has(person) == (@is_ringing(person) and not (old @branches).has(person))
     }
@@ -116,7 +251,10 @@ pub fn Tree.grow(
 
     invariant every name: Target {
       if name == start or @leads_to(name, old self, saved) {
-        @has_reached(name) or not exists(name, saved, try_person) or waiting.items().has(name)
+        @has_reached(name)
+          or not exists(name, saved, try_person)
+          or waiting.items().has(name)
+          or (@is_cut_short and not reserved.has(name))
       }
     }
 
@@ -126,16 +264,21 @@ pub fn Tree.grow(
       }
     }
 
-    invariant if (old self).name_count() == 0 and start is :person(person) and person != @caller {
+    invariant if (old self).name_count() == 0
+        and start is :person(person)
+        and person != @caller
+        and (reserved.is_empty() or reserved.has(start)) {
       try_person(person) is none
         or @starts_with(person)
         or (@name_count() == 0 and waiting.items() == [start])
     }
 
     if @has_reached(target) or not exists(target, saved, try_person) { continue }
-    if @branches.size + @groups.size >= max_names {
+    is_reserved = awaited.swap_remove(target)
+    if not is_reserved and @branches.size + @groups.size + awaited.size >= max_names {
       @is_cut_short = true
-      break
+      if awaited.is_empty() { break }
+      continue
     }
 
     match target {
@@ -170,6 +313,11 @@ pub fn Tree.grow(
 // A group or a rule may still name a group that has been removed, or someone who has no token.
 fn exists(name: Target, saved: State, try_person: fn(Name) -> Branch?) -> Bool {
   saved.has_target(name, person => try_person(person) is not none)
+}
+
+// Whether a name would take one of the places of this person's call.
+fn counts(name: Target, caller: Name, saved: State, try_person: fn(Name) -> Branch?) -> Bool {
+  name != :person(caller) and exists(name, saved, try_person)
 }
 
 // The caller counts as reached, so that a call never rings them back.
@@ -298,6 +446,71 @@ spec fn Tree.passes_on(self, from: Target, to: Target, saved: State) -> Bool {
     :person(person) => {
       @branches.get(person) is some(:ended(reason))
         and saved.forwards_to(person, reason.condition) == to
+    }
+  }
+}
+
+// ## Lemmas
+
+// The target is dialed, and so is each member of a group that is.
+proof fn dialing_spreads(target: Target, saved: State) {
+  claim is_dialed(target, target, saved)
+  claim every group: GroupName, name: Target {
+    if is_dialed(:group(group), target, saved) and saved.members(group).has(name) {
+      is_dialed(name, target, saved)
+    }
+  }
+
+  within_is_dialed(target, saved, Depth { count: 0 })
+  prove every group: GroupName, name: Target, depth: Depth {
+    if is_within(:group(group), target, saved, depth.count) and saved.members(group).has(name) {
+      is_dialed(name, target, saved)
+    }
+  } by {
+    within_is_dialed(target, saved, Depth { count: max(depth.count, 0) + 1 })
+  }
+}
+
+proof fn within_is_dialed(target: Target, saved: State, depth: Depth) {
+  claim every name: Target {
+    if is_within(name, target, saved, depth.count) { is_dialed(name, target, saved) }
+  }
+}
+
+// What holds of the target, and passes from a dialed group to its members, holds of every name
+// that's dialed.
+proof fn holds_of_dialed(target: Target, saved: State, holds: fn(Target) -> Bool) {
+  require passes_down(target, saved, holds)
+  claim every name: Target {
+    if is_dialed(name, target, saved) { holds(name) }
+  }
+
+  prove every name: Target, depth: Depth {
+    if is_within(name, target, saved, depth.count) { holds(name) }
+  } by {
+    holds_within(target, saved, depth.count, holds)
+  }
+}
+
+proof fn holds_within(target: Target, saved: State, depth: Int, holds: fn(Target) -> Bool) {
+  decreases depth
+  require passes_down(target, saved, holds)
+  claim every name: Target {
+    if is_within(name, target, saved, depth) { holds(name) }
+  }
+
+  if depth > 0 {
+    holds_within(target, saved, depth - 1, holds)
+    within_is_dialed(target, saved, Depth { count: depth - 1 })
+  }
+}
+
+spec fn passes_down(target: Target, saved: State, holds: fn(Target) -> Bool) -> Bool {
+  holds(target) and every group: GroupName, name: Target {
+    if holds(:group(group))
+        and is_dialed(:group(group), target, saved)
+        and saved.members(group).has(name) {
+      holds(name)
     }
   }
 }
