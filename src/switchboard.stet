@@ -376,7 +376,6 @@ fn Switchboard.become_busy(edit self, world: World, person: Name) {
   incoming = @people.incoming(person)
   for at, call in incoming {
     invariant @is_in_step() and @no_call_hangs() and @has_moved_on(old self)
-    invariant if world.is_stopping { @has_gone_no_further(old self) }
     invariant @people.seat_of(person) is none
       or every done in incoming[..at] { not @people.is_incoming(done, person) }
 
@@ -598,11 +597,7 @@ pub fn Switchboard.expire(edit self, world: World, deadline: Deadline) {
 
   Deadline { time, call } = deadline
   attempt = @attempts.get(call) else return  // The call has been answered, or has ended.
-  for person in attempt.tree.overdue(time) {
-    invariant if world.is_stopping { @has_gone_no_further(old self) }
-
-    @give_up_on(world, call, person, :no_answer)
-  }
+  for person in attempt.tree.overdue(time) { @give_up_on(world, call, person, :no_answer) }
 }
 
 // ## Missed calls

@@ -499,10 +499,7 @@ proof fn holds_within(target: Target, saved: State, depth: Int, holds: fn(Target
     if is_within(name, target, saved, depth) { holds(name) }
   }
 
-  if depth > 0 {
-    holds_within(target, saved, depth - 1, holds)
-    within_is_dialed(target, saved, Depth { count: depth - 1 })
-  }
+  if depth > 0 { holds_within(target, saved, depth - 1, holds) }
 }
 
 spec fn passes_down(target: Target, saved: State, holds: fn(Target) -> Bool) -> Bool {
