@@ -75,7 +75,7 @@ These hold after any run of sign-ins, requests, disconnections and timeouts. "To
 - **Every device rings.** While a call is ringing a person, it's ringing all of their signed-in devices. It's ringing no other signed-in device, and never rings someone who is placing a call or is in one.
 - **Crossed calls.** If your call has reached me and is still ringing, and I'm in no call and dial you, we're connected in yours. Two calls that people have placed to each other are never both ringing. Nor does a call start to ring if it crosses another through groups or rules.
 - **Following a name** always ends, however the groups and rules loop, and picks nobody twice and never the caller. It reaches the name, every member of each group that it reaches, and the target of each rule that applies, unless that name no longer exists or the call's 250 places all go to names that do. A call follows the name that was dialed, and when it gives up on a person, their rule for that reason, unless the server is stopping.
-- **Wide calls.** No call reaches more than 250 names. Whatever anyone's rules are, a call is refused as too wide only if its target leads to more than 250 through groups alone, and any call that starts to ring has reached every person among those.
+- **Wide calls.** No call reaches more than 250 names. Whatever anyone's rules are, a call is refused as too wide only if its target leads to more than 250 through groups alone, and any call that starts to ring has reached every person among those who exists and isn't its caller.
 - **Failing.** A call that hasn't been answered or ended is ringing someone. It fails only when nobody is left, and its caller is then told the most useful reason that's true of anyone it reached.
 - **Missed calls.** When a call's ringing ends unanswered, it's put down once for each person that it reached and who isn't marked as having declined, and for nobody else. One that's answered is put down for nobody. The store adds a missed call only under a new number, so a repeated save can't double it or bring back a cleared one. That last rule is also checked at every save.
 - **A shutdown.** Once the switchboard has been told that the server is stopping, no call reaches anyone new, and a missed call is put down only for someone whom a call from that caller to that target had already reached.

@@ -66,8 +66,21 @@ pub fn Tree.dial(
     }
   }
 
-  // It's cut short only if it has all 250 names. The rest is as for `grow`.
-  claim @caller == old @caller and if @is_cut_short { @name_count() == 250 }
+  // It follows the rules too, until it has all 250 names, and adds no other name.
+  claim every name: Target {
+    if @leads_to(name, old self, saved) {
+      @has_reached(name) or not exists(name, saved, try_person) or @name_count() == 250
+    }
+  }
+
+  claim every name: Target {
+    if @has_added(name, old self) {
+      exists(name, saved, try_person) and (name == target or @leads_to(name, old self, saved))
+    }
+  }
+
+  // These are as for `grow`.
+  claim @caller == old @caller
   claim if result is some(to_ring) {
     every person: Name { to_ring.has(person) == @is_ringing(person) }
   }
