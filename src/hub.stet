@@ -153,13 +153,8 @@ pub fn act(device: Device, action: Action, is_throttled: Bool) fails Refusal {
       if backlog >= max_backlog_for_messages { fail Refusal.peer_behind }
     }
 
-    placed = hub.board.act(world, device, action, is_throttled)
-    hub.post(
-      edit tx,
-      world,
-      device.id,
-      if placed is some(call) { "OK {Int(call)}\n" } else { "OK\n" },
-    )
+    reply = hub.board.act(world, device, action, is_throttled)
+    hub.post(edit tx, world, device.id, reply.line())
   })
 }
 

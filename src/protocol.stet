@@ -20,6 +20,9 @@ pub type Action =
   | hang_up(CallId)
   | say(CallId, Message)
 
+// What an action that's accepted is told.
+pub type Reply = done | placed(CallId)
+
 // A request that changes what's saved for the person who sends it.
 pub type Edit =
   | set_group(name: Name, members: List<Target>)
@@ -121,6 +124,13 @@ fn parse_condition(word: Str) -> Condition {
 fn parse_call(word: Str) -> CallId { CallId(parse_number(word)) }
 
 fn parse_number(word: Str) -> Int { word.parse_digits(10) else fail Refusal.bad_arguments }
+
+pub fn Reply.line(self) -> Text {
+  match self {
+    :done => "OK\n"
+    :placed(call) => "OK {Int(call)}\n"
+  }
+}
 
 pub fn Refusal.line(self) -> Text { "ERR {@name}\n" }
 

@@ -5,7 +5,7 @@ part soundness
 import shared_state { Queue, Table, Visitor }
 import ./missed { Backlog, MissedCall, MissedNumber }
 import ./names { CallId, Device, DeviceId, Name, Target }
-import ./protocol { Action, EndCause, Refusal }
+import ./protocol { Action, EndCause, Refusal, Reply }
 import ./ringer { Leg, Notice, Outcome, Ringer }
 import ./roster { Roster, Seat }
 import ./state { State }
@@ -132,15 +132,14 @@ pub fn Switchboard.sign_out(edit self, world: World, device: Device) {
 
 // ## Requests
 
-// Returns the call's id if the action placed one. `is_throttled` says that the person has used up
-// their allowance of calls.
+// `is_throttled` says that the person has used up their allowance of calls.
 pub fn Switchboard.act(
   edit self,
   world: World,
   device: Device,
   action: Action,
   is_throttled: Bool = false,
-) -> CallId? fails Refusal {
+) -> Reply fails Refusal {
   proved require @is_sound()
   claim @is_sound()
 
@@ -149,7 +148,7 @@ pub fn Switchboard.act(
   claim every call: CallId {
     if (old self).is_calling_back(device, action, call)
         and (old self).caller(call) is some(caller) {
-      succeeds and result == call and @connects(call, caller, device)
+      succeeds and result == :placed(call) and @connects(call, caller, device)
     }
   }
 
@@ -200,7 +199,7 @@ pub fn Switchboard.act(
   if not @people.has_device(device) { fail Refusal.gone }
 
   match action {
-    :call(dialed) => return @place(world, device, dialed, is_throttled)
+    :call(dialed) => return :placed(@place(world, device, dialed, is_throttled))
     :answer(call) => {
       @check_rings(call, device)
       @connect(world, call, device)
@@ -213,7 +212,7 @@ pub fn Switchboard.act(
     :say(call, text) => @ringer.tell(@peer_of(call, device), :message(call, text))
   }
 
-  none
+  :done
 }
 
 // A call that's over and one that's someone else's get the same refusal, here and in `seat_of`.

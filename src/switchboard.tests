@@ -28,10 +28,10 @@ test "no call is placed while too many missed calls are waiting for the disk" {
   call = MissedCall { at: world.date, caller: "ann", dialed: :person("bob") }
   for _ in 1..missed.max_unsaved { _ = board.unsaved.add("bob", call) }
 
-  expect board.act(world, phone, :call(:person("bob"))) == CallId(1)
+  expect board.act(world, phone, :call(:person("bob"))) == :placed(CallId(1))
   expect board.act(world, phone, :call(:person("bob"))) fails :down
   board.unsaved.forget_through(1)
-  expect board.act(world, phone, :call(:person("bob"))) == CallId(2)
+  expect board.act(world, phone, :call(:person("bob"))) == :placed(CallId(2))
 }
 
 test "a device that has been replaced can't place a call, and signing it out again ends none" {
@@ -41,7 +41,7 @@ test "a device that has been replaced can't place a call, and signing it out aga
   replaced = board.sign_in(world, "ann", "phone")
   phone = board.sign_in(world, "ann", "phone")
   expect board.act(world, replaced, :call(:person("bob"))) fails :gone
-  expect board.act(world, phone, :call(:person("bob"))) == CallId(1)
+  expect board.act(world, phone, :call(:person("bob"))) == :placed(CallId(1))
 
   _ = board.take_notices()
   board.sign_out(world, replaced)
@@ -86,11 +86,11 @@ test "a later rule that takes a call to its limit rings the nearest names, and t
   var board = crowded_board(edit world)
   save(edit world, "bob", "FORWARD declined ann/crowd")
   save(edit world, "cat", "FORWARD no_answer p299")
-  expect board.act(world, board.phone("ann"), :call(:person("bob"))) == CallId(1)
+  expect board.act(world, board.phone("ann"), :call(:person("bob"))) == :placed(CallId(1))
   _ = board.take_notices()
 
   // Bob and the four groups leave room for 245 people, and Cat is the nearest though named last.
-  expect board.act(world, board.phone("bob"), :decline(CallId(1))) is none
+  expect board.act(world, board.phone("bob"), :decline(CallId(1))) == :done
   nearest = ["cat"] + crowd[..244]
   expect board.who_heard("RING 1 ann bob") == nearest
   expect board.act(world, board.phone("p244"), :answer(CallId(1))) fails :gone
@@ -111,14 +111,14 @@ test "a call that's too wide at the start rings nobody, and isn't missed" {
   var board = crowded_board(edit world)
   expect board.act(world, board.phone("ann"), call_to("ann/crowd")) fails :too_wide
   expect board.take_notices() == [] and board.unsaved.is_empty()
-  expect board.act(world, board.phone("ann"), :call(:person("cat"))) == CallId(1)
+  expect board.act(world, board.phone("ann"), :call(:person("cat"))) == :placed(CallId(1))
 }
 
 test "a rule that's too wide at the start rings the nearest names" {
   var world = empty_world()
   var board = crowded_board(edit world)
   save(edit world, "bob", "FORWARD always ann/crowd")
-  expect board.act(world, board.phone("ann"), :call(:person("bob"))) == CallId(1)
+  expect board.act(world, board.phone("ann"), :call(:person("bob"))) == :placed(CallId(1))
   expect board.who_heard("RING 1 ann bob") == ["cat"] + crowd[..244]
 }
 
@@ -130,8 +130,8 @@ test "two people who call each other end up in one call, even if the second call
 
   // Ann is busy with her own call, so Bob's follows this rule.
   save(edit world, "ann", "FORWARD busy ann/crowd")
-  expect board.act(world, board.phone("ann"), :call(:person("bob"))) == CallId(1)
-  expect board.act(world, board.phone("bob"), call_to(dialed)) == CallId(1)
+  expect board.act(world, board.phone("ann"), :call(:person("bob"))) == :placed(CallId(1))
+  expect board.act(world, board.phone("bob"), call_to(dialed)) == :placed(CallId(1))
   expect board.who_heard("CONNECTED 1 bob phone") == ["ann"]
   expect board.who_heard("CONNECTED 1 ann phone") == ["bob"]
 }
@@ -142,9 +142,9 @@ test "a call that's too wide joins one whose caller is among its nearest 250 nam
   var board = crowded_board(edit world)
   save(edit world, "cat", "FORWARD always ann")
   save(edit world, "bob", "GROUP wide ann/crowd cat")
-  expect board.act(world, board.phone(first), :call(:person("bob"))) == CallId(1)
+  expect board.act(world, board.phone(first), :call(:person("bob"))) == :placed(CallId(1))
   if joins {
-    expect board.act(world, board.phone("bob"), call_to("bob/wide")) == CallId(1)
+    expect board.act(world, board.phone("bob"), call_to("bob/wide")) == :placed(CallId(1))
   } else {
     expect board.act(world, board.phone("bob"), call_to("bob/wide")) fails :too_wide
   }
@@ -162,7 +162,7 @@ test "groups that have been removed don't make a call too wide" {
 
   save(edit world, "cat", "GROUP all bob cat/g0 cat/g1 cat/g2 cat/g3")
   dialed = Target.parse("cat/all") else panic("that's a group")
-  expect board.act(world, board.phone("ann"), :call(dialed)) == CallId(1)
+  expect board.act(world, board.phone("ann"), :call(dialed)) == :placed(CallId(1))
   expect board.who_heard("RING 1 ann cat/all") == ["bob"]
 }
 
@@ -246,8 +246,8 @@ fn Trial.change_routes(edit self) {
 
 fn Trial.request(edit self, device: Device, line: Str) -> Text {
   :action(action) = protocol.parse_request(line) else panic("{line} isn't an action")
-  placed = @board.act(@world, device, action) catch refusal { return "ERR {refusal.name}" }
-  if placed is some(call) { "OK {Int(call)}" } else { "OK" }
+  reply = @board.act(@world, device, action) catch refusal { return "ERR {refusal.name}" }
+  reply.line().trim_end()
 }
 
 fn Trial.step(edit self) {
