@@ -423,6 +423,21 @@ test "a flood of messages is refused, and doesn't disconnect a peer that's slow 
   })
 }
 
+// ## Moving a call
+
+test "CURRENT names a connected call to each of its people's devices, and to no other" {
+  with_server(() => {
+    connect_ann_and_bob()
+    sign_in(["bob/laptop", "cat/phone", "dan/phone"])
+    expect send("ann/phone", "CURRENT") == "OK 1 bob here"
+    expect send("bob/laptop", "CURRENT") == "OK 1 ann elsewhere"
+    expect send("bob/laptop", "CURRENT 1") == "ERR bad_arguments"
+    expect send("cat/phone", "CURRENT\nCALL dan\nCURRENT") == "ERR gone | OK 2 | ERR gone"
+    expect send("dan/phone", "CURRENT") == "RING 2 cat dan | ERR gone"
+    expect send("ann/phone", "HANGUP 1\nCURRENT") == "OK | ERR gone"
+  })
+}
+
 // ## Devices that fall behind
 
 // Long names make long lines, so fewer calls are needed.

@@ -277,3 +277,23 @@ pub fn Model.say(edit self, phone: Phone, id: Int, text: Str) -> Text {
   @tell(call.other_end(phone) else return "ERR not_connected", "MESSAGE {id} {text}")
   "OK"
 }
+
+fn Model.connected_call(self, person: Str) -> Call? {
+  copy @calls.first_where(call => {
+    call.is_live
+      and call.callee is some(callee)
+      and [call.caller, callee].any(end => end.person == person)
+  })
+}
+
+// The device that has this person's end of a connected call.
+fn Call.end_of(self, person: Str) -> Phone {
+  if @caller.person == person { @caller } else { @callee else panic("it isn't connected") }
+}
+
+pub fn Model.current(self, phone: Phone) -> Text {
+  call = @connected_call(phone.person) else return "ERR gone"
+  mine = call.end_of(phone.person)
+  other = call.other_end(mine) else panic("it's connected")
+  "OK {call.id} {other.person} {if mine == phone { "here" } else { "elsewhere" }}"
+}

@@ -19,9 +19,13 @@ pub type Action =
   | decline(CallId)
   | hang_up(CallId)
   | say(CallId, Message)
+  | current
 
 // What an action that's accepted is told.
-pub type Reply = done | placed(CallId)
+pub type Reply = done | placed(CallId) | current(call: CallId, peer: Name, place: Place)
+
+// Where a person's end of a call is, as one of their devices sees it.
+pub type Place = here | elsewhere
 
 // A request that changes what's saved for the person who sends it.
 pub type Edit =
@@ -89,6 +93,7 @@ pub fn parse_request(line: [u8]) -> Request fails Refusal {
     ["ANSWER", call] => :action(:answer(parse_call(call)))
     ["DECLINE", call] => :action(:decline(parse_call(call)))
     ["HANGUP", call] => :action(:hang_up(parse_call(call)))
+    ["CURRENT"] => :action(:current)
     ["GROUP", name, _, ..] => :save(:set_group(parse_name(name), words[2..].map(parse_target)))
     ["UNGROUP", name] => :save(:remove_group(parse_name(name)))
     ["GROUPS"] => :list_groups
@@ -103,8 +108,8 @@ pub fn parse_request(line: [u8]) -> Request fails Refusal {
 }
 
 const verbs: List<Text> = [
-  "PING", "CALL", "ANSWER", "DECLINE", "HANGUP", "SAY", "GROUP", "UNGROUP", "GROUPS", "FORWARD",
-  "UNFORWARD", "RULES", "MISSED", "CLEAR",
+  "PING", "CALL", "ANSWER", "DECLINE", "HANGUP", "SAY", "CURRENT", "GROUP", "UNGROUP", "GROUPS",
+  "FORWARD", "UNFORWARD", "RULES", "MISSED", "CLEAR",
 ]
 
 // The message is the rest of the line, with its spaces as they are.
@@ -129,6 +134,7 @@ pub fn Reply.line(self) -> Text {
   match self {
     :done => "OK\n"
     :placed(call) => "OK {Int(call)}\n"
+    :current(call, peer, place) => "OK {Int(call)} {peer} {place.name}\n"
   }
 }
 

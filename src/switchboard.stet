@@ -1,6 +1,6 @@
 // Who is signed in, and the calls between them. Nothing here waits or uses a port: each method
 // changes the switchboard, and leaves notices of what the devices have to be told.
-part soundness
+part ends, soundness
 
 import shared_state { Queue, Table, Visitor }
 import ./missed { Backlog, MissedCall, MissedNumber }
@@ -210,6 +210,7 @@ pub fn Switchboard.act(
     }
     :hang_up(call) => @leave(@seat_of(call, device), :hung_up)
     :say(call, text) => @ringer.tell(@peer_of(call, device), :message(call, text))
+    :current => return @current(device)
   }
 
   :done

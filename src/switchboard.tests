@@ -265,7 +265,7 @@ fn Trial.step(edit self) {
     max(@board.ringer.call_count - @rng.below(3), 0)
   }
 
-  match @rng.below(20) {
+  match @rng.below(21) {
     0..=5 => {
       dialed = @pick(@targets)
       expect @request(device, "CALL {dialed}") == @model.call(phone, dialed)
@@ -276,6 +276,7 @@ fn Trial.step(edit self) {
     13 => expect @request(device, "SAY {id} hi") == @model.say(phone, id, "hi")
     14 => @sign_out(device)
     15 | 16 => @wait()
+    17 => expect @request(device, "CURRENT") == @model.current(phone)
     else => @change_routes()
   }
 }
