@@ -52,6 +52,7 @@ pub type Refusal =
   | peer_behind
   | too_many
   | too_wide
+  | too_old
   | down
 
 // Why the server is closing a connection.
