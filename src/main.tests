@@ -438,6 +438,53 @@ test "CURRENT names a connected call to each of its people's devices, and to no 
   })
 }
 
+test "a call moves to another device, and leaves the first outside it" {
+  with_server(() => {
+    connect_ann_and_bob()
+    expect send("ann/phone", "SAY 1 one") == "OK"
+    sign_in(["bob/laptop"])
+    expect send("bob/laptop", "CURRENT") == "OK 1 ann elsewhere"
+    expect send("bob/laptop", "TAKE 1") == "OK 0 | RESUMED 1 ann phone"
+    expect heard("bob/phone") == "MESSAGE 1 one | ENDED 1 moved"
+    expect send("ann/phone", "SAY 1 two") == "RESUMED 1 bob laptop | OK"
+    expect send("bob/phone", "HANGUP 1\nSAY 1 x") == "ERR gone | ERR gone"
+    expect send("bob/laptop", "CURRENT\nTAKE 1") == "MESSAGE 1 two | OK 1 ann here | ERR in_call"
+    close("bob/laptop")
+    expect heard("ann/phone") == "ENDED 1 disconnected" and heard("bob/phone") == ""
+  })
+}
+
+test "a count gets the later messages of this call, and none of an earlier one" {
+  with_server(() => {
+    connect_ann_and_bob()
+    sign_in(["bob/laptop"])
+    expect send("ann/phone", "SAY 1 secret\nHANGUP 1\nCALL bob") == "OK | OK | OK 2"
+    expect send("bob/phone", "ANSWER 2\nSAY 2 hi").ends_with("CONNECTED 2 ann phone | OK")
+    expect send("ann/phone", "SAY 2 one\nSAY 2 two").ends_with("MESSAGE 2 hi | OK | OK")
+    expect send("bob/laptop", "TAKE 1 0\nTAKE 2 3").ends_with("ERR gone | ERR bad_arguments")
+    expect send("bob/laptop", "TAKE 2 0")
+      == "OK 1 | RESUMED 2 ann phone | MESSAGE 2 one | MESSAGE 2 two"
+    expect heard("bob/phone") == "MESSAGE 2 one | MESSAGE 2 two | ENDED 2 moved"
+    expect send("bob/phone", "TAKE 2 2") == "OK 1 | RESUMED 2 ann phone"
+  })
+}
+
+test "of two devices that take a call at once, the later one has it" {
+  with_server(() => {
+    connect_ann_and_bob()
+    devices = ["bob/laptop", "bob/tablet"]
+    sign_in(devices)
+    replies = simulate(only: [], () => tasks.map(devices, device => send(device, "TAKE 1")))
+    taken = "OK 0 | RESUMED 1 ann phone"
+    expect replies.sorted() == [taken, "{taken} | ENDED 1 moved"]
+
+    (first, last) = if replies[0] == taken { ("tablet", "laptop") } else { ("laptop", "tablet") }
+    expect send("ann/phone", "SAY 1 hi") == "RESUMED 1 bob {first} | RESUMED 1 bob {last} | OK"
+    expect heard("bob/{last}") == "MESSAGE 1 hi" and heard("bob/{first}") == ""
+    expect heard("bob/phone") == "ENDED 1 moved"
+  })
+}
+
 // ## Devices that fall behind
 
 // Long names make long lines, so fewer calls are needed.
@@ -1014,7 +1061,15 @@ test "an outsider gets the same replies whether or not others have calls, rules 
     }
 
     for call in 1..=2 {
-      for request in ["ANSWER {call}", "DECLINE {call}", "HANGUP {call}", "SAY {call} hi"] {
+      for request in [
+        "ANSWER {call}",
+        "DECLINE {call}",
+        "HANGUP {call}",
+        "SAY {call} hi",
+        "TAKE {call}",
+        "TAKE {call} 9",
+        "CURRENT",
+      ] {
         expect send("cat/phone", request) == "ERR gone"
       }
     }
@@ -1049,6 +1104,28 @@ test "two people who call each other end up in one call, even if one has no call
     expect send("ann/phone", "CALL bob") == "OK 121"
     expect send("bob/phone", "CALL ann") == "RING 121 ann bob | OK 121 | CONNECTED 121 ann phone"
     expect send("bob/phone", "HANGUP 121\nCALL ann") == "OK | ERR try_later"
+  })
+}
+
+test "a person may send 120 TAKEs a minute, counting those that are refused" {
+  with_server(() => {
+    connect_ann_and_bob()
+    sign_in(["ann/laptop", "bob/laptop", "bob/tablet"])
+    for request in ["TAKE", "TAKE x", "TAKE 1 -1", "TAKE 1 0 0"] {
+      expect send("bob/phone", request) == "ERR bad_arguments"
+    }
+
+    expect send("bob/phone", "TAKE 7\n".repeat(118) + "TAKE 1").ends_with("gone | ERR in_call")
+    expect send("bob/laptop", "TAKE 1") == "OK 0 | RESUMED 1 ann phone"
+    expect send("bob/laptop", "TAKE 7\nTAKE 1") == "ERR gone | ERR in_call"
+    expect send("bob/tablet", "TAKE 1\nTAKE 1 99") == "ERR try_later | ERR try_later"
+
+    // That leaves Ann's TAKEs and Bob's CALLs alone.
+    expect send("ann/laptop", "TAKE 1\nHANGUP 1") == "OK 0 | RESUMED 1 bob laptop | OK"
+    expect send("bob/tablet", "CALL ann") == "OK 2"
+    expect send("ann/laptop", "ANSWER 2") == "RING 2 bob ann | OK | CONNECTED 2 bob tablet"
+    wait(61s)
+    expect send("bob/phone", "TAKE 2") == "ENDED 1 moved | OK 0 | RESUMED 2 ann laptop"
   })
 }
 

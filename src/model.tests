@@ -1,6 +1,6 @@
 // A slow, plain switchboard, written from the rules in README.md and NOTES.md. It keeps no indexes,
-// has no limit but the 250 names, works in the protocol's words, and calls nothing of the real
-// one's.
+// has no limits but the 250 names and the 64 KiB of messages, works in the protocol's words, and
+// calls nothing of the real one's.
 
 pub data Phone { id: Int, person: Text, name: Text }
 
@@ -16,6 +16,8 @@ data Call {
 
 data Ring { call: Int, person: Text, until_second: Int, is_on: Bool = true }
 
+data Said { call: Int, to: Text, line: Text }
+
 pub type Model {
   pub groups: Map<Text, List<Text>> = Map(),
   pub rules: Map<(Text, Text), Text> = Map(),
@@ -26,6 +28,7 @@ pub type Model {
   calls: List<Call> = [],
   rings: List<Ring> = [],  // oldest first
   second: Int = 0,
+  said: List<Said> = [],  // every message of every call
 }
 
 pub fn Model.new() -> Model { Model {} }
@@ -274,7 +277,10 @@ pub fn Model.hang_up(edit self, phone: Phone, id: Int) -> Text {
 pub fn Model.say(edit self, phone: Phone, id: Int, text: Str) -> Text {
   call = @call_of(phone) else return "ERR gone"
   if call.id != id { return "ERR gone" }
-  @tell(call.other_end(phone) else return "ERR not_connected", "MESSAGE {id} {text}")
+  other = call.other_end(phone) else return "ERR not_connected"
+  line = "MESSAGE {id} {text}"
+  @said.push(Said { call: id, to: other.person, line })
+  @tell(other, line)
   "OK"
 }
 
@@ -296,4 +302,32 @@ pub fn Model.current(self, phone: Phone) -> Text {
   mine = call.end_of(phone.person)
   other = call.other_end(mine) else panic("it's connected")
   "OK {call.id} {other.person} {if mine == phone { "here" } else { "elsewhere" }}"
+}
+
+pub fn Model.lines_to(self, id: Int, person: Str) -> List<Text> {
+  @said.filter(said => said.call == id and said.to == person).map(said => said.line)
+}
+
+fn fit_in_64_kib(lines: [Text]) -> Bool { lines.sum(line => line.size + 1) <= 65_536 }
+
+pub fn Model.take_end(edit self, phone: Phone, id: Int, count: Int?) -> Text {
+  call = @connected_call(phone.person) else return "ERR gone"
+  if call.id != id { return "ERR gone" }
+
+  had = call.end_of(phone.person)
+  other = call.other_end(had) else panic("it's connected")
+  if had == phone { return "ERR in_call" }
+
+  lines = @lines_to(id, phone.person)
+  first = count else lines.size
+  if first > lines.size { return "ERR bad_arguments" }
+  if not fit_in_64_kib(lines[first..]) { return "ERR too_old" }
+
+  if call.caller == had { @calls[id - 1].caller = phone } else { @calls[id - 1].callee = phone }
+  @tell(phone, "RESUMED {id} {other.person} {other.name}")
+  for line in lines[first..] { @tell(phone, line) }
+
+  @tell(other, "RESUMED {id} {phone.person} {phone.name}")
+  @tell(had, "ENDED {id} moved")
+  "OK {@lines_to(id, other.person).size}"
 }

@@ -19,10 +19,15 @@ pub type Action =
   | decline(CallId)
   | hang_up(CallId)
   | say(CallId, Message)
+  | take_end(call: CallId, count: Int?)  // how many of the call's messages the app has
   | current
 
 // What an action that's accepted is told.
-pub type Reply = done | placed(CallId) | current(call: CallId, peer: Name, place: Place)
+pub type Reply =
+  | done
+  | placed(CallId)
+  | taken(said: Int)  // how many messages have been accepted from this end
+  | current(call: CallId, peer: Name, place: Place)
 
 // Where a person's end of a call is, as one of their devices sees it.
 pub type Place = here | elsewhere
@@ -61,14 +66,15 @@ pub type Farewell = replaced | too_slow | too_long | idle | full | shutdown
 // Why a device should stop ringing.
 pub type StopCause = answered_elsewhere | canceled | gave_up(Reason)
 
-// Why the other end of a call went away.
-pub type EndCause = hung_up | disconnected
+// Why a device is no longer in its call.
+pub type EndCause = hung_up | disconnected | moved
 
 // What a device is told without having asked.
 pub type Event =
   | ring(call: CallId, caller: Name, dialed: Target)
   | stop(call: CallId, cause: StopCause)
   | connected(call: CallId, peer: Device)
+  | resumed(call: CallId, peer: Device)
   | failed(call: CallId, reason: Reason)
   | message(call: CallId, text: Message)
   | ended(call: CallId, cause: EndCause)
@@ -94,6 +100,8 @@ pub fn parse_request(line: [u8]) -> Request fails Refusal {
     ["ANSWER", call] => :action(:answer(parse_call(call)))
     ["DECLINE", call] => :action(:decline(parse_call(call)))
     ["HANGUP", call] => :action(:hang_up(parse_call(call)))
+    ["TAKE", call] => :action(:take_end(parse_call(call), none))
+    ["TAKE", call, count] => :action(:take_end(parse_call(call), parse_number(count)))
     ["CURRENT"] => :action(:current)
     ["GROUP", name, _, ..] => :save(:set_group(parse_name(name), words[2..].map(parse_target)))
     ["UNGROUP", name] => :save(:remove_group(parse_name(name)))
@@ -109,8 +117,8 @@ pub fn parse_request(line: [u8]) -> Request fails Refusal {
 }
 
 const verbs: List<Text> = [
-  "PING", "CALL", "ANSWER", "DECLINE", "HANGUP", "SAY", "CURRENT", "GROUP", "UNGROUP", "GROUPS",
-  "FORWARD", "UNFORWARD", "RULES", "MISSED", "CLEAR",
+  "PING", "CALL", "ANSWER", "DECLINE", "HANGUP", "SAY", "TAKE", "CURRENT", "GROUP", "UNGROUP",
+  "GROUPS", "FORWARD", "UNFORWARD", "RULES", "MISSED", "CLEAR",
 ]
 
 // The message is the rest of the line, with its spaces as they are.
@@ -135,6 +143,7 @@ pub fn Reply.line(self) -> Text {
   match self {
     :done => "OK\n"
     :placed(call) => "OK {Int(call)}\n"
+    :taken(said) => "OK {said}\n"
     :current(call, peer, place) => "OK {Int(call)} {peer} {place.name}\n"
   }
 }
@@ -164,6 +173,7 @@ pub fn Event.line(self) -> Text {
     :ring(call, caller, dialed) => "RING {Int(call)} {caller} {dialed.word()}\n"
     :stop(call, cause) => "STOP {Int(call)} {cause.word()}\n"
     :connected(call, peer) => "CONNECTED {Int(call)} {peer.person} {peer.name}\n"
+    :resumed(call, peer) => "RESUMED {Int(call)} {peer.person} {peer.name}\n"
     :failed(call, reason) => "FAILED {Int(call)} {reason.name}\n"
     :message(call, text) => "MESSAGE {Int(call)} {text}\n"
     :ended(call, cause) => "ENDED {Int(call)} {cause.name}\n"

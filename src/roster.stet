@@ -7,7 +7,7 @@ import ./tree { Branch }
 const max_incoming_calls = 100  // Someone who has this many calls ringing is busy.
 
 // A person's place in a call. It has no peer while a call that they placed is still ringing, and a
-// connected call is no more than its two seats.
+// connected call has two seats.
 pub data Seat { call: CallId, device: Device, peer: Device? = none }
 
 data Person {

@@ -3,9 +3,10 @@
 part ends, soundness
 
 import shared_state { Queue, Table, Visitor }
+import ./inbox { Inbox }
 import ./missed { Backlog, MissedCall, MissedNumber }
 import ./names { CallId, Device, DeviceId, Name, Target }
-import ./protocol { Action, EndCause, Refusal, Reply }
+import ./protocol { Action, EndCause, Event, Message, Refusal, Reply }
 import ./ringer { Leg, Notice, Outcome, Ringer }
 import ./roster { Roster, Seat }
 import ./state { State }
@@ -32,7 +33,8 @@ pub type Switchboard {
   people: Roster,
   attempts: Table<CallId, Attempt> = Table(),
   ringer: Ringer = Ringer(),
-  deadlines: Queue<Deadline> = Queue(),  // in order, since everyone rings for the same time
+  inboxes: Table<Name, Inbox> = Table(),  // of those who are in a connected call
+  deadlines: Queue<Deadline> = Queue(),   // in order, since everyone rings for the same time
   pub unsaved: Backlog,
 }
 
@@ -49,6 +51,7 @@ pub fn Switchboard.visit_tables(edit self, edit visitor: Visitor) {
   @people.visit_tables(edit visitor)
   @attempts.visit(edit visitor)
   @ringer.visit_tables(edit visitor)
+  @inboxes.visit_with_rows(edit visitor, Inbox.visit_tables)
   @deadlines.visit(edit visitor)
   @unsaved.visit_tables(edit visitor)
   prove every call: CallId { @origin(call) == (old self).origin(call) }
@@ -132,7 +135,7 @@ pub fn Switchboard.sign_out(edit self, world: World, device: Device) {
 
 // ## Requests
 
-// `is_throttled` says that the person has used up their allowance of calls.
+// `is_throttled` says that the person has used up their allowance of this kind of action.
 pub fn Switchboard.act(
   edit self,
   world: World,
@@ -209,7 +212,8 @@ pub fn Switchboard.act(
       @give_up_on(world, call, device.person, :declined)
     }
     :hang_up(call) => @leave(@seat_of(call, device), :hung_up)
-    :say(call, text) => @ringer.tell(@peer_of(call, device), :message(call, text))
+    :say(call, text) => @say(@seat_of(call, device), text)
+    :take_end(call, count) => return @take_end(device, call, count, is_throttled)
     :current => return @current(device)
   }
 
@@ -360,6 +364,8 @@ fn Switchboard.connect(edit self, world: World, call: CallId, winner: Device) {
   @finish(call, :answered(winner))
   @people.set_seat(caller.person, Seat { call, device: caller, peer: winner })
   @people.set_seat(winner.person, Seat { call, device: winner, peer: caller })
+  @inboxes.put(caller.person, Inbox(call))
+  @inboxes.put(winner.person, Inbox(call))
   @become_busy(world, winner.person)
 }
 
@@ -391,10 +397,7 @@ fn Switchboard.leave(edit self, seat: Seat, cause: EndCause) {
     if @people.is_incoming(call, person) { (old @people).is_incoming(call, person) }
   }
 
-  peer = seat.peer else return @finish(seat.call, :canceled)
-  @people.set_seat(seat.device.person, none)
-  @people.set_seat(peer.person, none)
-  @ringer.tell(peer.id, :ended(seat.call, cause))
+  if seat.peer is none { @finish(seat.call, :canceled) } else { @end_call(seat, cause) }
 }
 
 // ## Ringing

@@ -250,6 +250,17 @@ fn Trial.request(edit self, device: Device, line: Str) -> Text {
   reply.line().trim_end()
 }
 
+// A count may be too high by one, or too old.
+fn Trial.take_end(edit self, device: Device, id: Int) {
+  phone = as_phone(device)
+  if @rng.below(3) == 0 {
+    expect @request(device, "TAKE {id}") == @model.take_end(phone, id, none)
+  } else {
+    count = max(@model.lines_to(id, device.person).size + 1 - @rng.below(12), 0)
+    expect @request(device, "TAKE {id} {count}") == @model.take_end(phone, id, count)
+  }
+}
+
 fn Trial.step(edit self) {
   if @rng.below(10) >= @devices.size { return @sign_in() }
 
@@ -265,7 +276,7 @@ fn Trial.step(edit self) {
     max(@board.ringer.call_count - @rng.below(3), 0)
   }
 
-  match @rng.below(21) {
+  match @rng.below(23) {
     0..=5 => {
       dialed = @pick(@targets)
       expect @request(device, "CALL {dialed}") == @model.call(phone, dialed)
@@ -277,6 +288,7 @@ fn Trial.step(edit self) {
     14 => @sign_out(device)
     15 | 16 => @wait()
     17 => expect @request(device, "CURRENT") == @model.current(phone)
+    18 | 19 => @take_end(device, id)
     else => @change_routes()
   }
 }
@@ -345,6 +357,7 @@ test "the switchboard agrees with a plain model, and leaves nothing ringing" (se
   check_ringing(trial.history)
   expect trial.board.attempts.is_empty() and trial.board.ringer.races.is_empty()
   expect trial.board.next_deadline() is none
+  expect trial.board.inboxes.keys().all(person => trial.board.people.seat(person) is not none)
 }
 
 // `cat/crowd` takes nearly all of a call's places, so the limit falls among the other names. Two

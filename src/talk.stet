@@ -9,13 +9,14 @@ import server/rate
 import server/rules
 import ./hub { Session }
 import ./names { Device, Name }
-import ./protocol { Edit, Event, Farewell, Refusal, Request, max_line_size }
+import ./protocol { Action, Edit, Event, Farewell, Refusal, Request, max_line_size }
 import ./state { database }
 
 const sign_in_time = 10s
 
 // Each of these makes work for other people's devices, so each person has an allowance of them.
 const call_rate = rate.Rate { name: "calls", n: 120, per: 1m }
+const take_rate = rate.Rate { name: "takes", n: 120, per: 1m }
 const sign_in_rate = rate.Rate { name: "sign-ins", n: 120, per: 1m }
 
 pub const options: listener.Options = listener.Options {
@@ -99,7 +100,7 @@ fn run(
   match request {
     :ping => "OK\n"
     :action(action) => {
-      is_throttled = action is :call(_) and not rate.spend(call_rate, device.person, 1)
+      is_throttled = not spend_allowance(device.person, action)
       hub.act(device, action, is_throttled)
       none
     }
@@ -113,6 +114,15 @@ fn run(
       hub.wait_for_missed_calls(device.person)
       protocol.missed_listing(database.state().missed_by(device.person))
     }
+  }
+}
+
+// Returns false if the person has none left for this kind of action.
+fn spend_allowance(person: Name, action: Action) -> Bool {
+  match action {
+    :call(_) => rate.spend(call_rate, person, 1)
+    :take_end(_, _) => rate.spend(take_rate, person, 1)
+    :answer(_) | :decline(_) | :hang_up(_) | :say(_, _) | :current => true
   }
 }
 
