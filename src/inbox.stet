@@ -14,6 +14,9 @@ pub type Inbox {
   kept: Table<Int, Message> = Table(),
   first_kept: Int = 0,
   kept_size: Int = 0,
+  // how many of the latest have been said since the end went away
+  pub readonly held_count: Int = 0,
+  held_size: Int = 0,
   pub readonly said: ProofOnly<List<Message>> = proof_only([]),  // every message so far
 }
   claim 0 <= @first_kept <= @count == @said.size and @framing_size >= 0
@@ -24,26 +27,51 @@ pub type Inbox {
   claim @kept_size == @size_from(@first_kept) <= 65_536
   claim @first_kept == 0 or @size_from(@first_kept - 1) > 65_536
 
+  // None that's held is pushed out.
+  claim 0 <= @held_count <= @count - @first_kept and @held_size == @size_from(@count - @held_count)
+
 pub fn Inbox.new(call: CallId) -> Inbox {
-  claim result.said == []
+  claim result.said == [] and result.held_count == 0
 
   Inbox { framing_size: Event.message(call, "x").line().size - 1 }
 }
 
 pub fn Inbox.visit_tables(edit self, edit visitor: Visitor) { @kept.visit(edit visitor) }
 
-pub fn Inbox.add(edit self, text: Message) {
-  claim @said == old @said + [text]
+// Whether this message could be held without pushing out another that is.
+pub fn Inbox.can_hold(self, text: Message) -> Bool {
+  claim result == (@size_from(@count - @held_count) + @framing_size + text.size <= 65_536)
+
+  @held_size + @framing_size + text.size <= max_kept_size
+}
+
+// A message to an end that's away is held until `release`.
+pub fn Inbox.add(edit self, text: Message, is_away: Bool = false) {
+  proved require if is_away { @can_hold(text) } else { @held_count == 0 }
+  claim @said == old @said + [text] and @held_count == old @held_count + Int(is_away)
+
+  size = @framing_size + text.size
+  if is_away {
+    @held_count += 1
+    @held_size += size
+  }
 
   @kept.put(@count, text)
   @count += 1
-  @kept_size += @framing_size + text.size
+  @kept_size += size
   @said = proof_only(@said + [text])
   while @kept_size > max_kept_size {
     @kept_size -= @framing_size + @kept.at(@first_kept).size
     @kept.remove(@first_kept)
     @first_kept += 1
   }
+}
+
+pub fn Inbox.release(edit self) {
+  claim @said == old @said and @held_count == 0
+
+  @held_count = 0
+  @held_size = 0
 }
 
 // Returns all of the messages that came after the first `count`.

@@ -39,3 +39,20 @@ test "any count gets all of the later messages, or a refusal" (sizes: List<u16>)
 
   expect inbox.after(texts.size + 1) fails :bad_arguments
 }
+
+test "held messages push out those that were sent, and never each other" {
+  long = message("x".repeat(16_373))
+  var inbox = Inbox(CallId(1))
+  inbox.add("sent")
+  for _ in 0..4 {
+    expect inbox.can_hold(long)
+    inbox.add(long, is_away: true)
+  }
+
+  expect inbox.held_count == 4 and not inbox.can_hold("x")
+  expect inbox.after(0) fails :too_old
+  expect inbox.after(1) == [long, long, long, long]
+
+  inbox.release()
+  expect inbox.held_count == 0 and inbox.can_hold(long)
+}
