@@ -21,7 +21,7 @@ const max_backlog_for_messages = 64 << 10
 const max_missed_per_save = 5_000
 
 const output_added = tasks.Notify.new()
-const deadline_added = tasks.Notify.new()
+const deadline_changed = tasks.Notify.new()
 const missed_added = tasks.Notify.new()
 const missed_saved = tasks.Notify.new()
 
@@ -58,11 +58,11 @@ fn change<R: Owned, E>(apply: pure fn(edit Hub, edit Tx, World) -> R fails E use
     fails E {
   world = current_world()
   shared_state.change(Shared, (hub, tx) => {
-    had_deadline = hub.board.next_deadline() is not none
+    deadline = hub.board.next_deadline()
     had_unsaved = not hub.board.unsaved.is_empty()
     value = apply(edit hub, edit tx, world)
     hub.post_notices(edit tx, world)
-    if not had_deadline and hub.board.next_deadline() is not none { tx.wake_all(deadline_added) }
+    if hub.board.next_deadline() != deadline { tx.wake_all(deadline_changed) }
     if not had_unsaved and not hub.board.unsaved.is_empty() { tx.wake_all(missed_added) }
     value
   })
@@ -148,9 +148,8 @@ pub fn act(device: Device, action: Action, is_throttled: Bool) fails Refusal {
     // A device that has been told goodbye may have had one more request on its way.
     if hub.outboxes.at(device.id).is_last { return }
 
-    if action is :say(call, _) {
-      backlog = hub.outboxes.at(hub.board.peer_of(call, device)).text.size
-      if backlog >= max_backlog_for_messages { fail Refusal.peer_behind }
+    if action is :say(call, _) and hub.board.peer_of(call, device) is some(peer) {
+      if hub.outboxes.at(peer).text.size >= max_backlog_for_messages { fail Refusal.peer_behind }
     }
 
     reply = hub.board.act(world, device, action, is_throttled)
@@ -158,11 +157,15 @@ pub fn act(device: Device, action: Action, is_throttled: Bool) fails Refusal {
   })
 }
 
-// Stops the ringing that has gone on for too long, until this task is canceled.
+// Stops the ringing that has gone on for too long, and ends the calls that have had an end away for
+// too long, until this task is canceled.
 pub fn run_timer() {
-  while deadline_added.wait_until(forever, () => next_deadline() is not none) {
+  while deadline_changed.wait_until(forever, () => next_deadline() is not none) {
     deadline = next_deadline() else panic("only this task removes a deadline")
-    if tasks.sleep(deadline - Clock.monotonic()) is not :woke { return }
+
+    // Ringing and grace have different times, so a sooner deadline may be added during this wait.
+    _ = deadline_changed.wait_until(deadline - Clock.monotonic(), () => next_deadline() != deadline)
+    if tasks.sleep(0s) is not :woke { return }  // Other tasks run even while deadlines are overdue.
 
     // A deadline is removed in a change of its own, so a panic in one call can't hold up the rest.
     due = change((hub, _, world) => hub.board.take_due(world.time)) else continue

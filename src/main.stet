@@ -1,4 +1,4 @@
-// ring --listen HOST:PORT --tokens FILE [--data DIR] [--ring-seconds N]
+// ring --listen HOST:PORT --tokens FILE [--data DIR] [--ring-seconds N] [--grace-seconds N]
 //
 // A call signaling server that rings every device a person owns. README.md has the protocol.
 import cli
@@ -22,12 +22,14 @@ claim never uses Ringer.finish except [Switchboard.finish]
 claim never uses Backlog.add except [Switchboard.finish]
 
 type RingSeconds = Int where 1 <= it <= 3_600
+type GraceSeconds = Int where 0 <= it <= 600
 
 data Options is cli.Cli {
-  listen: net.Address,             // where devices connect
-  tokens: cli.File,                // the people who may sign in, as lines of NAME 0 TOKEN
-  data: cli.File?,                 // the folder for what's saved (data by default)
-  ring_seconds: RingSeconds = 30,  // how long a person is rung for
+  listen: net.Address,              // where devices connect
+  tokens: cli.File,                 // the people who may sign in, as lines of NAME 0 TOKEN
+  data: cli.File?,                  // the folder for what's saved (data by default)
+  ring_seconds: RingSeconds = 30,   // how long a person is rung for
+  grace_seconds: GraceSeconds = 0,  // how long a connected call waits for an end that has dropped
 }
 
 fn people_in(tokens: config.Tokens) -> List<Name> {
@@ -55,9 +57,10 @@ fn main() {
   tokens = config.tokens_from_file(options.tokens.path())
   people = people_in(tokens)
   ring_time = Duration.from_seconds(options.ring_seconds)
+  grace_time = Duration.from_seconds(options.grace_seconds)
   data: Path = options.data?.path() else "data"
   with saved_state.Store = database.open_in(data) {
-    with Shared = hub.new(Switchboard(people, ring_time, database.state())) {
+    with Shared = hub.new(Switchboard(people, ring_time, database.state(), grace_time)) {
       database.upkeep().run(() => {
         run_listener(options.listen, tokens)
         hub.save_missed_calls()  // The shutdown has ended the calls that were still ringing.

@@ -10,10 +10,12 @@ import ./scene { heard, hello, send, sign_in, token_of }
 
 with scenarios
 
-fn with_server(scenario: fn()) {
+fn with_server(scenario: fn()) { with_flags([], scenario) }
+
+fn with_flags(flags: [Str], scenario: fn()) {
   scenarios.run(
     main,
-    settings: scene.settings.map(setting => setting[..]),
+    settings: scene.settings.map(setting => setting[..]) + flags,
     files: [("tokens", scene.tokens_file())],
     scenario,
   )
@@ -482,6 +484,95 @@ test "of two devices that take a call at once, the later one has it" {
     expect send("ann/phone", "SAY 1 hi") == "RESUMED 1 bob {first} | RESUMED 1 bob {last} | OK"
     expect heard("bob/{last}") == "MESSAGE 1 hi" and heard("bob/{first}") == ""
     expect heard("bob/phone") == "ENDED 1 moved"
+  })
+}
+
+// ## Dropping
+
+// Ann and Bob are connected in call 1, and an end may be away for 10 seconds.
+fn with_grace(scenario: fn()) {
+  with_flags(["--grace-seconds", "10"], () => {
+    connect_ann_and_bob()
+    scenario()
+  })
+}
+
+test "a phone that changes networks takes its call back, with the messages that it lacks" {
+  with_grace(() => {
+    expect send("ann/phone", "SAY 1 one\nSAY 1 two\nSAY 1 three") == "OK | OK | OK"
+    expect send("bob/phone", "SAY 1 hi") == "MESSAGE 1 one | MESSAGE 1 two | MESSAGE 1 three | OK"
+    expect send("again", "HELLO {token_of("bob")} phone") == "OK bob"
+    expect heard("bob/phone") == "BYE replaced"
+    expect send("ann/phone", "SAY 1 four") == "MESSAGE 1 hi | AWAY 1 | OK"
+    expect send("again", "SAY 1 x\nCURRENT") == "ERR gone | OK 1 ann away"
+    expect send("again", "TAKE 1 1")
+      == "OK 1 | RESUMED 1 ann phone | MESSAGE 1 two | MESSAGE 1 three | MESSAGE 1 four"
+    expect heard("ann/phone") == "RESUMED 1 bob phone"
+
+    wait(1m)
+    expect send("ann/phone", "SAY 1 still") == "OK"
+    expect send("again", "SAY 1 yes") == "MESSAGE 1 still | OK"
+    expect heard("ann/phone") == "MESSAGE 1 yes"
+  })
+}
+
+// Waits until this many milliseconds after a checkpoint's time.
+fn wait_until(start: Int, ms: Int) { wait(Duration.from_ms(start + ms - checkpoint().at)) }
+
+test "each drop has its own time" {
+  with_grace(() => {
+    start = checkpoint().at
+    close("bob/phone")
+    wait_until(start, 6_000)
+    sign_in(["bob/phone"])
+    expect send("bob/phone", "TAKE 1") == "OK 0 | RESUMED 1 ann phone"
+    wait_until(start, 8_000)
+    close("bob/phone")
+    wait_until(start, 17_700)
+    expect heard("ann/phone") == "AWAY 1 | RESUMED 1 bob phone | AWAY 1"
+    wait_until(start, 18_000)
+    expect heard("ann/phone") == "ENDED 1 disconnected"
+
+    sign_in(["bob/phone"])
+    expect send("bob/phone", "TAKE 1\nCURRENT\nMISSED") == "ERR gone | ERR gone | OK 0"
+    expect send("bob/phone", "CALL ann") == "OK 2" and heard("ann/phone") == "RING 2 bob ann"
+  })
+}
+
+test "a drop's time and a ring's each run out when they should, whichever is sooner" {
+  drop_at = each(1_000, 25_000)
+  with_grace(() => {
+    sign_in(["cat/phone", "dan/phone"])
+    start = checkpoint().at
+    expect send("cat/phone", "CALL dan") == "OK 2"
+    wait_until(start, drop_at)
+    close("bob/phone")
+    expect heard("ann/phone") == "AWAY 1"
+
+    due = [
+      (30_000, "cat/phone", "FAILED 2 no_answer"),
+      (drop_at + 10_000, "ann/phone", "ENDED 1 disconnected"),
+    ]
+    for (ms, device, line) in due.sorted_by(event => event.0) {
+      wait_until(start, ms - 300)
+      expect heard(device) == ""
+      wait_until(start, ms)
+      expect heard(device) == line
+    }
+  })
+}
+
+test "someone whose end is away is busy, and the other end may hang up" {
+  with_grace(() => {
+    sign_in(["cat/phone", "dan/phone"])
+    expect send("bob/phone", "FORWARD offline dan") == "OK"
+    close("bob/phone")
+    expect send("cat/phone", "CALL bob") == "OK 2 | FAILED 2 busy" and heard("dan/phone") == ""
+    expect send("cat/phone", "TAKE 1\nTAKE 1 99\nTAKE 7") == "ERR gone | ERR gone | ERR gone"
+    sign_in(["bob/laptop"])
+    expect send("bob/laptop", "CALL cat\nHANGUP 1") == "ERR in_call | ERR gone"
+    expect send("ann/phone", "SAY 1 bye\nHANGUP 1") == "AWAY 1 | OK | OK"
+    expect send("bob/laptop", "TAKE 1\nCALL cat") == "ERR gone | OK 3"
   })
 }
 

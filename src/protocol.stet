@@ -30,7 +30,7 @@ pub type Reply =
   | current(call: CallId, peer: Name, place: Place)
 
 // Where a person's end of a call is, as one of their devices sees it.
-pub type Place = here | elsewhere
+pub type Place = here | elsewhere | away
 
 // A request that changes what's saved for the person who sends it.
 pub type Edit =
@@ -74,6 +74,7 @@ pub type Event =
   | ring(call: CallId, caller: Name, dialed: Target)
   | stop(call: CallId, cause: StopCause)
   | connected(call: CallId, peer: Device)
+  | away(call: CallId)
   | resumed(call: CallId, peer: Device)
   | failed(call: CallId, reason: Reason)
   | message(call: CallId, text: Message)
@@ -173,6 +174,7 @@ pub fn Event.line(self) -> Text {
     :ring(call, caller, dialed) => "RING {Int(call)} {caller} {dialed.word()}\n"
     :stop(call, cause) => "STOP {Int(call)} {cause.word()}\n"
     :connected(call, peer) => "CONNECTED {Int(call)} {peer.person} {peer.name}\n"
+    :away(call) => "AWAY {Int(call)}\n"
     :resumed(call, peer) => "RESUMED {Int(call)} {peer.person} {peer.name}\n"
     :failed(call, reason) => "FAILED {Int(call)} {reason.name}\n"
     :message(call, text) => "MESSAGE {Int(call)} {text}\n"

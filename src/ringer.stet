@@ -224,7 +224,7 @@ fn last_notices(signals: [Signal], call: CallId, caller: Device, outcome: Outcom
 
 // Sends a notice that has nothing to do with a race.
 pub fn Ringer.tell(edit self, to: DeviceId, take event: Event) {
-  require event is :resumed(_, _) | :message(_, _) | :ended(_, _) | :bye(_)
+  require event is :away(_) | :resumed(_, _) | :message(_, _) | :ended(_, _) | :bye(_)
   proved require if event is :message(call, _) | :ended(call, _) {
     any device: Device, peer: Device { device.id == to and @has_connected(call, device, peer) }
   }

@@ -2,13 +2,25 @@
 import shared_state { Table, Visitor }
 import ./missed { MissedNumber }
 import ./names { CallId, Device, DeviceId, Name }
+import ./protocol { Place }
 import ./tree { Branch }
 
 const max_incoming_calls = 100  // Someone who has this many calls ringing is busy.
 
 // A person's place in a call. It has no peer while a call that they placed is still ringing, and a
 // connected call has two seats.
-pub data Seat { call: CallId, device: Device, peer: Device? = none }
+pub data Seat {
+  call: CallId,
+  device: Device,                     // the one that has this end, or that had it last if it's away
+  peer: Device? = none,               // the other seat's device
+  away_until: MonotonicTime? = none,  // when the call ends, unless this end is taken first
+}
+
+pub fn Seat.is_away(self) -> Bool { @away_until is not none }
+
+pub fn Seat.place(self, seen_from: Device) -> Place {
+  if @is_away() { :away } else if @device == seen_from { :here } else { :elsewhere }
+}
 
 data Person {
   devices: List<Device> = [],
@@ -69,8 +81,9 @@ pub fn Roster.branch(self, person: Name, ring_until: MonotonicTime) -> Branch? {
   claim if result is some(:ringing(_)) { @seat_of(person) is none }
 
   row = try @rows.get(person)
+  if row.seat is not none { return :ended(:busy) }  // even if their end is away
   if row.devices.is_empty() { return :ended(:offline) }
-  if row.seat is not none or row.incoming.size >= max_incoming_calls { return :ended(:busy) }
+  if row.incoming.size >= max_incoming_calls { return :ended(:busy) }
   :ringing(ring_until)
 }
 

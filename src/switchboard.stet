@@ -26,22 +26,30 @@ pub data World {
 // that it edits, and a device that comes or goes seldom changes the tree.
 data Attempt { caller: Device, dialed: Target, placed_at: Moment, tree: Tree }
 
-pub data Deadline { time: MonotonicTime, call: CallId }
+// When a call stops ringing people, or stops waiting for the person who is `away`.
+pub data Deadline { time: MonotonicTime, call: CallId, away: Name? = none }
 
 pub type Switchboard {
   ring_time: Duration,
+  grace_time: Duration,
   people: Roster,
   attempts: Table<CallId, Attempt> = Table(),
   ringer: Ringer = Ringer(),
-  inboxes: Table<Name, Inbox> = Table(),  // of those who are in a connected call
-  deadlines: Queue<Deadline> = Queue(),   // in order, since everyone rings for the same time
+  inboxes: Table<Name, Inbox> = Table(),       // of those who are in a connected call
+  ring_deadlines: Queue<Deadline> = Queue(),   // in order, since everyone rings for the same time
+  grace_deadlines: Queue<Deadline> = Queue(),  // likewise
   pub unsaved: Backlog,
 }
 
-pub fn Switchboard.new(people: [Name], ring_time: Duration, saved: State) -> Switchboard {
+pub fn Switchboard.new(
+  people: [Name],
+  ring_time: Duration,
+  saved: State,
+  grace_time: Duration = 0s,
+) -> Switchboard {
   claim result.is_sound()
 
-  Switchboard { ring_time, people: Roster(people), unsaved: Backlog(saved.last_missed) }
+  Switchboard { ring_time, grace_time, people: Roster(people), unsaved: Backlog(saved.last_missed) }
 }
 
 pub fn Switchboard.visit_tables(edit self, edit visitor: Visitor) {
@@ -52,7 +60,8 @@ pub fn Switchboard.visit_tables(edit self, edit visitor: Visitor) {
   @attempts.visit(edit visitor)
   @ringer.visit_tables(edit visitor)
   @inboxes.visit_with_rows(edit visitor, Inbox.visit_tables)
-  @deadlines.visit(edit visitor)
+  @ring_deadlines.visit(edit visitor)
+  @grace_deadlines.visit(edit visitor)
   @unsaved.visit_tables(edit visitor)
   prove every call: CallId { @origin(call) == (old self).origin(call) }
   prove every call: CallId, person: Name {
@@ -118,7 +127,7 @@ pub fn Switchboard.sign_out(edit self, world: World, device: Device) {
   if not @people.has_device(device) { return }
 
   person = device.person
-  if @people.seat(person) is some(seat) and seat.device == device { @leave(seat, :disconnected) }
+  if @people.seat(person) is some(seat) and seat.place(device) is :here { @drop_end(world, seat) }
   prove @is_sound() and @people.seat_of(person)?.device != device
   @people.remove_device(device)
   is_offline = @people.devices(person).is_empty()
@@ -227,13 +236,17 @@ fn Switchboard.check_rings(self, call: CallId, device: Device) fails Refusal {
 
 fn Switchboard.seat_of(self, call: CallId, device: Device) -> Seat fails Refusal {
   seat = @people.seat(device.person) else fail Refusal.gone
-  if seat.call != call or seat.device != device { fail Refusal.gone }
+  if seat.call != call or seat.place(device) is not :here { fail Refusal.gone }
   seat
 }
 
-// Returns the device at the other end of this one's call.
-pub fn Switchboard.peer_of(self, call: CallId, device: Device) -> DeviceId fails Refusal {
-  @seat_of(call, device).peer?.id else fail Refusal.not_connected
+// Returns the device at the other end of this one's call, or none if that end is away.
+pub fn Switchboard.peer_of(self, call: CallId, device: Device) -> DeviceId? fails Refusal {
+  seat = @seat_of(call, device)
+  if seat.peer is none { fail Refusal.not_connected }
+
+  other = @other_end(seat)
+  if other.is_away() { none } else { other.device.id }
 }
 
 fn Switchboard.place(
@@ -412,7 +425,7 @@ fn Switchboard.ring_people(edit self, world: World, call: CallId, people: [Name]
 
   if people.is_empty() { return }
 
-  @deadlines.push_back(Deadline { time: world.time + @ring_time, call })
+  @ring_deadlines.push_back(Deadline { time: world.time + @ring_time, call })
   for at, person in people {
     invariant every name in people { @can_ring(call, name) }
     invariant every other: CallId, name: Name {
@@ -582,15 +595,27 @@ fn Switchboard.finish(edit self, call: CallId, outcome: Outcome) {
   prove @has_changed_only(old self, call) and @caller(call) is none
 }
 
-pub fn Switchboard.next_deadline(self) -> MonotonicTime? { @deadlines.first()?.time }
+// ## Deadlines
+
+pub fn Switchboard.next_deadline(self) -> MonotonicTime? {
+  ring = @ring_deadlines.first()?.time else return @grace_deadlines.first()?.time
+  min(ring, @grace_deadlines.first()?.time else ring)
+}
 
 // Removes the next deadline and returns it, if its time has come.
 pub fn Switchboard.take_due(edit self, now: MonotonicTime) -> Deadline? {
   proved require @is_sound()
   claim @is_sound()
 
-  if (try @next_deadline()) > now { return none }
-  @deadlines.pop_front()
+  time = try @next_deadline()
+  if time > now { return none }
+
+  // A call that's passed on at the same moment finds the people of one that has ended free.
+  if @grace_deadlines.first()?.time == time {
+    @grace_deadlines.pop_front()
+  } else {
+    @ring_deadlines.pop_front()
+  }
 }
 
 pub fn Switchboard.expire(edit self, world: World, deadline: Deadline) {
@@ -598,7 +623,9 @@ pub fn Switchboard.expire(edit self, world: World, deadline: Deadline) {
   claim @is_sound()
   claim if world.is_stopping { @has_gone_no_further(old self) }
 
-  Deadline { time, call } = deadline
+  Deadline { time, call, away } = deadline
+  if away is some(person) { return @end_if_overdue(person, time) }
+
   attempt = @attempts.get(call) else return  // The call has been answered, or has ended.
   for person in attempt.tree.overdue(time) { @give_up_on(world, call, person, :no_answer) }
 }
