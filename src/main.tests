@@ -576,6 +576,130 @@ test "someone whose end is away is busy, and the other end may hang up" {
   })
 }
 
+test "both ends may be away, and the call ends when either's time runs out" {
+  ann_returns = each(true, false)
+  with_grace(() => {
+    start = checkpoint().at
+    close("bob/phone")
+    expect send("ann/phone", "SAY 1 wait") == "AWAY 1 | OK"
+    wait_until(start, 4_000)
+    close("ann/phone")
+    wait_until(start, 6_000)
+    sign_in(["bob/laptop"])
+    expect send("bob/laptop", "TAKE 1") == "OK 0 | RESUMED 1 ann phone | AWAY 1 | MESSAGE 1 wait"
+    expect send("bob/laptop", "SAY 1 back") == "OK"
+    if ann_returns {
+      wait_until(start, 12_000)
+      sign_in(["ann/tablet"])
+      expect send("ann/tablet", "TAKE 1 0") == "OK 1 | RESUMED 1 bob laptop | MESSAGE 1 back"
+    }
+
+    wait_until(start, 13_700)
+    expect heard("bob/laptop") == if ann_returns { "RESUMED 1 ann tablet" } else { "" }
+    wait_until(start, 14_000)
+    expect heard("bob/laptop") == if ann_returns { "" } else { "ENDED 1 disconnected" }
+  })
+}
+
+test "a call that neither end takes back leaves nobody busy, and can't end their next one" {
+  with_grace(() => {
+    start = checkpoint().at
+    close("bob/phone")
+    wait_until(start, 4_000)
+    close("ann/phone")
+    wait_until(start, 10_100)
+    sign_in(["ann/phone", "bob/phone"])
+    expect send("ann/phone", "CURRENT\nCALL bob") == "ERR gone | OK 2"
+    expect send("bob/phone", "ANSWER 2") == "RING 2 ann bob | OK | CONNECTED 2 ann phone"
+    close("ann/phone")
+    wait_until(start, 20_000)
+    expect send("bob/phone", "CURRENT") == "AWAY 2 | OK 2 ann here"
+  })
+}
+
+test "an end that's away is kept 64 KiB of messages" {
+  with_grace(() => {
+    expect send("ann/phone", "SAY 1 one") == "OK"
+    close("bob/phone")
+    expect heard("ann/phone") == "AWAY 1"
+    texts = ["a", "b", "c", "d"].map(letter => letter.repeat(16_373))
+    for text in texts { expect send("ann/phone", "SAY 1 {text}") == "OK" }
+
+    expect send("ann/phone", "SAY 1 x") == "ERR peer_behind"
+    sign_in(["bob/phone"])
+    expect send("bob/phone", "TAKE 1 0") == "ERR too_old"
+    for request in ["TAKE 1 6", "TAKE 1 -1", "TAKE"] {
+      expect send("bob/phone", request) == "ERR bad_arguments"
+    }
+
+    expect heard("ann/phone") == ""
+    expect send("bob/phone", "TAKE 1 1")
+      == "OK 0 | RESUMED 1 ann phone" + texts.map(text => " | MESSAGE 1 {text}").join("")
+    expect send("ann/phone", "SAY 1 x") == "RESUMED 1 bob phone | OK"
+  })
+}
+
+test "a phone that had stopped reading doesn't hold up messages once it has been replaced" {
+  with_grace(() => {
+    text = "x".repeat(16_000)
+    replies = List.filled_by(12, _ => send("ann/phone", "SAY 1 {text}"))
+    expect replies.last() == "ERR peer_behind"
+    expect send("again", "HELLO {token_of("bob")} phone") == "OK bob"
+    expect send("ann/phone", "SAY 1 new") == "AWAY 1 | OK"
+    expect send("again", "TAKE 1 0") == "ERR too_old"
+    expect send("again", "TAKE 1") == "OK 0 | RESUMED 1 ann phone | MESSAGE 1 new"
+  })
+}
+
+test "an end goes away however its connection is closed" {
+  (line, reply) = each(("DANCE", "ERR unknown_command"), ("x".repeat(16_385), "BYE too_long"))
+  with_grace(() => {
+    expect send("bob/phone", line) == reply and heard("ann/phone") == "AWAY 1"
+  })
+}
+
+test "however a drop, a TAKE and some messages race, the taker gets each message once and in order" {
+  with_grace(() => {
+    sign_in(["bob/laptop"])
+    moves = [("bob/phone", "DANCE"), ("bob/laptop", "TAKE 1 0"), ("ann/phone", "SAY 1 a\nSAY 1 b")]
+    replies = simulate(only: [], () => {
+      first = Sim.below(3)
+      tasks.map(moves[first..] + moves[..first], ((device, request)) => send(device, request))
+    })
+
+    expect replies.has("OK 0 | RESUMED 1 ann phone | MESSAGE 1 a | MESSAGE 1 b")
+    wait(20s)
+    expect send("bob/laptop", "CURRENT") == "OK 1 ann here"
+  })
+}
+
+test "a ringing call has no grace, and a shutdown doesn't wait for an end that's away" {
+  with_grace(() => {
+    sign_in(["cat/phone", "dan/phone"])
+    expect send("cat/phone", "CALL dan\nTAKE 2\nCURRENT") == "OK 2 | ERR gone | ERR gone"
+    expect send("dan/phone", "TAKE 2\nCURRENT") == "RING 2 cat dan | ERR gone | ERR gone"
+    close("cat/phone")
+    expect heard("dan/phone") == "STOP 2 canceled"
+
+    close("bob/phone")
+    expect heard("ann/phone") == "AWAY 1"
+    since = checkpoint()
+    send_sigterm()
+    expect since.exit_codes() == [0] and checkpoint().at - since.at < 1000
+    expect heard("ann/phone") == "BYE shutdown"
+    expect missed_after_restart(["ann", "bob"]) == ["OK 0", "OK 0"]
+    for device in ["ann/laptop", "bob/laptop"] { expect send(device, "CURRENT") == "ERR gone" }
+  })
+}
+
+test "a device that a shutdown closes ends its call, and doesn't go away" {
+  with_grace(() => {
+    // Each is closed as soon as it has finished its line.
+    told = stop_during([("bob", "PING"), ("ann", "CURRENT")])
+    expect told["ann"] == "ENDED 1 disconnected\nERR gone\nBYE shutdown\n"
+  })
+}
+
 // ## Devices that fall behind
 
 // Long names make long lines, so fewer calls are needed.
