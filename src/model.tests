@@ -12,7 +12,11 @@ data Call {
   is_live: Bool = true,
   seen: Set<Text> = Set(),  // the people and groups that it has reached, nearest first
   outcomes: Map<Text, Text> = Map(),
+  away: Map<Text, Absence> = Map(),
 }
+
+// `count` is how many messages had been said to the end when it went away.
+data Absence { until_second: Int, count: Int }
 
 data Ring { call: Int, person: Text, until_second: Int, is_on: Bool = true }
 
@@ -24,6 +28,7 @@ pub type Model {
   pub told: List<(Int, Text)> = [],  // each is a device's id, and a line
   pub missed: List<Text> = [],       // each is a person, a caller and a name
   pub is_stopping: Bool = false,
+  pub grace_seconds: Int = 0,
   phones: List<Phone> = [],
   calls: List<Call> = [],
   rings: List<Ring> = [],  // oldest first
@@ -91,8 +96,8 @@ fn Model.reach(self, edit call: Call, names: [Text], only: Set<Text>?) -> List<T
 
 fn Model.why_not_rung(self, person: Str) -> Text? {
   if @rules.has((person, "always")) { return "always" }
-  if @phones_of(person).is_empty() { return "offline" }
   if @is_in_call(person) { return "busy" }
+  if @phones_of(person).is_empty() { return "offline" }
   none
 }
 
@@ -177,10 +182,28 @@ fn Call.other_end(self, phone: Phone) -> Phone? {
   if @caller == phone { @callee } else { @caller }
 }
 
+fn Model.tell_unless_away(edit self, call: Call, end: Phone, line: Str) {
+  if not call.away.has(end.person) { @tell(end, line) }
+}
+
+fn Model.drop(edit self, call: Call, phone: Phone) {
+  if call.other_end(phone) is some(other) and @grace_seconds > 0 and not @is_stopping {
+    count = @lines_to(call.id, phone.person).size
+    @calls[call.id - 1].away[phone.person] = Absence {
+      until_second: @second + @grace_seconds,
+      count,
+    }
+
+    @tell_unless_away(call, other, "AWAY {call.id}")
+  } else {
+    @leave(call, phone, "disconnected")
+  }
+}
+
 fn Model.leave(edit self, call: Call, phone: Phone, why: Str) {
   if call.other_end(phone) is some(other) {
     @calls[call.id - 1].is_live = false
-    @tell(other, "ENDED {call.id} {why}")
+    @tell_unless_away(call, other, "ENDED {call.id} {why}")
   } else {
     @stop_all(call.id, "canceled", none)
     @miss(call)
@@ -204,7 +227,7 @@ pub fn Model.sign_in(edit self, phone: Phone) {
 
 pub fn Model.sign_out(edit self, phone: Phone) {
   @phones.retain(other => other != phone)
-  if @call_of(phone) is some(call) { @leave(call, phone, "disconnected") }
+  if @call_of(phone) is some(call) { @drop(call, phone) }
   for call in @calls_ringing(phone.person) {
     @tell(phone, "STOP {call.id} offline")
     if @phones_of(phone.person).is_empty() { @give_up(call.id, phone.person, "offline") }
@@ -213,6 +236,10 @@ pub fn Model.sign_out(edit self, phone: Phone) {
 
 pub fn Model.wait(edit self, seconds: Int) {
   @second += seconds
+  for call in @calls.filter(call => call.is_live) {
+    overdue = call.away.keys().filter(person => call.away[person].until_second <= @second)
+    if overdue.first() is some(person) { @leave(call, call.end_of(person), "disconnected") }
+  }
 
   // Calls time out in the order that they began to ring, each for all whom it began to ring then.
   for due in @rings.filter(ring => ring.until_second <= @second) {
@@ -279,8 +306,13 @@ pub fn Model.say(edit self, phone: Phone, id: Int, text: Str) -> Text {
   if call.id != id { return "ERR gone" }
   other = call.other_end(phone) else return "ERR not_connected"
   line = "MESSAGE {id} {text}"
+  if call.away.get(other.person) is some(absence)
+      and not fit_in_64_kib(@lines_to(id, other.person)[absence.count..] + [line]) {
+    return "ERR peer_behind"
+  }
+
   @said.push(Said { call: id, to: other.person, line })
-  @tell(other, line)
+  @tell_unless_away(call, other, line)
   "OK"
 }
 
@@ -292,7 +324,7 @@ fn Model.connected_call(self, person: Str) -> Call? {
   })
 }
 
-// The device that has this person's end of a connected call.
+// The latest device to have this person's end of a connected call.
 fn Call.end_of(self, person: Str) -> Phone {
   if @caller.person == person { @caller } else { @callee else panic("it isn't connected") }
 }
@@ -301,6 +333,7 @@ pub fn Model.current(self, phone: Phone) -> Text {
   call = @connected_call(phone.person) else return "ERR gone"
   mine = call.end_of(phone.person)
   other = call.other_end(mine) else panic("it's connected")
+  if call.away.has(phone.person) { return "OK {call.id} {other.person} away" }
   "OK {call.id} {other.person} {if mine == phone { "here" } else { "elsewhere" }}"
 }
 
@@ -319,15 +352,17 @@ pub fn Model.take_end(edit self, phone: Phone, id: Int, count: Int?) -> Text {
   if had == phone { return "ERR in_call" }
 
   lines = @lines_to(id, phone.person)
-  first = count else lines.size
+  first = count else call.away.get(phone.person)?.count else lines.size
   if first > lines.size { return "ERR bad_arguments" }
   if not fit_in_64_kib(lines[first..]) { return "ERR too_old" }
 
   if call.caller == had { @calls[id - 1].caller = phone } else { @calls[id - 1].callee = phone }
+  @calls[id - 1].away.swap_remove(phone.person)
   @tell(phone, "RESUMED {id} {other.person} {other.name}")
+  if call.away.has(other.person) { @tell(phone, "AWAY {id}") }
   for line in lines[first..] { @tell(phone, line) }
 
-  @tell(other, "RESUMED {id} {phone.person} {phone.name}")
-  @tell(had, "ENDED {id} moved")
+  @tell_unless_away(call, other, "RESUMED {id} {phone.person} {phone.name}")
+  @tell_unless_away(call, had, "ENDED {id} moved")
   "OK {@lines_to(id, other.person).size}"
 }

@@ -177,9 +177,19 @@ type Trial {
   board: Switchboard,
   world: World,
   targets: List<Text> = people + ["ann/team", "bob/team"],
-  model: Model = Model(),
+  model: Model,
   devices: List<Device> = [],
   history: List<Notice> = [],
+}
+
+// The grace time is none, or shorter than a ring, or as long, or longer.
+fn Trial.new(seed: u64, names: [Text]) -> Trial {
+  world = empty_world()
+  var rng = random.new(seed), model = Model()
+  model.grace_seconds = 15 * rng.below(4)
+  grace_time = Duration.from_seconds(model.grace_seconds)
+  board = Switchboard(names.map(person => name(person)), 30s, world.saved, grace_time)
+  Trial { rng, board, world, model }
 }
 
 fn as_phone(device: Device) -> Phone {
@@ -188,8 +198,8 @@ fn as_phone(device: Device) -> Phone {
 
 fn Trial.pick(edit self, words: [Text]) -> Text { words[@rng.below(words.size)] }
 
-fn Trial.sign_in(edit self) {
-  owner = name(@pick(people))
+fn Trial.sign_in(edit self, one_of: [Text] = people) {
+  owner = name(@pick(one_of))
   kind = name(@pick(["phone", "laptop"]))
   device = @board.sign_in(@world, owner, kind)
   @devices.retain(other => (other.person, other.name) != (device.person, device.name))
@@ -339,9 +349,7 @@ fn check_ringing(history: [Notice]) {
 }
 
 test "the switchboard agrees with a plain model, and leaves nothing ringing" (seed: u64) {
-  world = empty_world()
-  board = Switchboard(people.map(person => name(person)), 30s, world.saved)
-  var trial = Trial { rng: random.new(seed), board, world }
+  var trial = Trial(seed, people)
   trial.run(300)
   if trial.rng.below(2) == 0 {
     trial.begin_shutdown()
@@ -363,9 +371,7 @@ test "the switchboard agrees with a plain model, and leaves nothing ringing" (se
 // `cat/crowd` takes nearly all of a call's places, so the limit falls among the other names. Two
 // of its people are near, and their rules compete for places with the rest of it.
 test "the switchboard agrees with the model on calls that are near the limit" (seed: u64) {
-  world = empty_world()
-  board = Switchboard((people + crowd).map(person => name(person)), 30s, world.saved)
-  var trial = Trial { rng: random.new(seed), board, world }
+  var trial = Trial(seed, people + crowd)
   last = crowd[200..242 + trial.rng.below(4)] + [trial.pick(people)]
   trial.set_group("cat", "a", crowd[..100])
   trial.set_group("cat", "b", crowd[100..200])
@@ -381,4 +387,49 @@ test "the switchboard agrees with the model on calls that are near the limit" (s
   for _ in 0..30 { trial.change_routes() }
 
   trial.run(100)
+}
+
+// ## Random conversations
+
+// Ann and Bob mostly talk, drop and take their ends. Many messages are long, so that the oldest are
+// soon pushed out.
+fn Trial.converse(edit self) {
+  if @rng.below(6) >= @devices.size { return @sign_in(["ann", "bob"]) }
+
+  device = @devices[@rng.below(@devices.size)]
+  phone = as_phone(device)
+  id = @board.ringer.call_count
+  if @board.people.seat(device.person) is none {
+    dialed = if device.person == "ann" { "bob" } else { "ann" }
+    expect @request(device, "CALL {dialed}") == @model.call(phone, dialed)
+    return
+  }
+
+  match @rng.below(20) {
+    0..=5 => for _ in 0..=@rng.below(5) {
+      text = "{@rng.below(1_000)}".pad_end([0, 9_000, 16_372, 16_373][@rng.below(4)], 'x')
+      expect @request(device, "SAY {id} {text}") == @model.say(phone, id, text)
+    }
+    6..=14 => @take_end(device, id)
+    15 => expect @request(device, "CURRENT") == @model.current(phone)
+    16..=18 => @sign_out(device)
+    else => @wait()
+  }
+}
+
+test "the switchboard agrees with the model on calls that drop and move, and leaves nobody busy" (
+  seed: u64,
+) {
+  var trial = Trial(seed, people)
+  for _ in 0..80 {
+    trial.converse()
+    trial.compare()
+  }
+
+  for device in copy trial.devices { trial.sign_out(device) }
+  for _ in 0..trial.model.grace_seconds / 15 { trial.wait() }
+
+  trial.compare()
+  expect people.all(person => trial.board.people.seat(name(person)) is none)
+  expect trial.board.inboxes.is_empty()
 }
