@@ -1,5 +1,6 @@
-// Runs the built server on real sockets, with the widest call, the longest message and the most
-// ringing that it allows. Behavior, races and failures are tested in src/main.tests.
+// Runs the built server on real sockets, with the widest call, the longest message, the most
+// ringing and the most kept messages that it allows. Behavior, races and failures are tested in
+// src/main.tests.
 //
 // This starts in an empty folder, with the program's path in PROGRAM and a free port in PORT.
 import exec
@@ -102,6 +103,7 @@ fn with_server<E>(
   port: net.Port,
   ring_seconds: Int,
   work: fn() -> List<Client> fails E,
+  grace_seconds: Int = 0,
 ) -> List<Client> {
   program = Env.get("PROGRAM") else panic("PROGRAM isn't set")
   command = exec.any_program(program, [
@@ -111,6 +113,8 @@ fn with_server<E>(
     "tokens",
     "--ring-seconds",
     "{ring_seconds}",
+    "--grace-seconds",
+    "{grace_seconds}",
   ])
   :started(server) = exec.start(command, exec.Start { output: :pipe, error: :inherit })
     else panic("the server didn't start")
@@ -157,10 +161,52 @@ fn every_limit_at_once(port: net.Port) {
   })
 }
 
+// Ann says this many messages of one byte, in batches that a socket has room for.
+fn say_digits(edit ann: Client, count: Int) {
+  for batch in List.filled_by(count, i => "SAY 1 {i % 10}").chunks(500) {
+    ann.send(batch.join("\n"))
+    for _ in batch { ann.hear("OK") }
+  }
+}
+
+// The longest grace time doesn't hold up the shutdown, in which an end is away.
+fn most_kept_messages(port: net.Port) {
+  count = (64 << 10) / "MESSAGE 1 x\n".size
+  var clients = with_server(port, ring_seconds: 600, grace_seconds: 600, work: () => {
+    var ann = sign_in(port, "ann"), first = sign_in(port, "p0", "d0")
+    ann.ask("CALL p0", "OK 1")
+    first.hear("RING 1 ann p0")
+    first.ask("ANSWER 1", "OK")
+    ann.hear("CONNECTED 1 p0 d0")
+
+    var devices = device_names.map(device => sign_in(port, "p0", device))
+    ann.hear("AWAY 1")
+    say_digits(edit ann, count)
+    ann.ask("SAY 1 x", "ERR peer_behind")
+    for at in 0..devices.size {
+      devices[at].ask("TAKE 1 0", "OK 0")
+      devices[at].hear("RESUMED 1 ann phone")
+      for i in 0..count { devices[at].hear("MESSAGE 1 {i % 10}") }
+
+      ann.hear("RESUMED 1 p0 d{at}")
+      if at > 0 { devices[at - 1].hear("ENDED 1 moved") }
+    }
+
+    say_digits(edit ann, 1)
+    devices[0].ask("TAKE 1 0", "ERR too_old")
+    _ = sign_in(port, "p0", "d{devices.size - 1}")
+    ann.hear("AWAY 1")
+    [ann]
+  })
+
+  clients[0].hear("BYE shutdown")
+}
+
 fn main() {
   port = settings.port("PORT") else panic("PORT isn't set")
   people = members + callers + ["ann"]
   io.save("tokens", people.map(person => "{person} 0 {token_of(person)}\n").join(""))
   widest_call(port)
   every_limit_at_once(port)
+  most_kept_messages(port)
 }
