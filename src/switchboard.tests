@@ -406,9 +406,12 @@ fn Trial.converse(edit self) {
   }
 
   match @rng.below(20) {
-    0..=5 => for _ in 0..=@rng.below(5) {
-      text = "{@rng.below(1_000)}".pad_end([0, 9_000, 16_372, 16_373][@rng.below(4)], 'x')
-      expect @request(device, "SAY {id} {text}") == @model.say(phone, id, text)
+    0..=5 => {
+      size = [0, 9_000, 16_372, 16_373][@rng.below(4)]  // Four of the longest make just 64 KiB.
+      for _ in 0..=@rng.below(5) {
+        text = "{@rng.below(1_000)}".pad_end(size, 'x')
+        expect @request(device, "SAY {id} {text}") == @model.say(phone, id, text)
+      }
     }
     6..=14 => @take_end(device, id)
     15 => expect @request(device, "CURRENT") == @model.current(phone)
