@@ -10,10 +10,37 @@ fn Switchboard.other_end(self, seat: Seat) -> Seat {
 
 // Every notice about a connected call is sent here, to the device that has the end at that moment.
 fn Switchboard.tell_end(edit self, seat: Seat, take event: Event) {
+  proved require @people.seat_of(seat.device.person) == seat
+    and seat.peer is some(peer)
+    and (if event is :resumed(call, named) {
+      call == seat.call and named == peer
+    } else {
+      event is :away(call) | :message(call, _) | :ended(call, _)
+        and call == seat.call
+        and (seat.is_away() or @ringer.has_met(call, seat.device.id, peer))
+    })
+
+  claim @ringer.notices == old @ringer.notices + notices_to(seat, event)
+  claim @ringer.has_same_races(old @ringer) and @ringer.keeps_connections(old @ringer)
+  claim if seat.peer is some(peer) {
+    seat.is_away() or @ringer.has_met(seat.call, seat.device.id, peer)
+  }
+
   if not seat.is_away() { @ringer.tell(seat.device.id, event) }
 }
 
 fn Switchboard.say(edit self, seat: Seat, text: Message) fails Refusal {
+  proved require @is_sound() and @people.seat_of(seat.device.person) == seat
+  claim @is_sound() and @has_spared_others(old self, seat.device) and @has_gone_no_further(old self)
+  claim if fails { identical(self, old self) }
+  claim if seat.peer is none {
+    fails :not_connected
+  } else if (old self).is_peer_behind(seat.device.person, text) {
+    fails :peer_behind
+  } else {
+    succeeds and @has_said(old self, seat.device.person, text)
+  }
+
   if seat.peer is none { fail Refusal.not_connected }
 
   other = @other_end(seat)
@@ -26,16 +53,34 @@ fn Switchboard.say(edit self, seat: Seat, text: Message) fails Refusal {
 
 // Ends a connected call, and tells its other end why.
 fn Switchboard.end_call(edit self, seat: Seat, cause: EndCause) {
+  proved require @is_sound() and @end_of(seat.device.person) == seat
+  claim @is_sound() and @has_ended(old self, seat.device.person, cause)
+  claim @has_spared_others(old self, seat.device) and @has_kept_ends(old self)
+  claim @people.has_same_devices(old @people) and @people.has_same_incoming(old @people)
+
   other = @other_end(seat)
   @tell_end(other, :ended(seat.call, cause))
-  for person in [seat.device.person, other.device.person] {
-    @people.set_seat(person, none)
-    @inboxes.remove(person)
-  }
+  @people.set_seat(seat.device.person, none)
+  @people.set_seat(other.device.person, none)
+  @inboxes.remove(seat.device.person)
+  @inboxes.remove(other.device.person)
 }
 
 // Gives up the seat of a device that's being signed out, or keeps it for the grace time.
 fn Switchboard.drop_end(edit self, world: World, seat: Seat) {
+  proved require @is_sound() and @people.seat_of(seat.device.person) == seat and not seat.is_away()
+  claim @is_sound() and @people.has_same_devices(old @people) and @has_gone_no_further(old self)
+  claim @has_spared_others(old self, seat.device) and @has_kept_ends(old self)
+  claim if seat.peer is none {
+    @people.seat_of(seat.device.person) is none
+  } else {
+    @has_dropped(old self, world, seat)
+  }
+
+  claim every call: CallId, person: Name {
+    if @people.is_incoming(call, person) { (old @people).is_incoming(call, person) }
+  }
+
   if seat.peer is none or @grace_time == 0s or world.is_stopping {
     return @leave(seat, :disconnected)
   }
@@ -49,6 +94,8 @@ fn Switchboard.drop_end(edit self, world: World, seat: Seat) {
 
 // Does nothing if the end has been taken since, even if it has then dropped again.
 fn Switchboard.end_if_overdue(edit self, person: Name, now: MonotonicTime) {
+  proved require @is_sound()
+
   seat = @people.seat(person) else return
   if seat.away_until is some(until) and until <= now { @end_call(seat, :disconnected) }
 }
@@ -68,6 +115,22 @@ fn Switchboard.take_end(
   count: Int?,
   is_throttled: Bool,
 ) -> Reply fails Refusal {
+  proved require @is_sound() and @people.is_signed_in(device)
+  claim @is_sound() and @has_gone_no_further(old self)
+  claim if (old self).take_refusal(device, call, count, is_throttled) is some(refusal) {
+    fails refusal and identical(self, old self)
+  } else {
+    succeeds
+      and @has_taken(old self, device, count)
+      and (old self).end_facing(device.person) is some(other)
+      and result is :taken(said)
+      and said == @said_to(other.device.person).size
+  }
+
+  claim if (old self).end_of(device.person) is some(end) {
+    @has_spared_others(old self, end.device)
+  }
+
   seat = @people.seat(device.person) else fail Refusal.gone
   if seat.call != call or seat.peer is none { fail Refusal.gone }
   if seat.place(device) is :here { fail Refusal.in_call }
@@ -75,17 +138,58 @@ fn Switchboard.take_end(
 
   inbox = @inboxes.at(device.person)
   messages = inbox.after(count else (inbox.count - inbox.held_count))
-  @inboxes.at_to_edit(device.person).release()
+  other = @other_end(seat)
+  said = @inboxes.at(other.device.person).count
+  prove said == @said_to(other.device.person).size
+  prove messages == @said_to(device.person)[@skipped(device.person, count)..]
 
-  @tell_end(seat, :ended(call, :moved))
-  mine = Seat { ..seat, device, away_until: none }
-  other = Seat { ..@other_end(seat), peer: device }
+  @move_end(seat, other, device)
+  @catch_up(Seat { call, device, peer: other.device }, other.is_away(), messages)
+  :taken(said)
+}
+
+fn Switchboard.move_end(edit self, seat: Seat, other: Seat, device: Device) {
+  proved require @is_sound() and @people.is_signed_in(device)
+  proved require @end_of(device.person) == seat and @end_facing(device.person) == other
+  claim @is_sound() and @has_spared_others(old self, seat.device)
+  claim @people.seat_of(device.person) == Seat { call: seat.call, device, peer: other.device }
+  claim @people.seat_of(other.device.person) == Seat { ..other, peer: device }
+  claim @said_to(device.person) == (old self).said_to(device.person)
+  claim every person: Name { person == device.person or @has_same_inbox(old self, person) }
+  claim @ringer.notices
+    == old @ringer.notices
+      + notices_to(seat, :ended(seat.call, :moved))
+      + notices_to(other, :resumed(seat.call, device))
+      + [Notice { to: device.id, event: :resumed(seat.call, other.device) }]
+
+  @tell_end(seat, :ended(seat.call, :moved))
+  mine = Seat { call: seat.call, device, peer: other.device }
+  theirs = Seat { ..other, peer: device }
   @people.set_seat(device.person, mine)
-  @people.set_seat(other.device.person, other)
-  @tell_end(other, :resumed(call, device))
-  @tell_end(mine, :resumed(call, other.device))
-  if other.is_away() { @tell_end(mine, :away(call)) }
-  for text in messages { @tell_end(mine, :message(call, text)) }
+  @people.set_seat(other.device.person, theirs)
+  @inboxes.at_to_edit(device.person).release()
+  prove @held_for(device.person) == 0
+    and @said_to(device.person) == (old self).said_to(device.person)
+  prove every person: Name { person == device.person or @has_same_inbox(old self, person) }
+  @tell_end(theirs, :resumed(seat.call, device))
+  @tell_end(mine, :resumed(seat.call, other.device))
+  prove @seats_agree()
+}
 
-  :taken(said: @inboxes.at(other.device.person).count)
+// Tells a device that has just taken an end what it has missed.
+fn Switchboard.catch_up(edit self, seat: Seat, is_peer_away: Bool, messages: [Message]) {
+  proved require @is_sound() and @end_of(seat.device.person) == seat and not seat.is_away()
+  spec news = if is_peer_away { notices_to(seat, :away(seat.call)) } else { [] }
+  claim @is_sound()
+  claim @ringer.notices
+    == old @ringer.notices + news + message_notices(seat.device.id, seat.call, messages)
+
+  if is_peer_away { @tell_end(seat, :away(seat.call)) }
+  for at, text in messages {
+    invariant @ringer.notices
+      == old @ringer.notices + news + message_notices(seat.device.id, seat.call, messages[..at])
+    invariant @ringer.has_same_races(old @ringer) and @ringer.keeps_connections(old @ringer)
+
+    @tell_end(seat, :message(seat.call, text))
+  }
 }

@@ -20,8 +20,9 @@ pub type Inbox {
   pub readonly said: ProofOnly<List<Message>> = proof_only([]),  // every message so far
 }
   claim 0 <= @first_kept <= @count == @said.size and @framing_size >= 0
-  claim every number in @first_kept..@count { @kept.get(number) == @said[number] }
-  claim @kept.size() == @count - @first_kept
+  claim every number: Int {
+    @kept.get(number) == if @first_kept <= number < @count { @said[number] } else { none }
+  }
 
   // It keeps just as many as fit.
   claim @kept_size == @size_from(@first_kept) <= 65_536
@@ -36,7 +37,11 @@ pub fn Inbox.new(call: CallId) -> Inbox {
   Inbox { framing_size: Event.message(call, "x").line().size - 1 }
 }
 
-pub fn Inbox.visit_tables(edit self, edit visitor: Visitor) { @kept.visit(edit visitor) }
+pub fn Inbox.visit_tables(edit self, edit visitor: Visitor) {
+  claim @said == old @said and @held_count == old @held_count
+
+  @kept.visit(edit visitor)
+}
 
 // Whether this message could be held without pushing out another that is.
 pub fn Inbox.can_hold(self, text: Message) -> Bool {
@@ -61,6 +66,14 @@ pub fn Inbox.add(edit self, text: Message, is_away: Bool = false) {
   @kept_size += size
   @said = proof_only(@said + [text])
   while @kept_size > max_kept_size {
+    invariant 0 <= @first_kept <= @count - @held_count
+    invariant every number: Int {
+      @kept.get(number) == if @first_kept <= number < @count { @said[number] } else { none }
+    }
+
+    invariant @kept_size == @size_from(@first_kept)
+    invariant @first_kept == 0 or @size_from(@first_kept - 1) > 65_536
+
     @kept_size -= @framing_size + @kept.at(@first_kept).size
     @kept.remove(@first_kept)
     @first_kept += 1

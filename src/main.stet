@@ -9,6 +9,7 @@ import server/config
 import server/listener
 import server/saved_state
 import ./hub { Shared }
+import ./inbox { Inbox }
 import ./missed { Backlog }
 import ./names { Name }
 import ./ringer { Ringer }
@@ -20,6 +21,10 @@ import ./talk
 // claims cover all calls, and each of them once.
 claim never uses Ringer.finish except [Switchboard.finish]
 claim never uses Backlog.add except [Switchboard.finish]
+
+// Only the device that has an end hears of a connected call, and only a SAY adds to its messages.
+claim never uses Ringer.tell except [Switchboard.tell_end]
+claim never uses Inbox.add except [Switchboard.say]
 
 type RingSeconds = Int where 1 <= it <= 3_600
 type GraceSeconds = Int where 0 <= it <= 600

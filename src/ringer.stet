@@ -2,7 +2,7 @@
 // call's race, so these claims hold whatever the switchboard asks for.
 import shared_state { Table, Visitor }
 import ./names { CallId, Device, DeviceId, Name, Target }
-import ./protocol { Event, StopCause }
+import ./protocol { Event, Farewell, StopCause }
 import ./race { Race, Signal }
 import ./tree { Reason }
 
@@ -53,8 +53,8 @@ pub type Ringer {
       or (ended == 0 and @is_over(call) and was_connected(@told(), call, device))
   }
 
-  // **Two ends.** Only a device that a call has connected is sent its messages, or told that it
-  // ended.
+  // **Two ends.** Only a device that has been told CONNECTED or RESUMED for a call is sent its
+  // messages, or told that it ended or that its other end is away.
   claim only_ends_hear(@told())
 
   // A call that's still ringing has told its devices just what its race returned.
@@ -170,6 +170,10 @@ pub fn Ringer.finish(edit self, call: CallId, caller: Device, outcome: Outcome) 
     @has_connected(call, caller, winner) and @has_connected(call, winner, caller)
   }
 
+  claim if outcome is :answered(winner) {
+    @has_met(call, caller.id, winner) and @has_met(call, winner.id, caller)
+  }
+
   claim if outcome is :failed(reason) {
     @told().has(Notice { to: caller.id, event: :failed(call, reason) })
   }
@@ -222,17 +226,27 @@ fn last_notices(signals: [Signal], call: CallId, caller: Device, outcome: Outcom
   notices
 }
 
-// Sends a notice that has nothing to do with a race.
+// Sends a notice about a connected call.
 pub fn Ringer.tell(edit self, to: DeviceId, take event: Event) {
-  require event is :away(_) | :resumed(_, _) | :message(_, _) | :ended(_, _) | :bye(_)
-  proved require if event is :message(call, _) | :ended(call, _) {
-    any device: Device, peer: Device { device.id == to and @has_connected(call, device, peer) }
+  require event is :away(_) | :resumed(_, _) | :message(_, _) | :ended(_, _)
+  proved require if event is :away(call) | :message(call, _) | :ended(call, _) {
+    any peer: Device { @has_met(call, to, peer) }
   }
 
   claim @notices == old @notices + [Notice { to, event }] and @has_same_races(old self)
+  claim if event is :resumed(call, peer) { @has_met(call, to, peer) }
 
   proof one_more(@told(), Notice { to, event })
   @notices.push(Notice { to, event })
+}
+
+pub fn Ringer.say_goodbye(edit self, to: DeviceId, farewell: Farewell) {
+  claim @notices == old @notices + [Notice { to, event: :bye(farewell) }]
+  claim @has_same_races(old self)
+
+  notice = Notice { to, event: :bye(farewell) }
+  proof one_more(@told(), notice)
+  @notices.push(notice)
 }
 
 // ## Terms for claims
@@ -286,10 +300,20 @@ pub spec fn Ringer.has_connected(self, call: CallId, one: Device, other: Device)
   connects_both(@told(), call, one, other)
 }
 
+// Whether a device has been told, by CONNECTED or RESUMED, that this peer has the call's other end.
+pub spec fn Ringer.has_met(self, call: CallId, to: DeviceId, peer: Device) -> Bool {
+  opaque
+  @told().has(Notice { to, event: :connected(call, peer) })
+    or @told().has(Notice { to, event: :resumed(call, peer) })
+}
+
 pub spec fn Ringer.keeps_connections(self, earlier: Ringer) -> Bool {
   every call: CallId, one: Device, other: Device {
     if earlier.has_connected(call, one, other) { @has_connected(call, one, other) }
   }
+    and every call: CallId, to: DeviceId, peer: Device {
+      if earlier.has_met(call, to, peer) { @has_met(call, to, peer) }
+    }
 }
 
 spec fn connects_both(told: [Notice], call: CallId, one: Device, other: Device) -> Bool {
@@ -324,10 +348,19 @@ spec fn was_connected(told: [Notice], call: CallId, device: DeviceId) -> Bool {
   }
 }
 
+spec fn has_joined(told: [Notice], call: CallId, device: DeviceId) -> Bool {
+  opaque
+  any notice in told {
+    notice.to == device and notice.event is :connected(id, _) | :resumed(id, _) and id == call
+  }
+}
+
 spec fn only_ends_hear(told: [Notice]) -> Bool {
   opaque
   every notice in told {
-    if notice.event is :message(call, _) | :ended(call, _) { was_connected(told, call, notice.to) }
+    if notice.event is :away(call) | :message(call, _) | :ended(call, _) {
+      has_joined(told, call, notice.to)
+    }
   }
 }
 
@@ -352,8 +385,8 @@ proof fn one_more(told: [Notice], notice: Notice) {
   }
 
   claim if only_ends_hear(told)
-      and (if notice.event is :message(call, _) | :ended(call, _) {
-        was_connected(told, call, notice.to)
+      and (if notice.event is :away(call) | :message(call, _) | :ended(call, _) {
+        has_joined(told, call, notice.to)
       }) {
     only_ends_hear(now)
   }
@@ -376,7 +409,7 @@ proof fn counts_add_up(told: [Notice], added: [Notice]) {
   }
 
   claim if only_ends_hear(told)
-      and every notice in added { notice.event is not :message(_, _) | :ended(_, _) } {
+      and every notice in added { notice.event is not :away(_) | :message(_, _) | :ended(_, _) } {
     only_ends_hear(told + added)
   }
 }

@@ -8,7 +8,7 @@ pub spec fn Switchboard.is_sound(self) -> Bool {
 
 // The tables agree with each other. This also holds between the parts of a change.
 spec fn Switchboard.is_in_step(self) -> Bool {
-  @races_agree() and @trees_agree() and @seats_agree() and @no_calls_cross()
+  @races_agree() and @trees_agree() and @seats_agree() and @inboxes_agree() and @no_calls_cross()
 }
 
 // **One call.** Two people are never both waiting on calls that they've placed to each other. A
@@ -34,17 +34,21 @@ spec fn Switchboard.is_left_in_peace(self, person: Name) -> Bool {
   @people.seat_of(person) is none or every call: CallId { not @people.is_incoming(call, person) }
 }
 
-// **Two ends.** A seat belongs to a device that's signed in. Either its call is still ringing, or
-// it and its peer have each other's seats, and have been told so.
+// **Two ends.** A person's seat is on a device of theirs that's signed in, unless it's an end of a
+// connected call and is away. Either its call is still ringing, or it and its peer have each
+// other's seats, and each that isn't away has been told so.
 spec fn Switchboard.seats_agree(self) -> Bool {
   every person: Name {
     if @people.seat_of(person) is some(seat) {
       seat.device.person == person
-        and @people.is_signed_in(seat.device)
+        and (seat.is_away() or @people.is_signed_in(seat.device))
         and if seat.peer is some(peer) {
           peer.person != person
-            and @sits(peer, seat.call, seat.device)
-            and @ringer.has_connected(seat.call, seat.device, peer)
+            and @people.seat_of(peer.person) is some(other)
+            and other.call == seat.call
+            and other.device == peer
+            and other.peer == seat.device
+            and (seat.is_away() or @ringer.has_met(seat.call, seat.device.id, peer))
         } else {
           @caller(seat.call) == seat.device
         }
@@ -53,6 +57,13 @@ spec fn Switchboard.seats_agree(self) -> Bool {
     and every call: CallId {
       if @caller(call) is some(caller) { @sits(caller, call, none) }
     }
+}
+
+// Messages are held only for an end that's away.
+spec fn Switchboard.inboxes_agree(self) -> Bool {
+  every person: Name {
+    @held_for(person) == 0 or @people.seat_of(person)?.away_until is not none
+  }
 }
 
 // **Every device rings.** A call has a race for as long as it's ringing. It's ringing all of the
@@ -122,9 +133,12 @@ spec fn Switchboard.is_rung(self, device: Device, call: CallId) -> Bool {
   @people.is_signed_in(device) and @branch(call, device.person) is some(:ringing(_))
 }
 
-// Whether the device placed this call or answered it, and the call hasn't ended.
+// Whether the device is placing this call, or has one of its ends.
 spec fn Switchboard.is_in(self, device: Device, call: CallId) -> Bool {
-  @people.seat_of(device.person) is some(seat) and seat.call == call and seat.device == device
+  @people.seat_of(device.person) is some(seat)
+    and seat.call == call
+    and seat.device == device
+    and seat.away_until is none
 }
 
 // Whether all calls that this person has nothing to do with are as they were, and so is each
@@ -142,7 +156,7 @@ spec fn Switchboard.has_spared_others(self, earlier: Switchboard, device: Device
           and seat.peer is some(peer)
           and seat.device != device
           and peer != device {
-        @people.seat_of(person) == seat
+        @people.seat_of(person) == seat and @has_same_inbox(earlier, person)
       }
     }
 }
@@ -210,6 +224,152 @@ spec fn branch_in(attempts: Table<CallId, Attempt>, call: CallId, person: Name) 
   (try attempts.get(call)).tree.branches.get(person)
 }
 
+// ## Terms for connected calls
+
+// The person's seat, if its call is connected.
+spec fn Switchboard.end_of(self, person: Name) -> Seat? {
+  seat = try @people.seat_of(person)
+  if seat.peer is none { none } else { seat }
+}
+
+// The other seat of the person's connected call.
+spec fn Switchboard.end_facing(self, person: Name) -> Seat? {
+  @people.seat_of((try @people.seat_of(person)?.peer).person)
+}
+
+// What's sent when an end is told something.
+spec fn notices_to(end: Seat, event: Event) -> [Notice] {
+  if end.away_until is none { [Notice { to: end.device.id, event }] } else { [] }
+}
+
+spec fn message_notices(to: DeviceId, call: CallId, texts: [Message]) -> [Notice] {
+  texts.map(text => Notice { to, event: :message(call, text) })
+}
+
+// Whether the text has been added to the other end's messages, and sent to it unless it's away.
+// Nothing else has been sent, and no seat or other inbox has changed.
+spec fn Switchboard.has_said(self, earlier: Switchboard, speaker: Name, text: Message) -> Bool {
+  other = earlier.end_facing(speaker) else return false
+  listener = other.device.person
+  @ringer.notices == earlier.ringer.notices + notices_to(other, :message(other.call, text))
+    and @said_to(listener) == earlier.said_to(listener) + [text]
+    and @held_for(listener) == earlier.held_for(listener) + Int(other.away_until is not none)
+    and @people.has_same_seats(earlier.people)
+    and every person: Name { person == listener or @has_same_inbox(earlier, person) }
+}
+
+// Whether the end that faces this person is away, with no room for this text.
+spec fn Switchboard.is_peer_behind(self, speaker: Name, text: Message) -> Bool {
+  @end_facing(speaker) is some(other)
+    and other.away_until is not none
+    and @inboxes.get(other.device.person) is some(inbox)
+    and not inbox.can_hold(text)
+}
+
+// How many messages a TAKE passes over. With no count, that's all but those that are held.
+spec fn Switchboard.skipped(self, person: Name, count: Int?) -> Int {
+  count else (@said_to(person).size - @held_for(person))
+}
+
+spec fn Switchboard.take_refusal(
+  self,
+  device: Device,
+  call: CallId,
+  count: Int?,
+  is_throttled: Bool,
+) -> Refusal? {
+  if not @people.is_signed_in(device) or @end_of(device.person)?.call != call { return :gone }
+  if @is_in(device, call) { return :in_call }
+  if is_throttled { return :try_later }
+
+  first = count else return none
+  if not 0 <= first <= @said_to(device.person).size { return :bad_arguments }
+  if @inboxes.get(device.person) is some(inbox) and inbox.size_from(first) > 65_536 {
+    return :too_old
+  }
+
+  none
+}
+
+// Whether this device now has its person's end, and has been sent each message after those skipped,
+// once and in order. Nothing else has been sent but the news of that.
+spec fn Switchboard.has_taken(self, earlier: Switchboard, device: Device, count: Int?) -> Bool {
+  had = earlier.end_of(device.person) else return false
+  other = earlier.end_facing(device.person) else return false
+  call = had.call
+  mine = Seat { call, device, peer: other.device }
+  said = earlier.said_to(device.person)
+  first = earlier.skipped(device.person, count)
+  @people.seat_of(device.person) == mine
+    and @people.seat_of(other.device.person) == Seat { ..other, peer: device }
+    and @said_to(device.person) == said
+    and every person: Name { person == device.person or @has_same_inbox(earlier, person) }
+    and 0 <= first <= said.size
+    and @ringer.notices
+      == earlier.ringer.notices
+        + notices_to(had, :ended(call, :moved))
+        + notices_to(other, :resumed(call, device))
+        + notices_to(mine, :resumed(call, other.device))
+        + (if other.away_until is none { [] } else { notices_to(mine, :away(call)) })
+        + message_notices(device.id, call, said[first..])
+}
+
+// Whether the person's connected call is over, with both of its people free, and all that has been
+// sent is ENDED to the other end.
+spec fn Switchboard.has_ended(self, earlier: Switchboard, person: Name, cause: EndCause) -> Bool {
+  other = earlier.end_facing(person) else return false
+  @people.seat_of(person) is none
+    and @people.seat_of(other.device.person) is none
+    and @ringer.notices == earlier.ringer.notices + notices_to(other, :ended(other.call, cause))
+}
+
+// Whether this end is away for the grace time, and all that has been sent is AWAY to the other.
+// With no grace time, or in a shutdown, its call has to have ended instead.
+spec fn Switchboard.has_dropped(self, earlier: Switchboard, world: World, end: Seat) -> Bool {
+  person = end.device.person
+  if earlier.grace_time == 0s or world.is_stopping {
+    return @has_ended(earlier, person, :disconnected)
+  }
+
+  other = earlier.end_facing(person) else return false
+  @people.seat_of(person) == Seat { ..end, away_until: world.time + earlier.grace_time }
+    and @ringer.notices == earlier.ringer.notices + notices_to(other, :away(end.call))
+}
+
+// Whether each end of a call that's still connected has the same device and messages. One that was
+// away still is, until the same time.
+spec fn Switchboard.has_kept_ends(self, earlier: Switchboard) -> Bool {
+  every person: Name {
+    if earlier.end_of(person) is some(was) and @people.seat_of(person) is some(now) {
+      now.call == was.call
+        and now.device == was.device
+        and now.peer == was.peer
+        and (was.away_until is none or now.away_until == was.away_until)
+        and @has_same_inbox(earlier, person)
+    }
+  }
+}
+
+spec fn Switchboard.has_same_inbox(self, earlier: Switchboard, person: Name) -> Bool {
+  @said_to(person) == earlier.said_to(person) and @held_for(person) == earlier.held_for(person)
+}
+
+// Every message of the person's connected call that has been said to them.
+spec fn Switchboard.said_to(self, person: Name) -> [Message] { said_in(@inboxes, person) }
+
+// How many of those have been said since their end went away.
+spec fn Switchboard.held_for(self, person: Name) -> Int { held_in(@inboxes, person) }
+
+spec fn said_in(inboxes: Table<Name, Inbox>, person: Name) -> [Message] {
+  opaque
+  if inboxes.get(person) is some(inbox) { inbox.said } else { [] }
+}
+
+spec fn held_in(inboxes: Table<Name, Inbox>, person: Name) -> Int {
+  opaque
+  inboxes.get(person)?.held_count else 0
+}
+
 // ## Terms for what the parts of a change leave alone
 
 // Whether the call has reached this person, and hasn't already stopped any of their devices.
@@ -266,6 +426,7 @@ spec fn Switchboard.has_same_places(self, earlier: Switchboard) -> Bool {
 // are free, or ended.
 spec fn Switchboard.has_moved_on(self, earlier: Switchboard) -> Bool {
   @people.has_same_devices(earlier.people)
+    and @ringer.keeps_connections(earlier.ringer)
     and every call: CallId {
       @caller(call) is none or @origin(call) == earlier.origin(call)
     }

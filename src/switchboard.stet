@@ -55,11 +55,22 @@ pub fn Switchboard.new(
 pub fn Switchboard.visit_tables(edit self, edit visitor: Visitor) {
   proved require @is_sound()
   claim @is_sound()
+  claim every person: Name { @has_same_inbox(old self, person) }
 
   @people.visit_tables(edit visitor)
   @attempts.visit(edit visitor)
   @ringer.visit_tables(edit visitor)
   @inboxes.visit_with_rows(edit visitor, Inbox.visit_tables)
+  prove every person: Name {
+    if @inboxes.get(person) is some(inbox) {
+      (old @inboxes).get(person) is some(was)
+        and inbox.said == was.said
+        and inbox.held_count == was.held_count
+    } else {
+      (old @inboxes).get(person) is none
+    }
+  }
+
   @ring_deadlines.visit(edit visitor)
   @grace_deadlines.visit(edit visitor)
   @unsaved.visit_tables(edit visitor)
@@ -84,7 +95,7 @@ pub fn Switchboard.take_notices(edit self) -> List<Notice> {
 pub fn Switchboard.sign_in(edit self, world: World, person: Name, name: Name) -> Device
     fails Refusal {
   proved require @is_sound()
-  claim @is_sound()
+  claim @is_sound() and @has_kept_ends(old self)
   claim if world.is_stopping { @has_gone_no_further(old self) }
 
   devices = @people.devices(person)
@@ -111,7 +122,7 @@ pub fn Switchboard.sign_in(edit self, world: World, person: Name, name: Name) ->
   // This comes last, so that the calls that are ringing don't find the person offline.
   if replaced is some(earlier) {
     @sign_out(world, earlier)
-    @ringer.tell(earlier.id, :bye(:replaced))
+    @ringer.say_goodbye(earlier.id, :replaced)
   }
 
   device
@@ -121,18 +132,31 @@ pub fn Switchboard.sign_in(edit self, world: World, person: Name, name: Name) ->
 pub fn Switchboard.sign_out(edit self, world: World, device: Device) {
   proved require @is_sound()
   claim @is_sound() and @has_spared_others(old self, device)
-  claim not @people.is_signed_in(device)
+  claim not @people.is_signed_in(device) and @has_kept_ends(old self)
+  claim if (old self).end_of(device.person) is some(end) and (old self).is_in(device, end.call) {
+    @has_dropped(old self, world, end)
+  }
+
   claim if world.is_stopping { @has_gone_no_further(old self) }
 
   if not @people.has_device(device) { return }
 
   person = device.person
   if @people.seat(person) is some(seat) and seat.place(device) is :here { @drop_end(world, seat) }
-  prove @is_sound() and @people.seat_of(person)?.device != device
+  prove @is_sound() and every call: CallId { not @is_in(device, call) }
   @people.remove_device(device)
   is_offline = @people.devices(person).is_empty()
-  for call in @people.incoming(person) {
-    invariant @has_spared_others(old self, device)
+  incoming = @people.incoming(person)
+  prove (old self).end_of(person) is none or incoming.is_empty() by {
+    prove if incoming.first() is some(call) { (old @people).is_incoming(call, person) }
+  }
+
+  for call in incoming {
+    invariant @has_spared_others(old self, device) and @has_kept_ends(old self)
+    invariant if (old self).end_of(person) is some(end) and (old self).is_in(device, end.call) {
+      @has_dropped(old self, world, end)
+    }
+
     invariant if world.is_stopping { @has_gone_no_further(old self) }
     invariant @is_sound() and Int(device.id) <= @people.sign_in_count
     invariant every other: Device { not (@people.is_signed_in(other) and other.id == device.id) }
@@ -187,14 +211,29 @@ pub fn Switchboard.act(
   claim if action is :say(call, text) {
     if not (old self).is_in(device, call) {
       fails :gone
-    } else if (old @people).seat_of(device.person)?.peer is some(peer) {
-      succeeds
-        and @ringer.notices
-          == old @ringer.notices + [Notice { to: peer.id, event: :message(call, text) }]
-    } else {
+    } else if (old self).end_of(device.person) is none {
       fails :not_connected
+    } else if (old self).is_peer_behind(device.person, text) {
+      fails :peer_behind
+    } else {
+      succeeds and @has_said(old self, device.person, text)
     }
   }
+
+  // **No gap.** A TAKE gets every later message, or a refusal.
+  claim if action is :take_end(call, count) {
+    if (old self).take_refusal(device, call, count, is_throttled) is some(refusal) {
+      fails refusal
+    } else {
+      succeeds
+        and @has_taken(old self, device, count)
+        and (old self).end_facing(device.person) is some(other)
+        and result is :taken(said)
+        and said == @said_to(other.device.person).size
+    }
+  }
+
+  claim action is :say(_, _) | :take_end(_, _) or @has_kept_ends(old self)
 
   // A device wins only by answering a call that's ringing it, or by placing one that crosses it.
   claim before Switchboard.connect(_, _, call, winner) {
@@ -203,8 +242,14 @@ pub fn Switchboard.act(
         or action is :call(_) and Switchboard.crossed_call returned some(call))
   }
 
-  // No request can answer, end or change a call that its sender is outside of.
-  claim @has_spared_others(old self, device)
+  // No request can answer, end or change a call that its sender is outside of. A TAKE may change
+  // what the device that had the end could.
+  claim if action is :take_end(_, _) and (old self).end_of(device.person) is some(end) {
+    @has_spared_others(old self, end.device)
+  } else {
+    @has_spared_others(old self, device)
+  }
+
   claim if fails { identical(self, old self) }
   claim if world.is_stopping { @has_gone_no_further(old self) }
 
@@ -257,7 +302,7 @@ fn Switchboard.place(
   is_throttled: Bool,
 ) -> CallId fails Refusal {
   proved require @is_sound() and @people.is_signed_in(caller)
-  claim @is_sound() and @has_spared_others(old self, caller)
+  claim @is_sound() and @has_spared_others(old self, caller) and @has_kept_ends(old self)
   claim if world.is_stopping { @has_gone_no_further(old self) }
   claim if fails { identical(self, old self) }
   claim every call: CallId {
@@ -365,9 +410,14 @@ fn Switchboard.connect(edit self, world: World, call: CallId, winner: Device) {
     and @people.is_signed_in(winner)
     and @people.seat_of(winner.person) is none
   proved require @branch(call, winner.person) is not none
-  claim @is_sound() and @has_spared_others(old self, winner)
+  claim @is_sound() and @has_spared_others(old self, winner) and @has_kept_ends(old self)
   claim if world.is_stopping { @has_gone_no_further(old self) }
   claim (old self).caller(call) is some(caller) and @connects(call, caller, winner)
+
+  // No message of an earlier call can be taken in this one.
+  claim (old self).caller(call) is some(caller)
+    and @said_to(caller.person) == []
+    and @said_to(winner.person) == []
   claim every other: CallId {
     @caller(other) is none or (other != call and (old self).caller(other) is not none)
   }
@@ -379,6 +429,20 @@ fn Switchboard.connect(edit self, world: World, call: CallId, winner: Device) {
   @people.set_seat(winner.person, Seat { call, device: winner, peer: caller })
   @inboxes.put(caller.person, Inbox(call))
   @inboxes.put(winner.person, Inbox(call))
+  prove every person: Name {
+    if person == caller.person or person == winner.person {
+      @said_to(person) == [] and @held_for(person) == 0
+    } else {
+      @has_same_inbox(old self, person)
+    }
+  }
+
+  prove every person: Name {
+    if (old self).end_of(person) is some(end) {
+      @people.seat_of(person) == end and @has_same_inbox(old self, person)
+    }
+  }
+
   @become_busy(world, winner.person)
 }
 
@@ -404,6 +468,8 @@ fn Switchboard.become_busy(edit self, world: World, person: Name) {
 
 fn Switchboard.leave(edit self, seat: Seat, cause: EndCause) {
   proved require @is_sound() and @people.seat_of(seat.device.person) == seat
+  claim @has_kept_ends(old self)
+  claim seat.peer is none or @has_ended(old self, seat.device.person, cause)
   claim @is_sound() and @people.has_same_devices(old @people) and @has_gone_no_further(old self)
   claim @people.seat_of(seat.device.person) is none and @has_spared_others(old self, seat.device)
   claim every call: CallId, person: Name {
@@ -567,7 +633,10 @@ fn Switchboard.finish(edit self, call: CallId, outcome: Outcome) {
   }
 
   claim if outcome is :answered(winner) and (old self).caller(call) is some(caller) {
-    @ringer.has_connected(call, caller, winner) and @ringer.has_connected(call, winner, caller)
+    @ringer.has_connected(call, caller, winner)
+      and @ringer.has_connected(call, winner, caller)
+      and @ringer.has_met(call, caller.id, winner)
+      and @ringer.has_met(call, winner.id, caller)
   }
 
   caller = @attempts.at(call).caller
@@ -620,8 +689,17 @@ pub fn Switchboard.take_due(edit self, now: MonotonicTime) -> Deadline? {
 
 pub fn Switchboard.expire(edit self, world: World, deadline: Deadline) {
   proved require @is_sound()
-  claim @is_sound()
+  claim @is_sound() and @has_kept_ends(old self)
   claim if world.is_stopping { @has_gone_no_further(old self) }
+
+  // A drop's deadline ends the call if that end's time is up, and otherwise changes nothing.
+  claim if deadline.away is some(person) {
+    if (old self).end_of(person)?.away_until is some(until) and until <= deadline.time {
+      @has_ended(old self, person, :disconnected)
+    } else {
+      identical(self, old self)
+    }
+  }
 
   Deadline { time, call, away } = deadline
   if away is some(person) { return @end_if_overdue(person, time) }
