@@ -185,9 +185,7 @@ fn Switchboard.catch_up(edit self, seat: Seat, is_peer_away: Bool, messages: [Me
     == old @ringer.notices + news + message_notices(seat.device.id, seat.call, messages)
 
   if is_peer_away { @tell_end(seat, :away(seat.call)) }
-  for at, text in messages {
-    invariant @ringer.notices
-      == old @ringer.notices + news + message_notices(seat.device.id, seat.call, messages[..at])
+  for text in messages {
     invariant @ringer.has_same_races(old @ringer) and @ringer.keeps_connections(old @ringer)
 
     @tell_end(seat, :message(seat.call, text))

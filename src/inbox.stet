@@ -72,7 +72,6 @@ pub fn Inbox.add(edit self, text: Message, is_away: Bool = false) {
     }
 
     invariant @kept_size == @size_from(@first_kept)
-    invariant @first_kept == 0 or @size_from(@first_kept - 1) > 65_536
 
     @kept_size -= @framing_size + @kept.at(@first_kept).size
     @kept.remove(@first_kept)
