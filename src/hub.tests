@@ -14,3 +14,43 @@ test "a device that falls too far behind is told goodbye, and nothing after that
   expect hub.outboxes.at(device.id)
     == Outbox { device, text: "{full}BYE too_slow\n", is_last: true }
 }
+
+fn Hub.join(edit self, world: World, person: Name, name: Name) -> Device {
+  device = @board.sign_in(world, person, name)
+  @outboxes.put(device.id, Outbox { device })
+  device
+}
+
+// Empties a device's outbox, and returns what was in it.
+fn Hub.read(edit self, device: Device) -> Text {
+  replace(edit @outboxes.at_to_edit(device.id).text, "")
+}
+
+test "a device that falls too far behind as it takes a call gets no gap, and its end goes away" {
+  world = World { time: Clock.monotonic(), date: Clock.now(), saved: Frozen.of(State()) }
+  var hub = Hub { board: Switchboard(["ann", "bob"], 30s, world.saved, 10s) }, tx = Tx.for_test()
+  ann = hub.join(world, "ann", "phone")
+  phone = hub.join(world, "bob", "phone")
+  call = names.CallId(1)
+  _ = hub.board.act(world, ann, :call(:person("bob")))
+  _ = hub.board.act(world, phone, :answer(call))
+  _ = hub.board.act(world, ann, :say(call, "a"))
+  _ = hub.board.act(world, ann, :say(call, "too long for the room that's left"))
+  _ = hub.board.act(world, ann, :say(call, "c"))
+  _ = hub.board.take_notices()
+
+  // The laptop's outbox has room for the first message and the third.
+  laptop = hub.join(world, "bob", "laptop")
+  backlog = "x".repeat(max_outbox_size - 50)
+  hub.post(edit tx, world, laptop.id, backlog)
+  _ = hub.board.act(world, laptop, :take_end(call, 0))
+  hub.post_notices(edit tx, world)
+  expect hub.read(laptop) == "{backlog}RESUMED 1 ann phone\nMESSAGE 1 a\nBYE too_slow\n"
+  expect hub.read(ann) == "RESUMED 1 bob laptop\nAWAY 1\n"
+  expect hub.read(phone) == "ENDED 1 moved\n"
+
+  _ = hub.board.act(world, phone, :take_end(call, 1))
+  hub.post_notices(edit tx, world)
+  expect hub.read(phone)
+    == "RESUMED 1 ann phone\nMESSAGE 1 too long for the room that's left\nMESSAGE 1 c\n"
+}
