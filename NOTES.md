@@ -1,7 +1,8 @@
 # Notes
 
 ## Open questions
-- Which refused TAKEs count toward the 120 a minute? For now it's as for CALL: every well-formed one does, except one that comes when none are left. If those counted too, an app that kept retrying would never get its call back.
+- Should a call ring a device again when its person comes free? Say that it rang Bob, he answered another call and got `STOP busy`, and now he hangs up. It counts him as busy, so it should come back to him, but rule 3 says that no call rings a device twice. For now rule 3 wins, device by device: only those that he has signed in since then ring, and with none he still counts as busy.
+- Should there be a limit on how often a call comes back to one person? For now there's none. So two people who take turns to be busy, and sign in a new device each time, can keep a call ringing for as long as they keep that up and its caller waits.
 
 ## Rules that must always hold
 1. At most one device wins a call.
@@ -17,6 +18,8 @@
 11. My end of a call is on one device at most, always mine, and only it can speak, hear or hang up for me.
 12. When I take a call with a count, I get every later message once and in order, or a refusal. There's never a gap.
 13. A dropped call is taken back or ends in time, and leaves nobody busy.
+14. I'm never rung while I'm placing a call or am in one, even if my end is away.
+15. Someone's coming free never stops or shortens anyone else's ringing.
 
 ## Other rules
 - The people are the names in the operator's file of tokens. Any of them may call any other, or put them in a group or a rule.
@@ -25,12 +28,15 @@
 - The most useful reason is the one that says the most about the people called: declined, then busy, no answer, offline, and last that the name led to nobody.
 - A call is missed by everyone that it reached and who didn't decline it, but only if nobody answered.
 - A crash may lose a missed call that was still ringing or hadn't yet been saved, so that no call has to wait for the disk. One that has been listed is never lost, and a shutdown saves them all if the disk works.
-- A call tries each person once, as they are when it reaches them. It doesn't come back to someone who was busy or offline, and a rule or a group that leads back to the caller is passed over.
-- Each person rings for the whole ring time, counted from when the call reaches them. They stop ringing before their rule passes it on.
+- A call tries each person once, as they are when it reaches them. It comes back only to someone who was busy, as below, and a rule or a group that leads back to the caller is passed over.
+- When a connected call ends, by a hang-up, a drop or its grace time running out, both of its people *come free*. Each call that's still ringing and counts one of them as busy then rings them, after the reply or the ENDED, oldest call first, until 100 are ringing them. What comes of that replaces `busy`, and their rule for it is followed. Anyone whom their `busy` rule brought in goes on ringing, and an `always` rule that they've set since isn't read.
+- Nothing else brings a call back: not a move, going away, signing in, the end of a call that was never answered, or there being room again among the 100. So someone who isn't rung as they come free still counts as busy. A device that's being signed out isn't rung, but one that replaces it is. No call waits for anyone to come free, and none comes back during a shutdown.
+- A device that a call has stopped stays out of it, even if the call comes back to its person's other devices. It can't answer or decline, and hears no more of that call, but it can still join by calling the caller.
+- Each person rings for the whole ring time, counted from when the call reaches them or comes back to them. They stop ringing before their rule passes it on.
 - A group or a rule is read when the call comes to it, so an edit affects only what the call hasn't yet followed.
 - A device that signs in while its person is being rung starts to ring. One that reconnects counts as a new device, so it rings again on its new connection, but it gets back a connected call only by TAKE, and never one that it had placed and that was still ringing.
 - When several calls ring or stop a device at once, as when it signs in or its person becomes busy, it hears of them in the order that they began to ring that person.
-- When a person's last device disconnects or falls too far behind while ringing, they count as offline at once.
+- When the last of a person's devices that a call is ringing disconnects or falls too far behind, they count as offline to that call at once.
 - Answering a call, or placing one that rings, makes a person busy to the other calls that are ringing them.
 - "The same moment" is any time while the first call is still ringing. Two calls cross if each has reached the other's caller, even through groups or rules, and even if that person wasn't rung. That's looked at when the second is placed. If it crosses several, it joins the one whose caller is nearest to the name that was dialed, and of those the one that's named first.
 - A call's *dialed names* are its target and all that it leads to through groups alone, each once, only if it exists, and never the caller. With more than 250 of them it's too wide, and is refused, unless one of its nearest 250 names, counting those that rules lead to, is the caller of a call that it crosses.
@@ -40,6 +46,7 @@
 - TAKE works whatever the grace time is. It isn't answering: nothing rings or stops, and nobody misses a call. A device that has lost the end may take it back.
 - The latest messages to each end are kept until the call ends, even if they've been sent: as many as fit in 64 KiB of MESSAGE lines, with their LFs. Those said since an end went away are never dropped to make room, so a SAY that would take them past 64 KiB gets `peer_behind`.
 - A refused TAKE changes nothing, and nobody else hears of it. A well-formed one gets the first that applies of `gone`, `in_call`, `try_later`, `bad_arguments` for too high a count, and `too_old`. A person's 120 TAKEs a minute are apart from their CALLs.
+- Every well-formed TAKE counts toward the 120 a minute, even one that's refused, except one that comes when none are left.
 - Every CALL counts toward the 120 a minute, even one that's refused for another reason. One that crosses another call joins it even if none are left.
 - A target has to exist when it's put in a group or a rule. If it's later removed, it leads to nobody, and isn't one of a call's 250 names. Removing a group or a rule that isn't there is OK.
 - The tokens are read at startup. Someone who no longer has one is passed over, along with their rules, but their groups still work. What's saved belongs to the name, so don't give a name to a second person.
