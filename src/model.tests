@@ -155,6 +155,13 @@ fn Model.calls_ringing(self, person: Str) -> List<Call> {
   @rings.filter(ring => ring.is_on and ring.person == person).map(ring => @calls[ring.call - 1])
 }
 
+// Returns the calls that are still ringing and count this person as busy, oldest first.
+pub fn Model.calls_finding_busy(self, person: Str) -> List<Int> {
+  @calls
+    .filter(call => call.is_live and call.callee is none and call.outcomes.get(person) == "busy")
+    .map(call => call.id)
+}
+
 fn Model.stop_all(edit self, id: Int, why: Str, except: Phone?) {
   for phone in @rings_of(id).flat_map(ring => @phones_of(ring.person)) {
     if except != phone { @tell(phone, "STOP {id} {why}") }

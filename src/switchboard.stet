@@ -3,6 +3,7 @@
 part ends, soundness
 
 import shared_state { Queue, Table, Visitor }
+import ./busy { BusyIndex }
 import ./inbox { Inbox }
 import ./missed { Backlog, MissedCall, MissedNumber }
 import ./names { CallId, Device, DeviceId, Name, Target }
@@ -34,6 +35,7 @@ pub type Switchboard {
   grace_time: Duration,
   people: Roster,
   attempts: Table<CallId, Attempt> = Table(),
+  busy: BusyIndex = BusyIndex(),
   ringer: Ringer = Ringer(),
   inboxes: Table<Name, Inbox> = Table(),       // of those who are in a connected call
   ring_deadlines: Queue<Deadline> = Queue(),   // in order, since everyone rings for the same time
@@ -59,6 +61,7 @@ pub fn Switchboard.visit_tables(edit self, edit visitor: Visitor) {
 
   @people.visit_tables(edit visitor)
   @attempts.visit(edit visitor)
+  @busy.visit_tables(edit visitor)
   @ringer.visit_tables(edit visitor)
   @inboxes.visit_with_rows(edit visitor, Inbox.visit_tables)
   prove every person: Name {
@@ -363,6 +366,7 @@ fn Switchboard.place(
   if world.is_stopping { fail Refusal.down }
 
   call = @ringer.open_call()
+  @busy.add(call, tree.busy())
   spec branches = tree.branches
   @attempts.put(call, Attempt { caller, dialed, placed_at: world.date, tree })
   prove @has_changed_only(old self, call) and @origin(call) == (caller, dialed)
@@ -565,6 +569,7 @@ fn Switchboard.stop_person(edit self, call: CallId, person: Name, reason: Reason
       == if name == person { :ended(reason) } else { (old self).branch(call, name) }
   }
 
+  if reason is :busy { @busy.add(call, [person]) }
   @people.remove_incoming(call, person)
   @stop_devices(call, @people.devices(person), reason)
 }
@@ -582,6 +587,7 @@ fn Switchboard.pass_on(edit self, world: World, call: CallId, next: Target) {
   until = world.time + @ring_time
   edit tree = @attempts.at_to_edit(call).tree
   to_ring = tree.grow(next, world.saved, other => @people.branch(other, until))
+  @busy.add(call, tree.busy())
   prove @has_changed_only(old self, call) and @origin(call) == (old self).origin(call)
   prove every name: Name {
     if (old self).branch(call, name) is some(branch) {
@@ -660,6 +666,7 @@ fn Switchboard.finish(edit self, call: CallId, outcome: Outcome) {
 
   if outcome is not :answered(_) { @record_missed(call) }
   @people.set_seat(caller.person, none)
+  @busy.remove(call, @attempts.at(call).tree.busy())
   @attempts.remove(call)
   prove @has_changed_only(old self, call) and @caller(call) is none
 }

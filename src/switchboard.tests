@@ -315,6 +315,11 @@ fn Trial.compare(edit self) {
   listed = entries.map(entry => "{entry.person} {entry.call.caller} {entry.call.dialed.word()}")
   expect listed.sorted() == replace(edit @model.missed, []).sorted()
   @board.unsaved.forget_through(Int.max_value())
+
+  for person in people {
+    found = @board.busy.calls(name(person)).map(call => Int(call))
+    expect found.sorted() == @model.calls_finding_busy(person)
+  }
 }
 
 fn Trial.run(edit self, step_count: Int) {
@@ -364,7 +369,7 @@ test "the switchboard agrees with a plain model, and leaves nothing ringing" (se
 
   check_ringing(trial.history)
   expect trial.board.attempts.is_empty() and trial.board.ringer.races.is_empty()
-  expect trial.board.next_deadline() is none
+  expect trial.board.next_deadline() is none and trial.board.busy.is_empty()
   expect trial.board.inboxes.keys().all(person => trial.board.people.seat(person) is not none)
 }
 

@@ -361,6 +361,10 @@ pub fn Tree.ringing(self) -> List<Name> {
   @branches.filter_map((person, branch) => if branch is :ringing(_) { person } else { none })
 }
 
+pub fn Tree.busy(self) -> List<Name> {
+  @branches.filter_map((person, branch) => if branch is :ended(:busy) { person } else { none })
+}
+
 // Returns the people who have rung for as long as they may.
 pub fn Tree.overdue(self, now: MonotonicTime) -> List<Name> {
   @branches.filter_map((person, branch) => {
