@@ -93,11 +93,14 @@ fn Switchboard.drop_end(edit self, world: World, seat: Seat) {
 }
 
 // Does nothing if the end has been taken since, even if it has then dropped again.
-fn Switchboard.end_if_overdue(edit self, person: Name, now: MonotonicTime) {
+fn Switchboard.end_if_overdue(edit self, world: World, person: Name, now: MonotonicTime) {
   proved require @is_sound()
 
   seat = @people.seat(person) else return
-  if seat.away_until is some(until) and until <= now { @end_call(seat, :disconnected) }
+  if seat.away_until is some(until) and until <= now {
+    @end_call(seat, :disconnected)
+    @come_free(world, seat)
+  }
 }
 
 fn Switchboard.current(self, device: Device) -> Reply fails Refusal {

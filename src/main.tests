@@ -1260,6 +1260,170 @@ test "calling back joins a call that was cut short" {
   })
 }
 
+// ## Coming free
+
+const bobs_devices: List<Text> = ["bob/phone", "bob/laptop"]
+
+// Dan and Bob's phone are connected in call 1, `ann/desk` is Bob and Cat, and a ring is 10 seconds.
+fn with_desk(scenario: fn(), flags: [Str] = []) {
+  with_flags(["--ring-seconds", "10"] + flags, () => {
+    sign_in_phones("ann bob cat dan eve")
+    expect send("ann/phone", "GROUP desk bob cat") == "OK"
+      and send("dan/phone", "CALL bob") == "OK 1"
+    expect send("bob/phone", "ANSWER 1") == "RING 1 dan bob | OK | CONNECTED 1 dan phone"
+    expect heard("dan/phone") == "CONNECTED 1 bob phone"
+    sign_in(["bob/laptop"])
+    scenario()
+  })
+}
+
+// Ann places call 2, which finds Bob busy. Returns when that was.
+fn call_desk() -> Int {
+  start = checkpoint().at
+  expect send("ann/phone", "CALL ann/desk") == "OK 2"
+    and heard("cat/phone") == "RING 2 ann ann/desk"
+  start
+}
+
+fn all_hear(devices: [Text], lines: Str) {
+  for device in devices { expect (device, heard(device)) == (device, lines) }
+}
+
+test "someone who hangs up is rung by a call that found them busy, and can answer it" {
+  with_desk(() => {
+    _ = call_desk()
+    all_hear(bobs_devices, "")
+    expect send("bob/phone", "HANGUP 1") == "OK | RING 2 ann ann/desk"
+    expect heard("dan/phone") == "ENDED 1 hung_up"
+    expect send("bob/laptop", "ANSWER 2") == "RING 2 ann ann/desk | OK | CONNECTED 2 ann phone"
+    expect heard("ann/phone") == "CONNECTED 2 bob laptop"
+    all_hear(["bob/phone", "cat/phone"], "STOP 2 answered_elsewhere")
+    for person in ["ann", "bob", "cat", "dan", "eve"] { expect missed("{person}/phone") == "OK 0" }
+  })
+}
+
+test "someone who comes free rings for a whole ring time, and no longer counts as busy" {
+  with_desk(() => {
+    start = call_desk()
+    wait_until(start, 6_000)
+    expect send("dan/phone", "HANGUP 1") == "OK"
+    expect heard("bob/phone") == "ENDED 1 hung_up | RING 2 ann ann/desk"
+    expect heard("bob/laptop") == "RING 2 ann ann/desk"
+    wait_until(start, 9_700)
+    expect heard("cat/phone") == ""
+    wait_until(start, 10_000)
+    expect heard("cat/phone") == "STOP 2 no_answer"
+    wait_until(start, 15_300)
+    all_hear(bobs_devices + ["ann/phone"], "")
+    wait_until(start, 16_000)
+    expect heard("ann/phone") == "FAILED 2 no_answer"
+    all_hear(bobs_devices, "STOP 2 no_answer")
+    expect missed("bob/phone") == "OK 1 | MISSED 1 ann ann/desk"
+    expect missed("cat/phone") == "OK 1 | MISSED 2 ann ann/desk"
+  })
+}
+
+test "a stand-in goes on ringing for someone who comes free, whose next rule is followed too" {
+  with_desk(() => {
+    expect send("bob/phone", "FORWARD busy eve\nFORWARD declined dan") == "OK | OK"
+    _ = call_desk()
+    expect heard("eve/phone") == "RING 2 ann ann/desk"
+    expect send("bob/phone", "HANGUP 1") == "OK | RING 2 ann ann/desk"
+    expect heard("bob/laptop") == "RING 2 ann ann/desk" and heard("eve/phone") == ""
+    expect send("bob/phone", "DECLINE 2") == "OK | STOP 2 declined"
+    expect heard("bob/laptop") == "STOP 2 declined"
+    expect heard("dan/phone") == "ENDED 1 hung_up | RING 2 ann ann/desk"
+    expect send("ann/phone", "HANGUP 2") == "OK"
+    all_hear(["cat/phone", "dan/phone", "eve/phone"], "STOP 2 canceled")
+    for (person, number) in [("cat", 1), ("eve", 2), ("dan", 3)] {
+      expect missed("{person}/phone") == "OK 1 | MISSED {number} ann ann/desk"
+    }
+
+    expect missed("bob/phone") == "OK 0"
+  })
+}
+
+test "both ends come free, and the oldest call rings first" {
+  with_desk(() => {
+    _ = call_desk()
+    expect send("eve/phone", "GROUP all dan bob cat\nCALL eve/all") == "OK | OK 3"
+    expect heard("cat/phone") == "RING 3 eve eve/all"
+    expect send("bob/phone", "HANGUP 1") == "OK | RING 2 ann ann/desk | RING 3 eve eve/all"
+    expect heard("bob/laptop") == "RING 2 ann ann/desk | RING 3 eve eve/all"
+    expect heard("dan/phone") == "ENDED 1 hung_up | RING 3 eve eve/all"
+    expect send("dan/phone", "ANSWER 3") == "OK | CONNECTED 3 eve phone"
+    all_hear(bobs_devices + ["cat/phone"], "STOP 3 answered_elsewhere")
+    expect send("bob/phone", "ANSWER 2") == "OK | CONNECTED 2 ann phone"
+  })
+}
+
+test "someone whose call drops is rung on their other devices" {
+  with_desk(() => {
+    _ = call_desk()
+    close("bob/phone")
+    expect heard("dan/phone") == "ENDED 1 disconnected"
+    expect heard("bob/laptop") == "RING 2 ann ann/desk"
+  })
+}
+
+test "someone who comes free with no device isn't rung, and still counts as busy" {
+  with_desk(() => {
+    close("bob/laptop")
+    start = call_desk()
+    close("bob/phone")
+    expect heard("dan/phone") == "ENDED 1 disconnected"
+    wait_until(start, 2_000)
+    sign_in(["bob/laptop"])
+    wait_until(start, 9_700)
+    expect heard("ann/phone") == ""
+    wait_until(start, 10_000)
+    expect heard("ann/phone") == "FAILED 2 busy" and heard("bob/laptop") == ""
+  })
+}
+
+test "moving and being away aren't coming free, but the grace time running out is" {
+  with_desk(flags: ["--grace-seconds", "3"], scenario: () => {
+    start = call_desk()
+    expect send("bob/laptop", "TAKE 1") == "OK 0 | RESUMED 1 dan phone"
+    expect heard("bob/phone") == "ENDED 1 moved"
+    wait_until(start, 1_000)
+    close("bob/laptop")
+    expect heard("dan/phone") == "RESUMED 1 bob laptop | AWAY 1"
+    wait_until(start, 3_700)
+    expect heard("bob/phone") == ""
+    wait_until(start, 4_000)
+    expect heard("bob/phone") == "RING 2 ann ann/desk"
+    expect heard("dan/phone") == "ENDED 1 disconnected"
+  })
+}
+
+test "a call doesn't wait for anyone to come free" {
+  with_desk(() => {
+    _ = call_desk()
+    expect send("eve/phone", "CALL bob") == "OK 3 | FAILED 3 busy"
+    expect send("cat/phone", "DECLINE 2") == "OK | STOP 2 declined"
+    expect heard("ann/phone") == "FAILED 2 declined"
+    expect send("bob/phone", "HANGUP 1") == "OK" and heard("bob/laptop") == ""
+    expect missed("bob/phone") == "OK 2 | MISSED 2 ann ann/desk | MISSED 1 eve bob"
+  })
+}
+
+test "a shutdown brings no call back, whichever device is closed first" {
+  // The first is closed at once, and the others as they finish their lines.
+  first = each("ann", "bob", "cat", "dan")
+  bobs = each("PING", "HANGUP 1")
+  with_desk(() => {
+    _ = call_desk()
+    _ = write_bytes("bob/laptop", "PI", 10ms)
+    lines = [("bob", bobs), ("dan", "PING"), ("cat", "PING"), ("ann", "PING")]
+    told =
+      stop_during(lines.map(((person, line)) => (person, if person == first { "" } else { line })))
+    expect not told["bob"].contains("RING") and heard("bob/laptop") == "BYE shutdown"
+    expect missed_after_restart(["bob", "cat"])
+      == ["OK 1 | MISSED 1 ann ann/desk", "OK 1 | MISSED 2 ann ann/desk"]
+  })
+}
+
 // ## Privacy
 
 test "an outsider gets the same replies whether or not others have calls, rules or missed calls" {

@@ -12,6 +12,7 @@ data Call {
   is_live: Bool = true,
   seen: Set<Text> = Set(),  // the people and groups that it has reached, nearest first
   outcomes: Map<Text, Text> = Map(),
+  stopped: Set<Int> = Set(),  // the devices that it has rung and then given up on
   away: Map<Text, Absence> = Map(),
 }
 
@@ -31,7 +32,8 @@ pub type Model {
   pub grace_seconds: Int = 0,
   phones: List<Phone> = [],
   calls: List<Call> = [],
-  rings: List<Ring> = [],  // oldest first
+  rings: List<Ring> = [],         // oldest first
+  drops: List<(Int, Text)> = [],  // each is a call and a person, oldest first
   second: Int = 0,
   said: List<Said> = [],  // every message of every call
 }
@@ -40,6 +42,11 @@ pub fn Model.new() -> Model { Model {} }
 
 fn Model.phones_of(self, person: Str) -> List<Phone> {
   @phones.filter(phone => phone.person == person)
+}
+
+// No call rings a device twice, so one that it has stopped has no more to do with it.
+fn Model.phones_for(self, id: Int, person: Str) -> List<Phone> {
+  @phones_of(person).filter(phone => not @calls[id - 1].stopped.has(phone.id))
 }
 
 fn Model.tell(edit self, phone: Phone, line: Str) { @told.push((phone.id, line)) }
@@ -114,7 +121,7 @@ fn Model.go_on(edit self, call: Call, to_ring: [Text]) {
     @rings.push(Ring { call: call.id, person, until_second: @second + 30 })
   }
 
-  for phone in to_ring.flat_map(person => @phones_of(person)) {
+  for phone in to_ring.flat_map(person => @phones_for(call.id, person)) {
     @tell(phone, "RING {call.id} {call.caller.person} {call.dialed}")
   }
 
@@ -135,7 +142,10 @@ fn Model.miss(edit self, call: Call) {
 }
 
 fn Model.give_up(edit self, id: Int, person: Str, why: Str) {
-  for phone in @phones_of(person) { @tell(phone, "STOP {id} {why}") }
+  for phone in @phones_for(id, person) {
+    @tell(phone, "STOP {id} {why}")
+    @calls[id - 1].stopped.add(phone.id)
+  }
 
   for edit ring in @rings {
     if (ring.call, ring.person) == (id, person) { ring.is_on = false }
@@ -155,6 +165,10 @@ fn Model.calls_ringing(self, person: Str) -> List<Call> {
   @rings.filter(ring => ring.is_on and ring.person == person).map(ring => @calls[ring.call - 1])
 }
 
+fn Model.calls_ringing_phone(self, phone: Phone) -> List<Call> {
+  @calls_ringing(phone.person).filter(call => not call.stopped.has(phone.id))
+}
+
 // Returns the calls that are still ringing and count this person as busy, oldest first.
 pub fn Model.calls_finding_busy(self, person: Str) -> List<Int> {
   @calls
@@ -163,7 +177,7 @@ pub fn Model.calls_finding_busy(self, person: Str) -> List<Int> {
 }
 
 fn Model.stop_all(edit self, id: Int, why: Str, except: Phone?) {
-  for phone in @rings_of(id).flat_map(ring => @phones_of(ring.person)) {
+  for phone in @rings_of(id).flat_map(ring => @phones_for(id, ring.person)) {
     if except != phone { @tell(phone, "STOP {id} {why}") }
   }
 
@@ -201,6 +215,8 @@ fn Model.drop(edit self, call: Call, phone: Phone) {
       count,
     }
 
+    @drops.retain(drop => drop != (call.id, phone.person))
+    @drops.push((call.id, phone.person))
     @tell_unless_away(call, other, "AWAY {call.id}")
   } else {
     @leave(call, phone, "disconnected")
@@ -211,9 +227,25 @@ fn Model.leave(edit self, call: Call, phone: Phone, why: Str) {
   if call.other_end(phone) is some(other) {
     @calls[call.id - 1].is_live = false
     @tell_unless_away(call, other, "ENDED {call.id} {why}")
+    if not @is_stopping { @come_free([phone.person, other.person]) }
   } else {
     @stop_all(call.id, "canceled", none)
     @miss(call)
+  }
+}
+
+fn Model.come_free(edit self, people: [Text]) {
+  for id in 1..=@calls.size {
+    to_ring = people.filter(person => {
+      @calls_finding_busy(person).has(id) and not @phones_for(id, person).is_empty()
+    })
+
+    if to_ring.is_empty() { continue }
+
+    var call = copy @calls[id - 1]
+    for person in to_ring { call.outcomes.swap_remove(person) }
+
+    @go_on(call, to_ring)
   }
 }
 
@@ -234,23 +266,28 @@ pub fn Model.sign_in(edit self, phone: Phone) {
 
 pub fn Model.sign_out(edit self, phone: Phone) {
   @phones.retain(other => other != phone)
+  ringing = @calls_ringing_phone(phone)
   if @call_of(phone) is some(call) { @drop(call, phone) }
-  for call in @calls_ringing(phone.person) {
+  for call in ringing {
     @tell(phone, "STOP {call.id} offline")
-    if @phones_of(phone.person).is_empty() { @give_up(call.id, phone.person, "offline") }
+    if @phones_for(call.id, phone.person).is_empty() { @give_up(call.id, phone.person, "offline") }
   }
 }
 
 pub fn Model.wait(edit self, seconds: Int) {
   @second += seconds
-  for call in @calls.filter(call => call.is_live) {
-    overdue = call.away.keys().filter(person => call.away[person].until_second <= @second)
-    if overdue.first() is some(person) { @leave(call, call.end_of(person), "disconnected") }
+  for (id, person) in copy @drops {
+    call = @calls[id - 1]
+    if call.is_live and call.away.get(person) is some(absence) and absence.until_second <= @second {
+      @leave(call, call.end_of(person), "disconnected")
+    }
   }
 
-  // Calls time out in the order that they began to ring, each for all whom it began to ring then.
+  // Calls time out in the order that they began to ring, each for all whom it began to ring then,
+  // nearest first.
   for due in @rings.filter(ring => ring.until_second <= @second) {
-    for ring in @rings_of(due.call) {
+    seen = @calls[due.call - 1].seen
+    for ring in @rings_of(due.call).sorted_by(ring => seen.position(ring.person) else 0) {
       if ring.until_second == due.until_second { @give_up(ring.call, ring.person, "no_answer") }
     }
   }
@@ -290,13 +327,13 @@ pub fn Model.call(edit self, phone: Phone, dialed: Str) -> Text {
 }
 
 pub fn Model.answer(edit self, phone: Phone, id: Int) -> Text {
-  if not @calls_ringing(phone.person).any(call => call.id == id) { return "ERR gone" }
+  if not @calls_ringing_phone(phone).any(call => call.id == id) { return "ERR gone" }
   @connect(id, phone)
   "OK"
 }
 
 pub fn Model.decline(edit self, phone: Phone, id: Int) -> Text {
-  if not @calls_ringing(phone.person).any(call => call.id == id) { return "ERR gone" }
+  if not @calls_ringing_phone(phone).any(call => call.id == id) { return "ERR gone" }
   @give_up(id, phone.person, "declined")
   "OK"
 }

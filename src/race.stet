@@ -72,6 +72,13 @@ pub fn Race.is_ringing(self, device: DeviceId) -> Bool {
   @legs.get(device) == :ringing
 }
 
+pub fn Race.has_rung(self, device: DeviceId) -> Bool {
+  claim never panics
+  claim result == (rings(@sent, device) > 0)
+
+  @legs.has(device)
+}
+
 pub fn Race.ring(edit self, device: DeviceId) -> List<Signal> {
   claim never panics except [Table.put]
   claim @sent == old @sent + result and @is_over == old @is_over

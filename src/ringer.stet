@@ -102,6 +102,12 @@ pub fn Ringer.is_ringing(self, call: CallId, device: DeviceId) -> Bool {
   @races.get(call) is some(open) and open.is_ringing(device)
 }
 
+pub fn Ringer.has_rung(self, call: CallId, device: DeviceId) -> Bool {
+  claim result == (@leg(call, device) is not :unrung)
+
+  @races.get(call) is some(open) and open.has_rung(device)
+}
+
 // Starts a race, under a number that no call has had.
 pub fn Ringer.open_call(edit self) -> CallId {
   claim Int(result) == old @call_count + 1 and not (old self).is_open(result)

@@ -6,7 +6,7 @@ pub const settings: List<Text> = ["--listen", "127.0.0.1:8090", "--tokens", "tok
 
 pub fn token_of(person: Str) -> Text { "the-secret-token-of-{person}" }
 
-pub fn tokens_file(people: [Str] = ["ann", "bob", "cat", "dan"]) -> Text {
+pub fn tokens_file(people: [Str] = ["ann", "bob", "cat", "dan", "eve"]) -> Text {
   people.map(person => "{person} 0 {token_of(person)}\n").join("")
 }
 

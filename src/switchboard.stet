@@ -1,6 +1,6 @@
 // Who is signed in, and the calls between them. Nothing here waits or uses a port: each method
 // changes the switchboard, and leaves notices of what the devices have to be told.
-part ends, soundness
+part ends, freed, soundness
 
 import shared_state { Queue, Table, Visitor }
 import ./busy { BusyIndex }
@@ -145,10 +145,11 @@ pub fn Switchboard.sign_out(edit self, world: World, device: Device) {
   if not @people.has_device(device) { return }
 
   person = device.person
-  if @people.seat(person) is some(seat) and seat.place(device) is :here { @drop_end(world, seat) }
+  had = @people.seat(person)
+  if had is some(seat) and seat.place(device) is :here { @drop_end(world, seat) }
   prove @is_sound() and every call: CallId { not @is_in(device, call) }
   @people.remove_device(device)
-  is_offline = @people.devices(person).is_empty()
+  others = @people.devices(person)
   incoming = @people.incoming(person)
   prove (old self).end_of(person) is none or incoming.is_empty() by {
     prove if incoming.first() is some(call) { (old @people).is_incoming(call, person) }
@@ -165,8 +166,12 @@ pub fn Switchboard.sign_out(edit self, world: World, device: Device) {
     invariant every other: Device { not (@people.is_signed_in(other) and other.id == device.id) }
 
     @ringer.stop(call, device.id, :offline)
+    is_offline = not others.any(other => @ringer.is_ringing(call, other.id))
     if is_offline { @give_up_on(world, call, person, :offline) }
   }
+
+  // This comes last, so that the device isn't rung as it goes.
+  if had is some(seat) and @people.seat(person) is none { @come_free(world, seat) }
 }
 
 // ## Requests
@@ -268,7 +273,11 @@ pub fn Switchboard.act(
       @check_rings(call, device)
       @give_up_on(world, call, device.person, :declined)
     }
-    :hang_up(call) => @leave(@seat_of(call, device), :hung_up)
+    :hang_up(call) => {
+      seat = @seat_of(call, device)
+      @leave(seat, :hung_up)
+      @come_free(world, seat)
+    }
     :say(call, text) => @say(@seat_of(call, device), text)
     :take_end(call, count) => return @take_end(device, call, count, is_throttled)
     :current => return @current(device)
@@ -709,7 +718,7 @@ pub fn Switchboard.expire(edit self, world: World, deadline: Deadline) {
   }
 
   Deadline { time, call, away } = deadline
-  if away is some(person) { return @end_if_overdue(person, time) }
+  if away is some(person) { return @end_if_overdue(world, person, time) }
 
   attempt = @attempts.get(call) else return  // The call has been answered, or has ended.
   for person in attempt.tree.overdue(time) { @give_up_on(world, call, person, :no_answer) }

@@ -355,6 +355,12 @@ pub fn Tree.end_branch(edit self, person: Name, reason: Reason) {
   @branches[person] = :ended(reason)
 }
 
+pub fn Tree.ring_again(edit self, person: Name, until: MonotonicTime) {
+  require @branches.get(person) is some(:ended(:busy))
+
+  @branches[person] = :ringing(until)
+}
+
 pub fn Tree.ringing(self) -> List<Name> {
   claim every person: Name { result.has(person) == @is_ringing(person) }
 
