@@ -1408,6 +1408,77 @@ test "a call doesn't wait for anyone to come free" {
   })
 }
 
+test "a device that replaces the one in a call is rung, and the old one isn't" {
+  with_desk(() => {
+    _ = call_desk()
+    expect send("again", "HELLO {token_of("bob")} phone") == "OK bob | RING 2 ann ann/desk"
+    expect heard("bob/phone") == "BYE replaced" and heard("bob/laptop") == "RING 2 ann ann/desk"
+  })
+}
+
+test "the end of a call that was never answered brings no call back" {
+  with_desk(() => {
+    expect send("bob/phone", "HANGUP 1\nCALL eve") == "OK | OK 2"
+    expect send("ann/phone", "CALL ann/desk") == "OK 3"
+    expect send("bob/phone", "HANGUP 2") == "OK" and heard("bob/laptop") == ""
+    wait(10s)
+    expect heard("ann/phone") == "FAILED 3 busy"
+  })
+}
+
+// Call 2 rings both of Bob's devices, and stops as his phone answers Eve in call 3.
+fn ring_bob_until_busy() {
+  _ = call_desk()
+  expect send("bob/phone", "HANGUP 1") == "OK | RING 2 ann ann/desk"
+  expect send("eve/phone", "CALL bob") == "OK 3"
+  expect send("bob/phone", "ANSWER 3")
+    == "RING 3 eve bob | OK | CONNECTED 3 eve phone | STOP 2 busy"
+  expect heard("bob/laptop").ends_with("STOP 2 busy")
+}
+
+test "a call doesn't ring a device a second time when its person comes free" {
+  with_desk(() => {
+    ring_bob_until_busy()
+    expect send("bob/phone", "HANGUP 3\nANSWER 2") == "OK | ERR gone" and heard("bob/laptop") == ""
+    wait(10s)
+    expect heard("ann/phone") == "FAILED 2 busy"
+    expect missed("bob/phone") == "OK 1 | MISSED 1 ann ann/desk"
+  })
+}
+
+test "a call that has rung someone comes back on just the devices that they've signed in since" {
+  (device, request, reply, outcome) = each(
+    ("bob/tablet", "ANSWER 2", "OK | CONNECTED 2 ann phone", "CONNECTED 2 bob tablet"),
+    ("bob/tablet", "DECLINE 2", "OK | STOP 2 declined", "FAILED 2 declined"),
+    ("bob/tablet", "DANCE", "ERR unknown_command", "FAILED 2 declined"),
+    ("bob/phone", "ANSWER 2\nDECLINE 2", "ERR gone | ERR gone", ""),
+    ("bob/phone", "CALL ann", "OK 2 | CONNECTED 2 ann phone", "CONNECTED 2 bob phone"),
+  )
+  with_desk(() => {
+    ring_bob_until_busy()
+    sign_in(["bob/tablet"])
+    expect send("bob/phone", "HANGUP 3") == "OK" and heard("bob/tablet") == "RING 2 ann ann/desk"
+    expect send("cat/phone", "DECLINE 2") == "OK | STOP 2 declined" and heard("ann/phone") == ""
+    expect send(device, request) == reply and heard("ann/phone") == outcome
+    expect heard("bob/laptop") == ""
+  })
+}
+
+test "when both ends hang up as a call is answered, whoever came free rings once at most" {
+  with_desk(() => {
+    _ = call_desk()
+    moves = [("bob/phone", "HANGUP 1"), ("dan/phone", "HANGUP 1"), ("cat/phone", "ANSWER 2")]
+    simulate(only: [], () => {
+      first = Sim.below(3)
+      _ = tasks.map(moves[first..] + moves[..first], ((device, request)) => send(device, request))
+    })
+
+    expect heard("bob/laptop") is "" | "RING 2 ann ann/desk | STOP 2 answered_elsewhere"
+    expect heard("ann/phone") == "CONNECTED 2 cat phone"
+    expect missed("bob/laptop") == "OK 0"
+  })
+}
+
 test "a shutdown brings no call back, whichever device is closed first" {
   // The first is closed at once, and the others as they finish their lines.
   first = each("ann", "bob", "cat", "dan")

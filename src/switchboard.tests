@@ -21,6 +21,41 @@ test "someone who has 100 calls ringing is busy" {
   expect notices.last()?.event == :failed(CallId(101), :busy)
 }
 
+test "someone who comes free is rung by the oldest 100 calls, and stays busy to the rest" {
+  var world = empty_world()
+  callers = List.filled_by(102, i => name("p{i}"))
+  var board =
+    Switchboard(callers + [name("bob"), name("cat"), name("dan"), name("eve")], 30s, world.saved)
+  for person in ["bob", "cat", "dan", "eve"] { _ = board.sign_in(world, name(person), "phone") }
+
+  bob = board.phone("bob")
+  _ = board.act(world, board.phone("dan"), call_to("bob"))
+  _ = board.act(world, bob, :answer(CallId(1)))
+
+  // Cat and Eve keep the calls ringing.
+  for i, caller in callers {
+    save(edit world, caller, "GROUP desk bob {if i % 2 == 0 { "cat" } else { "eve" }}")
+    _ = board.act(world, board.sign_in(world, caller, "phone"), call_to("{caller}/desk"))
+  }
+
+  _ = board.take_notices()
+  expect board.act(world, bob, :hang_up(CallId(1))) == :done
+  expect board.take_notices()
+      .filter(notice => notice.to == bob.id)
+      .map(notice => "{notice.event.line()}")
+    == List.filled_by(100, i => "RING {i + 2} p{i} p{i}/desk\n")
+
+  // That makes room, but only the end of a connected call brings one back.
+  expect board.act(world, bob, :decline(CallId(2))) == :done
+  expect board.take_notices().map(notice => notice.event) == [:stop(CallId(2), :gave_up(:declined))]
+  expect board.act(world, bob, :answer(CallId(3))) == :done
+  _ = board.take_notices()
+
+  // The calls that have rung his phone take none of the places.
+  expect board.act(world, bob, :hang_up(CallId(3))) == :done
+  expect board.people.incoming("bob") == [CallId(102), CallId(103)]
+}
+
 test "no call is placed while too many missed calls are waiting for the disk" {
   world = empty_world()
   var board = Switchboard([name("ann"), name("bob")], 30s, world.saved)
@@ -353,6 +388,20 @@ fn check_ringing(history: [Notice]) {
   expect connected.all((_, ends) => ends == 2) and not is_ringing.values().has(true)
 }
 
+// Lets the ringing run out, and checks that nothing is left of it.
+fn Trial.ring_out(edit self) {
+  // That's long enough for a call to ring each of the other people in turn.
+  for _ in 0..2 * (people.size - 1) {
+    @wait()
+    @compare()
+  }
+
+  check_ringing(@history)
+  expect @board.attempts.is_empty() and @board.ringer.races.is_empty()
+  expect @board.next_deadline() is none and @board.busy.is_empty()
+  expect @board.inboxes.keys().all(person => @board.people.seat(person) is not none)
+}
+
 test "the switchboard agrees with a plain model, and leaves nothing ringing" (seed: u64) {
   var trial = Trial(seed, people)
   trial.run(300)
@@ -361,16 +410,7 @@ test "the switchboard agrees with a plain model, and leaves nothing ringing" (se
     trial.run(30)
   }
 
-  // That's long enough for a call to ring each of the other people in turn.
-  for _ in 0..2 * (people.size - 1) {
-    trial.wait()
-    trial.compare()
-  }
-
-  check_ringing(trial.history)
-  expect trial.board.attempts.is_empty() and trial.board.ringer.races.is_empty()
-  expect trial.board.next_deadline() is none and trial.board.busy.is_empty()
-  expect trial.board.inboxes.keys().all(person => trial.board.people.seat(person) is not none)
+  trial.ring_out()
 }
 
 // `cat/crowd` takes nearly all of a call's places, so the limit falls among the other names. Two
@@ -392,6 +432,46 @@ test "the switchboard agrees with the model on calls that are near the limit" (s
   for _ in 0..30 { trial.change_routes() }
 
   trial.run(100)
+}
+
+// ## Random help desks
+
+// Most calls are to a team, and are soon answered and ended, so people often come free while
+// another call is ringing.
+fn Trial.staff_desk(edit self) {
+  if @rng.below(9) >= @devices.size { return @sign_in() }
+
+  device = @devices[@rng.below(@devices.size)]
+  phone = as_phone(device)
+  if @rng.below(4) == 0 { return @step() }
+
+  if @board.people.seat(device.person) is some(seat) {
+    id = Int(seat.call)
+    if seat.peer is none { return }
+    match @rng.below(4) {
+      0 => expect @request(device, "HANGUP {id}") == @model.hang_up(phone, id)
+      1 => @sign_out(device)
+      else => @sign_in([device.person])
+    }
+  } else if @rng.choice(@board.people.incoming(device.person)) is some(call)
+      and @rng.below(2) == 0 {
+    expect @request(device, "ANSWER {Int(call)}") == @model.answer(phone, Int(call))
+  } else {
+    dialed = @pick(["ann/team", "bob/team", @pick(people)])
+    expect @request(device, "CALL {dialed}") == @model.call(phone, dialed)
+  }
+}
+
+test "the switchboard agrees with the model when people often come free" (seed: u64) {
+  var trial = Trial(seed, people)
+  trial.set_group("ann", "team", people)
+  trial.set_group("bob", "team", people.reversed()[..3])
+  for _ in 0..300 {
+    trial.staff_desk()
+    trial.compare()
+  }
+
+  trial.ring_out()
 }
 
 // ## Random conversations
