@@ -1,6 +1,6 @@
 // Runs the built server on real sockets, with the widest call, the longest message, the most
-// ringing and the most kept messages that it allows. Behavior, races and failures are tested in
-// src/main.tests.
+// ringing, the most kept messages and the most calls coming back that it allows. Behavior, races
+// and failures are tested in src/main.tests.
 //
 // This starts in an empty folder, with the program's path in PROGRAM and a free port in PORT.
 import exec
@@ -202,6 +202,36 @@ fn most_kept_messages(port: net.Port) {
   clients[0].hear("BYE shutdown")
 }
 
+// Two people with all of their devices are in a call, and 100 of the widest calls find them busy.
+fn most_calls_coming_back(port: net.Port) {
+  _ = with_server(port, ring_seconds: 600, () => {
+    var devices =
+      members[..2].flat_map(person => device_names.map(name => sign_in(port, person, name)))
+    var others = members[2..].map(person => sign_in(port, person))
+    devices[0].ask("CALL p1", "OK 1")
+    for edit device in devices[16..] { device.hear("RING 1 p0 p1") }
+
+    devices[16].ask("ANSWER 1", "OK")
+    devices[16].hear("CONNECTED 1 p0 d0")
+    devices[0].hear("CONNECTED 1 p1 d0")
+    for edit device in devices[17..] { device.hear("STOP 1 answered_elsewhere") }
+
+    for i, person in callers {
+      var caller = sign_in(port, person)
+      caller.ask("CALL ann/all", "OK {i + 2}")
+      others.push(caller)
+    }
+
+    devices[0].ask("HANGUP 1", "OK")
+    devices[16].hear("ENDED 1 hung_up")
+    for edit device in devices {
+      for i, person in callers { device.hear("RING {i + 2} {person} ann/all") }
+    }
+
+    others
+  })
+}
+
 fn main() {
   port = settings.port("PORT") else panic("PORT isn't set")
   people = members + callers + ["ann"]
@@ -209,4 +239,5 @@ fn main() {
   widest_call(port)
   every_limit_at_once(port)
   most_kept_messages(port)
+  most_calls_coming_back(port)
 }
