@@ -73,8 +73,10 @@ fn Switchboard.drop_end(edit self, world: World, seat: Seat) {
   claim @has_spared_others(old self, seat.device) and @has_kept_ends(old self)
   claim if seat.peer is none {
     @people.seat_of(seat.device.person) is none
+  } else if @gives_grace(world) {
+    @has_gone_away(old self, world, seat)
   } else {
-    @has_dropped(old self, world, seat)
+    @has_ended(old self, seat.device.person, :disconnected)
   }
 
   claim every call: CallId, person: Name {
@@ -95,6 +97,12 @@ fn Switchboard.drop_end(edit self, world: World, seat: Seat) {
 // Does nothing if the end has been taken since, even if it has then dropped again.
 fn Switchboard.end_if_overdue(edit self, world: World, person: Name, now: MonotonicTime) {
   proved require @is_sound()
+  claim @is_sound() and @has_kept_ends(old self) and @has_gone_no_further(old self)
+  claim if (old self).end_of(person)?.away_until is some(until) and until <= now {
+    @has_freed(old self, world, person, :disconnected)
+  } else {
+    identical(self, old self)
+  }
 
   seat = @people.seat(person) else return
   if seat.away_until is some(until) and until <= now {

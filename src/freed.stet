@@ -4,12 +4,41 @@ part of switchboard
 // Rings the two people of the call that this seat was in, for each call that counts them as busy.
 // Nobody comes free from a call that was never answered.
 fn Switchboard.come_free(edit self, world: World, seat: Seat) {
+  proved require @is_sound()
+  claim @is_sound() and @has_same_places(old self) and @has_gone_no_further(old self)
+  claim adds_only_rings(@ringer.notices, old @ringer.notices)
+  claim if seat.peer is some(other) {
+    @has_only_come_back(old self, world, seat.device.person, other.person)
+  } else {
+    identical(self, old self)
+  }
+
+  claim if seat.peer is some(other)
+      and not world.is_stopping
+      and @people.seat_of(seat.device.person) is none
+      and @people.seat_of(other.person) is none {
+    every call: CallId {
+      @has_come_back(old self, call, seat.device.person)
+        and @has_come_back(old self, call, other.person)
+    }
+  }
+
   peer = seat.peer else return
   if world.is_stopping { return }
 
   // The two lists are merged so that the calls also time out oldest first, for both people.
   calls = (@busy.calls(seat.device.person) + @busy.calls(peer.person)).sorted()
-  for call in calls {
+  for at, call in calls {
+    invariant @is_sound() and @has_same_places(old self) and @has_only_rung(old self)
+    invariant @has_only_come_back(old self, world, seat.device.person, peer.person)
+    invariant if @people.seat_of(seat.device.person) is none
+        and @people.seat_of(peer.person) is none {
+      every done in calls[..at] {
+        @has_come_back(old self, done, seat.device.person)
+          and @has_come_back(old self, done, peer.person)
+      }
+    }
+
     @come_back(world, call, seat.device.person)
     @come_back(world, call, peer.person)
   }
@@ -17,6 +46,11 @@ fn Switchboard.come_free(edit self, world: World, seat: Seat) {
 
 // Does nothing unless the call counts the person as busy, and can now ring a device of theirs.
 fn Switchboard.come_back(edit self, world: World, call: CallId, person: Name) {
+  proved require @is_sound() and not world.is_stopping
+  claim @is_sound() and @has_same_places(old self) and @has_only_rung(old self)
+  claim @has_only_come_back(old self, world, person, person)
+  claim if @people.seat_of(person) is none { @has_come_back(old self, call, person) }
+
   until = world.time + @ring_time
   if not @busy.has(call, person) or @people.branch(person, until) != :ringing(until) { return }
 
@@ -24,6 +58,19 @@ fn Switchboard.come_back(edit self, world: World, call: CallId, person: Name) {
   if @people.devices(person).all(device => @ringer.has_rung(call, device.id)) { return }
 
   @attempts.at_to_edit(call).tree.ring_again(person, until)
+  prove @has_changed_only(old self, call) and @origin(call) == (old self).origin(call)
+  prove every name: Name {
+    @branch(call, name)
+      == if name == person { :ringing(until) } else { (old self).branch(call, name) }
+  }
+
   @busy.remove(call, [person])
+  prove @busy_agrees() and @stops_agree()
+  prove @no_calls_cross()
   @ring_people(world, call, [person])
+  prove @stops_agree()
+  prove @trees_agree()
+  prove @seats_agree()
+  prove @is_in_step()
+  prove @no_call_hangs()
 }

@@ -152,6 +152,9 @@ pub fn Ringer.stop(edit self, call: CallId, device: DeviceId, reason: Reason) {
     }
 
   claim @has_moved(old self, call, device, from: :ringing, to: :stopped)
+  claim if reason is :busy and (old self).leg(call, device) is :ringing {
+    @has_stopped_as_busy(call, device)
+  }
 
   if @races.at_to_edit(call).stop(device).is_empty() { return }
   notice = Notice { to: device, event: :stop(call, :gave_up(reason)) }
@@ -313,12 +316,21 @@ pub spec fn Ringer.has_met(self, call: CallId, to: DeviceId, peer: Device) -> Bo
     or @told().has(Notice { to, event: :resumed(call, peer) })
 }
 
+pub spec fn Ringer.has_stopped_as_busy(self, call: CallId, to: DeviceId) -> Bool {
+  opaque
+  @told().has(Notice { to, event: :stop(call, :gave_up(:busy)) })
+}
+
+// Whether each of the three terms above that held earlier still does.
 pub spec fn Ringer.keeps_connections(self, earlier: Ringer) -> Bool {
   every call: CallId, one: Device, other: Device {
     if earlier.has_connected(call, one, other) { @has_connected(call, one, other) }
   }
     and every call: CallId, to: DeviceId, peer: Device {
       if earlier.has_met(call, to, peer) { @has_met(call, to, peer) }
+    }
+    and every call: CallId, to: DeviceId {
+      if earlier.has_stopped_as_busy(call, to) { @has_stopped_as_busy(call, to) }
     }
 }
 

@@ -79,6 +79,11 @@ pub fn Roster.branch(self, person: Name, ring_until: MonotonicTime) -> Branch? {
   claim (result is not none) == @knows(person)
   claim result is not some(:ended(:declined))
   claim if result is some(:ringing(_)) { @seat_of(person) is none }
+  claim every device: Device {
+    if @is_signed_in(device) and device.person == person and @seat_of(person) is none {
+      result == :ringing(ring_until) or @incoming_count(person) >= 100
+    }
+  }
 
   row = try @rows.get(person)
   if row.seat is not none { return :ended(:busy) }  // even if their end is away
@@ -158,6 +163,10 @@ pub fn Roster.add_incoming(edit self, call: CallId, person: Name) {
       == ((old self).is_incoming(other, name) or (other == call and name == person))
   }
 
+  claim every name: Name {
+    @incoming_count(name) == (old self).incoming_count(name) + Int(name == person)
+  }
+
   claim @has_same_devices(old self) and @has_same_seats(old self)
 
   @rows.at_to_edit(person).incoming.push(call)
@@ -203,6 +212,11 @@ pub spec fn Roster.seat_of(self, person: Name) -> Seat? {
 pub spec fn Roster.is_incoming(self, call: CallId, person: Name) -> Bool {
   opaque
   @rows.get(person) is some(row) and row.incoming.has(call)
+}
+
+pub spec fn Roster.incoming_count(self, person: Name) -> Int {
+  opaque
+  @rows.get(person)?.incoming.size else 0
 }
 
 pub spec fn Roster.has_same_devices(self, earlier: Roster) -> Bool {

@@ -8,7 +8,13 @@ pub spec fn Switchboard.is_sound(self) -> Bool {
 
 // The tables agree with each other. This also holds between the parts of a change.
 spec fn Switchboard.is_in_step(self) -> Bool {
-  @races_agree() and @trees_agree() and @seats_agree() and @inboxes_agree() and @no_calls_cross()
+  @races_agree()
+    and @stops_agree()
+    and @trees_agree()
+    and @busy_agrees()
+    and @seats_agree()
+    and @inboxes_agree()
+    and @no_calls_cross()
 }
 
 // **One call.** Two people are never both waiting on calls that they've placed to each other. A
@@ -66,9 +72,9 @@ spec fn Switchboard.inboxes_agree(self) -> Bool {
   }
 }
 
-// **Every device rings.** A call has a race for as long as it's ringing. It's ringing all of the
-// devices of those who have it as an incoming call and no others, and has never rung those of
-// someone whom it hasn't reached.
+// **Every device rings.** A call has a race for as long as it's ringing. It has rung all of the
+// devices of those who have it as an incoming call, is ringing no others, and has never rung those
+// of someone whom it hasn't reached.
 spec fn Switchboard.races_agree(self) -> Bool {
   every call: CallId { @ringer.is_open(call) == (@caller(call) is not none) }
     and every call: CallId, id: DeviceId {
@@ -76,16 +82,39 @@ spec fn Switchboard.races_agree(self) -> Bool {
     }
     and every call: CallId, device: Device {
       if @people.is_signed_in(device) {
-        (@ringer.leg(call, device.id) is :ringing) == @people.is_incoming(call, device.person)
-          and (@ringer.leg(call, device.id) is :unrung or @branch(call, device.person) is not none)
+        leg = @ringer.leg(call, device.id)
+        (if @people.is_incoming(call, device.person) {
+          leg is not :unrung
+        } else {
+          leg is not :ringing
+        }) and (leg is :unrung or @branch(call, device.person) is not none)
       }
     }
+}
+
+// A call that's ringing a person, or may come back to them, has stopped a device of theirs only by
+// telling it `STOP busy`.
+spec fn Switchboard.stops_agree(self) -> Bool {
+  every call: CallId, device: Device {
+    if @people.is_signed_in(device)
+        and @ringer.leg(call, device.id) is :stopped
+        and @branch(call, device.person) is some(:ringing(_) | :ended(:busy)) {
+      @ringer.has_stopped_as_busy(call, device.id)
+    }
+  }
 }
 
 // A person's incoming calls are those whose trees are ringing them.
 spec fn Switchboard.trees_agree(self) -> Bool {
   every call: CallId, person: Name {
     @people.is_incoming(call, person) == (@branch(call, person) is some(:ringing(_)))
+  }
+}
+
+// The index lists a call for just those whom its tree counts as busy.
+spec fn Switchboard.busy_agrees(self) -> Bool {
+  every call: CallId, person: Name {
+    @busy.lists(call, person) == (@branch(call, person) == :ended(:busy))
   }
 }
 
@@ -130,7 +159,9 @@ spec fn Switchboard.dials(self, saved: State, caller: Name, dialed: Target, name
 }
 
 spec fn Switchboard.is_rung(self, device: Device, call: CallId) -> Bool {
-  @people.is_signed_in(device) and @branch(call, device.person) is some(:ringing(_))
+  @people.is_signed_in(device)
+    and @branch(call, device.person) is some(:ringing(_))
+    and @ringer.leg(call, device.id) is not :stopped
 }
 
 // Whether the device is placing this call, or has one of its ends.
@@ -315,22 +346,25 @@ spec fn Switchboard.has_taken(self, earlier: Switchboard, device: Device, count:
 }
 
 // Whether the person's connected call is over, with both of its people free, and all that has been
-// sent is ENDED to the other end.
+// sent is ENDED to the other end. No other call has changed.
 spec fn Switchboard.has_ended(self, earlier: Switchboard, person: Name, cause: EndCause) -> Bool {
   other = earlier.end_facing(person) else return false
   @people.seat_of(person) is none
     and @people.seat_of(other.device.person) is none
     and @ringer.notices == earlier.ringer.notices + notices_to(other, :ended(other.call, cause))
+    and @has_kept_others(earlier, person, other.device.person)
+    and @ringer.has_same_races(earlier.ringer)
+    and every call: CallId { @has_left_alone(earlier, call) }
+}
+
+// Whether a drop leaves an end away. Otherwise it ends the call.
+spec fn Switchboard.gives_grace(self, world: World) -> Bool {
+  @grace_time != 0s and not world.is_stopping
 }
 
 // Whether this end is away for the grace time, and all that has been sent is AWAY to the other.
-// With no grace time, or in a shutdown, its call has to have ended instead.
-spec fn Switchboard.has_dropped(self, earlier: Switchboard, world: World, end: Seat) -> Bool {
+spec fn Switchboard.has_gone_away(self, earlier: Switchboard, world: World, end: Seat) -> Bool {
   person = end.device.person
-  if earlier.grace_time == 0s or world.is_stopping {
-    return @has_ended(earlier, person, :disconnected)
-  }
-
   other = earlier.end_facing(person) else return false
   @people.seat_of(person) == Seat { ..end, away_until: world.time + earlier.grace_time }
     and @ringer.notices == earlier.ringer.notices + notices_to(other, :away(end.call))
@@ -370,15 +404,95 @@ spec fn held_in(inboxes: Table<Name, Inbox>, person: Name) -> Int {
   inboxes.get(person)?.held_count else 0
 }
 
-// ## Terms for what the parts of a change leave alone
+// ## Terms for coming free
 
-// Whether the call has reached this person, and hasn't already stopped any of their devices.
-spec fn Switchboard.can_ring(self, call: CallId, person: Name) -> Bool {
-  @branch(call, person) is not none and every device: Device {
-    if @people.is_signed_in(device) and device.person == person {
-      @ringer.leg(call, device.id) is not :stopped
+// **Coming free.** Whether the person's connected call is over, and the calls that counted either
+// of its people as busy have come back to them. All that has been sent is ENDED to the other end
+// and then RINGs, and nobody else's seat or messages have changed.
+spec fn Switchboard.has_freed(
+  self,
+  earlier: Switchboard,
+  world: World,
+  person: Name,
+  cause: EndCause,
+) -> Bool {
+  other = earlier.end_facing(person) else return false
+  peer = other.device.person
+  @people.seat_of(person) is none
+    and @people.seat_of(peer) is none
+    and @has_kept_others(earlier, person, peer)
+    and adds_only_rings(
+      @ringer.notices,
+      earlier.ringer.notices + notices_to(other, :ended(other.call, cause)),
+    )
+    and @has_only_come_back(earlier, world, person, peer)
+    and (world.is_stopping or every call: CallId {
+      @has_come_back(earlier, call, person) and @has_come_back(earlier, call, peer)
+    })
+}
+
+spec fn Switchboard.has_kept_others(self, earlier: Switchboard, one: Name, other: Name) -> Bool {
+  every person: Name {
+    person == one
+      or person == other
+      or (@people.seat_of(person) == earlier.people.seat_of(person)
+        and @has_same_inbox(earlier, person))
+  }
+}
+
+// Whether the call, if it counted the person as busy, is ringing each device of theirs that it
+// hadn't rung, unless they have 100 calls ringing.
+spec fn Switchboard.has_come_back(self, earlier: Switchboard, call: CallId, person: Name) -> Bool {
+  every device: Device {
+    if @people.is_signed_in(device)
+        and device.person == person
+        and earlier.branch(call, person) == :ended(:busy)
+        and earlier.ringer.leg(call, device.id) is :unrung {
+      @ringer.leg(call, device.id) is :ringing or @people.incoming_count(person) >= 100
     }
   }
+}
+
+// **Nobody else's ringing is touched.** Whether the ringing calls are as they were, down to when
+// each person's time is up, except that these two may have gone from busy to ringing for a whole
+// ring time. In a shutdown they may not.
+spec fn Switchboard.has_only_come_back(
+  self,
+  earlier: Switchboard,
+  world: World,
+  one: Name,
+  other: Name,
+) -> Bool {
+  every call: CallId { @origin(call) == earlier.origin(call) }
+    and every call: CallId, person: Name {
+      @branch(call, person) == earlier.branch(call, person)
+        or ((person == one or person == other)
+          and not world.is_stopping
+          and earlier.branch(call, person) == :ended(:busy)
+          and @branch(call, person) == :ringing(world.time + earlier.ring_time))
+    }
+}
+
+spec fn adds_only_rings(notices: [Notice], earlier: [Notice]) -> Bool {
+  earlier.is_prefix_of(notices)
+    and every at in earlier.size..notices.size { notices[at].event is :ring(_, _, _) }
+}
+
+// ## Terms for what the parts of a change leave alone
+
+// Whether all that has happened to the signed-in devices is that some have begun to ring.
+spec fn Switchboard.has_only_rung(self, earlier: Switchboard) -> Bool {
+  adds_only_rings(@ringer.notices, earlier.ringer.notices)
+    and every call: CallId, device: Device {
+      if @people.is_signed_in(device) {
+        was = earlier.ringer.leg(call, device.id)
+        @ringer.leg(call, device.id) == was
+          or (was is :unrung and @ringer.leg(call, device.id) is :ringing)
+      }
+    }
+    and every person: Name {
+      @people.incoming_count(person) >= earlier.people.incoming_count(person)
+    }
 }
 
 // Whether the races are as they were, except that these devices' legs have gone from `from` to

@@ -134,10 +134,15 @@ pub fn Switchboard.sign_in(edit self, world: World, person: Name, name: Name) ->
 // Does nothing if the device has already been signed out.
 pub fn Switchboard.sign_out(edit self, world: World, device: Device) {
   proved require @is_sound()
-  claim @is_sound() and @has_spared_others(old self, device)
-  claim not @people.is_signed_in(device) and @has_kept_ends(old self)
+  claim @is_sound() and not @people.is_signed_in(device) and @has_kept_ends(old self)
   claim if (old self).end_of(device.person) is some(end) and (old self).is_in(device, end.call) {
-    @has_dropped(old self, world, end)
+    if @gives_grace(world) {
+      @has_gone_away(old self, world, end) and @has_spared_others(old self, device)
+    } else {
+      @has_freed(old self, world, device.person, :disconnected)
+    }
+  } else {
+    @has_spared_others(old self, device)
   }
 
   claim if world.is_stopping { @has_gone_no_further(old self) }
@@ -149,18 +154,26 @@ pub fn Switchboard.sign_out(edit self, world: World, device: Device) {
   if had is some(seat) and seat.place(device) is :here { @drop_end(world, seat) }
   prove @is_sound() and every call: CallId { not @is_in(device, call) }
   @people.remove_device(device)
-  others = @people.devices(person)
-  incoming = @people.incoming(person)
-  prove (old self).end_of(person) is none or incoming.is_empty() by {
-    prove if incoming.first() is some(call) { (old @people).is_incoming(call, person) }
-  }
 
-  for call in incoming {
-    invariant @has_spared_others(old self, device) and @has_kept_ends(old self)
-    invariant if (old self).end_of(person) is some(end) and (old self).is_in(device, end.call) {
-      @has_dropped(old self, world, end)
+  // No call was ringing someone who had a seat. If they've come free, it's without this device.
+  if had is some(seat) {
+    prove if seat.peer is not none and @people.seat_of(person) is none {
+      every call: CallId { @has_left_alone(old self, call) }
     }
 
+    prove @ring_time == old @ring_time
+    if @people.seat(person) is none { @come_free(world, seat) }
+    prove if seat.peer is some(peer) and @people.seat_of(person) is none {
+      @has_only_come_back(old self, world, person, peer.person)
+    }
+
+    return
+  }
+
+  others = @people.devices(person)
+  incoming = @people.incoming(person)
+  for call in incoming {
+    invariant @has_spared_others(old self, device) and @has_kept_ends(old self)
     invariant if world.is_stopping { @has_gone_no_further(old self) }
     invariant @is_sound() and Int(device.id) <= @people.sign_in_count
     invariant every other: Device { not (@people.is_signed_in(other) and other.id == device.id) }
@@ -169,9 +182,6 @@ pub fn Switchboard.sign_out(edit self, world: World, device: Device) {
     is_offline = not others.any(other => @ringer.is_ringing(call, other.id))
     if is_offline { @give_up_on(world, call, person, :offline) }
   }
-
-  // This comes last, so that the device isn't rung as it goes.
-  if had is some(seat) and @people.seat(person) is none { @come_free(world, seat) }
 }
 
 // ## Requests
@@ -251,9 +261,11 @@ pub fn Switchboard.act(
   }
 
   // No request can answer, end or change a call that its sender is outside of. A TAKE may change
-  // what the device that had the end could.
+  // what the device that had the end could, and ending a connected call brings others back.
   claim if action is :take_end(_, _) and (old self).end_of(device.person) is some(end) {
     @has_spared_others(old self, end.device)
+  } else if action is :hang_up(_) and succeeds and (old self).end_of(device.person) is not none {
+    @has_freed(old self, world, device.person, :hung_up)
   } else {
     @has_spared_others(old self, device)
   }
@@ -495,8 +507,8 @@ fn Switchboard.leave(edit self, seat: Seat, cause: EndCause) {
 // ## Ringing
 
 fn Switchboard.ring_people(edit self, world: World, call: CallId, people: [Name]) {
-  proved require @races_agree() and every person in people { @can_ring(call, person) }
-  claim @races_agree() and @has_same_places(old self)
+  proved require @races_agree() and every person in people { @branch(call, person) is not none }
+  claim @races_agree() and @has_same_places(old self) and @has_only_rung(old self)
   claim every other: CallId, name: Name {
     @people.is_incoming(other, name)
       == ((old @people).is_incoming(other, name) or (other == call and people.has(name)))
@@ -506,7 +518,7 @@ fn Switchboard.ring_people(edit self, world: World, call: CallId, people: [Name]
 
   @ring_deadlines.push_back(Deadline { time: world.time + @ring_time, call })
   for at, person in people {
-    invariant every name in people { @can_ring(call, name) }
+    invariant @races_agree() and @has_same_places(old self) and @has_only_rung(old self)
     invariant every other: CallId, name: Name {
       @people.is_incoming(other, name)
         == ((old @people).is_incoming(other, name) or (other == call and people[..at].has(name)))
@@ -520,8 +532,10 @@ fn Switchboard.ring_people(edit self, world: World, call: CallId, people: [Name]
 fn Switchboard.ring_devices(edit self, call: CallId, devices: [Device]) {
   proved require every device in devices { @people.is_signed_in(device) }
   claim @has_moved(old @ringer, call, devices, from: :unrung, to: :ringing)
+  claim adds_only_rings(@ringer.notices, old @ringer.notices)
 
   for at, device in devices {
+    invariant adds_only_rings(@ringer.notices, old @ringer.notices)
     invariant @has_moved(old @ringer, call, devices[..at], from: :unrung, to: :ringing)
 
     @ring_device(call, device.id)
@@ -531,8 +545,19 @@ fn Switchboard.ring_devices(edit self, call: CallId, devices: [Device]) {
 fn Switchboard.stop_devices(edit self, call: CallId, devices: [Device], reason: Reason) {
   proved require every device in devices { @people.is_signed_in(device) }
   claim @has_moved(old @ringer, call, devices, from: :ringing, to: :stopped)
+  claim every device in devices {
+    if reason is :busy and (old @ringer).leg(call, device.id) is :ringing {
+      @ringer.has_stopped_as_busy(call, device.id)
+    }
+  }
 
   for at, device in devices {
+    invariant every done in devices[..at] {
+      if reason is :busy and (old @ringer).leg(call, done.id) is :ringing {
+        @ringer.has_stopped_as_busy(call, done.id)
+      }
+    }
+
     invariant @has_moved(old @ringer, call, devices[..at], from: :ringing, to: :stopped)
 
     @ringer.stop(call, device.id, reason)
@@ -711,7 +736,7 @@ pub fn Switchboard.expire(edit self, world: World, deadline: Deadline) {
   // A drop's deadline ends the call if that end's time is up, and otherwise changes nothing.
   claim if deadline.away is some(person) {
     if (old self).end_of(person)?.away_until is some(until) and until <= deadline.time {
-      @has_ended(old self, person, :disconnected)
+      @has_freed(old self, world, person, :disconnected)
     } else {
       identical(self, old self)
     }

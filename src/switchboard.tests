@@ -398,7 +398,8 @@ fn Trial.ring_out(edit self) {
 
   check_ringing(@history)
   expect @board.attempts.is_empty() and @board.ringer.races.is_empty()
-  expect @board.next_deadline() is none and @board.busy.is_empty()
+  expect @board.next_deadline() is none
+  expect people.all(person => @board.busy.calls(name(person)).is_empty())
   expect @board.inboxes.keys().all(person => @board.people.seat(person) is not none)
 }
 

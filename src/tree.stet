@@ -357,6 +357,11 @@ pub fn Tree.end_branch(edit self, person: Name, reason: Reason) {
 
 pub fn Tree.ring_again(edit self, person: Name, until: MonotonicTime) {
   require @branches.get(person) is some(:ended(:busy))
+  claim @caller == old @caller
+  claim every other: Name {
+    @branches.get(other)
+      == if other == person { :ringing(until) } else { (old @branches).get(other) }
+  }
 
   @branches[person] = :ringing(until)
 }
@@ -368,6 +373,10 @@ pub fn Tree.ringing(self) -> List<Name> {
 }
 
 pub fn Tree.busy(self) -> List<Name> {
+  claim every person: Name {
+    result.has(person) == (@branches.get(person) == :ended(:busy))
+  }
+
   @branches.filter_map((person, branch) => if branch is :ended(:busy) { person } else { none })
 }
 
