@@ -1,6 +1,6 @@
 # Ring All My Devices
 
-A call signaling server. A caller names a person or a group, and the server follows groups and forwarding rules to ring every device that they lead to. The first to answer is connected for messages, and the rest stop ringing. If nobody answers, the caller is told why, and the call is listed as missed. A connected call can move between a person's devices, and can survive a dropped connection.
+A call signaling server. A caller names a person or a group, and the server follows groups and forwarding rules to ring every device that they lead to. The first to answer is connected for messages, and the rest stop ringing. If nobody answers, the caller is told why, and the call is listed as missed. Someone who was busy is rung if their call ends in time. A connected call can move between a person's devices, and can survive a dropped connection.
 
 ## Running it
 Build it with `stet build`, or with `stet release` to ship it. Then give each person a token, and start it:
@@ -64,6 +64,8 @@ Requests that race are settled in the order that the server reads them, and a lo
 
 TAKE also moves an end that's on another device, with or without a grace time. The device gets the reply, RESUMED, AWAY if the other end is away, and then its messages. `count` is how many of the call's messages to this end the app already has, and it's sent all of the later ones. With no count, it's sent those said since the end went away, if it's away. `said` is how many SAYs have been accepted from this end in the whole call, so the app knows which to send again.
 
+**Coming free.** When a connected call ends, by a hang-up, a drop or its grace time running out, each call that's still ringing and counts one of its two people as busy starts to ring them, oldest first. Their devices get RING after the reply or the ENDED, and ring for a whole ring time. What comes of that replaces `busy`. No call rings a device twice, so one that had already been told `STOP call busy` is left out, and someone with no other device signed in still counts as busy. A call doesn't wait for anyone to come free, and none comes back during a shutdown.
+
 | Error | Why |
 |-|-|
 | `unknown_command`, `bad_token`, `too_many_devices` | As they say. These close the connection, as does any error in reply to HELLO |
@@ -81,22 +83,23 @@ These hold after any run of sign-ins, requests, disconnections and timeouts. "To
 
 - **One winner.** A call sends CONNECTED to two devices or none, and isn't also said to have failed. A request wins a call only by answering on a device that it's ringing, or by placing a call that crosses it.
 - **One ring, one stop.** No call rings a device twice, or tells one to stop twice or without having rung it. Once a call is answered, canceled or has failed, every device that rang and wasn't connected has been told to stop.
-- **Every device rings.** While a call is ringing a person, it's ringing all of their signed-in devices. It's ringing no other signed-in device, and never rings someone who is placing a call or is in one.
+- **Every device rings.** While a call is ringing a person, it's ringing all of their signed-in devices, except any that it has already told `STOP busy`. It's ringing no other signed-in device, and never rings someone who is placing a call or is in one, even if their end is away.
 - **Crossed calls.** If your call has reached me and is still ringing, and I'm in no call and dial you, we're connected in yours. Two calls that people have placed to each other are never both ringing. Nor does a call start to ring if it crosses another through groups or rules.
 - **Following a name** always ends, however the groups and rules loop, and picks nobody twice and never the caller. It reaches the name, every member of each group that it reaches, and the target of each rule that applies, unless that name no longer exists or the call's 250 places all go to names that do. A call follows the name that was dialed, and when it gives up on a person, their rule for that reason, unless the server is stopping.
 - **Wide calls.** No call reaches more than 250 names. Whatever anyone's rules are, a call is refused as too wide only if its target leads to more than 250 through groups alone, and any call that starts to ring has reached every person among those who exists and isn't its caller.
 - **Failing.** A call that hasn't been answered or ended is ringing someone. It fails only when nobody is left, and its caller is then told the most useful reason that's true of anyone it reached.
 - **Missed calls.** When a call's ringing ends unanswered, it's put down once for each person that it reached and who isn't marked as having declined, and for nobody else. One that's answered is put down for nobody. The store adds a missed call only under a new number, so a repeated save can't double it or bring back a cleared one. That last rule is also checked at every save.
 - **A shutdown.** Once the switchboard has been told that the server is stopping, no call reaches anyone new, and a missed call is put down only for someone whom a call from that caller to that target had already reached.
-- **Who may do what.** ANSWER and DECLINE work exactly on a device that the call is ringing, and HANGUP exactly on one that's placing it or has one of its ends. SAY works on a device that has an end, and sends its text to the other end and nowhere else. If that end is away, the text is kept for it, or refused if it won't fit. To any other device all four say `gone`, whether or not there's such a call. A request or a disconnection changes no ringing call that the device didn't place and that hasn't reached its person, and no connected call that the device isn't in, except that TAKE moves its own person's end. A refusal changes nothing.
+- **Who may do what.** ANSWER and DECLINE work exactly on a device that the call is ringing, and HANGUP exactly on one that's placing it or has one of its ends. SAY works on a device that has an end, and sends its text to the other end and nowhere else. If that end is away, the text is kept for it, or refused if it won't fit. To any other device all four say `gone`, whether or not there's such a call. A request or a disconnection changes no ringing call that the device didn't place and that hasn't reached its person, and no connected call that the device isn't in, except that TAKE moves its own person's end, and that ending a connected call brings calls back to the other end's person too. A refusal changes nothing.
 - **One device for each end.** An end of a connected call is on one signed-in device of its person's, or is away. MESSAGE, AWAY, RESUMED and ENDED go only to a device that has an end of that call at that moment. Only TAKE puts an end on another device or brings it back, and it's refused for just the reasons above, in the order that NOTES.md gives.
 - **No gap.** A call starts with no messages, and only a SAY that's accepted adds one. A TAKE that's accepted is told every message after its count, once and in order, or with no count all that were said while the end was away. Its reply counts the messages from that end. It's `too_old` only if those messages come to more than 64 KiB. How many bytes a MESSAGE line adds to its text is only tested.
 - **Dropping.** When a device that has an end is signed out, that end is away until the grace time from then, or with no grace time or in a shutdown the call ends. Nothing puts that time off but a TAKE. Once the switchboard is handed that deadline, the call ends and both people are free, unless the end has been taken. The other end is told AWAY and ENDED, if it's there. That each deadline is queued and comes on time is only tested.
+- **Coming free.** When a connected call ends, each ringing call that counts one of its two people as busy rings every signed-in device of theirs that it hasn't yet rung, unless they then have 100 calls ringing or the server is stopping. Their time is up a whole ring time from then. Nothing is sent but the ENDED and then RINGs, and nothing changes for anyone else whom a call has reached, so nobody's ringing is stopped or shortened. In a shutdown no call comes back to them.
 - **What's saved is its owner's.** A person's edit changes nobody else's groups, rules or missed calls. Their list of groups has only their own, and their list of missed calls has just those that are saved for them.
 - **The race doesn't panic.** Nothing in src/race.stet, which decides which devices ring, stop and win, can panic, nor can anything that it calls, with one exception: the library's `Table.put` has a guard of its own that isn't proved, and is called as a device starts to ring. That guard rules out `must not panic` for the file, so each function makes the claim for itself. A helper that they call is covered, but a new entry point needs its own.
 
 The rules for notices are claims on the type in src/ringer.stet, and those for the switchboard are in src/soundness.stet and on `act`, `sign_out`, `expire`, `place`, `connect` and `finish` in src/switchboard.stet. Those for kept messages are in src/inbox.stet, and `tell_end` in src/ends.stet says who hears of a connected call. The proofs are about changes that finish. One that panics, as on a row that should be there and isn't, is dropped whole. They take the library's tables and store at their word.
 
 ## What's only tested
-- **In the switchboard:** that a sign-in, or a call that crosses no other, is refused only for the reasons above; that `declined` ranks above `busy`, and that above `no_answer`; that DECLINE stops the ringing; that ringing times out, and when; that a person who is reached is rung unless they're offline or busy, and is given the right reason if not; that a decline is remembered until the call ends; that names are followed nearest first, and so which of several crossed calls is joined and which of the names that only rules lead to are left out at the limit; that a device is stopped as soon as it's signed out; the word in a STOP; that a hang-up sends ENDED; that a device which is replaced drops its end; that someone who is away is found busy; CURRENT's reply; and that no change panics. That's by examples, and by comparing it with a plain model on random runs, down to the order of each device's lines.
+- **In the switchboard:** that a sign-in, or a call that crosses no other, is refused only for the reasons above; that `declined` ranks above `busy`, and that above `no_answer`; that DECLINE stops the ringing; that ringing times out, and when; that a person who is reached is rung unless they're offline or busy, and is given the right reason if not; that a decline is remembered until the call ends; that names are followed nearest first, and so which of several crossed calls is joined and which of the names that only rules lead to are left out at the limit; that a device is stopped as soon as it's signed out; the word in a STOP; that a hang-up sends ENDED; that a device which is replaced drops its end; that someone who is away is found busy; that calls come back oldest first, stop at the 100, pass over someone with no device left to ring, and come back only when a connected call ends; CURRENT's reply; and that no change panics. That's by examples, and by comparing it with a plain model on random runs, down to the order of each device's lines.
 - **Around it:** reading requests and writing lines; that a request is made as the device that sent it; that each notice reaches its device; that a missed call gets from memory to the disk, and that the latest 200 are kept; that a valid edit is accepted, and that UNGROUP and UNFORWARD remove what they name; signing in; that the switchboard is told of a shutdown before any device is closed; the limits; requests that race; and saving through crashes and a bad disk. Those are tested on the whole server, or on the part that has the job.
