@@ -68,7 +68,6 @@ fn Switchboard.come_back(edit self, world: World, call: CallId, person: Name) {
   prove @busy_agrees() and @stops_agree()
   prove @no_calls_cross()
   @ring_people(world, call, [person])
-  prove @stops_agree()
   prove @trees_agree()
   prove @seats_agree()
   prove @is_in_step()

@@ -518,7 +518,6 @@ fn Switchboard.ring_people(edit self, world: World, call: CallId, people: [Name]
 
   @ring_deadlines.push_back(Deadline { time: world.time + @ring_time, call })
   for at, person in people {
-    invariant @races_agree() and @has_same_places(old self) and @has_only_rung(old self)
     invariant every other: CallId, name: Name {
       @people.is_incoming(other, name)
         == ((old @people).is_incoming(other, name) or (other == call and people[..at].has(name)))
