@@ -101,5 +101,5 @@ These hold after any run of sign-ins, requests, disconnections and timeouts. "To
 The rules for notices are claims on the type in src/ringer.stet, and those for the switchboard are in src/soundness.stet and on `act`, `sign_out`, `expire`, `place`, `connect` and `finish` in src/switchboard.stet. Those for kept messages are in src/inbox.stet, and `tell_end` in src/ends.stet says who hears of a connected call. The proofs are about changes that finish. One that panics, as on a row that should be there and isn't, is dropped whole. They take the library's tables and store at their word.
 
 ## What's only tested
-- **In the switchboard:** that a sign-in, or a call that crosses no other, is refused only for the reasons above; that `declined` ranks above `busy`, and that above `no_answer`; that DECLINE stops the ringing; that ringing times out, and when; that a person who is reached is rung unless they're offline or busy, and is given the right reason if not; that a decline is remembered until the call ends; that names are followed nearest first, and so which of several crossed calls is joined and which of the names that only rules lead to are left out at the limit; that a device is stopped as soon as it's signed out; the word in a STOP; that a hang-up sends ENDED; that a device which is replaced drops its end; that someone who is away is found busy; that calls come back oldest first, stop at the 100, pass over someone with no device left to ring, and come back only when a connected call ends; CURRENT's reply; and that no change panics. That's by examples, and by comparing it with a plain model on random runs, down to the order of each device's lines.
+- **In the switchboard:** that a sign-in, or a call that crosses no other, is refused only for the reasons above; that `declined` ranks above `busy`, and that above `no_answer`; that DECLINE stops the ringing; that ringing times out, and when; that a person who is reached is rung unless they're offline or busy, and is given the right reason if not; that a decline is remembered until the call ends; that names are followed nearest first, and so which of several crossed calls is joined and which of the names that only rules lead to are left out at the limit; that a device is stopped as soon as it's signed out, and a person when their last ringing one is; the word in a STOP; that a device which is replaced drops its end; that someone who is away is found busy; that calls come back oldest first, stop at the 100, pass over someone with no device left to ring, and come back only when a connected call ends; CURRENT's reply; and that no change panics. That's by examples, and by comparing it with a plain model on random runs, down to the order of each device's lines.
 - **Around it:** reading requests and writing lines; that a request is made as the device that sent it; that each notice reaches its device; that a missed call gets from memory to the disk, and that the latest 200 are kept; that a valid edit is accepted, and that UNGROUP and UNFORWARD remove what they name; signing in; that the switchboard is told of a shutdown before any device is closed; the limits; requests that race; and saving through crashes and a bad disk. Those are tested on the whole server, or on the part that has the job.

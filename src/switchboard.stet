@@ -468,6 +468,10 @@ fn Switchboard.connect(edit self, world: World, call: CallId, winner: Device) {
     }
   }
 
+  prove every other: CallId, person: Name {
+    other == call or @people.is_incoming(other, person) == (old @people).is_incoming(other, person)
+  }
+
   @become_busy(world, winner.person)
 }
 
@@ -605,6 +609,9 @@ fn Switchboard.stop_person(edit self, call: CallId, person: Name, reason: Reason
   if reason is :busy { @busy.add(call, [person]) }
   @people.remove_incoming(call, person)
   @stop_devices(call, @people.devices(person), reason)
+  prove @races_agree()
+  prove @stops_agree()
+  prove @busy_agrees() and @trees_agree()
 }
 
 fn Switchboard.pass_on(edit self, world: World, call: CallId, next: Target) {
