@@ -79,27 +79,43 @@ TAKE also moves an end that's on another device, with or without a grace time. T
 **Limits.** A line may have 16 KiB. A person may have 16 devices, and 100 groups of 100 members, and may sign in, CALL and TAKE 120 times a minute each. Their latest 200 missed calls are kept, and they're busy while 100 calls are ringing them. One call reaches at most 250 people and groups. It's `too_wide` only if the target leads to more than that through groups alone, and forwarding rules get just the places that those leave. A device with 64 KiB waiting to be sent gets no more messages, and one with 256 KiB is disconnected. The latest 64 KiB of MESSAGE lines to each end of a call are kept, and no more than that can be said to an end while it's away.
 
 ## What's proved
-These hold after any run of sign-ins, requests, disconnections and timeouts. "Told" means that the switchboard has made the notice for that device. Turning it into a line and sending it is only tested.
+These are proved of the *switchboard*, which is the part of the server that decides what happens to calls. They hold after any run of sign-ins, requests, disconnections and timeouts. A call has *reached* someone once a name, a group or a rule has led it to them, even if they were busy or offline. A device that signs in again counts as a new one.
 
-- **One winner.** A call sends CONNECTED to two devices or none, and isn't also said to have failed. A request wins a call only by answering on a device that it's ringing, or by placing a call that crosses it.
+Three gaps apply throughout, and are only tested:
+- **Sending.** "Told" and "sent" mean that the switchboard has made the notice for that device, and not that the line has arrived.
+- **Timers.** The proofs say what time is set, and not that it runs out at the right moment.
+- **Panics.** The proofs are about changes that finish. One that panics is dropped whole.
+
+The rules:
+- **One winner.** A call sends CONNECTED to two devices or none, and a connected call is never said to have failed. A request wins a call only by answering on a device that it's ringing, or by placing a call that crosses it.
 - **One ring, one stop.** No call rings a device twice, or tells one to stop twice or without having rung it. Once a call is answered, canceled or has failed, every device that rang and wasn't connected has been told to stop.
-- **Every device rings.** While a call is ringing a person, it's ringing all of their signed-in devices, except any that it has already told `STOP busy`. It's ringing no other signed-in device, and never rings someone who is placing a call or is in one, even if their end is away.
-- **Crossed calls.** If your call has reached me and is still ringing, and I'm in no call and dial you, we're connected in yours. Two calls that people have placed to each other are never both ringing. Nor does a call start to ring if it crosses another through groups or rules.
-- **Following a name** always ends, however the groups and rules loop, and picks nobody twice and never the caller. It reaches the name, every member of each group that it reaches, and the target of each rule that applies, unless that name no longer exists or the call's 250 places all go to names that do. A call follows the name that was dialed, and when it gives up on a person, their rule for that reason, unless the server is stopping.
-- **Wide calls.** No call reaches more than 250 names. Whatever anyone's rules are, a call is refused as too wide only if its target leads to more than 250 through groups alone, and any call that starts to ring has reached every person among those who exists and isn't its caller.
-- **Failing.** A call that hasn't been answered or ended is ringing someone. It fails only when nobody is left, and its caller is then told the most useful reason that's true of anyone it reached.
-- **Missed calls.** When a call's ringing ends unanswered, it's put down once for each person that it reached and who isn't marked as having declined, and for nobody else. One that's answered is put down for nobody. The store adds a missed call only under a new number, so a repeated save can't double it or bring back a cleared one. That last rule is also checked at every save.
-- **A shutdown.** Once the switchboard has been told that the server is stopping, no call reaches anyone new, and a missed call is put down only for someone whom a call from that caller to that target had already reached.
-- **Who may do what.** ANSWER and DECLINE work exactly on a device that the call is ringing, and HANGUP exactly on one that's placing it or has one of its ends. SAY works on a device that has an end, and sends its text to the other end and nowhere else. If that end is away, the text is kept for it, or refused if it won't fit. To any other device all four say `gone`, whether or not there's such a call. A request or a disconnection changes no ringing call that the device didn't place and that hasn't reached its person, and no connected call that the device isn't in, except that TAKE moves its own person's end, and that ending a connected call brings calls back to the other end's person too. A refusal changes nothing.
-- **One device for each end.** An end of a connected call is on one signed-in device of its person's, or is away. MESSAGE, AWAY, RESUMED and ENDED go only to a device that has an end of that call at that moment. Only TAKE puts an end on another device or brings it back, and it's refused for just the reasons above, in the order that NOTES.md gives.
-- **No gap.** A call starts with no messages, and only a SAY that's accepted adds one. A TAKE that's accepted is told every message after its count, once and in order, or with no count all that were said while the end was away. Its reply counts the messages from that end. It's `too_old` only if those messages come to more than 64 KiB. How many bytes a MESSAGE line adds to its text is only tested.
-- **Dropping.** When a device that has an end is signed out, that end is away until the grace time from then, or with no grace time or in a shutdown the call ends. Nothing puts that time off but a TAKE. Once the switchboard is handed that deadline, the call ends and both people are free, unless the end has been taken. The other end is told AWAY and ENDED, if it's there. That each deadline is queued and comes on time is only tested.
-- **Coming free.** When a connected call ends, each ringing call that counts one of its two people as busy rings every signed-in device of theirs that it hasn't yet rung, unless they then have 100 calls ringing or the server is stopping. Their time is up a whole ring time from then. Nothing is sent but the ENDED and then RINGs, and nothing changes for anyone else whom a call has reached, so nobody's ringing is stopped or shortened. In a shutdown no call comes back to them.
+- **Every device rings.** While a call is ringing a person, it's ringing all of their signed-in devices, except any that it has already told `STOP busy`. It's ringing nobody else's. No call is ringing someone who is placing a call or is in one, even if their end is away.
+- **Crossed calls.** If your call has reached me and is still ringing, and I'm in no call and dial you, we're connected in yours. So two calls that people have placed to each other are never both ringing. If my new call leads to you through groups or rules instead, it doesn't start to ring. That it then joins yours is only tested.
+- **Groups and rules.** A call follows the name that was dialed. When it gives up on a person, it follows their rule for that reason, unless the server is stopping. It reaches every member of each group and the target of each rule that applies, unless that name no longer exists or the call already has 250 names. However they loop, this ends, and reaches nobody twice and never the caller.
+- **Wide calls.** No call reaches more than 250 names. It's refused as too wide only if its target leads to more than 250 through groups alone, whatever anyone's rules are. A call that starts to ring has reached everyone in those groups who still exists, except its caller.
+- **Failing.** A call that hasn't been answered or ended is ringing someone. It fails only when nobody is left, and its caller is then told the most useful of the reasons that it has noted for the people it reached. That it notes the right reason for each is only tested.
+- **Missed calls.** When a call ends unanswered, it's noted as missed once for each person that it reached, except those noted as having declined, and for nobody else. An answered call is missed by nobody. Saving again can't double a missed call or bring back a cleared one, which is also checked at every save.
+- **A shutdown.** Once the switchboard knows that the server is stopping, no call reaches anyone new. Nobody gets a missed call unless a call from that caller to that target had already reached them.
+- **Who may do what.** ANSWER and DECLINE are accepted from just the devices that the call is ringing, and HANGUP from just those that are placing it or have one of its ends. Any other device is told `gone`, whether or not there's such a call. A refused request changes no call.
+- **Messages.** A SAY is accepted only from a device that has an end of that call. Its text goes to the other end and nowhere else, or is kept if that end is away. Which SAYs are refused, and with which word, is only tested, because the server checks a SAY before the switchboard sees it.
+- **Other people's calls.** A request about a call, or a disconnection, can change a ringing call only if that device placed it or the call has reached its person. It can change a connected call only if that device is in it. There are two exceptions: TAKE moves the person's own end, and ending a connected call brings calls back to both of its people. That a sign-in or a ring's timeout leaves other calls alone is only tested.
+- **One device for each end.** An end of a connected call is on one of its person's signed-in devices, or is away. MESSAGE, AWAY, RESUMED and ENDED go only to a device that has an end of that call at that moment. Only TAKE moves an end or brings it back, and it's refused for just the reasons in the table of errors, in the order that NOTES.md gives.
+- **No gap.** A call starts with no messages, and only an accepted SAY adds one. An accepted TAKE is sent every message after its count, once and in order. With no count it's sent just those said while the end was away, so none that went to a dead connection before that. Its reply counts the SAYs accepted from that end. It's `too_old` only if the messages that it asks for come to more than 64 KiB.
+- **Dropping.** When a device that has an end is signed out, that end is away for the grace time. With no grace time, or in a shutdown, the call ends. Nothing but a TAKE puts that time off, and when it runs out, the call ends and both people are free. The other end is told AWAY and ENDED, if it's there.
+- **Coming free.** When a connected call ends, each ringing call that counts one of its two people as busy rings all of their signed-in devices that it hasn't rung before. Their time is set to a whole ring time from then. A call may pass over someone who has 100 calls ringing, and none comes back in a shutdown. Nothing is sent but the ENDED and then RINGs, and nobody else's ringing is stopped or has its time changed.
 - **What's saved is its owner's.** A person's edit changes nobody else's groups, rules or missed calls. Their list of groups has only their own, and their list of missed calls has just those that are saved for them.
-- **The race doesn't panic.** Nothing in src/race.stet, which decides which devices ring, stop and win, can panic, nor can anything that it calls, with one exception: the library's `Table.put` has a guard of its own that isn't proved, and is called as a device starts to ring. That guard rules out `must not panic` for the file, so each function makes the claim for itself. A helper that they call is covered, but a new entry point needs its own.
+- **The race doesn't panic.** The code that decides which devices ring, stop and win, in src/race.stet, can't panic. The one exception is a check inside the library's `Table.put`, which isn't proved.
 
-The rules for notices are claims on the type in src/ringer.stet, and those for the switchboard are in src/soundness.stet and on `act`, `sign_out`, `expire`, `place`, `connect` and `finish` in src/switchboard.stet. Those for kept messages are in src/inbox.stet, and `tell_end` in src/ends.stet says who hears of a connected call. The proofs are about changes that finish. One that panics, as on a row that should be there and isn't, is dropped whole. They take the library's tables and store at their word.
+The rules for notices are claims on the type in src/ringer.stet, and those for the switchboard are in src/soundness.stet and on `act`, `sign_out`, `expire`, `place`, `connect` and `finish` in src/switchboard.stet. Those for kept messages are in src/inbox.stet, and `tell_end` in src/ends.stet says who hears of a connected call. The proofs take the library's tables and store at their word.
 
 ## What's only tested
-- **In the switchboard:** that a sign-in, or a call that crosses no other, is refused only for the reasons above; that `declined` ranks above `busy`, and that above `no_answer`; that DECLINE stops the ringing; that ringing times out, and when; that a person who is reached is rung unless they're offline or busy, and is given the right reason if not; that a decline is remembered until the call ends; that names are followed nearest first, and so which of several crossed calls is joined and which of the names that only rules lead to are left out at the limit; that a device is stopped as soon as it's signed out, and a person when their last ringing one is; the word in a STOP; that a device which is replaced drops its end; that someone who is away is found busy; that calls come back oldest first, stop at the 100, pass over someone with no device left to ring, and come back only when a connected call ends; CURRENT's reply; and that no change panics. That's by examples, and by comparing it with a plain model on random runs, down to the order of each device's lines.
-- **Around it:** reading requests and writing lines; that a request is made as the device that sent it; that each notice reaches its device; that a missed call gets from memory to the disk, and that the latest 200 are kept; that a valid edit is accepted, and that UNGROUP and UNFORWARD remove what they name; signing in; that the switchboard is told of a shutdown before any device is closed; the limits; requests that race; and saving through crashes and a bad disk. Those are tested on the whole server, or on the part that has the job.
+These are besides the gaps named above. The switchboard is tested by examples, and by comparing it with a plain model on random runs, down to the order of each device's lines.
+- **Refusals:** that a sign-in or a CALL is refused only for the reasons in the table of errors.
+- **Ringing:** that someone who is reached is rung unless they're offline or busy, and that someone who is away is found busy; that DECLINE stops the ringing, and is remembered until the call ends; that a device is stopped as soon as it's signed out, and a person when their last ringing one is; the caller and target in a RING, and the word in a STOP; and that `declined` ranks above `busy`, and that above `no_answer`.
+- **Groups and rules:** that names are followed nearest first. That decides which of several crossed calls is joined, and which names are left out at the limit.
+- **Connected calls:** that a device which is replaced drops its end; CURRENT's reply; and how many bytes a MESSAGE line adds to its text.
+- **Coming free:** that calls come back oldest first, stop at the 100, pass over someone with no device left to ring, and come back only when a connected call ends.
+
+The rest is tested on the whole server, or on the part that has the job.
+- **Connections:** signing in; reading requests and writing lines; that a request is made as the device that sent it; requests that race; the limits; and that the switchboard is told of a shutdown before any device is closed.
+- **Saving:** that a missed call gets from memory to the disk, and that the latest 200 are kept; that a valid edit is accepted, and that UNGROUP and UNFORWARD remove what they name; and crashes and a bad disk.
