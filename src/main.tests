@@ -412,6 +412,27 @@ test "a message can't be empty or pass for a line of the server's" {
   })
 }
 
+// Like `send`, for a line that may not be UTF-8.
+fn send_bytes(connection: Str, line: [u8]) -> Text {
+  write_bytes(connection, concat([line, "\n"]), 200ms).bytes().utf8_lossy().trim_end()
+}
+
+test "a blank line or a request that isn't UTF-8 is refused, and the call goes on" {
+  with_server(() => {
+    connect_ann_and_bob()
+    for line in [concat(["SAY 1 caf", [0xc3]]), [], [' ', ' '], concat(["CALL b", not_utf8])] {
+      expect send_bytes("ann/phone", line) == "ERR bad_arguments"
+    }
+
+    expect heard("bob/phone") == ""
+    expect send("ann/phone", "SAY 1 hi") == "OK" and heard("bob/phone") == "MESSAGE 1 hi"
+
+    last = write_bytes("ann/phone", concat([not_utf8, "\n"]), 1s)
+    expect last.bytes() == "ERR unknown_command\n" and last.is_closed()
+    expect heard("bob/phone") == "ENDED 1 disconnected"
+  })
+}
+
 test "a flood of messages is refused, and doesn't disconnect a peer that's slow to read" {
   with_server(() => {
     connect_ann_and_bob()
