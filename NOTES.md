@@ -57,4 +57,5 @@
 - While the disk is failing, calls go on, until 250,000 missed calls are waiting to be saved. Then CALL gives `down`, to everyone. A burst of about 1,000 of the widest calls can briefly do that on a good disk too.
 - A message may hold a Unicode line break, such as U+2028, so a client has to split lines at LF alone.
 - A first line whose first word is HELLO gets `bad_arguments` if it has a bad device name or the wrong number of words, whether or not its token is good. One with any other first word, or with a token that isn't UTF-8, gets `unknown_command`.
+- After sign-in, HELLO is no longer a request, so it gets `unknown_command` whether or not it's UTF-8. A line is blank if it has only spaces, tabs, CRs and form feeds.
 - A connection has 10 seconds to sign in, and may then be silent for ever. A dead one is found by TCP keepalive, which takes a few minutes, and it keeps its end of a call until then, unless that device signs in again or another takes the end. The grace time starts only when it's signed out.

@@ -69,7 +69,7 @@ TAKE also moves an end that's on another device, with or without a grace time. T
 | Error | Why |
 |-|-|
 | `unknown_command`, `bad_token`, `too_many_devices` | As they say. These close the connection, as does any error in reply to HELLO |
-| `bad_arguments`, `unknown_name`, `self_call` | The request is malformed or counts more messages than were said, or names nobody, or calls yourself |
+| `bad_arguments`, `unknown_name`, `self_call` | The request is malformed or counts more messages than were said, or names nobody, or calls yourself. After sign-in, a blank line is malformed, and so is one that begins with a request's name but isn't UTF-8 |
 | `in_call` | You're already placing a call or are in one. For TAKE, this device has the end already |
 | `gone`, `not_connected` | The call is over or isn't this device's, or it hasn't been answered yet. TAKE and CURRENT say `gone` unless it's a connected call of yours |
 | `too_old` | A message after TAKE's count is no longer kept |

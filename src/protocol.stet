@@ -91,7 +91,7 @@ pub fn parse_hello(line: [u8]) -> Hello fails Refusal {
 }
 
 pub fn parse_request(line: [u8]) -> Request fails Refusal {
-  text = line.utf8() else fail Refusal.unknown_command
+  text = line.utf8() else fail refusal_of_malformed(line)
   if text.strip_prefix("SAY ") is some(rest) { return :action(parse_say(rest)) }
 
   words = text.words().list()
@@ -112,9 +112,14 @@ pub fn parse_request(line: [u8]) -> Request fails Refusal {
     ["RULES"] => :list_rules
     ["MISSED"] => :list_missed
     ["CLEAR", number] => :save(:clear_missed(parse_number(number)))
-    [verb, ..] if verbs.has(verb) => fail Refusal.bad_arguments
-    else => fail Refusal.unknown_command
+    else => fail refusal_of_malformed(line)
   }
+}
+
+// `unknown_command` closes the connection, so it's only for a line that may be another protocol's.
+fn refusal_of_malformed(line: [u8]) -> Refusal {
+  word = line.words().first() else return :bad_arguments
+  if verbs.any(verb => verb.bytes == word) { :bad_arguments } else { :unknown_command }
 }
 
 const verbs: List<Text> = [
