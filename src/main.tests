@@ -901,6 +901,59 @@ test "two people who call each other end up in one call, even if one forwards ev
   })
 }
 
+// Cat forwards to Eve, whose call 1 is ringing Ann and Dan. Ann has a desk of these members.
+fn ring_ann_and_dan(members: Str) {
+  sign_in_phones("ann bob cat dan eve")
+  expect send("cat/phone", "FORWARD always eve") == "OK"
+  expect send("ann/phone", "GROUP desk {members}") == "OK"
+  expect send("eve/phone", "GROUP two ann dan\nCALL eve/two") == "OK | OK 1"
+  all_hear(["ann/phone", "dan/phone"], "RING 1 eve eve/two")
+}
+
+test "a call to a desk doesn't join one that its caller has declined" {
+  members = each("bob cat", "bob eve")
+  with_server(() => {
+    ring_ann_and_dan(members)
+    expect send("ann/phone", "DECLINE 1") == "OK | STOP 1 declined"
+    expect send("ann/phone", "CALL ann/desk") == "OK 2"
+    all_hear(["eve/phone", "dan/phone"], "")
+    expect send("bob/phone", "ANSWER 2") == "RING 2 ann ann/desk | OK | CONNECTED 2 ann phone"
+    expect heard("ann/phone") == "CONNECTED 2 bob phone"
+    expect send("dan/phone", "ANSWER 1") == "OK | CONNECTED 1 eve phone"
+    expect heard("eve/phone") == "CONNECTED 1 dan phone"
+  })
+}
+
+test "the caller of a declined call is busy through a rule, and is joined by name" {
+  with_server(() => {
+    ring_ann_and_dan("bob cat")
+    expect send("ann/phone", "DECLINE 1") == "OK | STOP 1 declined"
+    expect send("ann/phone", "CALL cat") == "OK 2 | FAILED 2 busy"
+    expect missed("cat/phone") == "OK 1 | MISSED 1 ann cat"
+    expect missed("eve/phone") == "OK 1 | MISSED 2 ann cat"
+    expect send("ann/phone", "CALL eve") == "OK 1 | CONNECTED 1 eve phone"
+    expect heard("dan/phone") == "STOP 1 answered_elsewhere"
+  })
+}
+
+test "a call to a desk joins one that its caller hasn't declined" {
+  with_server(() => {
+    ring_ann_and_dan("bob cat")
+    expect send("ann/phone", "CALL ann/desk") == "OK 1 | CONNECTED 1 eve phone"
+    expect heard("bob/phone") == ""
+  })
+}
+
+test "a call that passes over a declined one may still cross another" {
+  with_server(() => {
+    ring_ann_and_dan("eve bob")
+    expect send("ann/phone", "DECLINE 1") == "OK | STOP 1 declined"
+    expect send("bob/phone", "CALL ann") == "OK 2"
+    expect send("ann/phone", "CALL ann/desk") == "RING 2 bob ann | OK 2 | CONNECTED 2 bob phone"
+    all_hear(["eve/phone", "dan/phone"], "")
+  })
+}
+
 test "rules outlast a restart, but someone who has lost their token no longer routes calls" {
   with_server(() => {
     sign_in(["ann/phone", "bob/phone", "cat/phone"])
