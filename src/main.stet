@@ -22,6 +22,9 @@ import ./talk
 claim never uses Ringer.finish except [Switchboard.finish]
 claim never uses Backlog.add except [Switchboard.finish]
 
+// Only a request connects anyone, so the claims of `Switchboard.act` cover every winner.
+claim never uses Switchboard.connect except [Switchboard.act]
+
 // Only the device that has an end hears of a connected call, and only a SAY adds to its messages.
 claim never uses Ringer.tell except [Switchboard.tell_end]
 claim never uses Inbox.add except [Switchboard.say]

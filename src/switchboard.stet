@@ -260,6 +260,12 @@ pub fn Switchboard.act(
         or action is :call(_) and Switchboard.crossed_call returned some(call))
   }
 
+  // **Declined calls.** One that I've declined connects me only if I dial its caller by name.
+  claim before Switchboard.connect(_, _, call, _) {
+    (old self).branch(call, device.person) != :ended(:declined)
+      or (old self).is_calling_back(device, action, call)
+  }
+
   // No request can answer, end or change a call that its sender is outside of. A TAKE may change
   // what the device that had the end could, and ending a connected call brings others back.
   claim if action is :take_end(_, _) and (old self).end_of(device.person) is some(end) {

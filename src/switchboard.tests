@@ -215,6 +215,7 @@ type Trial {
   model: Model,
   devices: List<Device> = [],
   history: List<Notice> = [],
+  declined: Set<(CallId, Name)> = Set(),
 }
 
 // The grace time is none, or shorter than a ring, or as long, or longer.
@@ -292,7 +293,20 @@ fn Trial.change_routes(edit self) {
 fn Trial.request(edit self, device: Device, line: Str) -> Text {
   :action(action) = protocol.parse_request(line) else panic("{line} isn't an action")
   reply = @board.act(@world, device, action) catch refusal { return "ERR {refusal.name}" }
+  @check_declined(device, action)
   reply.line().trim_end()
+}
+
+// Checks, without the model, that a declined call connects only someone who dials its caller.
+fn Trial.check_declined(edit self, device: Device, action: Action) {
+  if action is :decline(call) { @declined.add((call, device.person)) }
+  for Notice { to, event } in @board.ringer.notices {
+    if to == device.id
+        and event is :connected(call, peer)
+        and @declined.has((call, device.person)) {
+      expect action == :call(:person(peer.person))
+    }
+  }
 }
 
 // A count may be too high by one, or too old.
@@ -469,6 +483,29 @@ test "the switchboard agrees with the model when people often come free" (seed: 
   trial.set_group("bob", "team", people.reversed()[..3])
   for _ in 0..300 {
     trial.staff_desk()
+    trial.compare()
+  }
+
+  trial.ring_out()
+}
+
+test "the switchboard agrees with the model when people decline a call and place their own" (
+  seed: u64,
+) {
+  var trial = Trial(seed, people)
+  trial.set_group("ann", "team", people)
+  for _ in 0..10 { trial.change_routes() }
+
+  for _ in 0..200 {
+    if trial.rng.choice(trial.devices) is some(device)
+        and trial.rng.choice(trial.board.people.incoming(device.person)) is some(call) {
+      (phone, dialed) = (as_phone(device), trial.pick(trial.targets))
+      expect trial.request(device, "DECLINE {Int(call)}") == trial.model.decline(phone, Int(call))
+      expect trial.request(device, "CALL {dialed}") == trial.model.call(phone, dialed)
+    } else {
+      trial.step()
+    }
+
     trial.compare()
   }
 
