@@ -13,13 +13,14 @@
 6. A call that nobody answered is in my missed calls once, unless I declined it or the server crashed before saving it.
 7. Only the other end of my call gets my messages, and nobody outside a call can answer or end it.
 8. Stopping the server never gives me a missed call that hadn't reached me.
-9. Nobody's forwarding rule can get my call refused as too wide, or keep it from reaching someone whom I dialed.
+9. Nobody's forwarding rule can get my call refused as too wide, or keep it from reaching someone whom I dialed. The one exception is that my call joins a call that it crosses, even if it's a rule that leads to that call's caller.
 10. No call reaches more than 250 names.
 11. My end of a call is on one device at most, always mine, and only it can speak, hear or hang up for me.
 12. When I take a call with a count, I get every later message once and in order, or a refusal. There's never a gap.
 13. A dropped call is taken back or ends in time, and leaves nobody busy.
 14. I'm never rung while I'm placing a call or am in one, even if my end is away.
 15. Someone's coming free never stops or shortens anyone else's ringing.
+16. A call that I've declined connects me only if I dial its caller by name.
 
 ## Other rules
 - The people are the names in the operator's file of tokens. Any of them may call any other, or put them in a group or a rule.
@@ -38,7 +39,7 @@
 - When several calls ring or stop a device at once, as when it signs in or its person becomes busy, it hears of them in the order that they began to ring that person.
 - When the last of a person's devices that a call is ringing disconnects or falls too far behind, they count as offline to that call at once.
 - Answering a call, or placing one that rings, makes a person busy to the other calls that are ringing them.
-- "The same moment" is any time while the first call is still ringing. Two calls cross if each has reached the other's caller, even through groups or rules, and even if that person wasn't rung. That's looked at when the second is placed. If it crosses several, it joins the one whose caller is nearest to the name that was dialed, and of those the one that's named first.
+- "The same moment" is any time while the first call is still ringing. Two calls cross if each has reached the other's caller, even through groups or rules, and even if that person wasn't rung. That's looked at when the second is placed. A call that I've declined crosses mine only if I dial its caller by name. If I reach them through a group or a rule they're just busy, and my call may still cross another. If it crosses several, it joins the one whose caller is nearest to the name that was dialed, and of those the one that's named first.
 - A call's *dialed names* are its target and all that it leads to through groups alone, each once, only if it exists, and never the caller. With more than 250 of them it's too wide, and is refused, unless one of its nearest 250 names, counting those that rules lead to, is the caller of a call that it crosses.
 - Any other call reaches all of its dialed names, however deep they lie. The names that only rules lead to take the places that are left of the 250, nearest first. The rest aren't rung, don't miss the call or cross it with their own, and don't count toward its reason. If a later rule takes a call to the limit, the names nearest to that rule are tried and the rest aren't.
 - With a grace time, an end goes away whenever its device is signed out of a connected call, even if it was replaced or too slow. Each drop has the whole time. If both ends are away, the call ends when either's time runs out.

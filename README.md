@@ -58,7 +58,7 @@ Each request is a line of UTF-8, and gets `OK …` or `ERR word`, in order. Even
 | `ENDED call why` | The other end has `hung_up` or is `disconnected`, or your end has `moved` to another of your devices |
 | `BYE why` | The connection is closing: `replaced`, `too_slow`, `too_long`, `idle`, `full` or `shutdown` |
 
-Requests that race are settled in the order that the server reads them, and a loser gets the event that explains it and then `ERR gone`. Calling someone whose call is trying to reach you answers it: the reply has that call's number, and CONNECTED follows. When a connection closes, for any reason, the device should stop ringing. A call that it was placing is canceled.
+Requests that race are settled in the order that the server reads them, and a loser gets the event that explains it and then `ERR gone`. Calling someone whose call is trying to reach you answers it: the reply has that call's number, and CONNECTED follows. If you've declined their call, that happens only if you dial them by name, and a group or a rule that leads to them finds them busy. When a connection closes, for any reason, the device should stop ringing. A call that it was placing is canceled.
 
 **Dropping and moving.** When a device in a connected call is signed out, the call ends at once if there's no grace time or the server is stopping. Otherwise its end is *away*. Its person is still busy, and the other end may go on talking, or hang up. The call ends unless one of the person's devices sends TAKE within the grace time, and signing in isn't enough.
 
@@ -90,7 +90,8 @@ The rules:
 - **One winner.** A call sends CONNECTED to two devices or none, and a connected call is never said to have failed. A request wins a call only by answering on a device that it's ringing, or by placing a call that crosses it.
 - **One ring, one stop.** No call rings a device twice, or tells one to stop twice or without having rung it. Once a call is answered, canceled or has failed, every device that rang and wasn't connected has been told to stop.
 - **Every device rings.** While a call is ringing a person, it's ringing all of their signed-in devices, except any that it has already told `STOP busy`. It's ringing nobody else's. No call is ringing someone who is placing a call or is in one, even if their end is away.
-- **Crossed calls.** If your call has reached me and is still ringing, and I'm in no call and dial you, we're connected in yours. So two calls that people have placed to each other are never both ringing. If my new call leads to you through groups or rules instead, it doesn't start to ring. That it then joins yours is only tested.
+- **Crossed calls.** If your call has reached me and is still ringing, and I'm in no call and dial you, we're connected in yours. So two calls that people have placed to each other are never both ringing. If my new call leads to you through groups or rules instead, it doesn't start to ring, unless I've declined yours. That it then joins yours is only tested.
+- **Declined calls.** A call that has me noted as having declined it connects me only if I dial its caller by name. That a DECLINE is noted, and stays so until the call ends, is only tested.
 - **Groups and rules.** A call follows the name that was dialed. When it gives up on a person, it follows their rule for that reason, unless the server is stopping. It reaches every member of each group and the target of each rule that applies, unless that name no longer exists or the call already has 250 names. However they loop, this ends, and reaches nobody twice and never the caller.
 - **Wide calls.** No call reaches more than 250 names. It's refused as too wide only if its target leads to more than 250 through groups alone, whatever anyone's rules are. A call that starts to ring has reached everyone in those groups who still exists, except its caller.
 - **Failing.** A call that hasn't been answered or ended is ringing someone. It fails only when nobody is left, and its caller is then told the most useful of the reasons that it has noted for the people it reached. That it notes the right reason for each is only tested.

@@ -309,6 +309,9 @@ pub fn Model.call(edit self, phone: Phone, dialed: Str) -> Text {
   crossed = @calls
     .filter(other => other.is_live and other.callee is none)
     .filter(other => other.seen.has(phone.person) and call.seen.has(other.caller.person))
+    .filter(
+      other => other.outcomes.get(phone.person) != "declined" or dialed == other.caller.person
+    )
   if crossed.min_by(other => call.seen.position(other.caller.person) else 0) is some(nearest) {
     @connect(nearest.id, phone)
     return "OK {nearest.id}"

@@ -135,9 +135,17 @@ spec fn Switchboard.connects(self, call: CallId, one: Device, other: Device) -> 
   @sits(one, call, other) and @sits(other, call, one) and @ringer.has_connected(call, one, other)
 }
 
-// Whether a call that's still ringing has reached this person, and their own tree its caller.
-spec fn Switchboard.crosses(self, call: CallId, person: Name, tree: Tree) -> Bool {
-  @branch(call, person) is not none
+// Whether a call that's still ringing has reached this person, who either hasn't declined it or is
+// dialing its caller by name.
+spec fn Switchboard.may_join(self, call: CallId, person: Name, dialed: Target) -> Bool {
+  @branch(call, person) is some(branch)
+    and @caller(call) is some(caller)
+    and (branch is not :ended(:declined) or dialed == :person(caller.person))
+}
+
+// Whether this person may join the call, and their own tree has reached its caller.
+spec fn Switchboard.crosses(self, call: CallId, person: Name, dialed: Target, tree: Tree) -> Bool {
+  @may_join(call, person, dialed)
     and @caller(call) is some(caller)
     and tree.branches.has(caller.person)
 }

@@ -345,11 +345,11 @@ fn Switchboard.place(
   claim if succeeds { Tree.dial(target: dialed) called }
 
   // A call that's placed is the one that was asked for. It crosses none that was already ringing,
-  // even through groups or rules.
+  // even through groups or rules, except one that its caller has declined.
   claim if succeeds and @caller(result) is not none {
     @origin(result) == (caller, dialed) and every call: CallId {
       if (old self).caller(call) is some(first)
-          and (old self).branch(call, caller.person) is not none {
+          and (old self).may_join(call, caller.person, dialed) {
         @branch(result, first.person) is none
       }
     }
@@ -380,7 +380,7 @@ fn Switchboard.place(
   reached = tree.dial(dialed, world.saved, person => @people.branch(person, until))
 
   // Joining a call rings nobody and can't be missed, so the limits below don't apply to it.
-  if @crossed_call(caller.person, tree) is some(earlier) {
+  if @crossed_call(caller.person, dialed, tree) is some(earlier) {
     @connect(world, earlier, caller)
     return earlier
   }
@@ -412,16 +412,17 @@ fn Switchboard.place(
 }
 
 // Two calls cross if each has reached the other's caller, and the new one then answers the earlier.
-// Returns the first call still ringing that crosses a new one, which has this caller and tree.
-fn Switchboard.crossed_call(self, caller: Name, tree: Tree) -> CallId? {
+// One that the new caller has declined crosses only if they dial its caller by name. Returns the
+// first call still ringing that crosses a new one, which has this caller, target and tree.
+fn Switchboard.crossed_call(self, caller: Name, dialed: Target, tree: Tree) -> CallId? {
   proved require @is_sound()
-  claim if result is some(call) { @crosses(call, caller, tree) }
+  claim if result is some(call) { @crosses(call, caller, dialed, tree) }
   claim every call: CallId {
-    if @crosses(call, caller, tree) { result is not none }
+    if @crosses(call, caller, dialed, tree) { result is not none }
   }
 
   claim every call: CallId {
-    if @crosses(call, caller, tree)
+    if @crosses(call, caller, dialed, tree)
         and @caller(call) is some(first)
         and tree.starts_with(first.person) {
       result == call
@@ -430,7 +431,10 @@ fn Switchboard.crossed_call(self, caller: Name, tree: Tree) -> CallId? {
 
   for person, _ in tree.branches {
     seat = @people.seat(person) else continue
-    if seat.peer is none and @attempts.at(seat.call).tree.branches.has(caller) { return seat.call }
+    if seat.peer is not none { continue }
+
+    branch = @attempts.at(seat.call).tree.branches.get(caller) else continue
+    if branch is not :ended(:declined) or dialed == :person(person) { return seat.call }
   }
 
   none
