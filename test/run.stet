@@ -3,10 +3,9 @@
 // and failures are tested in src/main.tests.
 //
 // This starts in an empty folder, with the program's path in PROGRAM and a free port in PORT.
-import exec
-import io
 import net
 import settings
+import ./client { Client, save_tokens, sign_in, with_server }
 
 // With the 4 groups that hold them, these make the 250 names that a call may reach.
 const members = List.filled_by(246, i => "p{i}")
@@ -14,40 +13,6 @@ const members = List.filled_by(246, i => "p{i}")
 // As many devices as a person may have, and as many callers as may be ringing them.
 const device_names = List.filled_by(16, i => "d{i}")
 const callers = List.filled_by(100, i => "c{i}")
-
-type Client { socket: net.Conn, unread: Text = "" }
-
-fn token_of(person: Str) -> Text { "the-secret-token-of-{person}" }
-
-fn sign_in(port: net.Port, person: Str, device: Str = "phone") -> Client {
-  var client = Client { socket: net.connect("127.0.0.1", port) }
-  client.ask("HELLO {token_of(person)} {device}", "OK {person}")
-  client
-}
-
-fn Client.send(self, line: Str) { @socket.add("{line}\n".bytes) }
-
-fn Client.next_line(edit self) -> Text {
-  loop {
-    if @unread.find('\n') is some(end) {
-      line = copy @unread[..end]
-      @unread = copy @unread[end + 1..]
-      return line
-    }
-
-    @unread.add((@socket.next() else panic("the server closed a connection")).utf8_lossy())
-  }
-}
-
-fn Client.hear(edit self, expected: Str) {
-  line = @next_line()
-  if line != expected { panic("expected {expected}, but got {line}") }
-}
-
-fn Client.ask(edit self, request: Str, reply: Str) {
-  @send(request)
-  @hear(reply)
-}
 
 fn make_groups(edit caller: Client) {
   var groups = List<Text>()
@@ -95,34 +60,6 @@ fn nobody_answers(edit caller: Client, edit devices: List<Client>) {
     device.ask("MISSED", "OK 1")
     if not device.next_line().ends_with(" ann ann/all") { panic("the wrong call was missed") }
   }
-}
-
-// Runs the server for as long as `work` takes. The clients that it returns stay connected through
-// the shutdown.
-fn with_server<E>(
-  port: net.Port,
-  ring_seconds: Int,
-  work: fn() -> List<Client> fails E,
-  grace_seconds: Int = 0,
-) -> List<Client> {
-  program = Env.get("PROGRAM") else panic("PROGRAM isn't set")
-  command = exec.any_program(program, [
-    "--listen",
-    "127.0.0.1:{port}",
-    "--tokens",
-    "tokens",
-    "--ring-seconds",
-    "{ring_seconds}",
-    "--grace-seconds",
-    "{grace_seconds}",
-  ])
-  :started(server) = exec.start(command, exec.Start { output: :pipe, error: :inherit })
-    else panic("the server didn't start")
-  if Exec.stream(server, :output)?.next() is none { panic("the server didn't start") }
-
-  clients = work()
-  if exec.stop(server, :term, 10s) is not :exited(0) { panic("the server didn't stop cleanly") }
-  clients
 }
 
 fn widest_call(port: net.Port) {
@@ -234,8 +171,7 @@ fn most_calls_coming_back(port: net.Port) {
 
 fn main() {
   port = settings.port("PORT") else panic("PORT isn't set")
-  people = members + callers + ["ann"]
-  io.save("tokens", people.map(person => "{person} 0 {token_of(person)}\n").join(""))
+  save_tokens(members + callers + ["ann"])
   widest_call(port)
   every_limit_at_once(port)
   most_kept_messages(port)
