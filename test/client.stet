@@ -2,6 +2,7 @@
 import exec
 import io
 import net
+import tasks
 
 pub type Client { socket: net.Conn, unread: Text = "" }
 
@@ -36,9 +37,74 @@ pub fn Client.hear(edit self, expected: Str) {
   if line != expected { panic("expected {expected}, but got {line}") }
 }
 
+// Like `hear`, for a task that only borrows the client. The line has to arrive by itself.
+pub fn Client.hear_only(self, expected: Str) {
+  text = tasks.limit_waits(60s, () => @socket.next())?.utf8_lossy() else "nothing"
+  if text != "{expected}\n" { panic("expected {expected}, but got {text}") }
+}
+
 pub fn Client.ask(edit self, request: Str, reply: Str) {
   @send(request)
   @hear(reply)
+}
+
+// Returns the next reply, and passes over any events before it.
+pub fn Client.next_reply(edit self) -> Text {
+  loop {
+    line = @next_line()
+    if line.starts_with("OK") or line.starts_with("ERR ") { return line }
+  }
+}
+
+// Reads the reply to a request that there may be no room for, and returns whether it was accepted.
+pub fn Client.was_accepted(edit self) -> Bool {
+  reply = @next_reply()
+  if reply.starts_with("ERR ") and reply != "ERR down" { panic("a request got {reply}") }
+  reply != "ERR down"
+}
+
+pub fn Client.offer(edit self, request: Str) -> Bool {
+  @send(request)
+  @was_accepted()
+}
+
+pub fn Client.missed_count(edit self) -> Int {
+  @send("MISSED")
+  reply = @next_reply()
+  count = reply.strip_prefix("OK ")?.to_int() else panic("MISSED got {reply}")
+  for _ in 0..count { _ = @next_line() }
+  count
+}
+
+// Makes a group that leads to these people, and returns its target.
+pub fn Client.make_team(edit self, owner: Str, members: [Text]) -> Text {
+  var groups = List<Text>()
+  for chunk in members.chunks(100) {
+    @ask("GROUP g{groups.size} {chunk.join(" ")}", "OK")
+    groups.push("{owner}/g{groups.size}")
+  }
+
+  @ask("GROUP all {groups.join(" ")}", "OK")
+  "{owner}/all"
+}
+
+// Signs in two people's phones, and connects them in the call with this number.
+pub fn connect(port: net.Port, caller: Str, callee: Str, call: Int) -> (Client, Client) {
+  var one = sign_in(port, caller), other = sign_in(port, callee)
+  one.ask("CALL {callee}", "OK {call}")
+  other.hear("RING {call} {caller} {callee}")
+  other.ask("ANSWER {call}", "OK")
+  other.hear("CONNECTED {call} {caller} phone")
+  one.hear("CONNECTED {call} {callee} phone")
+  (one, other)
+}
+
+// Panics unless this much time has just passed since `start`. A busy machine gets 3 seconds more.
+pub fn check_on_time(start: MonotonicTime, seconds: Int) {
+  late = Clock.monotonic() - start - Duration.from_seconds(seconds)
+  if not 0s <= late <= 3s {
+    panic("what was due after {seconds} seconds was {late} late")
+  }
 }
 
 // Runs the server for as long as `work` takes. The clients that it returns stay connected through
@@ -48,6 +114,7 @@ pub fn with_server<E>(
   ring_seconds: Int,
   work: fn() -> List<Client> fails E,
   grace_seconds: Int = 0,
+  memory: Setting? = none,
 ) -> List<Client> {
   program = Env.get("PROGRAM") else panic("PROGRAM isn't set")
   command = exec.any_program(program, [
@@ -60,8 +127,12 @@ pub fn with_server<E>(
     "--grace-seconds",
     "{grace_seconds}",
   ])
-  :started(server) = exec.start(command, exec.Start { output: :pipe, error: :inherit })
-    else panic("the server didn't start")
+  var start = exec.Start { output: :pipe, error: :inherit }
+  if memory is some(value) {
+    start.settings.push(exec.EnvVar { name: "STET_MEMORY", value })
+  }
+
+  :started(server) = exec.start(command, start) else panic("the server didn't start")
   if Exec.stream(server, :output)?.next() is none { panic("the server didn't start") }
 
   clients = work()
