@@ -13,8 +13,16 @@ pub fn save_tokens(people: [Text]) {
 }
 
 pub fn sign_in(port: net.Port, person: Str, device: Str = "phone") -> Client {
+  try_sign_in(port, person, device) else panic("the server is too full for {person}")
+}
+
+// Returns none if the server is full.
+pub fn try_sign_in(port: net.Port, person: Str, device: Str) -> Client? {
   var client = Client { socket: net.connect("127.0.0.1", port) }
-  client.ask("HELLO {token_of(person)} {device}", "OK {person}")
+  client.send("HELLO {token_of(person)} {device}")
+  reply = client.next_line()
+  if reply == "BYE full" { return none }
+  if reply != "OK {person}" { panic("a HELLO got {reply}") }
   client
 }
 
@@ -28,7 +36,8 @@ pub fn Client.next_line(edit self) -> Text {
       return line
     }
 
-    @unread.add((@socket.next() else panic("the server closed a connection")).utf8_lossy())
+    received = tasks.limit_waits(60s, () => @socket.next())
+    @unread.add((received else panic("the server closed a connection")).utf8_lossy())
   }
 }
 
