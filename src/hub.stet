@@ -6,6 +6,7 @@ import shared_state { SharedState, Table, Tx, Visitor }
 import tasks
 import server/listener
 import server/rules
+import ./memory { Work }
 import ./missed { MissedNumber }
 import ./names { Device, DeviceId, Name }
 import ./protocol { Action, Event, Refusal }
@@ -18,8 +19,6 @@ pub const max_outbox_size = 256 << 10  // A device that falls further behind is 
 // get it disconnected.
 const max_backlog_for_messages = 64 << 10
 
-const max_missed_per_save = 5_000
-
 const output_added = tasks.Notify.new()
 const deadline_changed = tasks.Notify.new()
 const missed_added = tasks.Notify.new()
@@ -30,7 +29,11 @@ pub data Outbox { device: Device, text: Text = "", is_last: Bool = false }
 
 pub shared port Shared = SharedState<Hub>
 
-pub type Hub { board: Switchboard, outboxes: Table<DeviceId, Outbox> = Table() }
+pub type Hub {
+  board: Switchboard,
+  outboxes: Table<DeviceId, Outbox> = Table(),
+  unsent_size: Int = 0,  // of all of the outboxes together
+}
   claim @board.is_sound()
 
 fn Hub.visit_tables(edit self, edit visitor: Visitor) {
@@ -50,6 +53,7 @@ fn current_world() -> World {
     date: Clock.now(),
     saved: database.state(),
     is_stopping: listener.is_stopping(),
+    has_room_for_call: has_room(:calling),
   }
 }
 
@@ -66,6 +70,21 @@ fn change<R: Owned, E>(apply: pure fn(edit Hub, edit Tx, World) -> R fails E use
     if not had_unsaved and not hub.board.unsaved.is_empty() { tx.wake_all(missed_added) }
     value
   })
+}
+
+// ## Memory
+
+pub fn has_room(work: Work) -> Bool {
+  // One call may add to every outbox, and until the next change each then takes five times its
+  // size.
+  promised = shared_state.read(Shared, hub => hub.board.promised_memory() + 4 * hub.unsent_size)
+  memory.has_room(work, promised)
+}
+
+// With no call to keep room for, people can sign in to CLEAR a store that was too full at startup.
+pub fn has_room_for_device() -> Bool {
+  has_room(:signing_in)
+    or (shared_state.read(Shared, hub => hub.board.is_idle()) and memory.has_room_for_rows())
 }
 
 // ## Outboxes
@@ -92,7 +111,9 @@ fn Hub.post(edit self, edit tx: Tx, world: World, to: DeviceId, line: Str, is_la
   if outbox.is_last { return }
 
   overflows = outbox.text.size + line.size > max_outbox_size
+  earlier_size = outbox.text.size
   outbox.text.add(if overflows { Event.bye(:too_slow).line() } else { line })
+  @unsent_size += outbox.text.size - earlier_size
   outbox.is_last = is_last or overflows
   tx.wake_all(output_key(to))
 
@@ -110,6 +131,7 @@ pub fn has_output(device: DeviceId) -> Bool {
 pub fn take_output(device: DeviceId) -> Outbox {
   shared_state.change(Shared, (hub, _) => {
     edit outbox = hub.outboxes.at_to_edit(device)
+    hub.unsent_size -= outbox.text.size
     replace(edit outbox, Outbox { device: outbox.device, is_last: outbox.is_last })
   })
 }
@@ -132,7 +154,10 @@ pub fn sign_in(person: Name, name: Name) -> Session fails Refusal {
 
 fn sign_out(device: Device) {
   change((hub, _, world) => hub.board.sign_out(world, device))
-  shared_state.change(Shared, (hub, _) => hub.outboxes.remove(device.id))
+  shared_state.change(Shared, (hub, _) => {
+    if hub.outboxes.get(device.id) is some(outbox) { hub.unsent_size -= outbox.text.size }
+    hub.outboxes.remove(device.id)
+  })
 }
 
 // ## Calls
@@ -144,6 +169,7 @@ pub fn act(device: Device, action: Action, is_throttled: Bool) fails Refusal {
     Switchboard.act(device: device, action: action) called
   }
 
+  lacks_room = action is :say(_, _) and not has_room(:talking)
   change((hub, tx, world) => {
     // A device that has been told goodbye may have had one more request on its way.
     if hub.outboxes.at(device.id).is_last { return }
@@ -151,6 +177,8 @@ pub fn act(device: Device, action: Action, is_throttled: Bool) fails Refusal {
     if action is :say(call, _) and hub.board.peer_of(call, device) is some(peer) {
       if hub.outboxes.at(peer).text.size >= max_backlog_for_messages { fail Refusal.peer_behind }
     }
+
+    if lacks_room { fail Refusal.down }
 
     reply = hub.board.act(world, device, action, is_throttled)
     hub.post(edit tx, world, device.id, reply.line())
@@ -194,8 +222,10 @@ fn has_unsaved() -> Bool {
 }
 
 pub fn save_missed_calls() fails error.Error {
+  // A save takes up to 2 KiB for each missed call while it runs, and gets a 32nd of the memory.
+  max_count = (memory.limit() / 32 / 2_048).clamp(1, 5_000)
   while has_unsaved() {
-    batch = shared_state.read(Shared, hub => hub.board.unsaved.oldest(max_missed_per_save))
+    batch = shared_state.read(Shared, hub => hub.board.unsaved.oldest(max_count))
 
     // These calls have already been missed, so a shutdown waits for them to be saved.
     last_saved = tasks.uncanceled(5s, () => {

@@ -10,6 +10,7 @@ import server/listener
 import server/saved_state
 import ./hub { Shared }
 import ./inbox { Inbox }
+import ./memory
 import ./missed { Backlog }
 import ./names { Name }
 import ./ringer { Ringer }
@@ -62,6 +63,10 @@ fn run_listener(address: net.Address, tokens: config.Tokens) {
 fn main() {
   system.private_file_modes()  // so that this machine's other users can't read what it saves
   options = cli.read<Options>("ring")
+  if memory.limit() < memory.min_limit {
+    fail config.exit_error(2, "the memory limit has to be at least 64M: raise STET_MEMORY")
+  }
+
   tokens = config.tokens_from_file(options.tokens.path())
   people = people_in(tokens)
   ring_time = Duration.from_seconds(options.ring_seconds)

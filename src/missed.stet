@@ -13,7 +13,9 @@ pub data MissedCall { at: Moment, caller: Name, dialed: Target }
 pub data Entry { number: MissedNumber, person: Name, call: MissedCall }
 
 pub type Backlog {
-  entries: Queue<Entry> = Queue(),
+  // A Queue doubles as it grows, and stays that large until it's empty. With boxes that takes
+  // little memory, and saving an entry frees more than its row takes.
+  entries: Queue<Box<Entry>> = Queue(),
   last_number: MissedNumber,
   added: ProofOnly<List<Entry>> = proof_only([]),  // every entry so far
 }
@@ -44,12 +46,13 @@ pub fn Backlog.add(edit self, person: Name, call: MissedCall) -> MissedNumber {
   @last_number += 1
   entry = Entry { number: @last_number, person, call }
   @added = proof_only(@added + [entry])
-  @entries.push_back(entry)
+  @entries.push_back(Box.of(entry))
   @last_number
 }
 
 pub fn Backlog.oldest(self, max_count: Size) -> List<Entry> {
-  List.filled_by(min(max_count, @entries.size()), i => @entries.get(i) else panic("i is in range"))
+  count = min(max_count, @entries.size())
+  List.filled_by(count, i => (@entries.get(i) else panic("i is in range")).value)
 }
 
 pub fn Backlog.forget_through(edit self, last_saved: MissedNumber) {

@@ -79,6 +79,12 @@ pub fn Race.has_rung(self, device: DeviceId) -> Bool {
   @legs.has(device)
 }
 
+pub fn Race.leg_count(self) -> Int {
+  claim never panics
+
+  @legs.size()
+}
+
 pub fn Race.ring(edit self, device: DeviceId) -> List<Signal> {
   claim never panics except [Table.put]
   claim @sent == old @sent + result and @is_over == old @is_over

@@ -26,6 +26,7 @@ fn Outcome.stop_cause(self) -> StopCause {
 pub type Ringer {
   pub readonly races: Table<CallId, Race> = Table(),  // of the calls that are still ringing
   pub readonly call_count: Int = 0,
+  pub readonly leg_count: Int = 0,  // how many devices those races have rung, all told
   pub readonly notices: List<Notice> = [],
   taken: ProofOnly<List<Notice>> = proof_only([]),  // all that `take_notices` has returned
 }
@@ -135,6 +136,7 @@ pub fn Ringer.ring(edit self, call: CallId, device: DeviceId, caller: Name, dial
   claim @has_moved(old self, call, device, from: :unrung, to: :ringing)
 
   if @races.at_to_edit(call).ring(device).is_empty() { return }
+  @leg_count += 1
   notice = Notice { to: device, event: :ring(call, caller, dialed) }
   proof one_more(@told(), notice)
   prove @told() + [notice] == @taken + (@notices + [notice])
@@ -188,6 +190,7 @@ pub fn Ringer.finish(edit self, call: CallId, caller: Device, outcome: Outcome) 
   }
 
   signals = @races.at_to_edit(call).finish(outcome.winner()?.id)
+  @leg_count -= @races.at(call).leg_count()
   @races.remove(call)
   added = last_notices(signals, call, caller, outcome)
   proof counts_add_up(@told(), added)

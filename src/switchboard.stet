@@ -21,6 +21,7 @@ pub data World {
   date: Moment,
   saved: Frozen<State>,
   is_stopping: Bool = false,  // whether the server has begun to shut down
+  has_room_for_call: Bool = true,
 }
 
 // A call that's still ringing. Its race is in a row of the ringer's, since a change copies each row
@@ -344,6 +345,9 @@ fn Switchboard.place(
 
   claim if succeeds { Tree.dial(target: dialed) called }
 
+  // A call that there's no room for can join another, but never starts.
+  claim if not world.has_room_for_call { Ringer.open_call never called }
+
   // A call that's placed is the one that was asked for. It crosses none that was already ringing,
   // even through groups or rules, except one that its caller has declined.
   claim if succeeds and @caller(result) is not none {
@@ -387,7 +391,7 @@ fn Switchboard.place(
 
   if is_throttled { fail Refusal.try_later }
   to_ring = reached else fail Refusal.too_wide
-  if @unsaved.is_full() { fail Refusal.down }
+  if @unsaved.is_full() or not world.has_room_for_call { fail Refusal.down }
 
   // The caller's connection is about to close, so this call could only be missed.
   if world.is_stopping { fail Refusal.down }
@@ -763,6 +767,21 @@ pub fn Switchboard.expire(edit self, world: World, deadline: Deadline) {
 
   attempt = @attempts.get(call) else return  // The call has been answered, or has ended.
   for person in attempt.tree.overdue(time) { @give_up_on(world, call, person, :no_answer) }
+}
+
+// ## Memory
+
+// Returns how many more bytes the calls in progress may need, at the most, before they've ended. A
+// ringing call may yet reach 250 people and be missed by them all, and a change makes its rows
+// twice over. The legs and the deadlines are in tables that may double.
+pub fn Switchboard.promised_memory(self) -> Int {
+  deadline_count = @ring_deadlines.size() + @grace_deadlines.size()
+  @attempts.size() * (256 << 10) + (@ringer.leg_count + deadline_count) * 128
+}
+
+// Whether there's no call to end, and none to save.
+pub fn Switchboard.is_idle(self) -> Bool {
+  @attempts.is_empty() and @inboxes.is_empty() and @unsaved.is_empty()
 }
 
 // ## Missed calls

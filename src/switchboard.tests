@@ -69,6 +69,17 @@ test "no call is placed while too many missed calls are waiting for the disk" {
   expect board.act(world, phone, :call(:person("bob"))) == :placed(CallId(2))
 }
 
+test "with no room for a call, one is refused unless it joins a call that it crosses" {
+  var world = empty_world()
+  var board = Switchboard([name("ann"), name("bob"), name("cat")], 30s, world.saved)
+  for person in ["ann", "bob", "cat"] { _ = board.sign_in(world, name(person), "phone") }
+
+  expect board.act(world, board.phone("ann"), call_to("bob")) == :placed(CallId(1))
+  world.has_room_for_call = false
+  expect board.act(world, board.phone("cat"), call_to("bob")) fails :down
+  expect board.act(world, board.phone("bob"), call_to("ann")) == :placed(CallId(1))
+}
+
 test "a device that has been replaced can't place a call, and signing it out again ends none" {
   world = empty_world()
   var board = Switchboard([name("ann"), name("bob")], 30s, world.saved)
@@ -412,7 +423,7 @@ fn Trial.ring_out(edit self) {
 
   check_ringing(@history)
   expect @board.attempts.is_empty() and @board.ringer.races.is_empty()
-  expect @board.next_deadline() is none
+  expect @board.next_deadline() is none and @board.promised_memory() == 0
   expect people.all(person => @board.busy.calls(name(person)).is_empty())
   expect @board.inboxes.keys().all(person => @board.people.seat(person) is not none)
 }

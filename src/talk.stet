@@ -29,7 +29,9 @@ pub const options: listener.Options = listener.Options {
 
 pub fn handle_connection(edit connection: listener.Connection, tokens: config.Tokens) {
   connection.mark_idle()
+  check_room_for_device()
   hello = tasks.limit_waits(sign_in_time, () => connection.read_line(max_line_size))
+  check_room_for_device()
   session = sign_in(connection.socket, hello, tokens) catch refusal {
     return connection.send(refusal.line())
   }
@@ -64,10 +66,17 @@ pub fn handle_connection(edit connection: listener.Connection, tokens: config.To
   }
 }
 
+fn check_room_for_device() {
+  if not hub.has_room_for_device() { fail listener.EndReason.full }
+}
+
 // Sends what's in the device's outbox, and returns false if its connection has to end.
 fn send_output(edit connection: listener.Connection, device: Device) -> Bool {
   output = hub.take_output(device.id)
   connection.send(output.text)
+
+  // Otherwise up to 64 KB of replies are held for a device that sends requests without reading.
+  if not hub.has_room(:calling) { connection.flush() }
   not output.is_last
 }
 
@@ -108,7 +117,11 @@ fn run(
       save(device.person, change, tokens)
       "OK\n"
     }
-    :list_groups => protocol.group_listing(database.state().groups_of(device.person))
+    :list_groups => {
+      // This listing can take megabytes to make, and is held until the device reads it.
+      if not hub.has_room(:talking) { fail Refusal.down }
+      protocol.group_listing(database.state().groups_of(device.person))
+    }
     :list_rules => protocol.rule_listing(database.state().rules_of(device.person))
     :list_missed => {
       hub.wait_for_missed_calls(device.person)
@@ -128,7 +141,11 @@ fn spend_allowance(person: Name, action: Action) -> Bool {
 
 // Returns once the change is on disk. After `down` it may or may not be, and is safe to repeat.
 fn save(person: Name, change: Edit, tokens: config.Tokens) fails Refusal {
-  if change is :clear_missed(through) { hub.wait_for_missed_calls(person, through) }
+  match change {
+    :set_group(_, _) | :forward(_, _) => if not hub.has_room(:calling) { fail Refusal.down }
+    :clear_missed(through) => hub.wait_for_missed_calls(person, through)
+    :remove_group(_) | :unforward(_) => {}
+  }
 
   database.change(
     rules.no_caller(),
