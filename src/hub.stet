@@ -87,6 +87,21 @@ pub fn has_room_for_device() -> Bool {
     or (shared_state.read(Shared, hub => hub.board.is_idle()) and memory.has_room_for_rows())
 }
 
+// For a change that no request could repeat, since it follows a drop or a deadline. Room is kept
+// for those, but if memory has run out even so, this waits for more.
+fn change_when_able(apply: pure fn(edit Hub, edit Tx, World) uses nothing) {
+  while not has_room(:signing_in) {
+    tasks.isolated(() => change(apply)) catch report {
+      Log.line("there's no room to end a call yet: {report}")
+      if tasks.sleep(1s) is :woke { continue } else { break }
+    }
+
+    return
+  }
+
+  change(apply)
+}
+
 // ## Outboxes
 
 // Posting a notice may sign its device out, which makes more of them.
@@ -153,7 +168,7 @@ pub fn sign_in(person: Name, name: Name) -> Session fails Refusal {
 }
 
 fn sign_out(device: Device) {
-  change((hub, _, world) => hub.board.sign_out(world, device))
+  change_when_able((hub, _, world) => hub.board.sign_out(world, device))
   shared_state.change(Shared, (hub, _) => {
     if hub.outboxes.get(device.id) is some(outbox) { hub.unsent_size -= outbox.text.size }
     hub.outboxes.remove(device.id)
@@ -195,9 +210,14 @@ pub fn run_timer() {
     _ = deadline_changed.wait_until(deadline - Clock.monotonic(), () => next_deadline() != deadline)
     if tasks.sleep(0s) is not :woke { return }  // Other tasks run even while deadlines are overdue.
 
+    // With memory full, a change that removes no row would panic, and here that ends the server.
+    if Clock.monotonic() < deadline { continue }
+
     // A deadline is removed in a change of its own, so a panic in one call can't hold up the rest.
     due = change((hub, _, world) => hub.board.take_due(world.time)) else continue
-    tasks.isolated(() => change((hub, _, world) => hub.board.expire(world, due))) catch report {
+    tasks.isolated(
+      () => change_when_able((hub, _, world) => hub.board.expire(world, due))
+    ) catch report {
       Log.line("call {Int(due.call)} couldn't be timed out: {report}")
     }
   }
@@ -210,7 +230,8 @@ fn next_deadline() -> MonotonicTime? { shared_state.read(Shared, hub => hub.boar
 // Saves missed calls as they come, until this task is canceled.
 pub fn run_saver() {
   while missed_added.wait_until(forever, has_unsaved) {
-    save_missed_calls() catch failure {
+    // A save may be stopped for want of memory, which in this task would end the server.
+    tasks.isolated(save_missed_calls) catch failure {
       Log.line("can't save missed calls yet: {failure}")
       if tasks.sleep(1s) is not :woke { return }
     }
@@ -226,10 +247,12 @@ pub fn save_missed_calls() fails error.Error {
   max_count = (memory.limit() / 32 / 2_048).clamp(1, 5_000)
   while has_unsaved() {
     batch = shared_state.read(Shared, hub => hub.board.unsaved.oldest(max_count))
+    is_memory_short = not has_room(:signing_in)
 
     // These calls have already been missed, so a shutdown waits for them to be saved.
     last_saved = tasks.uncanceled(5s, () => {
-      database.change(rules.no_caller(), (state, _) => {
+      database.change(rules.no_caller(), (state, tx) => {
+        if is_memory_short { tx.allow_when_full() }  // It would also use up the disk's reserve.
         state.add_missed(batch)
         state.last_missed
       })
