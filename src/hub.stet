@@ -269,6 +269,13 @@ pub fn save_missed_calls() fails error.Error {
 // Whatever reads or edits a person's missed calls in the store has to call this first.
 pub fn wait_for_missed_calls(person: Name, through: MissedNumber = Int.max_value()) fails Refusal {
   last = min(through, shared_state.read(Shared, hub => hub.board.last_missed(person)))
-  is_saved = missed_saved.wait_until(5s, () => database.state().last_missed >= last)
-  if not is_saved { fail Refusal.down }
+
+  // A burst of calls can take a good disk longer than this, so each save starts the time again.
+  loop {
+    saved = database.state().last_missed
+    if saved >= last { return }
+    if not missed_saved.wait_until(5s, () => database.state().last_missed > saved) {
+      fail Refusal.down
+    }
+  }
 }

@@ -1290,6 +1290,23 @@ test "one member's wide rule doesn't stop a group from being called" {
   })
 }
 
+test "MISSED and CLEAR wait out a burst of missed calls, for as long as they're being saved" {
+  (request, reply) = each(("MISSED", "OK 60 | "), ("CLEAR 99999", "OK"))
+  set_time_limit(120s)
+  with_crowd(() => {
+    sign_in_phones("ann")
+    set_disk_fault(:slow(2s))
+    expect send("ann/phone", "CALL cat\n".repeat(59) + "CALL cat").ends_with("FAILED 60 offline")
+    sign_in_phones("m0")
+    expect send("m0/phone", request) == ""
+    wait(5s)
+    expect heard("m0/phone") == ""
+    wait(20s)
+    expect heard("m0/phone").starts_with(reply)
+    set_disk_fault(:ok)
+  })
+}
+
 test "a dialed name is reached, though a rule leads to 300 that are nearer" {
   with_crowd(() => {
     sign_in_phones("ann bob m239 m240")
