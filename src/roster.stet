@@ -24,7 +24,7 @@ pub fn Seat.place(self, seen_from: Device) -> Place {
 
 data Person {
   devices: List<Device> = [],
-  seat: Seat? = none,
+  seat: Box<Seat>? = none,  // Everyone has a row, and a Seat would be over half of it.
   incoming: List<CallId> = [],
   last_missed: MissedNumber = 0,
 }
@@ -137,7 +137,7 @@ pub fn Roster.remove_device(edit self, device: Device) {
 pub fn Roster.seat(self, person: Name) -> Seat? {
   claim result == @seat_of(person)
 
-  @rows.at(person).seat
+  @rows.at(person).seat?.value
 }
 
 pub fn Roster.set_seat(edit self, person: Name, take seat: Seat?) {
@@ -147,7 +147,7 @@ pub fn Roster.set_seat(edit self, person: Name, take seat: Seat?) {
 
   claim @has_same_devices(old self) and @has_same_incoming(old self)
 
-  @rows.at_to_edit(person).seat = seat
+  @rows.at_to_edit(person).seat = seat.map(taken => Box.of(taken))
 }
 
 // Returns the calls that are ringing the person, in the order that they began to.
@@ -206,7 +206,7 @@ pub spec fn Roster.is_signed_in(self, device: Device) -> Bool {
 
 pub spec fn Roster.seat_of(self, person: Name) -> Seat? {
   opaque
-  @rows.get(person)?.seat
+  @rows.get(person)?.seat?.value
 }
 
 pub spec fn Roster.is_incoming(self, call: CallId, person: Name) -> Bool {
