@@ -722,6 +722,93 @@ test "a device that a shutdown closes ends its call, and doesn't go away" {
   })
 }
 
+// ## Resending
+
+// Ann's app and Bob's, which do as README.md says. Hers sends `texts` to his in call 1.
+type Apps {
+  texts: List<Text>,
+  accepted_count: Size = 0,
+  received: List<Text> = [],
+  is_bob_away: Bool = false,
+}
+
+// Sends what comes next, and returns the replies.
+fn Apps.send_next(self) -> Text {
+  next = @texts[@accepted_count..].first_items(2)
+  if next.is_empty() { return "" }
+  send("ann/phone", next.map(text => "SAY 1 {text}").join("\n"))
+}
+
+fn Apps.say(edit self) {
+  @accepted_count += @send_next().split_text(" | ").count(line => line == "OK")
+  if not @is_bob_away { @receive(heard("bob/phone")) }
+}
+
+fn Apps.receive(edit self, lines: Str) {
+  for line in lines.split_text(" | ") {
+    if line.strip_prefix("MESSAGE 1 ") is some(text) { @received.push(text) }
+  }
+}
+
+// Returns the reply's `said`.
+fn Apps.drop_ann_and_take(edit self) -> Int {
+  close("ann/phone")
+  sign_in(["ann/phone"])
+  reply = send("ann/phone", "TAKE 1").cut_text(" | ").0
+  @accepted_count = reply.strip_prefix("OK ")?.to_int() else panic("a TAKE got {reply}")
+  @accepted_count
+}
+
+fn Apps.drop_bob(edit self) {
+  @receive(heard("bob/phone"))
+  close("bob/phone")
+  @is_bob_away = true
+}
+
+// Bob takes the call back if he's away, and Ann sends the rest.
+fn Apps.finish(edit self) {
+  @bring_bob_back()
+  while @accepted_count < @texts.size { @say() }
+
+  @receive(heard("bob/phone"))
+  expect @received == @texts
+}
+
+fn Apps.bring_bob_back(edit self) {
+  if not @is_bob_away { return }
+  sign_in(["bob/phone"])
+  @receive(send("bob/phone", "TAKE 1 {@received.size}"))
+  @is_bob_away = false
+}
+
+// Bob is away, and has been said the first 64 of these, which leaves no room for the long one.
+fn with_little_room(scenario: fn(edit Apps)) {
+  texts = List.filled_by(64, i => "{i}".pad_end(1_000, 'x')) + ["long".pad_end(5_000, 'x'), "short"]
+  with_flags(["--grace-seconds", "30"], () => {
+    connect_ann_and_bob()
+    var apps = Apps { texts }
+    apps.drop_bob()
+    while apps.accepted_count < 64 { apps.say() }
+
+    scenario(edit apps)
+  })
+}
+
+test "a TAKE's reply counts the SAYs that were accepted, and not one before them that was refused" {
+  with_little_room(apps => {
+    expect send("ann/phone", "SAY 1 {apps.texts[64]}\nSAY 1 short") == "ERR peer_behind | OK"
+    expect apps.drop_ann_and_take() == 65
+  })
+}
+
+test "an app that drops without reading a refusal loses no message, and doubles none" {
+  with_little_room(apps => {
+    _ = apps.send_next()
+    _ = apps.drop_ann_and_take()
+    apps.finish()
+  })
+}
+
 // ## Devices that fall behind
 
 // Long names make long lines, so fewer calls are needed.
