@@ -781,30 +781,63 @@ fn Apps.bring_bob_back(edit self) {
   @is_bob_away = false
 }
 
-// Bob is away, and has been said the first 64 of these, which leaves no room for the long one.
-fn with_little_room(scenario: fn(edit Apps)) {
-  texts = List.filled_by(64, i => "{i}".pad_end(1_000, 'x')) + ["long".pad_end(5_000, 'x'), "short"]
+// Bob is away, and this many of the texts are being kept for him.
+fn with_bob_away(texts: [Text], kept_count: Size, scenario: fn(edit Apps)) {
   with_flags(["--grace-seconds", "30"], () => {
     connect_ann_and_bob()
     var apps = Apps { texts }
     apps.drop_bob()
-    while apps.accepted_count < 64 { apps.say() }
+    while apps.accepted_count < kept_count { apps.say() }
 
     scenario(edit apps)
   })
 }
 
+// The first 64 leave no room for the long one.
+const long_then_short =
+  List.filled_by(64, i => "{i}".pad_end(1_000, 'x')) + ["long".pad_end(5_000, 'x'), "short"]
+
 test "a TAKE's reply counts the SAYs that were accepted, and not one before them that was refused" {
-  with_little_room(apps => {
+  with_bob_away(long_then_short, 64, apps => {
     expect send("ann/phone", "SAY 1 {apps.texts[64]}\nSAY 1 short") == "ERR peer_behind | OK"
     expect apps.drop_ann_and_take() == 65
   })
 }
 
 test "an app that drops without reading a refusal loses no message, and doubles none" {
-  with_little_room(apps => {
+  with_bob_away(long_then_short, 64, apps => {
     _ = apps.send_next()
     _ = apps.drop_ann_and_take()
+    apps.finish()
+  })
+}
+
+type Mishap = reply_is_read | reply_is_lost | ann_drops | memory_is_short | bob_comes_or_goes
+
+test "whatever is refused and whoever drops, every message arrives once and in order" {
+  set_time_limit(120s)
+  sizes = [each(1, 5_000), each(1, 5_000), 1]
+  mishaps = [each(Mishap.all), each(Mishap.all), each(Mishap.all)]
+  texts = ["a", "b", "c", "d"].map(letter => letter.repeat(16_000))
+    + List.filled_by(3, i => "{i}".repeat(sizes[i]))
+  with_bob_away(texts, 4, apps => {
+    for mishap in mishaps {
+      match mishap {
+        :reply_is_read => apps.say()
+        :reply_is_lost => {
+          _ = apps.send_next()
+          _ = apps.drop_ann_and_take()
+        }
+        :ann_drops => _ = apps.drop_ann_and_take()
+        :memory_is_short => {
+          runtime.simulate_memory_shortage(true)
+          apps.say()
+          runtime.simulate_memory_shortage(false)
+        }
+        :bob_comes_or_goes => if apps.is_bob_away { apps.bring_bob_back() } else { apps.drop_bob() }
+      }
+    }
+
     apps.finish()
   })
 }
