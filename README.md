@@ -62,7 +62,16 @@ Requests that race are settled in the order that the server reads them, and a lo
 
 **Dropping and moving.** When a device in a connected call is signed out, the call ends at once if there's no grace time or the server is stopping. Otherwise its end is *away*. Its person is still busy, and the other end may go on talking, or hang up. The call ends unless one of the person's devices sends TAKE within the grace time, and signing in isn't enough.
 
-TAKE also moves an end that's on another device, with or without a grace time. The device gets the reply, RESUMED, AWAY if the other end is away, and then its messages. `count` is how many of the call's messages to this end the app already has, and it's sent all of the later ones. With no count, it's sent those said since the end went away, if it's away. `said` is how many SAYs have been accepted from this end in the whole call, so the app knows which to send again.
+TAKE also moves an end that's on another device, with or without a grace time. The device gets the reply, RESUMED, AWAY if the other end is away, and then its messages. `count` is how many of the call's messages to this end the app already has, and it's sent all of the later ones. With no count, it's sent those said since the end went away, if it's away. `said` is how many SAYs have been accepted from this end in the whole call.
+
+**Sending and resending.** `said` is only a count. If two SAYs were unanswered when the connection dropped, it can't show which was refused, and a short one may be accepted after a long one wasn't. So the limit is **one unanswered SAY at a time**. To lose and double nothing, an app does this:
+1. Number your messages in the call from 1, and keep `n`, which is how many have been accepted. It starts at 0.
+2. Send message `n + 1`, and send no other SAY until you've read its reply.
+3. On `OK`, add 1 to `n`. On `peer_behind` or `down` it wasn't accepted, so send the same one again after RESUMED or a second's wait, and let no later one pass it. On `bad_arguments` it never will be, so take it out of the numbering. On `gone`, the call is over or your end is no longer on this device.
+4. After a drop, sign in and send `TAKE call count`, and no SAY until that gets `OK said`. Set `n` to `said`, and go on from step 2. If `said` is one more than `n` was, the unanswered SAY was accepted, and otherwise it's sent again. A device that takes the end from another also starts with `n` at `said`.
+5. To receive, count every whole MESSAGE line of the call, and always give TAKE that count.
+
+Only the latest 64 KiB of MESSAGE lines to an end are kept, counting each line's `MESSAGE call ` and its LF. A SAY that would put more than that in wait for an end that's away gets `peer_behind`. But SAYs are also accepted for a connection that has died without the server's knowing, and if more than 64 KiB has been said since the last message that the app got, its TAKE is `too_old`. To rule that out, have each app SAY its count from time to time, and stay within 64 KiB of the other's latest.
 
 **Coming free.** When a connected call ends, by a hang-up, a drop or its grace time running out, each call that's still ringing and counts one of its two people as busy starts to ring them, oldest first. Their devices get RING after the reply or the ENDED, and ring for a whole ring time. What comes of that replaces `busy`. No call rings a device twice, so one that had already been told `STOP call busy` is left out, and someone with no other device signed in still counts as busy. A call doesn't wait for anyone to come free, and none comes back during a shutdown.
 

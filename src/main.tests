@@ -732,15 +732,14 @@ type Apps {
   is_bob_away: Bool = false,
 }
 
-// Sends what comes next, and returns the replies.
+// Sends the first text that isn't known to have been accepted, and returns the reply.
 fn Apps.send_next(self) -> Text {
-  next = @texts[@accepted_count..].first_items(2)
-  if next.is_empty() { return "" }
-  send("ann/phone", next.map(text => "SAY 1 {text}").join("\n"))
+  text = @texts.get(@accepted_count) else return ""
+  send("ann/phone", "SAY 1 {text}")
 }
 
 fn Apps.say(edit self) {
-  @accepted_count += @send_next().split_text(" | ").count(line => line == "OK")
+  if @send_next().ends_with("OK") { @accepted_count += 1 }
   if not @is_bob_away { @receive(heard("bob/phone")) }
 }
 
@@ -768,7 +767,7 @@ fn Apps.drop_bob(edit self) {
 // Bob takes the call back if he's away, and Ann sends the rest.
 fn Apps.finish(edit self) {
   @bring_bob_back()
-  while @accepted_count < @texts.size { @say() }
+  for _ in @accepted_count..@texts.size { @say() }
 
   @receive(heard("bob/phone"))
   expect @received == @texts
@@ -787,7 +786,7 @@ fn with_bob_away(texts: [Text], kept_count: Size, scenario: fn(edit Apps)) {
     connect_ann_and_bob()
     var apps = Apps { texts }
     apps.drop_bob()
-    while apps.accepted_count < kept_count { apps.say() }
+    for _ in 0..kept_count { apps.say() }
 
     scenario(edit apps)
   })
