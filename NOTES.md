@@ -1,13 +1,12 @@
 # Notes
 
 ## Open questions
-- Should a call ring a device again when its person comes free? Say that it rang Bob, he answered another call and got `STOP busy`, and now he hangs up. It counts him as busy, so it should come back to him, but rule 3 says that no call rings a device twice. For now rule 3 wins, device by device: only those that he has signed in since then ring, and with none he still counts as busy.
-- Should there be a limit on how often a call comes back to one person? For now there's none. So two people who take turns to be busy, and sign in a new device each time, can keep a call ringing for as long as they keep that up and its caller waits.
+None.
 
 ## Rules that must always hold
 1. At most one device wins a call.
 2. Every other device that rang is told to stop, exactly once.
-3. No call rings my device twice, however the groups and forwarding rules loop.
+3. No call rings my device twice, however the groups and forwarding rules loop, and even when I come free.
 4. If you and I call each other at the same moment, we end up in one call.
 5. If nobody answers my call, it ends, and I'm told the most useful reason.
 6. A call that nobody answered is in my missed calls once, unless I declined it or the server crashed before saving it.
@@ -32,7 +31,8 @@
 - A call tries each person once, as they are when it reaches them. It comes back only to someone who was busy, as below, and a rule or a group that leads back to the caller is passed over.
 - When a connected call ends, by a hang-up, a drop or its grace time running out, both of its people *come free*. Each call that's still ringing and counts one of them as busy then rings them, after the reply or the ENDED, oldest call first, until 100 are ringing them. What comes of that replaces `busy`, and their rule for it is followed. Anyone whom their `busy` rule brought in goes on ringing, and an `always` rule that they've set since isn't read.
 - Nothing else brings a call back: not a move, going away, signing in, the end of a call that was never answered, or there being room again among the 100. So someone who isn't rung as they come free still counts as busy. A device that's being signed out isn't rung, but one that replaces it is. No call waits for anyone to come free, and none comes back during a shutdown.
-- A device that a call has stopped stays out of it, even if the call comes back to its person's other devices. It can't answer or decline, and hears no more of that call, but it can still join by calling the caller.
+- There's no limit on how often a call comes back to one person. So people who take turns to be busy, and sign in a new device each time, can keep it ringing for as long as its caller waits.
+- A device that a call has stopped stays out of it, even if the call comes back to its person's other devices. With no other, they still count as busy. It can't answer or decline, and hears no more of that call, but it can still join by calling the caller.
 - Each person rings for the whole ring time, counted from when the call reaches them or comes back to them. They stop ringing before their rule passes it on.
 - A group or a rule is read when the call comes to it, so an edit affects only what the call hasn't yet followed.
 - A device that signs in while its person is being rung starts to ring. One that reconnects counts as a new device, so it rings again on its new connection, but it gets back a connected call only by TAKE, and never one that it had placed and that was still ringing.
