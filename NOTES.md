@@ -20,6 +20,9 @@ None.
 14. I'm never rung while I'm placing a call or am in one, even if my end is away.
 15. Someone's coming free never stops or shortens anyone else's ringing.
 16. A call that I've declined connects me only if I dial its caller by name.
+17. However full memory is, a call that's dropped or out of time ends on time, and leaves nobody busy.
+18. No run of requests crashes the server, or makes a shutdown on a good disk lose a missed call.
+19. Missed calls alone never stop me from signing in, answering, talking, hanging up, taking a call, or using MISSED and CLEAR.
 
 ## Other rules
 - The people are the names in the operator's file of tokens. Any of them may call any other, or put them in a group or a rule.
@@ -54,8 +57,10 @@ None.
 - A shutdown passes no call on, whether a device is closed, its time runs out, or it declines or becomes busy. A call that was ringing is missed by just those that it had already reached and who hadn't declined. A CALL that's read after the shutdown has begun gives `down`, unless it joins a call that it crosses. Every device gets `BYE shutdown`.
 - A shutdown doesn't wait for an end that's away. Once it has begun, a device that's signed out for any reason ends its call at once.
 - Calls end with the server, and their numbers start again at 1. Missed calls have numbers of their own, which go on rising, and the time at which the call was placed. They're numbered and listed by when they ended, so those times can be out of order. Each kind of number is one sequence for everyone, so its gaps show how many other calls there have been.
-- A request that saves, and MISSED, wait for the disk, and that device is sent nothing meanwhile, so on a stalled disk it can get RING and STOP together. MISSED gives `down` after 5 seconds, and never a list with a call left out. CLEAR waits in the same way for the calls that it names.
+- A request that saves, and MISSED, wait for the disk, and that device is sent nothing meanwhile, so on a stalled disk it can get RING and STOP together. MISSED gives `down` once 5 seconds pass with no missed call saved, and never a list with a call left out. CLEAR waits in the same way for the calls that it names.
 - While the disk is failing, calls go on, until 250,000 missed calls are waiting to be saved. Then CALL gives `down`, to everyone. A burst of about 1,000 of the widest calls can briefly do that on a good disk too.
+- For want of memory, a CALL gets `down` only if it has no other error and crosses no call. A SAY gets `gone` or `not_connected` first, and a well-formed GROUP or FORWARD gets `down` before it's checked, even if it would replace one. A device that would replace another gets `BYE full` like any other.
+- Everyone shares the memory, with no quota but the limits in README.md. So a few people can fill it, and then everyone's CALLs get `down`. Saved missed calls are never dropped to make room.
 - A message may hold a Unicode line break, such as U+2028, so a client has to split lines at LF alone.
 - A first line whose first word is HELLO gets `bad_arguments` if it has a bad device name or the wrong number of words, whether or not its token is good. One with any other first word, or with a token that isn't UTF-8, gets `unknown_command`.
 - After sign-in, HELLO is no longer a request, so it gets `unknown_command` whether or not it's UTF-8. A line is blank if it has only spaces, tabs, CRs and form feeds.

@@ -10,6 +10,26 @@ Build it with `stet build`, or with `stet release` to ship it. Then give each pe
 
 `--data DIR` is where groups, rules and missed calls are saved (`data` by default), `--ring-seconds N` is how long a person is rung for (30), and `--grace-seconds N` is how long a connected call waits for an end that has dropped (0, and at most 600). A line of the tokens file may have `sha256:HEX` in place of its token. The server speaks plain TCP, so put a TLS proxy in front of it on any network that you don't trust.
 
+**Memory.** Set the limit with the environment variable `STET_MEMORY`, as in `STET_MEMORY=256M tmp/main …`. Without that it's the container's limit, or the machine's memory. In a container, set it to two thirds of the container's, which also counts the kernel's socket buffers. Below 64M the server won't start, and exits with 2.
+
+Allow 64M, plus 80 KB for each person in the tokens file, 512 KB for each device that's connected, and 512 KB for each call that's ringing. That has room for everyone's 200 missed calls, with the longest names. If people keep many large groups, add 200 bytes for each member of each.
+
+| People | Devices at once | Calls ringing at once | `STET_MEMORY` |
+|-|-|-|-|
+| 100 | 100 | 10 | `128M` |
+| 1,000 | 200 | 20 | `256M` |
+| 10,000 | 2,000 | 200 | `2G` |
+
+Short of memory, the server refuses new work and finishes what it has accepted. What the calls in progress may yet need counts as taken.
+
+| From this much of the limit | What's refused |
+|-|-|
+| 50% | CALL, GROUP and FORWARD get `down`. A CALL can still join a call that it crosses |
+| 65% | SAY and GROUPS get `down` too |
+| 70%, or one connection for each 512 KB | A new connection gets `BYE full` |
+
+Missed calls stop growing at the first of these, so they never bring on the others. CLEAR, UNGROUP and the end of a call make room, and calls then work again without a restart. If the server starts with saved data that's already past 70%, people can still sign in to CLEAR it, up to 75%. Past that, raise the limit.
+
 Each device is one connection, such as `nc 127.0.0.1 7000`. Here `>` marks what's typed, and TOKEN is that person's from the file.
 
     Ann's phone                 Bob's phone                   Bob's laptop
@@ -83,7 +103,7 @@ Only the latest 64 KiB of MESSAGE lines to an end are kept, counting each line's
 | `gone`, `not_connected` | The call is over or isn't this device's, or it hasn't been answered yet. TAKE and CURRENT say `gone` unless it's a connected call of yours |
 | `too_old` | A message after TAKE's count is no longer kept |
 | `try_later`, `too_many`, `too_wide`, `peer_behind` | It's over one of the limits below |
-| `down` | The disk is failing, or a CALL came during a shutdown. The request may or may not have been saved, and is safe to repeat |
+| `down` | The disk is failing, there's no room in memory, or a CALL came during a shutdown. The request is safe to repeat. An edit may or may not have been saved, but a CALL or a SAY has had no effect |
 
 **Limits.** A line may have 16 KiB. A person may have 16 devices, and 100 groups of 100 members, and may sign in, CALL and TAKE 120 times a minute each. Their latest 200 missed calls are kept, and they're busy while 100 calls are ringing them. One call reaches at most 250 people and groups. It's `too_wide` only if the target leads to more than that through groups alone, and forwarding rules get just the places that those leave. A device with 64 KiB waiting to be sent gets no more messages, and one with 256 KiB is disconnected. The latest 64 KiB of MESSAGE lines to each end of a call are kept, and no more than that can be said to an end while it's away.
 
@@ -106,6 +126,7 @@ The rules:
 - **Failing.** A call that hasn't been answered or ended is ringing someone. It fails only when nobody is left, and its caller is then told the most useful of the reasons that it has noted for the people it reached. That it notes the right reason for each is only tested.
 - **Missed calls.** When a call ends unanswered, it's noted as missed once for each person that it reached, except those noted as having declined, and for nobody else. An answered call is missed by nobody. Saving again can't double a missed call or bring back a cleared one, which is also checked at every save.
 - **A shutdown.** Once the switchboard knows that the server is stopping, no call reaches anyone new. Nobody gets a missed call unless a call from that caller to that target had already reached them.
+- **No room.** Once the switchboard is told that there's no room for a call, a CALL starts none, and still joins one that it crosses as above. Judging when there's room is only tested.
 - **Who may do what.** ANSWER and DECLINE are accepted from just the devices that the call is ringing, and HANGUP from just those that are placing it or have one of its ends. Any other device is told `gone`, whether or not there's such a call. A refused request changes no call.
 - **Messages.** A SAY is accepted only from a device that has an end of that call. Its text goes to the other end and nowhere else, or is kept if that end is away. Which SAYs are refused, and with which word, is only tested, because the server checks a SAY before the switchboard sees it.
 - **Other people's calls.** A request about a call, or a disconnection, can change a ringing call only if that device placed it or the call has reached its person. It can change a connected call only if that device is in it. There are two exceptions: TAKE moves the person's own end, and ending a connected call brings calls back to both of its people. That a sign-in or a ring's timeout leaves other calls alone is only tested.
@@ -128,4 +149,6 @@ These are besides the gaps named above. The switchboard is tested by examples, a
 
 The rest is tested on the whole server, or on the part that has the job.
 - **Connections:** signing in; reading requests and writing lines; that a request is made as the device that sent it; requests that race; the limits; and that the switchboard is told of a shutdown before any device is closed.
+- **Memory:** which requests are refused when it's short; that calls end on time, nothing crashes and a shutdown saves every missed call, whichever way it was filled; and that calls work again once there's room. The scripts in test/ try that at 64M, and slow/full.stet at 128M. The sizes under Running it, and starting with data that's past 70%, were only tried by hand.
+- **Resending:** that an app which follows the five steps loses and doubles nothing.
 - **Saving:** that a missed call gets from memory to the disk, and that the latest 200 are kept; that a valid edit is accepted, and that UNGROUP and UNFORWARD remove what they name; and crashes and a bad disk.
