@@ -12,7 +12,7 @@ Build it with `stet build`, or with `stet release` to ship it. Then give each pe
 
 **Memory.** Set the limit with the environment variable `STET_MEMORY`, as in `STET_MEMORY=256M tmp/main …`. Without that it's the container's limit, or the machine's memory. In a container, set it to two thirds of the container's, which also counts the kernel's socket buffers. Below 64M the server won't start, and exits with 2.
 
-Allow 64M, plus 80 KB for each person in the tokens file, 512 KB for each device that's connected, and 512 KB for each call that's ringing. That has room for everyone's 200 missed calls, with the longest names. If people keep many large groups, add 200 bytes for each member of each.
+Allow 64M, plus 80 KB for each person in the tokens file, 512 KB for each device that's connected, and 512 KB for each call that's ringing. That has room for everyone's 200 missed calls, with the longest names. If people keep many large groups, add 300 bytes for each member of each, and if calls carry thousands of very short messages, add 1 MB for each end.
 
 | People | Devices at once | Calls ringing at once | `STET_MEMORY` |
 |-|-|-|-|

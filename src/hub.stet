@@ -75,8 +75,7 @@ fn change<R: Owned, E>(apply: pure fn(edit Hub, edit Tx, World) -> R fails E use
 // ## Memory
 
 pub fn has_room(work: Work) -> Bool {
-  // One call may add to every outbox, and until the next change each then takes five times its
-  // size.
+  // One call may add to every outbox, and a change copies each that it edits up to four times over.
   promised = shared_state.read(Shared, hub => hub.board.promised_memory() + 4 * hub.unsent_size)
   memory.has_room(work, promised)
 }
@@ -144,11 +143,19 @@ pub fn has_output(device: DeviceId) -> Bool {
 }
 
 pub fn take_output(device: DeviceId) -> Outbox {
-  shared_state.change(Shared, (hub, _) => {
-    edit outbox = hub.outboxes.at_to_edit(device)
-    hub.unsent_size -= outbox.text.size
-    replace(edit outbox, Outbox { device: outbox.device, is_last: outbox.is_last })
-  })
+  shared_state.change(Shared, (hub, _) => hub.take_output(device))
+}
+
+fn Hub.take_output(edit self, device: DeviceId) -> Outbox {
+  edit outbox = @outboxes.at_to_edit(device)
+  @unsent_size -= outbox.text.size
+  replace(edit outbox, Outbox { device: outbox.device, is_last: outbox.is_last })
+}
+
+// Does nothing if it's gone already.
+fn Hub.remove_outbox(edit self, device: DeviceId) {
+  if @outboxes.get(device) is some(outbox) { @unsent_size -= outbox.text.size }
+  @outboxes.remove(device)
 }
 
 // ## Sessions
@@ -169,10 +176,7 @@ pub fn sign_in(person: Name, name: Name) -> Session fails Refusal {
 
 fn sign_out(device: Device) {
   change_when_able((hub, _, world) => hub.board.sign_out(world, device))
-  shared_state.change(Shared, (hub, _) => {
-    if hub.outboxes.get(device.id) is some(outbox) { hub.unsent_size -= outbox.text.size }
-    hub.outboxes.remove(device.id)
-  })
+  shared_state.change(Shared, (hub, _) => hub.remove_outbox(device.id))
 }
 
 // ## Calls
@@ -252,7 +256,8 @@ pub fn save_missed_calls() fails error.Error {
     // These calls have already been missed, so a shutdown waits for them to be saved.
     last_saved = tasks.uncanceled(5s, () => {
       database.change(rules.no_caller(), (state, tx) => {
-        if is_memory_short { tx.allow_when_full() }  // It would also use up the disk's reserve.
+        // Only then, since this also lets a change use up the reserve of a disk that's full.
+        if is_memory_short { tx.allow_when_full() }
         state.add_missed(batch)
         state.last_missed
       })

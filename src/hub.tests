@@ -22,8 +22,20 @@ fn Hub.join(edit self, world: World, person: Name, name: Name) -> Device {
 }
 
 // Empties a device's outbox, and returns what was in it.
-fn Hub.read(edit self, device: Device) -> Text {
-  replace(edit @outboxes.at_to_edit(device.id).text, "")
+fn Hub.read(edit self, device: Device) -> Text { @take_output(device.id).text }
+
+test "what an outbox holds stops counting against memory once it's sent or its device has gone" {
+  world = World { time: Clock.monotonic(), date: Clock.now(), saved: Frozen.of(State()) }
+  var hub = Hub { board: Switchboard(["ann"], 30s, world.saved) }, tx = Tx.for_test()
+  phone = hub.join(world, "ann", "phone")
+  laptop = hub.join(world, "ann", "laptop")
+  for device in [phone, laptop] { hub.post(edit tx, world, device.id, "OK\n") }
+
+  hub.post(edit tx, world, laptop.id, "x".repeat(max_outbox_size))
+  expect hub.unsent_size == "OK\nOK\nBYE too_slow\n".size
+  for _ in 0..2 { hub.remove_outbox(laptop.id) }
+
+  expect hub.read(phone) == "OK\n" and hub.unsent_size == 0
 }
 
 test "a device that falls too far behind as it takes a call gets no gap, and its end goes away" {
