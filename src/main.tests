@@ -127,6 +127,19 @@ test "a token may be as long as a line has room for" {
   })
 }
 
+test "a token that the file has as a hash signs in, and the hash itself doesn't" {
+  hex = "ea46d37205b5e11f6c5c10e432b44793b9ccae4be836d657e0b51c89d93f19f5"  // of Ann's token
+  with_server(() => {
+    send_sigterm()
+    write_file("tokens", "ann 0 sha256:{hex}\n")
+    start([])
+    expect hello("ann/phone") == "OK ann"
+    for guess in [hex, "sha256:{hex}"] {
+      expect refusal_of("HELLO {guess} laptop") == "ERR bad_token\n"
+    }
+  })
+}
+
 test "a line that isn't a command, or is too long, closes the connection" {
   with_server(() => {
     sign_in(["ann/phone", "ann/laptop"])
@@ -410,6 +423,25 @@ test "a message can't be empty or pass for a line of the server's" {
     }
 
     expect heard("bob/phone") == ""
+  })
+}
+
+// Returns the bytes that Bob is sent for a line of Ann's that ends in CR LF.
+fn relayed(line: Str) -> List<u8> {
+  expect write_bytes("ann/phone", "{line}\r\n", 200ms).bytes() == "OK\n"
+  write_bytes("bob/phone", "", 200ms).bytes()
+}
+
+test "a request may end in CR LF, and only LF ends one of the server's lines" {
+  with_server(() => {
+    sign_in_phones("ann bob cat dan eve")
+    expect write_bytes("ann/phone", "CALL bob\r\n", 200ms).bytes() == "OK 1\n"
+    expect write_bytes("bob/phone", "ANSWER 1\r\n", 200ms).bytes()
+      == "RING 1 ann bob\nOK\nCONNECTED 1 ann phone\n"
+    expect heard("ann/phone") == "CONNECTED 1 bob phone"
+    expect relayed("SAY 1 hi") == "MESSAGE 1 hi\n"
+    expect relayed("SAY 1 a\u{2028}b") == "MESSAGE 1 a\u{2028}b\n"
+    expect relayed("SAY 1 ".pad_end(16_384, 'x')) == "MESSAGE 1 ".pad_end(16_388, 'x') + "\n"
   })
 }
 
@@ -935,6 +967,20 @@ test "a group is its owner's to change, and outlasts a power failure" {
   })
 }
 
+test "a group outlasts its owner's token" {
+  with_server(() => {
+    sign_in_phones("ann bob cat dan eve")
+    expect send("cat/phone", "GROUP desk cat dan") == "OK"
+    send_sigterm()
+    write_file("tokens", scene.tokens_file(["ann", "bob", "dan"]))
+    start([])
+    sign_in(["ann/laptop", "dan/laptop"])
+    expect send("ann/laptop", "CALL cat") == "ERR unknown_name"
+    expect send("ann/laptop", "CALL cat/desk") == "OK 1"
+    expect heard("dan/laptop") == "RING 1 ann cat/desk"
+  })
+}
+
 test "calls go on while the disk is full" {
   with_server(() => {
     sign_in(["cat/phone"])
@@ -1136,6 +1182,22 @@ test "a call that nobody answers is missed by all that it reached, unless they d
     expect missed("ann/phone") == "OK 0" and missed("bob/phone") == "OK 0"
     expect missed("cat/phone") == "OK 1 | MISSED 1 ann ann/all"
     expect missed("dan/phone") == "OK 1 | MISSED 2 ann ann/all"
+  })
+}
+
+test "missed calls are numbered by when they ended, and have the time at which they were placed" {
+  with_server(() => {
+    sign_in_phones("ann bob cat dan eve")
+    expect send("ann/phone", "CALL bob") == "OK 1"
+    wait(1s)
+    expect send("cat/phone", "CALL bob") == "OK 2"
+    expect send("cat/phone", "HANGUP 2") == "OK" and send("ann/phone", "HANGUP 1") == "OK"
+    expect heard("bob/phone")
+      == "RING 1 ann bob | RING 2 cat bob | STOP 2 canceled | STOP 1 canceled"
+    expect missed("bob/phone") == "OK 2 | MISSED 2 ann bob | MISSED 1 cat bob"
+
+    times = send("bob/phone", "MISSED").words().filter_map(word => time.parse(word))
+    expect times is [anns, cats] and anns < cats
   })
 }
 
@@ -1551,6 +1613,14 @@ test "a stand-in goes on ringing for someone who comes free, whose next rule is 
     }
 
     expect missed("bob/phone") == "OK 0"
+  })
+}
+
+test "a call that comes back to someone doesn't read an always rule that they set while busy" {
+  with_desk(() => {
+    _ = call_desk()
+    expect send("bob/phone", "FORWARD always eve\nHANGUP 1") == "OK | OK | RING 2 ann ann/desk"
+    expect heard("eve/phone") == ""
   })
 }
 

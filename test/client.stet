@@ -116,17 +116,9 @@ pub fn check_on_time(start: MonotonicTime, seconds: Int) {
   }
 }
 
-// Runs the server for as long as `work` takes. The clients that it returns stay connected through
-// the shutdown.
-pub fn with_server<E>(
-  port: net.Port,
-  ring_seconds: Int,
-  work: fn() -> List<Client> fails E,
-  grace_seconds: Int = 0,
-  memory: Setting? = none,
-) -> List<Client> {
+pub fn server_command(port: net.Port, ring_seconds: Int, grace_seconds: Int) -> exec.Command {
   program = Env.get("PROGRAM") else panic("PROGRAM isn't set")
-  command = exec.any_program(program, [
+  exec.any_program(program, [
     "--listen",
     "127.0.0.1:{port}",
     "--tokens",
@@ -136,6 +128,18 @@ pub fn with_server<E>(
     "--grace-seconds",
     "{grace_seconds}",
   ])
+}
+
+// Runs the server for as long as `work` takes. The clients that it returns stay connected through
+// the shutdown.
+pub fn with_server<E>(
+  port: net.Port,
+  ring_seconds: Int,
+  work: fn() -> List<Client> fails E,
+  grace_seconds: Int = 0,
+  memory: Setting? = none,
+) -> List<Client> {
+  command = server_command(port, ring_seconds, grace_seconds)
   var start = exec.Start { output: :pipe, error: :inherit }
   if memory is some(value) {
     start.settings.push(exec.EnvVar { name: "STET_MEMORY", value })
