@@ -7,7 +7,11 @@ import time
 import server/scenarios {
   checkpoint, close, power_loss, send_sigterm, set_disk_fault, start, wait, write_bytes, write_file,
 }
-import ./scene { heard, hello, send, sign_in, token_of }
+import ./scene {
+  all_hear, connect_ann_and_bob, heard, hello, missed, missed_after_restart, not_utf8,
+  restart_with_people, restart_with_tokens, send, sign_in, sign_in_phones, stop_during, token_of,
+  usual_people, wait_until,
+}
 
 with scenarios
 
@@ -17,7 +21,7 @@ fn with_flags(flags: [Str], scenario: fn()) {
   scenarios.run(
     main,
     settings: scene.settings.map(setting => setting[..]) + flags,
-    files: [("tokens", scene.tokens_file())],
+    files: [("tokens", scene.tokens_file(usual_people))],
     scenario,
   )
 }
@@ -58,8 +62,6 @@ test "a HELLO with a bad device name or the wrong number of words has bad argume
   line = each("HELLO {token} iPhone-15", "HELLO {token}", "HELLO {token} my phone", "HELLO")
   with_server(() => { expect refusal_of(line) == "ERR bad_arguments\n" })
 }
-
-const not_utf8: List<u8> = [0xff]
 
 fn bytes_of(words: [Text]) -> List<List<u8>> { words.map(word => copy word.bytes) }
 
@@ -119,9 +121,7 @@ test "a token may be as long as a line has room for" {
   size = each(600, 16_384 - "HELLO  phone".size)
   with_server(() => {
     token = "x".repeat(size)
-    send_sigterm()
-    write_file("tokens", "ann 0 {token}\n")
-    start([])
+    restart_with_tokens("ann 0 {token}\n")
     expect send("fits", "HELLO {token} phone") == "OK ann"
     expect send("over", "HELLO {token} phone".pad_end(16_385)) == "BYE too_long"
   })
@@ -130,9 +130,7 @@ test "a token may be as long as a line has room for" {
 test "a token that the file has as a hash signs in, and the hash itself doesn't" {
   hex = "ea46d37205b5e11f6c5c10e432b44793b9ccae4be836d657e0b51c89d93f19f5"  // of Ann's token
   with_server(() => {
-    send_sigterm()
-    write_file("tokens", "ann 0 sha256:{hex}\n")
-    start([])
+    restart_with_tokens("ann 0 sha256:{hex}\n")
     expect hello("ann/phone") == "OK ann"
     for guess in [hex, "sha256:{hex}"] {
       expect refusal_of("HELLO {guess} laptop") == "ERR bad_token\n"
@@ -390,13 +388,6 @@ test "of three members who call their group at the same moment, two end up in on
 
 // ## Messages
 
-fn connect_ann_and_bob() {
-  sign_in(["ann/phone", "bob/phone"])
-  expect send("ann/phone", "CALL bob") == "OK 1"
-  expect send("bob/phone", "ANSWER 1") == "RING 1 ann bob | OK | CONNECTED 1 ann phone"
-  expect heard("ann/phone") == "CONNECTED 1 bob phone"
-}
-
 test "messages pass between the two ends of a call, and nowhere else" {
   with_server(() => {
     connect_ann_and_bob()
@@ -445,16 +436,11 @@ test "a request may end in CR LF, and only LF ends one of the server's lines" {
   })
 }
 
-// Like `send`, for a line that may not be UTF-8.
-fn send_bytes(connection: Str, line: [u8]) -> Text {
-  write_bytes(connection, concat([line, "\n"]), 200ms).bytes().utf8_lossy().trim_end()
-}
-
 test "a blank line or a request that isn't UTF-8 is refused, and the call goes on" {
   with_server(() => {
     connect_ann_and_bob()
     for line in [concat(["SAY 1 caf", [0xc3]]), [], [' ', ' '], concat(["CALL b", not_utf8])] {
-      expect send_bytes("ann/phone", line) == "ERR bad_arguments"
+      expect send("ann/phone", line) == "ERR bad_arguments"
     }
 
     expect heard("bob/phone") == ""
@@ -569,9 +555,6 @@ test "a phone that changes networks takes its call back, with the messages that 
     expect heard("ann/phone") == "MESSAGE 1 yes"
   })
 }
-
-// Waits until this many milliseconds after a checkpoint's time.
-fn wait_until(start: Int, ms: Int) { wait(Duration.from_ms(start + ms - checkpoint().at)) }
 
 test "each drop has its own time" {
   with_grace(() => {
@@ -879,9 +862,7 @@ test "whatever is refused and whoever drops, every message arrives once and in o
 const pests = List.filled_by(30, i => "pest{i}".pad_end(32, 'x'))
 
 fn restart_with_pests() {
-  send_sigterm()
-  write_file("tokens", scene.tokens_file() + scene.tokens_file(pests.map(pest => pest[..])))
-  start([])
+  restart_with_people(usual_people + pests)
   for pest in pests { sign_in(["{pest}/phone"]) }
 
   expect send("{pests[0]}/phone", "GROUP {pests[0]} bob") == "OK"
@@ -971,9 +952,7 @@ test "a group outlasts its owner's token" {
   with_server(() => {
     sign_in_phones("ann bob cat dan eve")
     expect send("cat/phone", "GROUP desk cat dan") == "OK"
-    send_sigterm()
-    write_file("tokens", scene.tokens_file(["ann", "bob", "dan"]))
-    start([])
+    restart_with_people(["ann", "bob", "dan"])
     sign_in(["ann/laptop", "dan/laptop"])
     expect send("ann/laptop", "CALL cat") == "ERR unknown_name"
     expect send("ann/laptop", "CALL cat/desk") == "OK 1"
@@ -1135,9 +1114,7 @@ test "rules outlast a restart, but someone who has lost their token no longer ro
     }
 
     expect send("cat/phone", "FORWARD always dan") == "OK"
-    send_sigterm()
-    write_file("tokens", scene.tokens_file(["ann", "bob", "dan"]))
-    start([])
+    restart_with_people(["ann", "bob", "dan"])
     sign_in(["ann/laptop", "dan/laptop"])
     expect send("ann/laptop", "CALL bob") == "OK 1 | FAILED 1 offline"
     sign_in(["bob/laptop"])
@@ -1157,12 +1134,6 @@ test "whatever fails, a rule that was confirmed is kept" {
 }
 
 // ## Missed calls
-
-// Returns the person's missed calls without their times.
-fn missed(connection: Str) -> Text {
-  words = send(connection, "MISSED").words().list()
-  words.filter(word => time.parse(word) is none).join(" ")
-}
 
 test "a call that nobody answers is missed by all that it reached, unless they declined" {
   with_server(() => {
@@ -1289,19 +1260,6 @@ const sign_in_orders: List<Text> = [
   "ann bob cat", "ann cat bob", "bob ann cat", "bob cat ann", "cat ann bob", "cat bob ann",
 ]
 
-fn sign_in_phones(people: Str) {
-  for person in people.words() { sign_in(["{person}/phone"]) }
-}
-
-// Starts the server again, and returns each person's missed calls.
-fn missed_after_restart(people: [Str]) -> List<Text> {
-  start([])
-  people.map(person => {
-    sign_in(["{person}/laptop"])
-    missed("{person}/laptop")
-  })
-}
-
 test "a shutdown doesn't pass a call on to a stand-in, whoever signed in first" {
   order = each(sign_in_orders)
   with_server(() => {
@@ -1326,30 +1284,6 @@ test "a call that had been passed on before a shutdown is missed by those that i
     expect missed_after_restart(["bob", "cat", "dan"])
       == ["OK 1 | MISSED 1 ann bob", "OK 1 | MISSED 2 ann bob", "OK 0"]
   })
-}
-
-// Stops the server while each phone is partway through its line, which it finishes 2 seconds into
-// the shutdown. One with an empty line is idle. Returns all that each person's phone then hears.
-fn stop_during(lines: [(Str, Str)]) -> Map<Text, Text> {
-  var told = Map<Text, Text>()
-  for (person, line) in lines { _ = write_bytes("{person}/phone", line, 10ms) }
-
-  (_, replies) = tasks.all(
-    () => send_sigterm(),
-    () => {
-      _ = tasks.sleep(2s)
-      lines.map(
-        ((person, line)) => write_bytes("{person}/phone", if line == "" { "" } else { "\n" }, 10ms)
-      )
-    },
-  )
-
-  for i, (person, _) in lines {
-    told[person] =
-      (replies[i].bytes() + write_bytes("{person}/phone", "", 10ms).bytes()).utf8_lossy()
-  }
-
-  told
 }
 
 test "whatever happens during a shutdown, a call is missed by just those that it had reached" {
@@ -1437,9 +1371,7 @@ const crowd = List.filled_by(300, i => "m{i}")
 // Cat is offline, and forwards to `cat/all`, which leads to the crowd through three groups of 100.
 fn with_crowd(scenario: fn()) {
   with_server(() => {
-    send_sigterm()
-    write_file("tokens", scene.tokens_file() + scene.tokens_file(crowd.map(person => person[..])))
-    start([])
+    restart_with_people(usual_people + crowd)
     sign_in(["cat/phone"])
     for i, group in ["a", "b", "c"] {
       expect send("cat/phone", "GROUP {group} {crowd[i * 100..][..100].join(" ")}") == "OK"
@@ -1556,10 +1488,6 @@ fn call_desk() -> Int {
   expect send("ann/phone", "CALL ann/desk") == "OK 2"
     and heard("cat/phone") == "RING 2 ann ann/desk"
   start
-}
-
-fn all_hear(devices: [Text], lines: Str) {
-  for device in devices { expect (device, heard(device)) == (device, lines) }
 }
 
 test "someone who hangs up is rung by a call that found them busy, and can answer it" {
