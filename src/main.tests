@@ -8,22 +8,50 @@ import server/scenarios {
   checkpoint, close, power_loss, send_sigterm, set_disk_fault, start, wait, write_bytes, write_file,
 }
 import ./scene {
-  all_hear, connect_ann_and_bob, heard, hello, missed, missed_after_restart, not_utf8,
-  restart_with_people, restart_with_tokens, send, sign_in, sign_in_phones, stop_during, token_of,
-  usual_people, wait_until,
+  all_hear, connect_ann_and_bob, heard, hello, missed, not_utf8, restart_with_people,
+  restart_with_tokens, send, sign_in, sign_in_phones, token_of, usual_people, wait_until,
 }
 
 with scenarios
 
-fn with_server(scenario: fn()) { with_flags([], scenario) }
+pub fn with_server(scenario: fn()) { with_flags([], scenario) }
 
-fn with_flags(flags: [Str], scenario: fn()) {
+pub fn with_flags(flags: [Str], scenario: fn()) {
   scenarios.run(
     main,
     settings: scene.settings.map(setting => setting[..]) + flags,
     files: [("tokens", scene.tokens_file(usual_people))],
     scenario,
   )
+}
+
+// Ann and Bob are connected in call 1, and an end may be away for 10 seconds.
+pub fn with_grace(scenario: fn()) {
+  with_flags(["--grace-seconds", "10"], () => {
+    connect_ann_and_bob()
+    scenario()
+  })
+}
+
+// Dan and Bob's phone are connected in call 1, `ann/desk` is Bob and Cat, and a ring is 10 seconds.
+pub fn with_desk(scenario: fn(), flags: [Str] = []) {
+  with_flags(["--ring-seconds", "10"] + flags, () => {
+    sign_in_phones("ann bob cat dan eve")
+    expect send("ann/phone", "GROUP desk bob cat") == "OK"
+      and send("dan/phone", "CALL bob") == "OK 1"
+    expect send("bob/phone", "ANSWER 1") == "RING 1 dan bob | OK | CONNECTED 1 dan phone"
+    expect heard("dan/phone") == "CONNECTED 1 bob phone"
+    sign_in(["bob/laptop"])
+    scenario()
+  })
+}
+
+// Ann places call 2, which finds Bob busy. Returns when that was.
+pub fn call_desk() -> Int {
+  start = checkpoint().at
+  expect send("ann/phone", "CALL ann/desk") == "OK 2"
+    and heard("cat/phone") == "RING 2 ann ann/desk"
+  start
 }
 
 // ## Connections
@@ -164,16 +192,6 @@ test "a person has up to 16 devices at a time" {
     expect send("again", "HELLO {token_of("ann")} d0") == "OK ann"
     close("ann/d1")
     sign_in(["ann/spare"])
-  })
-}
-
-test "a shutdown says goodbye, and doesn't wait for an idle device" {
-  with_server(() => {
-    sign_in(["ann/phone"])
-    since = checkpoint()
-    send_sigterm()
-    expect since.exit_codes() == [0] and checkpoint().at - since.at < 1000
-    expect heard("ann/phone") == "BYE shutdown"
   })
 }
 
@@ -529,14 +547,6 @@ test "of two devices that take a call at once, the later one has it" {
 
 // ## Dropping
 
-// Ann and Bob are connected in call 1, and an end may be away for 10 seconds.
-fn with_grace(scenario: fn()) {
-  with_flags(["--grace-seconds", "10"], () => {
-    connect_ann_and_bob()
-    scenario()
-  })
-}
-
 test "a phone that changes networks takes its call back, with the messages that it lacks" {
   with_grace(() => {
     expect send("ann/phone", "SAY 1 one\nSAY 1 two\nSAY 1 three") == "OK | OK | OK"
@@ -707,33 +717,6 @@ test "however a drop, a TAKE and some messages race, the taker gets each message
     expect replies.has("OK 0 | RESUMED 1 ann phone | MESSAGE 1 a | MESSAGE 1 b")
     wait(20s)
     expect send("bob/laptop", "CURRENT") == "OK 1 ann here"
-  })
-}
-
-test "a ringing call has no grace, and a shutdown doesn't wait for an end that's away" {
-  with_grace(() => {
-    sign_in(["cat/phone", "dan/phone"])
-    expect send("cat/phone", "CALL dan\nTAKE 2\nCURRENT") == "OK 2 | ERR gone | ERR gone"
-    expect send("dan/phone", "TAKE 2\nCURRENT") == "RING 2 cat dan | ERR gone | ERR gone"
-    close("cat/phone")
-    expect heard("dan/phone") == "STOP 2 canceled"
-
-    close("bob/phone")
-    expect heard("ann/phone") == "AWAY 1"
-    since = checkpoint()
-    send_sigterm()
-    expect since.exit_codes() == [0] and checkpoint().at - since.at < 1000
-    expect heard("ann/phone") == "BYE shutdown"
-    expect missed_after_restart(["ann", "bob"]) == ["OK 0", "OK 0"]
-    for device in ["ann/laptop", "bob/laptop"] { expect send(device, "CURRENT") == "ERR gone" }
-  })
-}
-
-test "a device that a shutdown closes ends its call, and doesn't go away" {
-  with_grace(() => {
-    // Each is closed as soon as it has finished its line.
-    told = stop_during([("bob", "PING"), ("ann", "CURRENT")])
-    expect told["ann"] == "ENDED 1 disconnected\nERR gone\nBYE shutdown\n"
   })
 }
 
@@ -1242,96 +1225,6 @@ test "on a full disk, CLEAR waits only for the calls that it names, and then giv
   })
 }
 
-test "a call that's ringing at a shutdown is missed" {
-  with_server(() => {
-    sign_in(["ann/phone", "bob/phone"])
-    expect send("ann/phone", "CALL bob") == "OK 1"
-    since = checkpoint()
-    simulate(only: [], () => send_sigterm())
-    expect since.exit_codes() == [0]
-
-    start([])
-    sign_in(["bob/laptop"])
-    expect missed("bob/laptop") == "OK 1 | MISSED 1 ann bob"
-  })
-}
-
-const sign_in_orders: List<Text> = [
-  "ann bob cat", "ann cat bob", "bob ann cat", "bob cat ann", "cat ann bob", "cat bob ann",
-]
-
-test "a shutdown doesn't pass a call on to a stand-in, whoever signed in first" {
-  order = each(sign_in_orders)
-  with_server(() => {
-    sign_in_phones(order)
-    expect send("bob/phone", "FORWARD offline cat") == "OK"
-    expect send("ann/phone", "CALL bob") == "OK 1"
-    send_sigterm()
-    expect heard("cat/phone") == "BYE shutdown"
-    expect missed_after_restart(["bob", "cat"]) == ["OK 1 | MISSED 1 ann bob", "OK 0"]
-  })
-}
-
-test "a call that had been passed on before a shutdown is missed by those that it had reached" {
-  with_server(() => {
-    sign_in(["bob/phone"])
-    expect send("bob/phone", "FORWARD offline cat") == "OK"
-    close("bob/phone")
-    sign_in_phones("cat dan ann")
-    expect send("cat/phone", "FORWARD offline dan") == "OK"
-    expect send("ann/phone", "CALL bob") == "OK 1" and heard("cat/phone") == "RING 1 ann bob"
-    send_sigterm()
-    expect missed_after_restart(["bob", "cat", "dan"])
-      == ["OK 1 | MISSED 1 ann bob", "OK 1 | MISSED 2 ann bob", "OK 0"]
-  })
-}
-
-test "whatever happens during a shutdown, a call is missed by just those that it had reached" {
-  order = each("ann bob cat dan", "dan cat bob ann")
-  rung_for = each(1s, 29s)  // With the second, Bob's time runs out during the shutdown.
-  anns = each("", "PING", "HANGUP 1")
-  bobs = each("", "PING", "DECLINE 1", "CALL cat")
-  dans = each("", "CALL bob", "CALL cat")
-  with_server(() => {
-    sign_in_phones(order)
-    for condition in ["offline", "no_answer", "busy", "declined"] {
-      expect send("bob/phone", "FORWARD {condition} cat") == "OK"
-    }
-
-    expect send("ann/phone", "CALL bob") == "OK 1"
-    wait(rung_for)
-    told = stop_during([("bob", bobs), ("dan", dans), ("ann", anns), ("cat", "")])
-    expect told.all((_, lines) => lines.ends_with("BYE shutdown\n"))
-    expect told["cat"] == "BYE shutdown\n"
-    expect told["dan"] == if dans == "" { "BYE shutdown\n" } else { "ERR down\nBYE shutdown\n" }
-
-    has_declined = bobs == "DECLINE 1" and rung_for == 1s
-    expect missed_after_restart(["ann", "bob", "cat", "dan"])
-      == ["OK 0", if has_declined { "OK 0" } else { "OK 1 | MISSED 1 ann bob" }, "OK 0", "OK 0"]
-  })
-}
-
-test "a missed call is saved even if the shutdown has to cut its caller off" {
-  with_server(() => {
-    sign_in(["ann/phone", "bob/phone"])
-    expect send("ann/phone", "CALL bob") == "OK 1"
-
-    // A line that's never finished holds a connection open for as long as the shutdown allows.
-    for device in ["ann/phone", "bob/phone"] { _ = write_bytes(device, "HANG", 100ms) }
-
-    set_disk_fault(:slow(100ms))
-    since = checkpoint()
-    send_sigterm()
-    expect since.exit_codes() == [0] and checkpoint().at - since.at > 3000
-    for device in ["ann/phone", "bob/phone"] { expect heard(device).ends_with("BYE shutdown") }
-
-    set_disk_fault(:ok)
-    start([])
-    sign_in(["bob/laptop"])
-    expect missed("bob/laptop") == "OK 1 | MISSED 1 ann bob"
-  })
-}
-
 test "a call that's missed while the disk is full is listed once there's room, and never left out" {
   with_server(() => {
     sign_in(["ann/phone"])
@@ -1468,27 +1361,6 @@ test "calling back joins a call that was cut short" {
 // ## Coming free
 
 const bobs_devices: List<Text> = ["bob/phone", "bob/laptop"]
-
-// Dan and Bob's phone are connected in call 1, `ann/desk` is Bob and Cat, and a ring is 10 seconds.
-fn with_desk(scenario: fn(), flags: [Str] = []) {
-  with_flags(["--ring-seconds", "10"] + flags, () => {
-    sign_in_phones("ann bob cat dan eve")
-    expect send("ann/phone", "GROUP desk bob cat") == "OK"
-      and send("dan/phone", "CALL bob") == "OK 1"
-    expect send("bob/phone", "ANSWER 1") == "RING 1 dan bob | OK | CONNECTED 1 dan phone"
-    expect heard("dan/phone") == "CONNECTED 1 bob phone"
-    sign_in(["bob/laptop"])
-    scenario()
-  })
-}
-
-// Ann places call 2, which finds Bob busy. Returns when that was.
-fn call_desk() -> Int {
-  start = checkpoint().at
-  expect send("ann/phone", "CALL ann/desk") == "OK 2"
-    and heard("cat/phone") == "RING 2 ann ann/desk"
-  start
-}
 
 test "someone who hangs up is rung by a call that found them busy, and can answer it" {
   with_desk(() => {
@@ -1685,22 +1557,6 @@ test "when both ends hang up as a call is answered, whoever came free rings once
     expect heard("bob/laptop") is "" | "RING 2 ann ann/desk | STOP 2 answered_elsewhere"
     expect heard("ann/phone") == "CONNECTED 2 cat phone"
     expect missed("bob/laptop") == "OK 0"
-  })
-}
-
-test "a shutdown brings no call back, whichever device is closed first" {
-  // The first is closed at once, and the others as they finish their lines.
-  first = each("ann", "bob", "cat", "dan")
-  bobs = each("PING", "HANGUP 1")
-  with_desk(() => {
-    _ = call_desk()
-    _ = write_bytes("bob/laptop", "PI", 10ms)
-    lines = [("bob", bobs), ("dan", "PING"), ("cat", "PING"), ("ann", "PING")]
-    told =
-      stop_during(lines.map(((person, line)) => (person, if person == first { "" } else { line })))
-    expect not told["bob"].contains("RING") and heard("bob/laptop") == "BYE shutdown"
-    expect missed_after_restart(["bob", "cat"])
-      == ["OK 1 | MISSED 1 ann ann/desk", "OK 1 | MISSED 2 ann ann/desk"]
   })
 }
 
