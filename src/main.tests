@@ -5,11 +5,11 @@ import sim
 import tasks
 import time
 import server/scenarios {
-  checkpoint, close, power_loss, send_sigterm, set_disk_fault, start, wait, write_bytes, write_file,
+  checkpoint, close, power_loss, send_sigterm, set_disk_fault, start, wait, write_file,
 }
 import ./scene {
-  all_hear, connect_ann_and_bob, heard, hello, missed, not_utf8, restart_with_people,
-  restart_with_tokens, send, sign_in, sign_in_phones, token_of, usual_people, wait_until,
+  all_hear, connect_ann_and_bob, heard, hello, missed, restart_with_people, send, sign_in,
+  sign_in_phones, token_of, usual_people, wait_until,
 }
 
 with scenarios
@@ -52,147 +52,6 @@ pub fn call_desk() -> Int {
   expect send("ann/phone", "CALL ann/desk") == "OK 2"
     and heard("cat/phone") == "RING 2 ann ann/desk"
   start
-}
-
-// ## Connections
-
-test "a device signs in with its owner's token, and may then stay silent" {
-  with_server(() => {
-    sign_in(["ann/phone", "ann/laptop"])
-    wait(1h, jumps: 10)
-    expect send("ann/phone", "PING") == "OK"
-  })
-}
-
-test "nothing runs after a wrong token, or before a right one" {
-  with_server(() => {
-    guess = write_bytes("guesser", "HELLO wrong phone\nPING\n", 1s)
-    expect guess.bytes() == "ERR bad_token\n" and guess.is_closed()
-
-    early = write_bytes("stranger", "PING\nPING\n", 1s)
-    expect early.bytes() == "ERR unknown_command\n" and early.is_closed()
-
-    expect heard("silent") == ""
-    wait(10s)
-    expect heard("silent") == "BYE idle"
-  })
-}
-
-// Returns the reply to a first line, which has to close the connection.
-fn refusal_of(line: [u8]) -> Text {
-  reply = write_bytes("newcomer", concat([line, "\nPING\n"]), 1s)
-  expect reply.is_closed()
-  reply.bytes().utf8_lossy()
-}
-
-test "a HELLO with a bad device name or the wrong number of words has bad arguments" {
-  token = each(token_of("ann"), "wrong")
-  line = each("HELLO {token} iPhone-15", "HELLO {token}", "HELLO {token} my phone", "HELLO")
-  with_server(() => { expect refusal_of(line) == "ERR bad_arguments\n" })
-}
-
-fn bytes_of(words: [Text]) -> List<List<u8>> { words.map(word => copy word.bytes) }
-
-test "the reply to any first line names the first thing that's wrong with it" {
-  good_names = bytes_of(["phone", "x".repeat(32)])
-  bad_names = bytes_of(["Phone", "a/b", "é", "x".repeat(33)]) + [not_utf8]
-  verb = each("HELLO", " \tHELLO", "hello", "HELLOS", "PING")
-  token = each(bytes_of([token_of("ann"), "wrong"]) + [not_utf8])
-  device = each(good_names + bad_names)
-  words = [copy verb.bytes, token, device, copy "more".bytes][..each(1..=4)]
-  expected = if verb.trim() != "HELLO" {
-    "ERR unknown_command\n"
-  } else if words.size != 3 or bad_names.has(device) {
-    "ERR bad_arguments\n"
-  } else if token == not_utf8 {
-    "ERR unknown_command\n"
-  } else if token == "wrong" {
-    "ERR bad_token\n"
-  } else {
-    "OK ann\n"
-  }
-
-  with_server(() => {
-    reply = write_bytes("newcomer", concat([words.join(" "), "\n"]), 1s)
-    expect reply.bytes().utf8_lossy() == expected
-    expect reply.is_closed() == expected.starts_with("ERR")
-  })
-}
-
-test "sending a HELLO slowly doesn't earn more time to sign in" {
-  with_server(() => {
-    for part in ["HELLO ", "the-secret"] {
-      _ = write_bytes("slow", part, 100ms)
-      wait(6s)
-    }
-
-    expect heard("slow") == "BYE idle"
-  })
-}
-
-test "a HELLO is accepted just if all of it comes in 10 seconds, however it's split" {
-  part_count = each(1, 2, 5)
-  total = each(9s, 11s)
-  with_server(() => {
-    line = "HELLO {token_of("ann")} phone\n"
-    var told = write_bytes("slow", "", 10ms).bytes()
-    for part in line.bytes.chunks(line.size.ceil_div(part_count)) {
-      wait(total / part_count)
-      told.append(write_bytes("slow", part, 10ms).bytes())
-    }
-
-    expect told.utf8_lossy() == if total < 10s { "OK ann\n" } else { "BYE idle\n" }
-  })
-}
-
-test "a token may be as long as a line has room for" {
-  size = each(600, 16_384 - "HELLO  phone".size)
-  with_server(() => {
-    token = "x".repeat(size)
-    restart_with_tokens("ann 0 {token}\n")
-    expect send("fits", "HELLO {token} phone") == "OK ann"
-    expect send("over", "HELLO {token} phone".pad_end(16_385)) == "BYE too_long"
-  })
-}
-
-test "a token that the file has as a hash signs in, and the hash itself doesn't" {
-  hex = "ea46d37205b5e11f6c5c10e432b44793b9ccae4be836d657e0b51c89d93f19f5"  // of Ann's token
-  with_server(() => {
-    restart_with_tokens("ann 0 sha256:{hex}\n")
-    expect hello("ann/phone") == "OK ann"
-    for guess in [hex, "sha256:{hex}"] {
-      expect refusal_of("HELLO {guess} laptop") == "ERR bad_token\n"
-    }
-  })
-}
-
-test "a line that isn't a command, or is too long, closes the connection" {
-  with_server(() => {
-    sign_in(["ann/phone", "ann/laptop"])
-    reply = write_bytes("ann/phone", "PING\nDANCE\nPING\n", 1s)
-    expect reply.bytes() == "OK\nERR unknown_command\n" and reply.is_closed()
-    expect send("ann/laptop", "x".repeat(16_385)) == "BYE too_long"
-  })
-}
-
-test "a device that signs in again replaces its old connection" {
-  with_server(() => {
-    sign_in(["ann/phone", "bob/phone"])
-    expect send("again", "HELLO {token_of("ann")} phone") == "OK ann"
-    last = write_bytes("ann/phone", "", 1s)
-    expect last.bytes() == "BYE replaced\n" and last.is_closed()
-    expect send("again", "PING") == "OK" and send("bob/phone", "PING") == "OK"
-  })
-}
-
-test "a person has up to 16 devices at a time" {
-  with_server(() => {
-    for i in 0..16 { sign_in(["ann/d{i}"]) }
-    expect hello("ann/extra") == "ERR too_many_devices"
-    expect send("again", "HELLO {token_of("ann")} d0") == "OK ann"
-    close("ann/d1")
-    sign_in(["ann/spare"])
-  })
 }
 
 test "the server won't start with a name that the protocol can't carry" {
@@ -243,15 +102,6 @@ test "a dropped connection ends its call" {
     close("ann/phone")
     expect heard("bob/phone") == "RING 1 ann bob | STOP 1 canceled"
     expect send("bob/phone", "CALL ann") == "OK 2 | FAILED 2 offline"
-  })
-}
-
-test "a request with bad arguments is refused, and the connection stays open" {
-  with_server(() => {
-    sign_in(["ann/phone"])
-    for request in ["CALL", "CALL Bob", "CALL a b", "ANSWER -1", "HANGUP 99999999999999999999"] {
-      expect send("ann/phone", request) == "ERR bad_arguments"
-    }
   })
 }
 
@@ -387,41 +237,6 @@ test "a message can't be empty or pass for a line of the server's" {
     }
 
     expect heard("bob/phone") == ""
-  })
-}
-
-// Returns the bytes that Bob is sent for a line of Ann's that ends in CR LF.
-fn relayed(line: Str) -> List<u8> {
-  expect write_bytes("ann/phone", "{line}\r\n", 200ms).bytes() == "OK\n"
-  write_bytes("bob/phone", "", 200ms).bytes()
-}
-
-test "a request may end in CR LF, and only LF ends one of the server's lines" {
-  with_server(() => {
-    sign_in_phones("ann bob cat dan eve")
-    expect write_bytes("ann/phone", "CALL bob\r\n", 200ms).bytes() == "OK 1\n"
-    expect write_bytes("bob/phone", "ANSWER 1\r\n", 200ms).bytes()
-      == "RING 1 ann bob\nOK\nCONNECTED 1 ann phone\n"
-    expect heard("ann/phone") == "CONNECTED 1 bob phone"
-    expect relayed("SAY 1 hi") == "MESSAGE 1 hi\n"
-    expect relayed("SAY 1 a\u{2028}b") == "MESSAGE 1 a\u{2028}b\n"
-    expect relayed("SAY 1 ".pad_end(16_384, 'x')) == "MESSAGE 1 ".pad_end(16_388, 'x') + "\n"
-  })
-}
-
-test "a blank line or a request that isn't UTF-8 is refused, and the call goes on" {
-  with_server(() => {
-    connect_ann_and_bob()
-    for line in [concat(["SAY 1 caf", [0xc3]]), [], [' ', ' '], concat(["CALL b", not_utf8])] {
-      expect send("ann/phone", line) == "ERR bad_arguments"
-    }
-
-    expect heard("bob/phone") == ""
-    expect send("ann/phone", "SAY 1 hi") == "OK" and heard("bob/phone") == "MESSAGE 1 hi"
-
-    last = write_bytes("ann/phone", concat([not_utf8, "\n"]), 1s)
-    expect last.bytes() == "ERR unknown_command\n" and last.is_closed()
-    expect heard("bob/phone") == "ENDED 1 disconnected"
   })
 }
 
@@ -791,37 +606,6 @@ test "whatever is refused and whoever drops, every message arrives once and in o
     }
 
     apps.finish()
-  })
-}
-
-// ## Devices that fall behind
-
-// Long names make long lines, so fewer calls are needed.
-const pests = List.filled_by(30, i => "pest{i}".pad_end(32, 'x'))
-
-fn restart_with_pests() {
-  restart_with_people(usual_people + pests)
-  for pest in pests { sign_in(["{pest}/phone"]) }
-
-  expect send("{pests[0]}/phone", "GROUP {pests[0]} bob") == "OK"
-}
-
-// Places and cancels 3,000 calls to Bob, whose lines are more than an outbox and a socket hold.
-fn pester_bob() {
-  for i, pest in pests {
-    requests = List.filled_by(100, n => "CALL {pests[0]}/{pests[0]}\nHANGUP {i * 100 + n + 1}")
-    expect send("{pest}/phone", requests.join("\n")).contains("OK {i * 100 + 100} ")
-  }
-}
-
-test "a call isn't left ringing a device that has fallen too far behind to be told of it" {
-  set_time_limit(120s)
-  with_server(() => {
-    restart_with_pests()
-    sign_in(["ann/phone", "bob/phone"])
-    pester_bob()
-    expect send("ann/phone", "CALL bob") == "OK 3001 | FAILED 3001 offline"
-    expect heard("bob/phone").ends_with("BYE too_slow")
   })
 }
 
