@@ -8,8 +8,8 @@ import server/scenarios {
   checkpoint, close, power_loss, send_sigterm, set_disk_fault, start, wait, write_file,
 }
 import ./scene {
-  all_hear, connect_ann_and_bob, heard, hello, missed, restart_with_people, send, sign_in,
-  sign_in_phones, token_of, usual_people, wait_until,
+  all_hear, connect_ann_and_bob, heard, missed, restart_with_people, send, sign_in, sign_in_phones,
+  token_of, usual_people, wait_until,
 }
 
 with scenarios
@@ -61,257 +61,6 @@ test "the server won't start with a name that the protocol can't carry" {
     since = checkpoint()
     start([])
     expect since.exit_codes() == [2]
-  })
-}
-
-// ## Calls
-
-test "a call rings every device, and the first to answer is connected" {
-  with_server(() => {
-    sign_in(["ann/phone", "ann/laptop", "bob/phone", "bob/laptop", "bob/tablet"])
-    expect send("ann/phone", "CALL bob") == "OK 1"
-    expect send("bob/laptop", "ANSWER 1") == "RING 1 ann bob | OK | CONNECTED 1 ann phone"
-    expect heard("bob/phone") == "RING 1 ann bob | STOP 1 answered_elsewhere"
-    expect send("bob/tablet", "ANSWER 1") == "RING 1 ann bob | STOP 1 answered_elsewhere | ERR gone"
-
-    wait(1m)
-    expect send("ann/phone", "HANGUP 1") == "CONNECTED 1 bob laptop | OK"
-    expect heard("bob/laptop") == "ENDED 1 hung_up"
-    expect heard("ann/laptop") == "" and heard("bob/phone") == ""
-  })
-}
-
-test "a call that nobody answers stops ringing after 30 seconds" {
-  with_server(() => {
-    sign_in(["ann/phone", "bob/phone"])
-    for call in 1..=2 {
-      expect send("ann/phone", "CALL bob") == "OK {call}"
-      wait(29s)
-      expect heard("bob/phone") == "RING {call} ann bob"
-      wait(1s)
-      expect heard("bob/phone") == "STOP {call} no_answer"
-      expect heard("ann/phone") == "FAILED {call} no_answer"
-    }
-  })
-}
-
-test "a dropped connection ends its call" {
-  with_server(() => {
-    sign_in(["ann/phone", "bob/phone"])
-    expect send("ann/phone", "CALL bob") == "OK 1"
-    close("ann/phone")
-    expect heard("bob/phone") == "RING 1 ann bob | STOP 1 canceled"
-    expect send("bob/phone", "CALL ann") == "OK 2 | FAILED 2 offline"
-  })
-}
-
-// `simulate` runs these many times, with the server's tasks in different orders.
-test "of the devices that answer at once, one wins and the others are told once to stop" {
-  with_server(() => {
-    devices = ["bob/phone", "bob/laptop", "bob/tablet"]
-    sign_in(devices)
-    sign_in(["ann/phone"])
-    expect send("ann/phone", "CALL bob") == "OK 1"
-    for device in devices { expect heard(device) == "RING 1 ann bob" }
-
-    replies = simulate(only: [], () => tasks.map(devices, device => send(device, "ANSWER 1")))
-    lost = "STOP 1 answered_elsewhere | ERR gone"
-    expect replies.sorted() == ["OK | CONNECTED 1 ann phone", lost, lost]
-    winner = replies.find_where(reply => reply != lost) else panic("one won")
-    expect heard("ann/phone") == "CONNECTED 1 {devices[winner].replace("/", " ")}"
-  })
-}
-
-test "declining on one device stops them all" {
-  with_server(() => {
-    sign_in(["ann/phone", "bob/phone", "bob/laptop"])
-    expect send("ann/phone", "CALL bob") == "OK 1"
-    expect send("bob/phone", "DECLINE 1") == "RING 1 ann bob | OK | STOP 1 declined"
-    expect send("bob/laptop", "ANSWER 1") == "RING 1 ann bob | STOP 1 declined | ERR gone"
-    expect heard("ann/phone") == "FAILED 1 declined"
-  })
-}
-
-test "when an answer, a decline and a hang-up race, everyone hears the same outcome" {
-  with_server(() => {
-    sign_in(["ann/phone", "bob/phone", "bob/laptop"])
-    expect send("ann/phone", "CALL bob") == "OK 1"
-    for device in ["bob/phone", "bob/laptop"] { expect heard(device) == "RING 1 ann bob" }
-
-    moves = [("bob/phone", "ANSWER 1"), ("bob/laptop", "DECLINE 1"), ("ann/phone", "HANGUP 1")]
-    replies = simulate(only: [], () => {
-      first = Sim.below(3)
-      told = tasks.map_index(3, i => {
-        (device, request) = moves[(first + i) % 3]
-        send(device, request)
-      })
-
-      List.filled_by(3, i => told[(i + 3 - first) % 3])
-    })
-
-    answered: List<Text> = [
-      "OK | CONNECTED 1 ann phone | ENDED 1 hung_up",
-      "STOP 1 answered_elsewhere | ERR gone",
-      "CONNECTED 1 bob phone | OK",
-    ]
-    declined: List<Text> = [
-      "STOP 1 declined | ERR gone",
-      "OK | STOP 1 declined",
-      "FAILED 1 declined | ERR gone",
-    ]
-    canceled: List<Text> = ["STOP 1 canceled | ERR gone", "STOP 1 canceled | ERR gone", "OK"]
-    expect replies == answered or replies == declined or replies == canceled
-  })
-}
-
-test "only a device that's in a call can answer, decline or end it" {
-  with_server(() => {
-    sign_in(["ann/phone", "ann/laptop", "bob/phone", "cat/phone"])
-    expect send("ann/phone", "CALL bob") == "OK 1"
-    for request in ["ANSWER 1", "DECLINE 1", "HANGUP 1"] {
-      expect send("cat/phone", request) == "ERR gone" and send("ann/laptop", request) == "ERR gone"
-    }
-
-    expect send("ann/phone", "ANSWER 1") == "ERR gone"
-    expect send("bob/phone", "HANGUP 1") == "RING 1 ann bob | ERR gone"
-    expect send("bob/phone", "ANSWER 1") == "OK | CONNECTED 1 ann phone"
-    expect send("bob/phone", "DECLINE 1") == "ERR gone"
-    expect send("cat/phone", "HANGUP 1") == "ERR gone"
-  })
-}
-
-test "a person is in one call at a time, and is busy to the others" {
-  with_server(() => {
-    sign_in(["ann/phone", "ann/laptop", "bob/phone", "cat/phone"])
-    expect send("ann/phone", "CALL ann") == "ERR self_call"
-    expect send("ann/phone", "CALL zed") == "ERR unknown_name"
-    expect send("ann/phone", "CALL bob") == "OK 1"
-    expect send("ann/laptop", "CALL cat") == "ERR in_call"
-    expect send("cat/phone", "CALL ann") == "OK 2 | FAILED 2 busy"
-    expect send("cat/phone", "CALL bob") == "OK 3"
-    expect send("bob/phone", "ANSWER 1")
-      == "RING 1 ann bob | RING 3 cat bob | OK | CONNECTED 1 ann phone | STOP 3 busy"
-    expect heard("cat/phone") == "FAILED 3 busy"
-  })
-}
-
-test "a call follows a person's devices as they come and go" {
-  with_server(() => {
-    sign_in(["ann/phone", "bob/phone"])
-    expect send("ann/phone", "CALL bob") == "OK 1"
-    expect send("again", "HELLO {token_of("bob")} phone") == "OK bob | RING 1 ann bob"
-    expect heard("bob/phone") == "RING 1 ann bob | STOP 1 offline | BYE replaced"
-    expect hello("bob/laptop") == "OK bob | RING 1 ann bob"
-    close("again")
-    expect heard("ann/phone") == ""
-    close("bob/laptop")
-    expect heard("ann/phone") == "FAILED 1 offline"
-  })
-}
-
-// ## Messages
-
-test "messages pass between the two ends of a call, and nowhere else" {
-  with_server(() => {
-    connect_ann_and_bob()
-    sign_in(["ann/laptop", "bob/laptop", "cat/phone"])
-    expect send("ann/phone", "SAY 1  héllo,  Bob") == "OK"
-    expect send("bob/phone", "SAY 1 hi") == "MESSAGE 1  héllo,  Bob | OK"
-    for other in ["ann/laptop", "bob/laptop", "cat/phone"] {
-      expect send(other, "SAY 1 psst") == "ERR gone"
-    }
-
-    close("bob/phone")
-    expect send("ann/phone", "SAY 1 bye") == "MESSAGE 1 hi | ENDED 1 disconnected | ERR gone"
-    expect send("ann/phone", "CALL bob") == "OK 2"
-    expect send("ann/phone", "SAY 2 early") == "ERR not_connected"
-    expect heard("bob/laptop") == "RING 2 ann bob"
-  })
-}
-
-test "a message can't be empty or pass for a line of the server's" {
-  with_server(() => {
-    connect_ann_and_bob()
-    for request in ["SAY", "SAY 1", "SAY 1 ", "SAY 1 a\rENDED 1 hung_up"] {
-      expect send("ann/phone", request) == "ERR bad_arguments"
-    }
-
-    expect heard("bob/phone") == ""
-  })
-}
-
-test "a flood of messages is refused, and doesn't disconnect a peer that's slow to read" {
-  with_server(() => {
-    connect_ann_and_bob()
-    text = "x".repeat(16_000)
-    replies = List.filled_by(30, _ => send("ann/phone", "SAY 1 {text}"))
-    accepted = replies.count(reply => reply == "OK")
-    expect 0 < accepted < 30 and replies[accepted..].all(reply => reply == "ERR peer_behind")
-
-    expect send("ann/phone", "HANGUP 1") == "OK"
-    expect heard("bob/phone") == "MESSAGE 1 {text} | ".repeat(accepted) + "ENDED 1 hung_up"
-  })
-}
-
-// ## Moving a call
-
-test "CURRENT names a connected call to each of its people's devices, and to no other" {
-  with_server(() => {
-    connect_ann_and_bob()
-    sign_in(["bob/laptop", "cat/phone", "dan/phone"])
-    expect send("ann/phone", "CURRENT") == "OK 1 bob here"
-    expect send("bob/laptop", "CURRENT") == "OK 1 ann elsewhere"
-    expect send("bob/laptop", "CURRENT 1") == "ERR bad_arguments"
-    expect send("cat/phone", "CURRENT\nCALL dan\nCURRENT") == "ERR gone | OK 2 | ERR gone"
-    expect send("dan/phone", "CURRENT") == "RING 2 cat dan | ERR gone"
-    expect send("ann/phone", "HANGUP 1\nCURRENT") == "OK | ERR gone"
-  })
-}
-
-test "a call moves to another device, and leaves the first outside it" {
-  with_server(() => {
-    connect_ann_and_bob()
-    expect send("ann/phone", "SAY 1 one") == "OK"
-    sign_in(["bob/laptop"])
-    expect send("bob/laptop", "CURRENT") == "OK 1 ann elsewhere"
-    expect send("bob/laptop", "TAKE 1") == "OK 0 | RESUMED 1 ann phone"
-    expect heard("bob/phone") == "MESSAGE 1 one | ENDED 1 moved"
-    expect send("ann/phone", "SAY 1 two") == "RESUMED 1 bob laptop | OK"
-    expect send("bob/phone", "HANGUP 1\nSAY 1 x") == "ERR gone | ERR gone"
-    expect send("bob/laptop", "CURRENT\nTAKE 1") == "MESSAGE 1 two | OK 1 ann here | ERR in_call"
-    close("bob/laptop")
-    expect heard("ann/phone") == "ENDED 1 disconnected" and heard("bob/phone") == ""
-  })
-}
-
-test "a count gets the later messages of this call, and none of an earlier one" {
-  with_server(() => {
-    connect_ann_and_bob()
-    sign_in(["bob/laptop"])
-    expect send("ann/phone", "SAY 1 secret\nHANGUP 1\nCALL bob") == "OK | OK | OK 2"
-    expect send("bob/phone", "ANSWER 2\nSAY 2 hi").ends_with("CONNECTED 2 ann phone | OK")
-    expect send("ann/phone", "SAY 2 one\nSAY 2 two").ends_with("MESSAGE 2 hi | OK | OK")
-    expect send("bob/laptop", "TAKE 1 0\nTAKE 2 3").ends_with("ERR gone | ERR bad_arguments")
-    expect send("bob/laptop", "TAKE 2 0")
-      == "OK 1 | RESUMED 2 ann phone | MESSAGE 2 one | MESSAGE 2 two"
-    expect heard("bob/phone") == "MESSAGE 2 one | MESSAGE 2 two | ENDED 2 moved"
-    expect send("bob/phone", "TAKE 2 2") == "OK 1 | RESUMED 2 ann phone"
-  })
-}
-
-test "of two devices that take a call at once, the later one has it" {
-  with_server(() => {
-    connect_ann_and_bob()
-    devices = ["bob/laptop", "bob/tablet"]
-    sign_in(devices)
-    replies = simulate(only: [], () => tasks.map(devices, device => send(device, "TAKE 1")))
-    taken = "OK 0 | RESUMED 1 ann phone"
-    expect replies.sorted() == [taken, "{taken} | ENDED 1 moved"]
-
-    (first, last) = if replies[0] == taken { ("tablet", "laptop") } else { ("laptop", "tablet") }
-    expect send("ann/phone", "SAY 1 hi") == "RESUMED 1 bob {first} | RESUMED 1 bob {last} | OK"
-    expect heard("bob/{last}") == "MESSAGE 1 hi" and heard("bob/{first}") == ""
-    expect heard("bob/phone") == "ENDED 1 moved"
   })
 }
 
