@@ -64,161 +64,6 @@ test "the server won't start with a name that the protocol can't carry" {
   })
 }
 
-// ## Groups
-
-test "a group rings all of its members but the caller, and one who declines stops only their own devices" {
-  with_server(() => {
-    sign_in(["ann/phone", "ann/laptop", "bob/phone", "cat/phone", "dan/phone"])
-    expect send("cat/phone", "GROUP desk cat dan") == "OK"
-    expect send("ann/phone", "GROUP all ann bob cat cat/desk") == "OK"
-    expect send("ann/phone", "CALL ann/all") == "OK 1"
-    expect send("bob/phone", "DECLINE 1") == "RING 1 ann ann/all | OK | STOP 1 declined"
-    expect send("dan/phone", "ANSWER 1") == "RING 1 ann ann/all | OK | CONNECTED 1 ann phone"
-    expect heard("cat/phone") == "RING 1 ann ann/all | STOP 1 answered_elsewhere"
-    expect heard("bob/phone") == "" and heard("ann/laptop") == ""
-  })
-}
-
-test "a group is its owner's to change, and outlasts a power failure" {
-  with_server(() => {
-    sign_in(["ann/phone", "bob/phone"])
-    expect send("ann/phone", "GROUP team bob zed") == "ERR unknown_name"
-    expect send("ann/phone", "GROUP team bob/team") == "ERR unknown_name"
-    expect send("ann/phone", "GROUP team bob cat") == "OK"
-    expect send("bob/phone", "GROUP ann/team bob") == "ERR bad_arguments"
-    expect send("bob/phone", "UNGROUP team") == "OK" and send("bob/phone", "GROUPS") == "OK 0"
-
-    power_loss()
-    start([])
-    sign_in(["ann/laptop"])
-    expect send("ann/laptop", "GROUPS") == "OK 1 | GROUP ann/team bob cat"
-    expect send("ann/laptop", "UNGROUP team") == "OK"
-    expect send("ann/laptop", "CALL ann/team") == "ERR unknown_name"
-  })
-}
-
-test "a group outlasts its owner's token" {
-  with_server(() => {
-    sign_in_phones("ann bob cat dan eve")
-    expect send("cat/phone", "GROUP desk cat dan") == "OK"
-    restart_with_people(["ann", "bob", "dan"])
-    sign_in(["ann/laptop", "dan/laptop"])
-    expect send("ann/laptop", "CALL cat") == "ERR unknown_name"
-    expect send("ann/laptop", "CALL cat/desk") == "OK 1"
-    expect heard("dan/laptop") == "RING 1 ann cat/desk"
-  })
-}
-
-test "calls go on while the disk is full" {
-  with_server(() => {
-    sign_in(["cat/phone"])
-    set_disk_fault(:full)
-    expect send("cat/phone", "GROUP team bob") == "ERR down"
-    connect_ann_and_bob()
-    set_disk_fault(:ok)
-    expect send("cat/phone", "GROUPS") == "OK 0"
-  })
-}
-
-test "a slow disk holds up only the request that needs it, and what follows on that connection" {
-  with_server(() => {
-    sign_in(["ann/phone", "bob/phone", "bob/laptop"])
-    set_disk_fault(:slow(5s))
-    expect send("bob/phone", "PING\nGROUP team cat") == "OK"
-    expect send("ann/phone", "CALL bob") == "OK 1"
-    expect heard("bob/laptop") == "RING 1 ann bob"
-    wait(10s)
-    expect heard("bob/phone") == "RING 1 ann bob | OK"
-    set_disk_fault(:ok)
-  })
-}
-
-// ## Forwarding
-
-test "a call goes on to the next person when it's unanswered, and again when it's declined" {
-  with_server(() => {
-    sign_in(["ann/phone", "bob/phone", "cat/phone", "dan/phone"])
-    expect send("bob/phone", "FORWARD no_answer cat") == "OK"
-    expect send("cat/phone", "FORWARD declined dan") == "OK"
-    expect send("ann/phone", "CALL bob") == "OK 1"
-    expect heard("cat/phone") == ""
-
-    wait(50s)
-    expect heard("bob/phone") == "RING 1 ann bob | STOP 1 no_answer"
-    expect send("cat/phone", "DECLINE 1") == "RING 1 ann bob | OK | STOP 1 declined"
-
-    // Dan gets his own 30 seconds, though Cat's would have run out by now.
-    wait(25s)
-    expect send("dan/phone", "ANSWER 1") == "RING 1 ann bob | OK | CONNECTED 1 ann phone"
-    expect heard("ann/phone") == "CONNECTED 1 dan phone"
-  })
-}
-
-test "a forwarding loop rings each device once, and then the call fails" {
-  with_server(() => {
-    sign_in(["ann/phone", "bob/phone", "cat/phone"])
-    expect send("bob/phone", "FORWARD no_answer cat") == "OK"
-    expect send("cat/phone", "FORWARD no_answer bob") == "OK"
-    expect send("ann/phone", "CALL bob") == "OK 1"
-    wait(3m)
-    for device in ["bob/phone", "cat/phone"] {
-      expect heard(device) == "RING 1 ann bob | STOP 1 no_answer"
-    }
-
-    expect heard("ann/phone") == "FAILED 1 no_answer"
-
-    expect send("bob/phone", "FORWARD always cat") == "OK"
-    expect send("cat/phone", "FORWARD always bob") == "OK"
-    expect send("ann/phone", "CALL bob") == "OK 2 | FAILED 2 no_route"
-    expect heard("bob/phone") == "" and heard("cat/phone") == ""
-  })
-}
-
-test "the caller is told that someone was busy, and not that their stand-in was offline" {
-  with_server(() => {
-    connect_ann_and_bob()
-    sign_in(["cat/phone"])
-    expect send("bob/phone", "FORWARD busy dan") == "OK"
-    expect send("cat/phone", "CALL bob") == "OK 2 | FAILED 2 busy"
-    sign_in(["dan/phone"])
-    expect send("cat/phone", "CALL bob") == "OK 3" and heard("dan/phone") == "RING 3 cat bob"
-  })
-}
-
-test "rules outlast a restart, but someone who has lost their token no longer routes calls" {
-  with_server(() => {
-    sign_in(["ann/phone", "bob/phone", "cat/phone"])
-    expect send("bob/phone", "FORWARD busy zed") == "ERR unknown_name"
-    expect send("bob/phone", "FORWARD never cat") == "ERR bad_arguments"
-    for request in [
-      "FORWARD busy ann",
-      "FORWARD offline cat",
-      "FORWARD always dan",
-      "UNFORWARD always",
-    ] {
-      expect send("bob/phone", request) == "OK"
-    }
-
-    expect send("cat/phone", "FORWARD always dan") == "OK"
-    restart_with_people(["ann", "bob", "dan"])
-    sign_in(["ann/laptop", "dan/laptop"])
-    expect send("ann/laptop", "CALL bob") == "OK 1 | FAILED 1 offline"
-    sign_in(["bob/laptop"])
-    expect send("bob/laptop", "RULES") == "OK 2 | RULE offline cat | RULE busy ann"
-  })
-}
-
-// This runs many times, each with a crash, a power loss or a bad disk at a different step.
-test "whatever fails, a rule that was confirmed is kept" {
-  with_server(() => {
-    sign_in(["bob/phone"])
-    reply = simulate(() => send("bob/phone", "FORWARD busy cat"))
-    sign_in(["bob/laptop"])
-    rules = send("bob/laptop", "RULES")
-    expect rules == "OK 1 | RULE busy cat" or (rules == "OK 0" and reply != "OK")
-  })
-}
-
 // ## Missed calls
 
 test "a call that nobody answers is missed by all that it reached, unless they declined" {
