@@ -1,6 +1,6 @@
 // Runs the built server on real sockets, with the widest call, the longest message, the most
 // ringing, the most kept messages and the most calls coming back that it allows. Behavior, races
-// and failures are tested in src/main.tests.
+// and failures are tested in src/scenes/.
 //
 // This starts in an empty folder, with the program's path in PROGRAM and a free port in PORT.
 import net
