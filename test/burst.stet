@@ -1,5 +1,4 @@
 // Sends the built server a burst of the widest calls, at the smallest memory limit.
-import settings
 import tasks
 import ./client { connect, save_tokens, sign_in, with_server }
 import ./teams
@@ -7,7 +6,7 @@ import ./teams
 const callers = List.filled_by(12, i => "c{i}")
 
 fn main() {
-  port = settings.port("PORT") else panic("PORT isn't set")
+  port = client.free_port()
   members = teams.members_of(0)
   save_tokens(members + callers + ["ann", "bob"])
   _ = with_server(port, ring_seconds: 30, memory: "64M", work: () => {

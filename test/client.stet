@@ -2,9 +2,13 @@
 import exec
 import io
 import net
+import settings
 import tasks
 
 pub type Client { socket: net.Conn, unread: Text = "" }
+
+// The port that this script has been given for its server.
+pub fn free_port() -> net.Port { settings.port("PORT") else panic("PORT isn't set") }
 
 fn token_of(person: Str) -> Text { "the-secret-token-of-{person}" }
 

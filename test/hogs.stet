@@ -3,7 +3,6 @@
 // To try just some of the ways, name them as arguments.
 import io
 import net
-import settings
 import tasks
 import ./client { Client, check_on_time, connect, save_tokens, sign_in, with_server }
 
@@ -160,7 +159,7 @@ fn check_bystanders(port: net.Port, way: Way) {
 }
 
 fn main() {
-  port = settings.port("PORT") else panic("PORT isn't set")
+  port = client.free_port()
   save_tokens(hogs + offline + ["ann", "bob", "cat", "dan"])
   names = Env.args().map(arg => "{arg}")
   for way in Way.all.filter(way => names.is_empty() or names.has(way.name)) {

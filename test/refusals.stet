@@ -1,7 +1,6 @@
 // Starts the built server with settings that it has to refuse. A scene has no memory limit to set.
 import exec
 import net
-import settings
 import ./client { save_tokens }
 
 // The server prints a line as soon as it's listening.
@@ -14,7 +13,7 @@ fn check_refused(port: net.Port, memory: Setting, ring_seconds: Int = 30, grace_
 }
 
 fn main() {
-  port = settings.port("PORT") else panic("PORT isn't set")
+  port = client.free_port()
   save_tokens(["ann"])
   check_refused(port, "63M")
   check_refused(port, "64M", ring_seconds: 0)

@@ -4,7 +4,6 @@
 //
 // This starts in an empty folder, with the program's path in PROGRAM and a free port in PORT.
 import net
-import settings
 import ./client { Client, save_tokens, sign_in, with_server }
 
 // With the 4 groups that hold them, these make the 250 names that a call may reach.
@@ -14,14 +13,7 @@ const members = List.filled_by(246, i => "p{i}")
 const device_names = List.filled_by(16, i => "d{i}")
 const callers = List.filled_by(100, i => "c{i}")
 
-fn make_groups(edit caller: Client) {
-  var groups = List<Text>()
-  for chunk in members.chunks(100) {
-    caller.ask("GROUP g{groups.size} {chunk.join(" ")}", "OK")
-    groups.push("ann/g{groups.size}")
-  }
-
-  caller.ask("GROUP all {groups.join(" ")}", "OK")
+fn one_more_name_is_too_wide(edit caller: Client) {
   caller.ask("GROUP wider ann/all", "OK")
   caller.ask("CALL ann/wider", "ERR too_wide")
 }
@@ -65,7 +57,8 @@ fn nobody_answers(edit caller: Client, edit devices: List<Client>) {
 fn widest_call(port: net.Port) {
   var clients = with_server(port, ring_seconds: 5, () => {
     var caller = sign_in(port, "ann"), devices = members.map(person => sign_in(port, person))
-    make_groups(edit caller)
+    _ = caller.make_team("ann", members)
+    one_more_name_is_too_wide(edit caller)
     all_answer_at_once(edit caller, edit devices)
     nobody_answers(edit caller, edit devices)
     [caller]
@@ -170,7 +163,7 @@ fn most_calls_coming_back(port: net.Port) {
 }
 
 fn main() {
-  port = settings.port("PORT") else panic("PORT isn't set")
+  port = client.free_port()
   save_tokens(members + callers + ["ann"])
   widest_call(port)
   every_limit_at_once(port)

@@ -7,6 +7,7 @@ import ./client { Client, check_on_time, connect, save_tokens, sign_in, with_ser
 pub data Plan { memory: Setting, team_count: Size, cleared_count: Size, ring_seconds: Int }
 
 const pair_count = 10
+const anns_call = pair_count + 1  // The pairs' calls take the numbers before it.
 
 fn long_name(name: Str) -> Text { name.pad_end(16, 'x') }
 
@@ -50,14 +51,14 @@ fn talk_and_drop(edit pairs: List<(Client, Client)>) {
 fn ring_bob(port: net.Port) -> (Client, Client) {
   var ann = sign_in(port, "ann"), bob = sign_in(port, "bob")
   ann.ask("GROUP many bob {offline.join(" ")}", "OK")
-  ann.ask("CALL ann/many", "OK 11")
-  bob.hear("RING 11 ann ann/many")
+  ann.ask("CALL ann/many", "OK {anns_call}")
+  bob.hear("RING {anns_call} ann ann/many")
   (ann, bob)
 }
 
 fn hear_time_out(phones: (Client, Client), start: MonotonicTime, ring_seconds: Int) {
-  phones.1.hear_only("STOP 11 no_answer")
-  phones.0.hear_only("FAILED 11 no_answer")
+  phones.1.hear_only("STOP {anns_call} no_answer")
+  phones.0.hear_only("FAILED {anns_call} no_answer")
   check_on_time(start, ring_seconds)
 }
 
