@@ -1,18 +1,9 @@
-import ./state { State }
+import ./switchboard { empty_world }
 
-test "a device that falls too far behind is told goodbye, and nothing after that" {
-  world = World { time: Clock.monotonic(), date: Clock.now(), saved: Frozen.of(State()) }
-  var hub = Hub { board: Switchboard(["ann"], 30s, world.saved) }, tx = Tx.for_test()
-  device = hub.board.sign_in(world, "ann", "phone")
-  hub.outboxes.put(device.id, Outbox { device })
-  full = "x".repeat(max_outbox_size)
-  hub.post(edit tx, world, device.id, full)
-  expect not hub.outboxes.at(device.id).is_last
-
-  for _ in 0..2 { hub.post(edit tx, world, device.id, "STOP 1 canceled\n") }
-
-  expect hub.outboxes.at(device.id)
-    == Outbox { device, text: "{full}BYE too_slow\n", is_last: true }
+// Ann and Bob may sign in, and an end may be away for 10 seconds.
+fn set_up() -> (Hub, Tx, World) {
+  world = empty_world()
+  (Hub { board: Switchboard(["ann", "bob"], 30s, world.saved, 10s) }, Tx.for_test(), world)
 }
 
 fn Hub.join(edit self, world: World, person: Name, name: Name) -> Device {
@@ -24,9 +15,21 @@ fn Hub.join(edit self, world: World, person: Name, name: Name) -> Device {
 // Empties a device's outbox, and returns what was in it.
 fn Hub.read(edit self, device: Device) -> Text { @take_output(device.id).text }
 
+test "a device that falls too far behind is told goodbye, and nothing after that" {
+  var (hub, tx, world) = set_up()
+  device = hub.join(world, "ann", "phone")
+  full = "x".repeat(max_outbox_size)
+  hub.post(edit tx, world, device.id, full)
+  expect not hub.outboxes.at(device.id).is_last
+
+  for _ in 0..2 { hub.post(edit tx, world, device.id, "STOP 1 canceled\n") }
+
+  expect hub.outboxes.at(device.id)
+    == Outbox { device, text: "{full}BYE too_slow\n", is_last: true }
+}
+
 test "what an outbox holds stops counting against memory once it's sent or its device has gone" {
-  world = World { time: Clock.monotonic(), date: Clock.now(), saved: Frozen.of(State()) }
-  var hub = Hub { board: Switchboard(["ann"], 30s, world.saved) }, tx = Tx.for_test()
+  var (hub, tx, world) = set_up()
   phone = hub.join(world, "ann", "phone")
   laptop = hub.join(world, "ann", "laptop")
   for device in [phone, laptop] { hub.post(edit tx, world, device.id, "OK\n") }
@@ -39,8 +42,7 @@ test "what an outbox holds stops counting against memory once it's sent or its d
 }
 
 test "a device that falls too far behind as it takes a call gets no gap, and its end goes away" {
-  world = World { time: Clock.monotonic(), date: Clock.now(), saved: Frozen.of(State()) }
-  var hub = Hub { board: Switchboard(["ann", "bob"], 30s, world.saved, 10s) }, tx = Tx.for_test()
+  var (hub, tx, world) = set_up()
   ann = hub.join(world, "ann", "phone")
   phone = hub.join(world, "bob", "phone")
   call = names.CallId(1)

@@ -1,4 +1,4 @@
-fn name(text: Str) -> Name { Name.of(text) else panic("{text} isn't a name") }
+import ./names { name }
 
 fn set_group(edit saved: State, owner: Name, group: Str, size: Size) {
   saved.apply(owner, :set_group(name(group), List.filled(size, Target.person("bob"))), _ => true)

@@ -1,11 +1,10 @@
 import random
 import ./model { Model, Phone }
+import ./names { name }
 
-fn empty_world() -> World {
+pub fn empty_world() -> World {
   World { time: MonotonicTime.distant_past(), date: Moment.epoch(), saved: Frozen.of(State()) }
 }
-
-fn name(text: Str) -> Name { Name.of(text) else panic("{text} isn't a name") }
 
 test "someone who has 100 calls ringing is busy" {
   world = empty_world()
