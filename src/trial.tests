@@ -3,7 +3,7 @@ import random
 import ./missed
 import ./model { Model, Phone }
 import ./names { CallId, Device, DeviceId, Name, name }
-import ./protocol { Action }
+import ./protocol { Action, Refusal }
 import ./ringer { Notice }
 import ./switchboard {
   Switchboard, World, attempt_count, busy_index_of, crowd, empty_world, inbox_owners, people_of,
@@ -40,6 +40,8 @@ fn as_phone(device: Device) -> Phone {
 }
 
 fn Trial.pick(edit self, words: [Text]) -> Text { words[@rng.below(words.size)] }
+
+// ## What's done to both
 
 fn Trial.sign_in(edit self, one_of: [Text] = people) {
   owner = name(@pick(one_of))
@@ -80,82 +82,42 @@ fn Trial.set_group(edit self, owner: Str, group: Str, members: [Text]) {
   }
 }
 
-fn Trial.change_routes(edit self) {
-  person = @pick(people)
-  owner = @pick(["ann", "bob"])
-  condition = @pick(conditions)
-  members = List.filled_by(1 + @rng.below(4), _ => @pick(@targets))
-  match @rng.below(10) {
-    0..=2 => if @save(person, "FORWARD {condition} {members[0]}") {
-      @model.rules[(person, condition)] = members[0]
-    }
-    3..=5 => if @save(person, "UNFORWARD {condition}") {
-      @model.rules.swap_remove((person, condition))
-    }
-    6 => if @save(owner, "UNGROUP team") { @model.groups.swap_remove("{owner}/team") }
-    else => @set_group(owner, "team", members)
-  }
+// Sends a request to the switchboard and to the model, which have to give the same reply.
+fn Trial.request(edit self, device: Device, line: Str) {
+  expect @ask_board(device, line) == @ask_model(as_phone(device), line)
 }
 
-fn Trial.request(edit self, device: Device, line: Str) -> Text {
+fn Trial.ask_board(edit self, device: Device, line: Str) -> Text {
   :action(action) = protocol.parse_request(line) else panic("{line} isn't an action")
   reply = @board.act(@world, device, action) catch refusal { return "ERR {refusal.name}" }
   @check_declined(device, action)
   reply.line().trim_end()
 }
 
-// Checks, without the model, that a declined call connects only someone who dials its caller.
-fn Trial.check_declined(edit self, device: Device, action: Action) {
-  if action is :decline(call) { @declined.add((call, device.person)) }
-  for Notice { to, event } in ringer_of(@board).notices {
-    if to == device.id
-        and event is :connected(call, peer)
-        and @declined.has((call, device.person)) {
-      expect action == :call(:person(peer.person))
-    }
+// The model doesn't share the server's parser.
+fn Trial.ask_model(edit self, phone: Phone, line: Str) -> Text {
+  words = line.words().list()
+  match words {
+    ["CALL", dialed] => @model.call(phone, dialed)
+    ["ANSWER", id] => @model.answer(phone, number(id))
+    ["DECLINE", id] => @model.decline(phone, number(id))
+    ["HANGUP", id] => @model.hang_up(phone, number(id))
+    ["SAY", id, text] => @model.say(phone, number(id), text)
+    ["TAKE", id] => @model.take_end(phone, number(id), none)
+    ["TAKE", id, count] => @model.take_end(phone, number(id), number(count))
+    ["CURRENT"] => @model.current(phone)
+    else => panic("the model can't be sent {line}")
   }
 }
 
-// A count may be too high by one, or too old.
-fn Trial.take_end(edit self, device: Device, id: Int) {
-  phone = as_phone(device)
-  if @rng.below(3) == 0 {
-    expect @request(device, "TAKE {id}") == @model.take_end(phone, id, none)
-  } else {
-    count = max(@model.lines_to(id, device.person).size + 1 - @rng.below(12), 0)
-    expect @request(device, "TAKE {id} {count}") == @model.take_end(phone, id, count)
-  }
-}
+fn number(word: Str) -> Int { word.to_int() else panic("{word} isn't a number") }
 
-fn Trial.step(edit self) {
-  if @rng.below(10) >= @devices.size { return @sign_in() }
+// ## Checks
 
-  device = @devices[@rng.below(@devices.size)]
-  phone = as_phone(device)
-
-  // Most requests are about a call that the person has to do with, but some are stale or meddling.
-  call = @rng.choice(people_of(@board).incoming(device.person))
-    else people_of(@board).seat(device.person)?.call
-  id = if call is some(own) and @rng.below(5) > 0 {
-    Int(own)
-  } else {
-    max(ringer_of(@board).call_count - @rng.below(3), 0)
-  }
-
-  match @rng.below(23) {
-    0..=5 => {
-      dialed = @pick(@targets)
-      expect @request(device, "CALL {dialed}") == @model.call(phone, dialed)
-    }
-    6 | 7 => expect @request(device, "ANSWER {id}") == @model.answer(phone, id)
-    8 | 9 => expect @request(device, "DECLINE {id}") == @model.decline(phone, id)
-    10..=12 => expect @request(device, "HANGUP {id}") == @model.hang_up(phone, id)
-    13 => expect @request(device, "SAY {id} hi") == @model.say(phone, id, "hi")
-    14 => @sign_out(device)
-    15 | 16 => @wait()
-    17 => expect @request(device, "CURRENT") == @model.current(phone)
-    18 | 19 => @take_end(device, id)
-    else => @change_routes()
+fn Trial.run(edit self, step_count: Int, step: fn(edit Trial) fails Refusal) {
+  for _ in 0..step_count {
+    step(edit self)
+    @compare()
   }
 }
 
@@ -178,10 +140,15 @@ fn Trial.compare(edit self) {
   }
 }
 
-fn Trial.run(edit self, step_count: Int) {
-  for _ in 0..step_count {
-    @step()
-    @compare()
+// Checks, without the model, that a declined call connects only someone who dials its caller.
+fn Trial.check_declined(edit self, device: Device, action: Action) {
+  if action is :decline(call) { @declined.add((call, device.person)) }
+  for Notice { to, event } in ringer_of(@board).notices {
+    if to == device.id
+        and event is :connected(call, peer)
+        and @declined.has((call, device.person)) {
+      expect action == :call(:person(peer.person))
+    }
   }
 }
 
@@ -224,12 +191,132 @@ fn Trial.ring_out(edit self) {
   expect inbox_owners(@board).all(person => people_of(@board).seat(person) is not none)
 }
 
+// ## Ways of stepping
+
+// Returns a device that's signed in, or else signs one in. That's likelier the fewer there are, and
+// never happens once there are `enough`.
+fn Trial.pick_device(edit self, enough: Int, one_of: [Text] = people) -> Device? {
+  if @rng.below(enough) < @devices.size { return @devices[@rng.below(@devices.size)] }
+
+  @sign_in(one_of)
+  none
+}
+
+fn Trial.pick_incoming(edit self, device: Device) -> CallId? {
+  @rng.choice(people_of(@board).incoming(device.person))
+}
+
+fn Trial.change_routes(edit self) {
+  person = @pick(people)
+  owner = @pick(["ann", "bob"])
+  condition = @pick(conditions)
+  members = List.filled_by(1 + @rng.below(4), _ => @pick(@targets))
+  match @rng.below(10) {
+    0..=2 => if @save(person, "FORWARD {condition} {members[0]}") {
+      @model.rules[(person, condition)] = members[0]
+    }
+    3..=5 => if @save(person, "UNFORWARD {condition}") {
+      @model.rules.swap_remove((person, condition))
+    }
+    6 => if @save(owner, "UNGROUP team") { @model.groups.swap_remove("{owner}/team") }
+    else => @set_group(owner, "team", members)
+  }
+}
+
+// A count may be too high by one, or too old.
+fn Trial.take_end(edit self, device: Device, id: Int) {
+  if @rng.below(3) == 0 { return @request(device, "TAKE {id}") }
+
+  count = max(@model.lines_to(id, device.person).size + 1 - @rng.below(12), 0)
+  @request(device, "TAKE {id} {count}")
+}
+
+fn Trial.do_anything(edit self) {
+  device = @pick_device(enough: 10) else return
+
+  // Most requests are about a call that the person has to do with, but some are stale or meddling.
+  call = @pick_incoming(device) else people_of(@board).seat(device.person)?.call
+  id = if call is some(own) and @rng.below(5) > 0 {
+    Int(own)
+  } else {
+    max(ringer_of(@board).call_count - @rng.below(3), 0)
+  }
+
+  match @rng.below(23) {
+    0..=5 => @request(device, "CALL {@pick(@targets)}")
+    6 | 7 => @request(device, "ANSWER {id}")
+    8 | 9 => @request(device, "DECLINE {id}")
+    10..=12 => @request(device, "HANGUP {id}")
+    13 => @request(device, "SAY {id} hi")
+    14 => @sign_out(device)
+    15 | 16 => @wait()
+    17 => @request(device, "CURRENT")
+    18 | 19 => @take_end(device, id)
+    else => @change_routes()
+  }
+}
+
+// Most calls are to a team, and are soon answered and ended, so people often come free while
+// another call is ringing.
+fn Trial.staff_desk(edit self) {
+  device = @pick_device(enough: 9) else return
+  if @rng.below(4) == 0 { return @do_anything() }
+
+  if people_of(@board).seat(device.person) is some(seat) {
+    if seat.peer is none { return }
+    match @rng.below(4) {
+      0 => @request(device, "HANGUP {Int(seat.call)}")
+      1 => @sign_out(device)
+      else => @sign_in([device.person])
+    }
+  } else if @pick_incoming(device) is some(call) and @rng.below(2) == 0 {
+    @request(device, "ANSWER {Int(call)}")
+  } else {
+    dialed = @pick(["ann/team", "bob/team", @pick(people)])
+    @request(device, "CALL {dialed}")
+  }
+}
+
+// Someone who is being rung declines, and at once places a call that may lead to the caller.
+fn Trial.decline_and_call(edit self) {
+  device = @rng.choice(@devices) else return @do_anything()
+  call = @pick_incoming(device) else return @do_anything()
+  @request(device, "DECLINE {Int(call)}")
+  @request(device, "CALL {@pick(@targets)}")
+}
+
+// Ann and Bob mostly talk, drop and take their ends. Many messages are long, so that the oldest are
+// soon pushed out.
+fn Trial.converse(edit self) {
+  device = @pick_device(enough: 6, one_of: ["ann", "bob"]) else return
+  if people_of(@board).seat(device.person) is none {
+    return @request(device, if device.person == "ann" { "CALL bob" } else { "CALL ann" })
+  }
+
+  id = ringer_of(@board).call_count
+  match @rng.below(20) {
+    0..=5 => {
+      size = [0, 9_000, 16_372, 16_373][@rng.below(4)]  // Four of the longest make just 64 KiB.
+      for _ in 0..=@rng.below(5) {
+        text = "{@rng.below(1_000)}".pad_end(size, 'x')
+        @request(device, "SAY {id} {text}")
+      }
+    }
+    6..=14 => @take_end(device, id)
+    15 => @request(device, "CURRENT")
+    16..=18 => @sign_out(device)
+    else => @wait()
+  }
+}
+
+// ## Tests
+
 test "the switchboard agrees with a plain model, and leaves nothing ringing" (seed: u64) {
   var trial = Trial(seed, people)
-  trial.run(300)
+  trial.run(300, Trial.do_anything)
   if trial.rng.below(2) == 0 {
     trial.begin_shutdown()
-    trial.run(30)
+    trial.run(30, Trial.do_anything)
   }
 
   trial.ring_out()
@@ -253,46 +340,14 @@ test "the switchboard agrees with the model on calls that are near the limit" (s
   trial.targets.extend(["cat/crowd", "cat/crowd", "cat/crowd"])
   for _ in 0..30 { trial.change_routes() }
 
-  trial.run(100)
-}
-
-// ## Random help desks
-
-// Most calls are to a team, and are soon answered and ended, so people often come free while
-// another call is ringing.
-fn Trial.staff_desk(edit self) {
-  if @rng.below(9) >= @devices.size { return @sign_in() }
-
-  device = @devices[@rng.below(@devices.size)]
-  phone = as_phone(device)
-  if @rng.below(4) == 0 { return @step() }
-
-  if people_of(@board).seat(device.person) is some(seat) {
-    id = Int(seat.call)
-    if seat.peer is none { return }
-    match @rng.below(4) {
-      0 => expect @request(device, "HANGUP {id}") == @model.hang_up(phone, id)
-      1 => @sign_out(device)
-      else => @sign_in([device.person])
-    }
-  } else if @rng.choice(people_of(@board).incoming(device.person)) is some(call)
-      and @rng.below(2) == 0 {
-    expect @request(device, "ANSWER {Int(call)}") == @model.answer(phone, Int(call))
-  } else {
-    dialed = @pick(["ann/team", "bob/team", @pick(people)])
-    expect @request(device, "CALL {dialed}") == @model.call(phone, dialed)
-  }
+  trial.run(100, Trial.do_anything)
 }
 
 test "the switchboard agrees with the model when people often come free" (seed: u64) {
   var trial = Trial(seed, people)
   trial.set_group("ann", "team", people)
   trial.set_group("bob", "team", people.reversed()[..3])
-  for _ in 0..300 {
-    trial.staff_desk()
-    trial.compare()
-  }
-
+  trial.run(300, Trial.staff_desk)
   trial.ring_out()
 }
 
@@ -303,62 +358,15 @@ test "the switchboard agrees with the model when people decline a call and place
   trial.set_group("ann", "team", people)
   for _ in 0..10 { trial.change_routes() }
 
-  for _ in 0..200 {
-    if trial.rng.choice(trial.devices) is some(device)
-        and trial.rng.choice(people_of(trial.board).incoming(device.person)) is some(call) {
-      (phone, dialed) = (as_phone(device), trial.pick(trial.targets))
-      expect trial.request(device, "DECLINE {Int(call)}") == trial.model.decline(phone, Int(call))
-      expect trial.request(device, "CALL {dialed}") == trial.model.call(phone, dialed)
-    } else {
-      trial.step()
-    }
-
-    trial.compare()
-  }
-
+  trial.run(200, Trial.decline_and_call)
   trial.ring_out()
-}
-
-// ## Random conversations
-
-// Ann and Bob mostly talk, drop and take their ends. Many messages are long, so that the oldest are
-// soon pushed out.
-fn Trial.converse(edit self) {
-  if @rng.below(6) >= @devices.size { return @sign_in(["ann", "bob"]) }
-
-  device = @devices[@rng.below(@devices.size)]
-  phone = as_phone(device)
-  id = ringer_of(@board).call_count
-  if people_of(@board).seat(device.person) is none {
-    dialed = if device.person == "ann" { "bob" } else { "ann" }
-    expect @request(device, "CALL {dialed}") == @model.call(phone, dialed)
-    return
-  }
-
-  match @rng.below(20) {
-    0..=5 => {
-      size = [0, 9_000, 16_372, 16_373][@rng.below(4)]  // Four of the longest make just 64 KiB.
-      for _ in 0..=@rng.below(5) {
-        text = "{@rng.below(1_000)}".pad_end(size, 'x')
-        expect @request(device, "SAY {id} {text}") == @model.say(phone, id, text)
-      }
-    }
-    6..=14 => @take_end(device, id)
-    15 => expect @request(device, "CURRENT") == @model.current(phone)
-    16..=18 => @sign_out(device)
-    else => @wait()
-  }
 }
 
 test "the switchboard agrees with the model on calls that drop and move, and leaves nobody busy" (
   seed: u64,
 ) {
   var trial = Trial(seed, people)
-  for _ in 0..80 {
-    trial.converse()
-    trial.compare()
-  }
-
+  trial.run(80, Trial.converse)
   for device in copy trial.devices { trial.sign_out(device) }
   for _ in 0..trial.model.grace_seconds / 15 { trial.wait() }
 
