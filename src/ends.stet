@@ -21,7 +21,7 @@ fn Switchboard.tell_end(edit self, seat: Seat, take event: Event) {
     })
 
   claim @ringer.notices == old @ringer.notices + notices_to(seat, event)
-  claim @ringer.has_same_races(old @ringer) and @ringer.keeps_connections(old @ringer)
+  claim @ringer.has_same_races(old @ringer) and @ringer.keeps_what_was_told(old @ringer)
   claim if seat.peer is some(peer) {
     seat.is_away() or @ringer.has_met(seat.call, seat.device.id, peer)
   }
@@ -197,7 +197,7 @@ fn Switchboard.catch_up(edit self, seat: Seat, is_peer_away: Bool, messages: [Me
 
   if is_peer_away { @tell_end(seat, :away(seat.call)) }
   for text in messages {
-    invariant @ringer.has_same_races(old @ringer) and @ringer.keeps_connections(old @ringer)
+    invariant @ringer.has_same_races(old @ringer) and @ringer.keeps_what_was_told(old @ringer)
 
     @tell_end(seat, :message(seat.call, text))
   }

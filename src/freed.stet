@@ -5,7 +5,7 @@ part of switchboard
 // Nobody comes free from a call that was never answered.
 fn Switchboard.come_free(edit self, world: World, seat: Seat) {
   proved require @is_sound()
-  claim @is_sound() and @has_same_places(old self) and @has_gone_no_further(old self)
+  claim @is_sound() and @has_same_devices_and_seats(old self) and @has_gone_no_further(old self)
   claim adds_only_rings(@ringer.notices, old @ringer.notices)
   claim if seat.peer is some(other) {
     @has_only_come_back(old self, world, seat.device.person, other.person)
@@ -29,7 +29,7 @@ fn Switchboard.come_free(edit self, world: World, seat: Seat) {
   // The two lists are merged so that the calls also time out oldest first, for both people.
   calls = (@busy.calls(seat.device.person) + @busy.calls(peer.person)).sorted()
   for at, call in calls {
-    invariant @is_sound() and @has_same_places(old self) and @has_only_rung(old self)
+    invariant @is_sound() and @has_same_devices_and_seats(old self) and @has_only_rung(old self)
     invariant @has_only_come_back(old self, world, seat.device.person, peer.person)
     invariant if @people.seat_of(seat.device.person) is none
         and @people.seat_of(peer.person) is none {
@@ -47,7 +47,7 @@ fn Switchboard.come_free(edit self, world: World, seat: Seat) {
 // Does nothing unless the call counts the person as busy, and can now ring a device of theirs.
 fn Switchboard.come_back(edit self, world: World, call: CallId, person: Name) {
   proved require @is_sound() and not world.is_stopping
-  claim @is_sound() and @has_same_places(old self) and @has_only_rung(old self)
+  claim @is_sound() and @has_same_devices_and_seats(old self) and @has_only_rung(old self)
   claim @has_only_come_back(old self, world, person, person)
   claim if @people.seat_of(person) is none { @has_come_back(old self, call, person) }
 

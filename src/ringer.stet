@@ -72,7 +72,7 @@ pub type Ringer {
 
   // Nothing that has been told is lost, or put in another order.
   claim every method {
-    (old self).told().is_prefix_of(@told()) and @keeps_connections(old self)
+    (old self).told().is_prefix_of(@told()) and @keeps_what_was_told(old self)
   }
 
 pub fn Ringer.new() -> Ringer {
@@ -98,13 +98,13 @@ pub fn Ringer.take_notices(edit self) -> List<Notice> {
 }
 
 pub fn Ringer.is_ringing(self, call: CallId, device: DeviceId) -> Bool {
-  claim result == (@leg(call, device) is :ringing)
+  claim result == (@stage(call, device) is :ringing)
 
   @races.get(call) is some(open) and open.is_ringing(device)
 }
 
 pub fn Ringer.has_rung(self, call: CallId, device: DeviceId) -> Bool {
-  claim result == (@leg(call, device) is not :unrung)
+  claim result == (@stage(call, device) is not :unrung)
 
   @races.get(call) is some(open) and open.has_rung(device)
 }
@@ -117,7 +117,9 @@ pub fn Ringer.open_call(edit self) -> CallId {
     @is_open(call) == ((old self).is_open(call) or call == result)
   }
 
-  claim every call: CallId, device: DeviceId { @leg(call, device) == (old self).leg(call, device) }
+  claim every call: CallId, device: DeviceId {
+    @stage(call, device) == (old self).stage(call, device)
+  }
 
   @call_count += 1
   @races.put(CallId(@call_count), Race())
@@ -127,13 +129,13 @@ pub fn Ringer.open_call(edit self) -> CallId {
 // Does nothing if the call has already rung this device.
 pub fn Ringer.ring(edit self, call: CallId, device: DeviceId, caller: Name, dialed: Target) {
   claim @notices
-    == if (old self).leg(call, device) is :unrung {
+    == if (old self).stage(call, device) is :unrung {
       old @notices + [Notice { to: device, event: :ring(call, caller, dialed) }]
     } else {
       old @notices
     }
 
-  claim @has_moved(old self, call, device, from: :unrung, to: :ringing)
+  claim @has_advanced(old self, call, device, from: :unrung, to: :ringing)
 
   if @races.at_to_edit(call).ring(device).is_empty() { return }
   @leg_count += 1
@@ -147,14 +149,14 @@ pub fn Ringer.ring(edit self, call: CallId, device: DeviceId, caller: Name, dial
 // Does nothing unless the call is ringing this device.
 pub fn Ringer.stop(edit self, call: CallId, device: DeviceId, reason: Reason) {
   claim @notices
-    == if (old self).leg(call, device) is :ringing {
+    == if (old self).stage(call, device) is :ringing {
       old @notices + [Notice { to: device, event: :stop(call, :gave_up(reason)) }]
     } else {
       old @notices
     }
 
-  claim @has_moved(old self, call, device, from: :ringing, to: :stopped)
-  claim if reason is :busy and (old self).leg(call, device) is :ringing {
+  claim @has_advanced(old self, call, device, from: :ringing, to: :stopped)
+  claim if reason is :busy and (old self).stage(call, device) is :ringing {
     @has_stopped_as_busy(call, device)
   }
 
@@ -174,7 +176,7 @@ pub fn Ringer.finish(edit self, call: CallId, caller: Device, outcome: Outcome) 
   }
 
   claim every other: CallId, device: DeviceId {
-    other == call or @leg(other, device) == (old self).leg(other, device)
+    other == call or @stage(other, device) == (old self).stage(other, device)
   }
 
   claim if outcome is :answered(winner) {
@@ -276,9 +278,9 @@ spec fn Ringer.is_over(self, call: CallId) -> Bool {
 }
 
 // How far a device has got in a call that's still ringing.
-pub type Leg = unrung | ringing | stopped
+pub type Stage = unrung | ringing | stopped
 
-pub spec fn Ringer.leg(self, call: CallId, device: DeviceId) -> Leg {
+pub spec fn Ringer.stage(self, call: CallId, device: DeviceId) -> Stage {
   opaque
   open = @races.get(call) else return :unrung
   if open.is_ringing(device) { return :ringing }
@@ -287,22 +289,22 @@ pub spec fn Ringer.leg(self, call: CallId, device: DeviceId) -> Leg {
 
 pub spec fn Ringer.has_same_races(self, earlier: Ringer) -> Bool {
   every call: CallId { @is_open(call) == earlier.is_open(call) }
-    and every call: CallId, device: DeviceId { @leg(call, device) == earlier.leg(call, device) }
+    and every call: CallId, device: DeviceId { @stage(call, device) == earlier.stage(call, device) }
 }
 
-// Whether the races are as they were, except that this leg is at `to` if it was at `from`.
-pub spec fn Ringer.has_moved(
+// Whether the races are as they were, except that this device is at `to` if it was at `from`.
+pub spec fn Ringer.has_advanced(
   self,
   earlier: Ringer,
   call: CallId,
   device: DeviceId,
-  from: Leg,
-  to: Leg,
+  from: Stage,
+  to: Stage,
 ) -> Bool {
   every other: CallId { @is_open(other) == earlier.is_open(other) }
     and every other: CallId, id: DeviceId {
-      was = earlier.leg(other, id)
-      @leg(other, id) == if other == call and id == device and was == from { to } else { was }
+      was = earlier.stage(other, id)
+      @stage(other, id) == if other == call and id == device and was == from { to } else { was }
     }
 }
 
@@ -325,7 +327,7 @@ pub spec fn Ringer.has_stopped_as_busy(self, call: CallId, to: DeviceId) -> Bool
 }
 
 // Whether each of the three terms above that held earlier still does.
-pub spec fn Ringer.keeps_connections(self, earlier: Ringer) -> Bool {
+pub spec fn Ringer.keeps_what_was_told(self, earlier: Ringer) -> Bool {
   every call: CallId, one: Device, other: Device {
     if earlier.has_connected(call, one, other) { @has_connected(call, one, other) }
   }

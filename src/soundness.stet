@@ -78,16 +78,16 @@ spec fn Switchboard.inboxes_agree(self) -> Bool {
 spec fn Switchboard.races_agree(self) -> Bool {
   every call: CallId { @ringer.is_open(call) == (@caller(call) is not none) }
     and every call: CallId, id: DeviceId {
-      Int(id) <= @people.sign_in_count or @ringer.leg(call, id) is :unrung
+      Int(id) <= @people.sign_in_count or @ringer.stage(call, id) is :unrung
     }
     and every call: CallId, device: Device {
       if @people.is_signed_in(device) {
-        leg = @ringer.leg(call, device.id)
+        stage = @ringer.stage(call, device.id)
         (if @people.is_incoming(call, device.person) {
-          leg is not :unrung
+          stage is not :unrung
         } else {
-          leg is not :ringing
-        }) and (leg is :unrung or @branch(call, device.person) is not none)
+          stage is not :ringing
+        }) and (stage is :unrung or @branch(call, device.person) is not none)
       }
     }
 }
@@ -97,7 +97,7 @@ spec fn Switchboard.races_agree(self) -> Bool {
 spec fn Switchboard.stops_agree(self) -> Bool {
   every call: CallId, device: Device {
     if @people.is_signed_in(device)
-        and @ringer.leg(call, device.id) is :stopped
+        and @ringer.stage(call, device.id) is :stopped
         and @branch(call, device.person) is some(:ringing(_) | :ended(:busy)) {
       @ringer.has_stopped_as_busy(call, device.id)
     }
@@ -169,7 +169,7 @@ spec fn Switchboard.dials(self, saved: State, caller: Name, dialed: Target, name
 spec fn Switchboard.is_rung(self, device: Device, call: CallId) -> Bool {
   @people.is_signed_in(device)
     and @branch(call, device.person) is some(:ringing(_))
-    and @ringer.leg(call, device.id) is not :stopped
+    and @ringer.stage(call, device.id) is not :stopped
 }
 
 // Whether the device is placing this call, or has one of its ends.
@@ -455,8 +455,8 @@ spec fn Switchboard.has_come_back(self, earlier: Switchboard, call: CallId, pers
     if @people.is_signed_in(device)
         and device.person == person
         and earlier.branch(call, person) == :ended(:busy)
-        and earlier.ringer.leg(call, device.id) is :unrung {
-      @ringer.leg(call, device.id) is :ringing or @people.incoming_count(person) >= 100
+        and earlier.ringer.stage(call, device.id) is :unrung {
+      @ringer.stage(call, device.id) is :ringing or @people.incoming_count(person) >= 100
     }
   }
 }
@@ -493,9 +493,9 @@ spec fn Switchboard.has_only_rung(self, earlier: Switchboard) -> Bool {
   adds_only_rings(@ringer.notices, earlier.ringer.notices)
     and every call: CallId, device: Device {
       if @people.is_signed_in(device) {
-        was = earlier.ringer.leg(call, device.id)
-        @ringer.leg(call, device.id) == was
-          or (was is :unrung and @ringer.leg(call, device.id) is :ringing)
+        was = earlier.ringer.stage(call, device.id)
+        @ringer.stage(call, device.id) == was
+          or (was is :unrung and @ringer.stage(call, device.id) is :ringing)
       }
     }
     and every person: Name {
@@ -503,25 +503,25 @@ spec fn Switchboard.has_only_rung(self, earlier: Switchboard) -> Bool {
     }
 }
 
-// Whether the races are as they were, except that these devices' legs have gone from `from` to
-// `to`.
-spec fn Switchboard.has_moved(
+// Whether the races are as they were, except that those of these devices that were at `from` are
+// now at `to`.
+spec fn Switchboard.has_advanced(
   self,
   earlier: Ringer,
   call: CallId,
   devices: [Device],
-  from: Leg,
-  to: Leg,
+  from: Stage,
+  to: Stage,
 ) -> Bool {
-  @ringer.keeps_connections(earlier)
+  @ringer.keeps_what_was_told(earlier)
     and every other: CallId { @ringer.is_open(other) == earlier.is_open(other) }
     and every other: CallId, id: DeviceId {
-      Int(id) <= @people.sign_in_count or @ringer.leg(other, id) == earlier.leg(other, id)
+      Int(id) <= @people.sign_in_count or @ringer.stage(other, id) == earlier.stage(other, id)
     }
     and every other: CallId, device: Device {
       if @people.is_signed_in(device) {
-        was = earlier.leg(other, device.id)
-        @ringer.leg(other, device.id)
+        was = earlier.stage(other, device.id)
+        @ringer.stage(other, device.id)
           == if other == call and was == from and devices.has(device) { to } else { was }
       }
     }
@@ -538,17 +538,17 @@ spec fn Switchboard.has_changed_only(self, earlier: Switchboard, call: CallId) -
 }
 
 // Whether the same devices are signed in and in the same calls.
-spec fn Switchboard.has_same_places(self, earlier: Switchboard) -> Bool {
+spec fn Switchboard.has_same_devices_and_seats(self, earlier: Switchboard) -> Bool {
   @people.has_same_devices(earlier.people)
     and @people.has_same_seats(earlier.people)
-    and @ringer.keeps_connections(earlier.ringer)
+    and @ringer.keeps_what_was_told(earlier.ringer)
 }
 
 // Whether all that has happened is that calls have stopped ringing people, gone on to others who
 // are free, or ended.
-spec fn Switchboard.has_moved_on(self, earlier: Switchboard) -> Bool {
+spec fn Switchboard.has_changed_only_ringing(self, earlier: Switchboard) -> Bool {
   @people.has_same_devices(earlier.people)
-    and @ringer.keeps_connections(earlier.ringer)
+    and @ringer.keeps_what_was_told(earlier.ringer)
     and every call: CallId {
       @caller(call) is none or @origin(call) == earlier.origin(call)
     }

@@ -8,7 +8,7 @@ import ./inbox { Inbox }
 import ./missed { Backlog, MissedCall, MissedNumber }
 import ./names { CallId, Device, DeviceId, Name, Target }
 import ./protocol { Action, EndCause, Event, Message, Refusal, Reply }
-import ./ringer { Leg, Notice, Outcome, Ringer }
+import ./ringer { Stage, Notice, Outcome, Ringer }
 import ./roster { Roster, Seat }
 import ./state { State }
 import ./tree { Branch, Reason, Tree, is_dialed }
@@ -109,14 +109,14 @@ pub fn Switchboard.sign_in(edit self, world: World, person: Name, name: Name) ->
   device = @people.add_device(person, name)
   incoming = @people.incoming(person)
   for at, call in incoming {
-    invariant @ringer.keeps_connections(old @ringer)
+    invariant @ringer.keeps_what_was_told(old @ringer)
     invariant every other: CallId { @ringer.is_open(other) == (old @ringer).is_open(other) }
     invariant every other: CallId, id: DeviceId {
-      @ringer.leg(other, id)
+      @ringer.stage(other, id)
         == if id == device.id and incoming[..at].has(other) {
           :ringing
         } else {
-          (old @ringer).leg(other, id)
+          (old @ringer).stage(other, id)
         }
     }
 
@@ -493,7 +493,7 @@ fn Switchboard.connect(edit self, world: World, call: CallId, winner: Device) {
 fn Switchboard.become_busy(edit self, world: World, person: Name) {
   proved require @is_in_step() and @no_call_hangs()
   proved require every other: Name { other == person or @is_left_in_peace(other) }
-  claim @is_sound() and @has_moved_on(old self)
+  claim @is_sound() and @has_changed_only_ringing(old self)
   claim if world.is_stopping { @has_gone_no_further(old self) }
   claim every call: CallId {
     (old @people).is_incoming(call, person) or @has_left_alone(old self, call)
@@ -501,7 +501,7 @@ fn Switchboard.become_busy(edit self, world: World, person: Name) {
 
   incoming = @people.incoming(person)
   for at, call in incoming {
-    invariant @is_in_step() and @no_call_hangs() and @has_moved_on(old self)
+    invariant @is_in_step() and @no_call_hangs() and @has_changed_only_ringing(old self)
     invariant @people.seat_of(person) is none
       or every done in incoming[..at] { not @people.is_incoming(done, person) }
 
@@ -526,7 +526,7 @@ fn Switchboard.leave(edit self, seat: Seat, cause: EndCause) {
 
 fn Switchboard.ring_people(edit self, world: World, call: CallId, people: [Name]) {
   proved require @races_agree() and every person in people { @branch(call, person) is not none }
-  claim @races_agree() and @has_same_places(old self) and @has_only_rung(old self)
+  claim @races_agree() and @has_same_devices_and_seats(old self) and @has_only_rung(old self)
   claim every other: CallId, name: Name {
     @people.is_incoming(other, name)
       == ((old @people).is_incoming(other, name) or (other == call and people.has(name)))
@@ -548,12 +548,12 @@ fn Switchboard.ring_people(edit self, world: World, call: CallId, people: [Name]
 
 fn Switchboard.ring_devices(edit self, call: CallId, devices: [Device]) {
   proved require every device in devices { @people.is_signed_in(device) }
-  claim @has_moved(old @ringer, call, devices, from: :unrung, to: :ringing)
+  claim @has_advanced(old @ringer, call, devices, from: :unrung, to: :ringing)
   claim adds_only_rings(@ringer.notices, old @ringer.notices)
 
   for at, device in devices {
     invariant adds_only_rings(@ringer.notices, old @ringer.notices)
-    invariant @has_moved(old @ringer, call, devices[..at], from: :unrung, to: :ringing)
+    invariant @has_advanced(old @ringer, call, devices[..at], from: :unrung, to: :ringing)
 
     @ring_device(call, device.id)
   }
@@ -561,21 +561,21 @@ fn Switchboard.ring_devices(edit self, call: CallId, devices: [Device]) {
 
 fn Switchboard.stop_devices(edit self, call: CallId, devices: [Device], reason: Reason) {
   proved require every device in devices { @people.is_signed_in(device) }
-  claim @has_moved(old @ringer, call, devices, from: :ringing, to: :stopped)
+  claim @has_advanced(old @ringer, call, devices, from: :ringing, to: :stopped)
   claim every device in devices {
-    if reason is :busy and (old @ringer).leg(call, device.id) is :ringing {
+    if reason is :busy and (old @ringer).stage(call, device.id) is :ringing {
       @ringer.has_stopped_as_busy(call, device.id)
     }
   }
 
   for at, device in devices {
     invariant every done in devices[..at] {
-      if reason is :busy and (old @ringer).leg(call, done.id) is :ringing {
+      if reason is :busy and (old @ringer).stage(call, done.id) is :ringing {
         @ringer.has_stopped_as_busy(call, done.id)
       }
     }
 
-    invariant @has_moved(old @ringer, call, devices[..at], from: :ringing, to: :stopped)
+    invariant @has_advanced(old @ringer, call, devices[..at], from: :ringing, to: :stopped)
 
     @ringer.stop(call, device.id, reason)
   }
@@ -590,7 +590,7 @@ fn Switchboard.ring_device(edit self, call: CallId, device: DeviceId) {
 // nobody.
 fn Switchboard.give_up_on(edit self, world: World, call: CallId, person: Name, reason: Reason) {
   proved require @is_in_step() and @no_call_hangs()
-  claim @is_in_step() and @no_call_hangs() and @has_moved_on(old self)
+  claim @is_in_step() and @no_call_hangs() and @has_changed_only_ringing(old self)
   claim @has_changed_only(old self, call) and not @people.is_incoming(call, person)
   claim @branch(call, person) == :ended(reason)
     or any why: Reason { @has_failed(old self, call, why) }
@@ -610,7 +610,7 @@ fn Switchboard.give_up_on(edit self, world: World, call: CallId, person: Name, r
 
 fn Switchboard.stop_person(edit self, call: CallId, person: Name, reason: Reason) {
   proved require @is_in_step()
-  claim @is_in_step() and @has_moved_on(old self) and @has_changed_only(old self, call)
+  claim @is_in_step() and @has_changed_only_ringing(old self) and @has_changed_only(old self, call)
   claim @branch(call, person) == :ended(reason) and @has_gone_no_further(old self)
 
   @attempts.at_to_edit(call).tree.end_branch(person, reason)
@@ -630,7 +630,7 @@ fn Switchboard.stop_person(edit self, call: CallId, person: Name, reason: Reason
 
 fn Switchboard.pass_on(edit self, world: World, call: CallId, next: Target) {
   proved require @is_in_step()
-  claim @is_in_step() and @has_moved_on(old self) and @has_changed_only(old self, call)
+  claim @is_in_step() and @has_changed_only_ringing(old self) and @has_changed_only(old self, call)
   claim every person: Name {
     (old self).branch(call, person) is none
       or @branch(call, person) == (old self).branch(call, person)
@@ -656,7 +656,7 @@ fn Switchboard.pass_on(edit self, world: World, call: CallId, next: Target) {
 
 fn Switchboard.fail_if_hopeless(edit self, call: CallId) {
   proved require @is_in_step()
-  claim @is_in_step() and @has_moved_on(old self) and @has_changed_only(old self, call)
+  claim @is_in_step() and @has_changed_only_ringing(old self) and @has_changed_only(old self, call)
   claim if every other: CallId {
     other == call or (old self).caller(other) is none or (old self).may_be_answered(other)
   } {
@@ -674,7 +674,7 @@ fn Switchboard.fail_if_hopeless(edit self, call: CallId) {
 fn Switchboard.finish(edit self, call: CallId, outcome: Outcome) {
   proved require if outcome is :answered(winner) { @branch(call, winner.person) is not none }
   proved require @is_in_step()
-  claim @is_in_step() and @has_moved_on(old self) and @has_changed_only(old self, call)
+  claim @is_in_step() and @has_changed_only_ringing(old self) and @has_changed_only(old self, call)
   claim @caller(call) is none and @has_gone_no_further(old self)
 
   // A call fails only when nobody is left, and its caller is then told the most useful reason.
