@@ -8,7 +8,7 @@ import server/listener
 import server/rules
 import ./memory { Work }
 import ./missed { MissedNumber }
-import ./names { Device, DeviceId, Name }
+import ./names { CallId, Device, DeviceId, Name }
 import ./protocol { Action, Event, Refusal }
 import ./state { database }
 import ./switchboard { Switchboard, World }
@@ -17,7 +17,7 @@ pub const max_outbox_size = 256 << 10  // A device that falls further behind is 
 
 // A device that's this far behind is sent no more messages, so that the other end of its call can't
 // get it disconnected.
-const max_backlog_for_messages = 64 << 10
+const max_outbox_size_for_messages = 64 << 10
 
 const output_added = tasks.Notify.new()
 const deadline_changed = tasks.Notify.new()
@@ -193,15 +193,22 @@ pub fn act(device: Device, action: Action, is_throttled: Bool) fails Refusal {
     // A device that has been told goodbye may have had one more request on its way.
     if hub.outboxes.at(device.id).is_last { return }
 
-    if action is :say(call, _) and hub.board.peer_of(call, device) is some(peer) {
-      if hub.outboxes.at(peer).text.size >= max_backlog_for_messages { fail Refusal.peer_behind }
-    }
-
-    if lacks_room { fail Refusal.down }
+    if action is :say(call, _) { hub.check_say(call, device, lacks_room) }
 
     reply = hub.board.act(world, device, action, is_throttled)
     hub.post(edit tx, world, device.id, reply.line())
   })
+}
+
+// A SAY that could never be accepted gets `gone` or `not_connected`, ahead of the two refusals that
+// tell an app to send it again.
+fn Hub.check_say(self, call: CallId, device: Device, lacks_room: Bool) fails Refusal {
+  to = @board.listener_or_refuse(call, device)
+  if to is some(peer) and @outboxes.at(peer).text.size >= max_outbox_size_for_messages {
+    fail Refusal.peer_behind
+  }
+
+  if lacks_room { fail Refusal.down }
 }
 
 // Stops the ringing that has gone on for too long, and ends the calls that have had an end away for

@@ -45,7 +45,7 @@ test "a device that falls too far behind as it takes a call gets no gap, and its
   var (hub, tx, world) = set_up()
   ann = hub.join(world, "ann", "phone")
   phone = hub.join(world, "bob", "phone")
-  call = names.CallId(1)
+  call = CallId(1)
   _ = hub.board.act(world, ann, :call(:person("bob")))
   _ = hub.board.act(world, phone, :answer(call))
   _ = hub.board.act(world, ann, :say(call, "a"))
@@ -55,11 +55,11 @@ test "a device that falls too far behind as it takes a call gets no gap, and its
 
   // The laptop's outbox has room for the first message and the third.
   laptop = hub.join(world, "bob", "laptop")
-  backlog = "x".repeat(max_outbox_size - 50)
-  hub.post(edit tx, world, laptop.id, backlog)
+  unsent = "x".repeat(max_outbox_size - 50)
+  hub.post(edit tx, world, laptop.id, unsent)
   _ = hub.board.act(world, laptop, :take_end(call, 0))
   hub.post_notices(edit tx, world)
-  expect hub.read(laptop) == "{backlog}RESUMED 1 ann phone\nMESSAGE 1 a\nBYE too_slow\n"
+  expect hub.read(laptop) == "{unsent}RESUMED 1 ann phone\nMESSAGE 1 a\nBYE too_slow\n"
   expect hub.read(ann) == "RESUMED 1 bob laptop\nAWAY 1\n"
   expect hub.read(phone) == "ENDED 1 moved\n"
 

@@ -11,7 +11,7 @@ import server/saved_state
 import ./hub { Shared }
 import ./inbox { Inbox }
 import ./memory
-import ./missed { Backlog }
+import ./missed { UnsavedCalls }
 import ./names { Name }
 import ./ringer { Ringer }
 import ./state { database }
@@ -21,7 +21,7 @@ import ./talk
 // Every call's ringing ends in `Switchboard.finish`, and nothing else adds a missed call. So its
 // claims cover all calls, and each of them once.
 claim never uses Ringer.finish except [Switchboard.finish]
-claim never uses Backlog.add except [Switchboard.finish]
+claim never uses UnsavedCalls.add except [Switchboard.finish]
 
 // Only a request connects anyone, so the claims of `Switchboard.act` cover every winner.
 claim never uses Switchboard.connect except [Switchboard.act]

@@ -12,7 +12,7 @@ pub type MissedNumber = Int
 pub data MissedCall { at: Moment, caller: Name, dialed: Target }
 pub data Entry { number: MissedNumber, person: Name, call: MissedCall }
 
-pub type Backlog {
+pub type UnsavedCalls {
   // A Queue doubles as it grows, and stays that large until it's empty. With boxes that takes
   // little memory, and saving an entry frees more than its row takes.
   entries: Queue<Box<Entry>> = Queue(),
@@ -23,20 +23,22 @@ pub type Backlog {
   claim every entry in @added { entry.number <= @last_number }
 
 // How many times this call has been put down as missed by this person.
-pub spec fn Backlog.times_missed(self, person: Name, call: MissedCall) -> Int {
+pub spec fn UnsavedCalls.times_missed(self, person: Name, call: MissedCall) -> Int {
   opaque
   @added.count(entry => entry.person == person and entry.call == call)
 }
 
-pub fn Backlog.new(last_saved: MissedNumber) -> Backlog { Backlog { last_number: last_saved } }
+pub fn UnsavedCalls.new(last_saved: MissedNumber) -> UnsavedCalls {
+  UnsavedCalls { last_number: last_saved }
+}
 
-pub fn Backlog.visit_tables(edit self, edit visitor: Visitor) { @entries.visit(edit visitor) }
+pub fn UnsavedCalls.visit_tables(edit self, edit visitor: Visitor) { @entries.visit(edit visitor) }
 
-pub fn Backlog.is_empty(self) -> Bool { @entries.is_empty() }
+pub fn UnsavedCalls.is_empty(self) -> Bool { @entries.is_empty() }
 
-pub fn Backlog.is_full(self) -> Bool { @entries.size() >= max_unsaved }
+pub fn UnsavedCalls.is_full(self) -> Bool { @entries.size() >= max_unsaved }
 
-pub fn Backlog.add(edit self, person: Name, call: MissedCall) -> MissedNumber {
+pub fn UnsavedCalls.add(edit self, person: Name, call: MissedCall) -> MissedNumber {
   claim every entry in old @added { entry.number < result }
   claim every name: Name, other: MissedCall {
     @times_missed(name, other)
@@ -50,11 +52,11 @@ pub fn Backlog.add(edit self, person: Name, call: MissedCall) -> MissedNumber {
   @last_number
 }
 
-pub fn Backlog.oldest(self, max_count: Size) -> List<Entry> {
+pub fn UnsavedCalls.oldest(self, max_count: Size) -> List<Entry> {
   count = min(max_count, @entries.size())
   List.filled_by(count, i => (@entries.get(i) else panic("i is in range")).value)
 }
 
-pub fn Backlog.forget_through(edit self, last_saved: MissedNumber) {
+pub fn UnsavedCalls.forget_through(edit self, last_saved: MissedNumber) {
   while @entries.first() is some(entry) and entry.number <= last_saved { @entries.pop_front() }
 }

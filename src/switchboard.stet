@@ -5,7 +5,7 @@ part ends, freed, soundness
 import shared_state { Queue, Table, Visitor }
 import ./busy { BusyIndex }
 import ./inbox { Inbox }
-import ./missed { Backlog, MissedCall, MissedNumber }
+import ./missed { UnsavedCalls, MissedCall, MissedNumber }
 import ./names { CallId, Device, DeviceId, Name, Target }
 import ./protocol { Action, EndCause, Event, Message, Refusal, Reply }
 import ./ringer { Stage, Notice, Outcome, Ringer }
@@ -41,7 +41,7 @@ pub type Switchboard {
   inboxes: Table<Name, Inbox> = Table(),       // of those who are in a connected call
   ring_deadlines: Queue<Deadline> = Queue(),   // in order, since everyone rings for the same time
   grace_deadlines: Queue<Deadline> = Queue(),  // likewise
-  pub unsaved: Backlog,
+  pub unsaved: UnsavedCalls,
 }
 
 pub fn Switchboard.new(
@@ -52,7 +52,12 @@ pub fn Switchboard.new(
 ) -> Switchboard {
   claim result.is_sound()
 
-  Switchboard { ring_time, grace_time, people: Roster(people), unsaved: Backlog(saved.last_missed) }
+  Switchboard {
+    ring_time,
+    grace_time,
+    people: Roster(people),
+    unsaved: UnsavedCalls(saved.last_missed),
+  }
 }
 
 pub fn Switchboard.visit_tables(edit self, edit visitor: Visitor) {
@@ -293,11 +298,11 @@ pub fn Switchboard.act(
       @give_up_on(world, call, device.person, :declined)
     }
     :hang_up(call) => {
-      seat = @seat_of(call, device)
+      seat = @seat_or_refuse(call, device)
       @leave(seat, :hung_up)
       @come_free(world, seat)
     }
-    :say(call, text) => @say(@seat_of(call, device), text)
+    :say(call, text) => @say(@seat_or_refuse(call, device), text)
     :take_end(call, count) => return @take_end(device, call, count, is_throttled)
     :current => return @current(device)
   }
@@ -305,20 +310,22 @@ pub fn Switchboard.act(
   :done
 }
 
-// A call that's over and one that's someone else's get the same refusal, here and in `seat_of`.
+// A call that's over and one that's someone else's get the same refusal, here and below.
 fn Switchboard.check_rings(self, call: CallId, device: Device) fails Refusal {
   if not @ringer.is_ringing(call, device.id) { fail Refusal.gone }
 }
 
-fn Switchboard.seat_of(self, call: CallId, device: Device) -> Seat fails Refusal {
+fn Switchboard.seat_or_refuse(self, call: CallId, device: Device) -> Seat fails Refusal {
   seat = @people.seat(device.person) else fail Refusal.gone
   if seat.call != call or seat.place(device) is not :here { fail Refusal.gone }
   seat
 }
 
-// Returns the device at the other end of this one's call, or none if that end is away.
-pub fn Switchboard.peer_of(self, call: CallId, device: Device) -> DeviceId? fails Refusal {
-  seat = @seat_of(call, device)
+// Returns the device that would be sent this one's SAY, or none if the other end is away. A device
+// with no end of that call is refused with `gone` or `not_connected`, as `act` would refuse it.
+pub fn Switchboard.listener_or_refuse(self, call: CallId, device: Device) -> DeviceId?
+    fails Refusal {
+  seat = @seat_or_refuse(call, device)
   if seat.peer is none { fail Refusal.not_connected }
 
   other = @other_end(seat)
