@@ -51,8 +51,19 @@ fn Switchboard.say(edit self, seat: Seat, text: Message) fails Refusal {
   @tell_end(other, :message(seat.call, text))
 }
 
-// Ends a connected call, and tells its other end why.
-fn Switchboard.end_call(edit self, seat: Seat, cause: EndCause) {
+// Every connected call ends here. Its other end is told why, and both of its people come free.
+fn Switchboard.end_call(edit self, world: World, seat: Seat, cause: EndCause) {
+  proved require @is_sound() and @end_of(seat.device.person) == seat
+  claim @is_sound() and @has_freed(old self, world, seat.device.person, cause)
+  claim @has_kept_ends(old self) and @has_gone_no_further(old self)
+  claim @people.has_same_devices(old @people)
+
+  peer = seat.peer else panic("the call is connected")
+  @remove_ends(seat, cause)
+  @come_free(world, seat.device.person, peer.person)
+}
+
+fn Switchboard.remove_ends(edit self, seat: Seat, cause: EndCause) {
   proved require @is_sound() and @end_of(seat.device.person) == seat
   claim @is_sound() and @has_ended(old self, seat.device.person, cause)
   claim @has_spared_others(old self, seat.device) and @has_kept_ends(old self)
@@ -66,31 +77,23 @@ fn Switchboard.end_call(edit self, seat: Seat, cause: EndCause) {
   @inboxes.remove(other.device.person)
 }
 
-// Gives up the seat of a device that's being signed out, or keeps it for the grace time.
+// Signs out the device that has this end, which is then away for the grace time. With none, or in a
+// shutdown, its call ends.
 fn Switchboard.drop_end(edit self, world: World, seat: Seat) {
-  proved require @is_sound() and @people.seat_of(seat.device.person) == seat and not seat.is_away()
-  claim @is_sound() and @people.has_same_devices(old @people) and @has_gone_no_further(old self)
-  claim @has_spared_others(old self, seat.device) and @has_kept_ends(old self)
-  claim if seat.peer is none {
-    @people.seat_of(seat.device.person) is none
-  } else if @gives_grace(world) {
-    @has_gone_away(old self, world, seat)
-  } else {
-    @has_ended(old self, seat.device.person, :disconnected)
-  }
+  proved require @is_sound() and @end_of(seat.device.person) == seat and not seat.is_away()
+  claim @is_sound() and not @people.is_signed_in(seat.device) and @has_kept_ends(old self)
+  claim @has_dropped(old self, world, seat) and @has_gone_no_further(old self)
 
-  claim every call: CallId, person: Name {
-    if @people.is_incoming(call, person) { (old @people).is_incoming(call, person) }
-  }
-
-  if seat.peer is none or @grace_time == 0s or world.is_stopping {
-    return @leave(seat, :disconnected)
-  }
-
+  // The end leaves its device first, even if the call is about to end, so that the device is gone
+  // before its person comes free and can be rung.
   person = seat.device.person
   until = world.time + @grace_time
+  away = Seat { ..seat, away_until: until }
+  @people.set_seat(person, away)
+  @people.remove_device(seat.device)
+  if @grace_time == 0s or world.is_stopping { return @end_call(world, away, :disconnected) }
+
   @tell_end(@other_end(seat), :away(seat.call))
-  @people.set_seat(person, Seat { ..seat, away_until: until })
   @grace_deadlines.push_back(Deadline { time: until, call: seat.call, away: person })
 }
 
@@ -105,10 +108,7 @@ fn Switchboard.end_if_overdue(edit self, world: World, person: Name, now: Monoto
   }
 
   seat = @people.seat(person) else return
-  if seat.away_until is some(until) and until <= now {
-    @end_call(seat, :disconnected)
-    @come_free(world, seat)
-  }
+  if seat.away_until is some(until) and until <= now { @end_call(world, seat, :disconnected) }
 }
 
 fn Switchboard.current(self, device: Device) -> Reply fails Refusal {

@@ -1,46 +1,35 @@
 // When a connected call ends, the calls that found its people busy come back to them.
 part of switchboard
 
-// Rings the two people of the call that this seat was in, for each call that counts them as busy.
-// Nobody comes free from a call that was never answered.
-fn Switchboard.come_free(edit self, world: World, seat: Seat) {
+// Rings the two people whose call has just ended, for each call that counts them as busy.
+fn Switchboard.come_free(edit self, world: World, one: Name, other: Name) {
   proved require @is_sound()
   claim @is_sound() and @has_same_devices_and_seats(old self) and @has_gone_no_further(old self)
   claim adds_only_rings(@ringer.notices, old @ringer.notices)
-  claim if seat.peer is some(other) {
-    @has_only_come_back(old self, world, seat.device.person, other.person)
-  } else {
-    identical(self, old self)
-  }
-
-  claim if seat.peer is some(other)
-      and not world.is_stopping
-      and @people.seat_of(seat.device.person) is none
-      and @people.seat_of(other.person) is none {
+  claim @has_only_come_back(old self, world, one, other)
+  claim if not world.is_stopping
+      and @people.seat_of(one) is none
+      and @people.seat_of(other) is none {
     every call: CallId {
-      @has_come_back(old self, call, seat.device.person)
-        and @has_come_back(old self, call, other.person)
+      @has_come_back(old self, call, one) and @has_come_back(old self, call, other)
     }
   }
 
-  peer = seat.peer else return
   if world.is_stopping { return }
 
   // The two lists are merged so that the calls also time out oldest first, for both people.
-  calls = (@busy.calls(seat.device.person) + @busy.calls(peer.person)).sorted()
+  calls = (@busy.calls(one) + @busy.calls(other)).sorted()
   for at, call in calls {
     invariant @is_sound() and @has_same_devices_and_seats(old self) and @has_only_rung(old self)
-    invariant @has_only_come_back(old self, world, seat.device.person, peer.person)
-    invariant if @people.seat_of(seat.device.person) is none
-        and @people.seat_of(peer.person) is none {
+    invariant @has_only_come_back(old self, world, one, other)
+    invariant if @people.seat_of(one) is none and @people.seat_of(other) is none {
       every done in calls[..at] {
-        @has_come_back(old self, done, seat.device.person)
-          and @has_come_back(old self, done, peer.person)
+        @has_come_back(old self, done, one) and @has_come_back(old self, done, other)
       }
     }
 
-    @come_back(world, call, seat.device.person)
-    @come_back(world, call, peer.person)
+    @come_back(world, call, one)
+    @come_back(world, call, other)
   }
 }
 

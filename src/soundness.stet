@@ -365,6 +365,15 @@ spec fn Switchboard.has_ended(self, earlier: Switchboard, person: Name, cause: E
     and every call: CallId { @has_left_alone(earlier, call) }
 }
 
+// **Dropping.** Whether this end has gone away, or else its call has ended.
+spec fn Switchboard.has_dropped(self, earlier: Switchboard, world: World, end: Seat) -> Bool {
+  if @gives_grace(world) {
+    @has_gone_away(earlier, world, end) and @has_spared_others(earlier, end.device)
+  } else {
+    @has_freed(earlier, world, end.device.person, :disconnected)
+  }
+}
+
 // Whether a drop leaves an end away. Otherwise it ends the call.
 spec fn Switchboard.gives_grace(self, world: World) -> Bool {
   @grace_time != 0s and not world.is_stopping

@@ -142,11 +142,7 @@ pub fn Switchboard.sign_out(edit self, world: World, device: Device) {
   proved require @is_sound()
   claim @is_sound() and not @people.is_signed_in(device) and @has_kept_ends(old self)
   claim if (old self).end_of(device.person) is some(end) and (old self).is_in(device, end.call) {
-    if @gives_grace(world) {
-      @has_gone_away(old self, world, end) and @has_spared_others(old self, device)
-    } else {
-      @has_freed(old self, world, device.person, :disconnected)
-    }
+    @has_dropped(old self, world, end)
   } else {
     @has_spared_others(old self, device)
   }
@@ -155,27 +151,46 @@ pub fn Switchboard.sign_out(edit self, world: World, device: Device) {
 
   if not @people.has_device(device) { return }
 
-  person = device.person
-  had = @people.seat(person)
-  if had is some(seat) and seat.place(device) is :here { @drop_end(world, seat) }
-  prove @is_sound() and every call: CallId { not @is_in(device, call) }
-  @people.remove_device(device)
+  if @people.seat(device.person) is some(seat) {
+    @sign_out_seated(world, device, seat)
+  } else {
+    @sign_out_unseated(world, device)
+  }
+}
 
-  // No call was ringing someone who had a seat. If they've come free, it's without this device.
-  if had is some(seat) {
-    prove if seat.peer is not none and @people.seat_of(person) is none {
-      every call: CallId { @has_left_alone(old self, call) }
-    }
-
-    prove @ring_time == old @ring_time
-    if @people.seat(person) is none { @come_free(world, seat) }
-    prove if seat.peer is some(peer) and @people.seat_of(person) is none {
-      @has_only_come_back(old self, world, person, peer.person)
-    }
-
-    return
+// No call is ringing someone who has a seat, so only the seat's own call can be affected.
+fn Switchboard.sign_out_seated(edit self, world: World, device: Device, seat: Seat) {
+  proved require @is_sound() and @people.is_signed_in(device)
+  proved require @people.seat_of(device.person) == seat
+  claim @is_sound() and not @people.is_signed_in(device) and @has_kept_ends(old self)
+  claim @has_gone_no_further(old self)
+  claim if seat.peer is not none and (old self).is_in(device, seat.call) {
+    @has_dropped(old self, world, seat)
+  } else {
+    @has_spared_others(old self, device)
   }
 
+  if seat.place(device) is not :here {
+    @people.remove_device(device)
+  } else if seat.peer is none {
+    @cancel(seat)
+    @people.remove_device(device)
+  } else {
+    @drop_end(world, seat)
+  }
+}
+
+// Each call that's ringing the person gives up on them, unless it's ringing another of their
+// devices.
+fn Switchboard.sign_out_unseated(edit self, world: World, device: Device) {
+  proved require @is_sound() and @people.is_signed_in(device)
+  proved require @people.seat_of(device.person) is none
+  claim @is_sound() and not @people.is_signed_in(device) and @has_kept_ends(old self)
+  claim @has_spared_others(old self, device)
+  claim if world.is_stopping { @has_gone_no_further(old self) }
+
+  person = device.person
+  @people.remove_device(device)
   others = @people.devices(person)
   incoming = @people.incoming(person)
   for call in incoming {
@@ -299,8 +314,7 @@ pub fn Switchboard.act(
     }
     :hang_up(call) => {
       seat = @seat_or_refuse(call, device)
-      @leave(seat, :hung_up)
-      @come_free(world, seat)
+      if seat.peer is none { @cancel(seat) } else { @end_call(world, seat, :hung_up) }
     }
     :say(call, text) => @say(@seat_or_refuse(call, device), text)
     :take_end(call, count) => return @take_end(device, call, count, is_throttled)
@@ -516,17 +530,17 @@ fn Switchboard.become_busy(edit self, world: World, person: Name) {
   }
 }
 
-fn Switchboard.leave(edit self, seat: Seat, cause: EndCause) {
-  proved require @is_sound() and @people.seat_of(seat.device.person) == seat
+// Ends a call that's still ringing, for the caller who has this seat. Nobody comes free from that.
+fn Switchboard.cancel(edit self, seat: Seat) {
+  proved require @is_sound() and @people.seat_of(seat.device.person) == seat and seat.peer is none
   claim @has_kept_ends(old self)
-  claim seat.peer is none or @has_ended(old self, seat.device.person, cause)
   claim @is_sound() and @people.has_same_devices(old @people) and @has_gone_no_further(old self)
   claim @people.seat_of(seat.device.person) is none and @has_spared_others(old self, seat.device)
   claim every call: CallId, person: Name {
     if @people.is_incoming(call, person) { (old @people).is_incoming(call, person) }
   }
 
-  if seat.peer is none { @finish(seat.call, :canceled) } else { @end_call(seat, cause) }
+  @finish(seat.call, :canceled)
 }
 
 // ## Ringing
