@@ -94,7 +94,7 @@ fn Switchboard.drop_end(edit self, world: World, seat: Seat) {
   if @grace_time == 0s or world.is_stopping { return @end_call(world, away, :disconnected) }
 
   @tell_end(@other_end(seat), :away(seat.call))
-  @grace_deadlines.push_back(Deadline { time: until, call: seat.call, away: person })
+  @grace_deadlines.push_back(Deadline { time: until, call: seat.call, kind: :grace(person) })
 }
 
 // Does nothing if the end has been taken since, even if it has then dropped again.

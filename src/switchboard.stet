@@ -28,8 +28,11 @@ pub data World {
 // that it edits, and a device that comes or goes seldom changes the tree.
 data Attempt { caller: Device, dialed: Target, placed_at: Moment, tree: Tree }
 
-// When a call stops ringing people, or stops waiting for the person who is `away`.
-pub data Deadline { time: MonotonicTime, call: CallId, away: Name? = none }
+pub data Deadline { time: MonotonicTime, call: CallId, kind: DeadlineKind }
+
+// What runs out: the ring time of those whom the call began to ring together, or the grace time of
+// one person's end.
+pub type DeadlineKind = ring | grace(away: Name)
 
 pub type Switchboard {
   ring_time: Duration,
@@ -555,7 +558,7 @@ fn Switchboard.ring_people(edit self, world: World, call: CallId, people: [Name]
 
   if people.is_empty() { return }
 
-  @ring_deadlines.push_back(Deadline { time: world.time + @ring_time, call })
+  @ring_deadlines.push_back(Deadline { time: world.time + @ring_time, call, kind: :ring })
   for at, person in people {
     invariant every other: CallId, name: Name {
       @people.is_incoming(other, name)
@@ -775,7 +778,7 @@ pub fn Switchboard.expire(edit self, world: World, deadline: Deadline) {
   claim if world.is_stopping { @has_gone_no_further(old self) }
 
   // A drop's deadline ends the call if that end's time is up, and otherwise changes nothing.
-  claim if deadline.away is some(person) {
+  claim if deadline.kind is :grace(person) {
     if (old self).end_of(person)?.away_until is some(until) and until <= deadline.time {
       @has_freed(old self, world, person, :disconnected)
     } else {
@@ -783,11 +786,14 @@ pub fn Switchboard.expire(edit self, world: World, deadline: Deadline) {
     }
   }
 
-  Deadline { time, call, away } = deadline
-  if away is some(person) { return @end_if_overdue(world, person, time) }
-
-  attempt = @attempts.get(call) else return  // The call has been answered, or has ended.
-  for person in attempt.tree.overdue(time) { @give_up_on(world, call, person, :no_answer) }
+  Deadline { time, call, kind } = deadline
+  match kind {
+    :grace(person) => @end_if_overdue(world, person, time)
+    :ring => {
+      attempt = @attempts.get(call) else return  // The call has been answered, or has ended.
+      for person in attempt.tree.overdue(time) { @give_up_on(world, call, person, :no_answer) }
+    }
+  }
 }
 
 // ## Memory
