@@ -6,7 +6,7 @@ import shared_state { SharedState, Table, Tx, Visitor }
 import tasks
 import server/listener
 import server/rules
-import ./memory { Work }
+import ./memory { Load }
 import ./missed { MissedNumber }
 import ./names { CallId, Device, DeviceId, Name }
 import ./protocol { Action, Event, Refusal }
@@ -47,13 +47,17 @@ pub fn new(take board: Switchboard) -> SharedState<Hub> {
   shared_state.new(Hub { board }, Hub.visit_tables)
 }
 
+pub fn load() -> Load {
+  shared_state.read(Shared, hub => Load { ..hub.board.load(), unsent_size: hub.unsent_size })
+}
+
 fn current_world() -> World {
   World {
     time: Clock.monotonic(),
     date: Clock.now(),
     saved: database.state(),
     is_stopping: listener.is_stopping(),
-    has_room_for_call: has_room(:calling),
+    has_room_for_call: memory.has_room(:calling, load()),
   }
 }
 
@@ -72,24 +76,10 @@ fn change<R: Owned, E>(apply: pure fn(edit Hub, edit Tx, World) -> R fails E use
   })
 }
 
-// ## Memory
-
-pub fn has_room(work: Work) -> Bool {
-  // One call may add to every outbox, and a change copies each that it edits up to four times over.
-  promised = shared_state.read(Shared, hub => hub.board.promised_memory() + 4 * hub.unsent_size)
-  memory.has_room(work, promised)
-}
-
-// With no call to keep room for, people can sign in to CLEAR a store that was too full at startup.
-pub fn has_room_for_device() -> Bool {
-  has_room(:signing_in)
-    or (shared_state.read(Shared, hub => hub.board.is_idle()) and memory.has_room_for_rows())
-}
-
 // For a change that no request could repeat, since it follows a drop or a deadline. Room is kept
 // for those, but if memory has run out even so, this waits for more.
 fn change_when_able(apply: pure fn(edit Hub, edit Tx, World) uses nothing) {
-  while not has_room(:signing_in) {
+  while memory.is_nearly_full(load()) {
     tasks.isolated(() => change(apply)) catch report {
       Log.line("there's no room to end a call yet: {report}")
       if tasks.sleep(1s) is :woke { continue } else { break }
@@ -188,7 +178,7 @@ pub fn act(device: Device, action: Action, is_throttled: Bool) fails Refusal {
     Switchboard.act(device: device, action: action) called
   }
 
-  lacks_room = action is :say(_, _) and not has_room(:talking)
+  lacks_room = action is :say(_, _) and not memory.has_room(:talking, load())
   change((hub, tx, world) => {
     // A device that has been told goodbye may have had one more request on its way.
     if hub.outboxes.at(device.id).is_last { return }
@@ -254,11 +244,10 @@ fn has_unsaved() -> Bool {
 }
 
 pub fn save_missed_calls() fails error.Error {
-  // A save takes up to 2 KiB for each missed call while it runs, and gets a 32nd of the memory.
-  max_count = (memory.limit() / 32 / 2_048).clamp(1, 5_000)
+  max_count = memory.calls_per_save()
   while has_unsaved() {
     batch = shared_state.read(Shared, hub => hub.board.unsaved.oldest(max_count))
-    is_memory_short = not has_room(:signing_in)
+    is_memory_short = memory.is_nearly_full(load())
 
     // These calls have already been missed, so a shutdown waits for them to be saved.
     last_saved = tasks.uncanceled(5s, () => {

@@ -5,6 +5,7 @@ part ends, freed, soundness
 import shared_state { Queue, Table, Visitor }
 import ./busy { BusyIndex }
 import ./inbox { Inbox }
+import ./memory { Load }
 import ./missed { UnsavedCalls, MissedCall, MissedNumber }
 import ./names { CallId, Device, DeviceId, Name, Target }
 import ./protocol { Action, EndCause, Event, Message, Refusal, Reply }
@@ -798,17 +799,13 @@ pub fn Switchboard.expire(edit self, world: World, deadline: Deadline) {
 
 // ## Memory
 
-// Returns how many more bytes the calls in progress may need, at the most, before they've ended. A
-// ringing call may yet reach 250 people and be missed by them all, and a change makes its rows
-// twice over. The legs and the deadlines are in tables that may double.
-pub fn Switchboard.promised_memory(self) -> Int {
-  deadline_count = @ring_deadlines.size() + @grace_deadlines.size()
-  @attempts.size() * (256 << 10) + (@ringer.leg_count + deadline_count) * 128
-}
-
-// Whether there's no call to end, and none to save.
-pub fn Switchboard.is_idle(self) -> Bool {
-  @attempts.is_empty() and @inboxes.is_empty() and @unsaved.is_empty()
+pub fn Switchboard.load(self) -> Load {
+  Load {
+    ringing_call_count: @attempts.size(),
+    leg_count: @ringer.leg_count,
+    deadline_count: @ring_deadlines.size() + @grace_deadlines.size(),
+    is_idle: @attempts.is_empty() and @inboxes.is_empty() and @unsaved.is_empty(),
+  }
 }
 
 // ## Missed calls

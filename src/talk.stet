@@ -8,6 +8,7 @@ import server/listener
 import server/rate
 import server/rules
 import ./hub { Session }
+import ./memory
 import ./names { Device, Name }
 import ./protocol { Action, Edit, Event, Farewell, Refusal, Request, max_line_size }
 import ./state { database }
@@ -66,17 +67,19 @@ pub fn handle_connection(edit connection: listener.Connection, tokens: config.To
   }
 }
 
+fn check_room(work: memory.Work) fails Refusal {
+  if not memory.has_room(work, hub.load()) { fail Refusal.down }
+}
+
 fn check_room_for_device() {
-  if not hub.has_room_for_device() { fail listener.EndReason.full }
+  if not memory.has_room_for_device(hub.load()) { fail listener.EndReason.full }
 }
 
 // Sends what's in the device's outbox, and returns false if its connection has to end.
 fn send_output(edit connection: listener.Connection, device: Device) -> Bool {
   output = hub.take_output(device.id)
   connection.send(output.text)
-
-  // Otherwise up to 64 KB of replies are held for a device that sends requests without reading.
-  if not hub.has_room(:calling) { connection.flush() }
+  if not memory.can_hold_replies(hub.load()) { connection.flush() }
   not output.is_last
 }
 
@@ -119,7 +122,7 @@ fn run(
     }
     :list_groups => {
       // This listing can take megabytes to make, and is held until the device reads it.
-      if not hub.has_room(:talking) { fail Refusal.down }
+      check_room(:talking)
       protocol.group_listing(database.state().groups_of(device.person))
     }
     :list_rules => protocol.rule_listing(database.state().rules_of(device.person))
@@ -142,7 +145,7 @@ fn spend_allowance(person: Name, action: Action) -> Bool {
 // Returns once the change is on disk. After `down` it may or may not be, and is safe to repeat.
 fn save(person: Name, change: Edit, tokens: config.Tokens) fails Refusal {
   match change {
-    :set_group(_, _) | :forward(_, _) => if not hub.has_room(:calling) { fail Refusal.down }
+    :set_group(_, _) | :forward(_, _) => check_room(:calling)
     :clear_missed(through) => hub.wait_for_missed_calls(person, through)
     :remove_group(_) | :unforward(_) => {}
   }

@@ -186,7 +186,7 @@ fn Trial.ring_out(edit self) {
 
   check_ringing(@history)
   expect attempt_count(@board) == 0 and ringer_of(@board).races.is_empty()
-  expect @board.next_deadline() is none and @board.promised_memory() == 0
+  expect @board.next_deadline() is none and @board.load().promised_size() == 0
   expect people.all(person => busy_index_of(@board).calls(name(person)).is_empty())
   expect inbox_owners(@board).all(person => people_of(@board).seat(person) is not none)
 }
