@@ -79,16 +79,25 @@ fn change<R: Owned, E>(apply: pure fn(edit Hub, edit Tx, World) -> R fails E use
 // For a change that no request could repeat, since it follows a drop or a deadline. Room is kept
 // for those, but if memory has run out even so, this waits for more.
 fn change_when_able(apply: pure fn(edit Hub, edit Tx, World) uses nothing) {
-  while memory.is_nearly_full(load()) {
+  while not try_change(apply) {
+    // A task that has been canceled can't wait, so it has one last try.
+    if tasks.sleep(1s) is not :woke { return change(apply) }
+  }
+}
+
+// Returns false if the change was stopped while memory was nearly full. Only then is it isolated,
+// which is slower.
+fn try_change(apply: pure fn(edit Hub, edit Tx, World) uses nothing) -> Bool {
+  if memory.is_nearly_full(load()) {
     tasks.isolated(() => change(apply)) catch report {
       Log.line("there's no room to end a call yet: {report}")
-      if tasks.sleep(1s) is :woke { continue } else { break }
+      return false
     }
-
-    return
+  } else {
+    change(apply)
   }
 
-  change(apply)
+  true
 }
 
 // ## Outboxes
@@ -211,7 +220,8 @@ pub fn run_timer() {
     _ = deadline_changed.wait_until(deadline - Clock.monotonic(), () => next_deadline() != deadline)
     if tasks.sleep(0s) is not :woke { return }  // Other tasks run even while deadlines are overdue.
 
-    // With memory full, a change that removes no row would panic, and here that ends the server.
+    // If the wait ended early, `take_due` might have nothing to remove. With memory full, a change
+    // that removes no row panics, and in this task that would end the server.
     if Clock.monotonic() < deadline { continue }
 
     // A deadline is removed in a change of its own, so a panic in one call can't hold up the rest.
