@@ -152,7 +152,7 @@ fn Trial.check_declined(edit self, device: Device, action: Action) {
   }
 }
 
-// Checks rules 1 to 3 against what the devices were told, without the model.
+// Checks NOTES.md's rules 1 to 3 against what the devices were told, without the model.
 fn check_ringing(history: [Notice]) {
   var is_ringing = Map<(CallId, DeviceId), Bool>(), connected = Map<CallId, Int>()
   for Notice { to, event } in history {
