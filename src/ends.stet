@@ -83,6 +83,10 @@ fn Switchboard.drop_end(edit self, world: World, seat: Seat) {
   proved require @is_sound() and @end_of(seat.device.person) == seat and not seat.is_away()
   claim @is_sound() and not @people.is_signed_in(seat.device) and @has_kept_ends(old self)
   claim @has_dropped(old self, world, seat) and @has_gone_no_further(old self)
+  claim if @gives_grace(world) { @people.has_same_incoming(old @people) }
+  claim every device: Device {
+    device == seat.device or @people.is_signed_in(device) == (old @people).is_signed_in(device)
+  }
 
   // The end leaves its device first, even if the call is about to end, so that the device is gone
   // before its person comes free and can be rung.
